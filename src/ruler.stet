@@ -66,6 +66,17 @@ pub fn Ruler.edge_at(self, column: Int) -> Int? {
   if edge <= @bits { edge } else { none }
 }
 
+// The edge that a wall or a corner is drawn on.
+pub fn Ruler.measure(self, line: Line, column: Int) -> Int {
+  claim if succeeds { 0 <= result <= @bits and column == @origin + result * @pitch }
+
+  @edge_at(column) else {
+    is_outside = column < @origin or column > @column_of(@bits)
+    place = if is_outside { "outside the ruler" } else { "in the middle of a bit" }
+    fail line.refusal("the `{line.text_in(column, column + 1)}` in column {column + 1} is {place}")
+  }
+}
+
 fn marks_of(line: Line) -> List<Mark> {
   var marks = List<Mark>(), start = 0
   for digits in line.shape.split(' ') {
