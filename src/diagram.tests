@@ -1,0 +1,43 @@
+import ./document
+
+// Lists the fields of a drawing under a ruler of eight bits, or says why it's refused.
+fn fields(lines: [Str]) -> Text {
+  drawings = document.drawings(" 0 1 2 3 4 5 6 7\n" + lines.join("\n"))
+  layout = read(drawings[0]) catch e { return "line {e.line}: {e.message}" }
+  layout.fields.map(field => "{field.name}: {field.width}").join(", ")
+}
+
+const ruled = "+-+-+-+-+-+-+-+-+"
+
+test "rows follow one another, and the last may be short" {
+  expect fields([
+    ruled,
+    "|  A  |    B    |",
+    "+=====+=+=======|",
+    "|   C   |",
+    "+-------+",
+    "Figure 1",
+  ]) == "A: 3, B: 5, C: 4"
+}
+
+test "bits that belong to no field are refused" {
+  expect fields([ruled, "|   A   |   B   |", ruled, "|   C   |", ruled, "|   D   |", "+-+-+-+-+"])
+    == "line 5: the row stops after 4 of its 8 bits, so the rest belong to no field"
+  expect fields([ruled, "|   A   |", ruled])
+    == "line 2: the border has to end where the boxes do, after 4 bits"
+}
+
+test "a damaged drawing is refused, and not cut short" {
+  row = "|   A   |   B   |"
+  expect fields([ruled]) == "line 2: the diagram has no rows"
+  expect fields([ruled, row, ruled, row]) == "line 5: the last row has no border below it"
+  expect fields([ruled, row, ruled, ruled])
+    == "line 5: there's no row between this border and the one above"
+  expect fields([ruled, row, ruled, "      ...", ruled, row, ruled])
+    == "line 5: the row has to start with a wall under the ruler's first bit"
+  expect fields([ruled, row, " " + ruled])
+    == "line 4: the border has to start under the ruler's first bit"
+  expect fields([ruled, row, "+-+-+ +-+-+-+-+-+"]) == "line 4: the border is broken in column 6"
+  expect fields([ruled, row, "+------+--------+"])
+    == "line 4: the `+` in column 8 is in the middle of a bit"
+}
