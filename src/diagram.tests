@@ -41,3 +41,13 @@ test "a damaged drawing is refused, and not cut short" {
   expect fields([ruled, row, "+------+--------+"])
     == "line 4: the `+` in column 8 is in the middle of a bit"
 }
+
+test "a width in a label has to be the width that's drawn" {
+  expect fields([ruled, "|A (3)| B 5 bits|", ruled]) == "A: 3, B: 5"
+  expect fields([ruled, "|A (4)| B 5 bits|", ruled])
+    == "line 3: `A` is labeled as 4 bits wide, but drawn as 3"
+  expect fields([ruled, "|  A  |B 1 byte |", ruled])
+    == "line 3: `B` is labeled as 8 bits wide, but drawn as 5"
+  expect fields([ruled, "|8-bit A        |", "|      (7)      |", ruled])
+    == "line 3: `A` is labeled as 7 bits wide, but drawn as 8"
+}

@@ -1,0 +1,38 @@
+// Splits a label into numbers, words and single symbols.
+
+// A token takes the bytes `start..end` of its label.
+pub data Token { text: Text, start: Size, end: Size }
+
+const digits = ascii_set("0123456789")
+
+// A byte that isn't ASCII counts as a letter, so a character is never split.
+fn is_word_byte(byte: u8) -> Bool {
+  byte.is_letter() or byte.is_digit() or byte == '_' or byte >= 128
+}
+
+pub fn tokens_of(text: Str) -> List<Token> {
+  var tokens = List<Token>(), start = 0
+  while start < text.size {
+    var end = start + 1
+    if text[start].is_digit() {
+      end = text.bytes.skip(start, digits)
+    } else if is_word_byte(text[start]) {
+      while end < text.size and is_word_byte(text[end]) { end += 1 }
+    }
+
+    if text[start] != ' ' { tokens.push(Token { text: text[start..end], start, end }) }
+    start = end
+  }
+
+  tokens
+}
+
+pub fn Token.is_number(self) -> Bool { @text[0].is_digit() }
+
+// Whether it's one of these words, in any case.
+pub fn Token.is_among(self, words: [Str]) -> Bool {
+  words.any(word => @text.equals_no_case_ascii(word))
+}
+
+expect tokens_of("IPv4 größe(16bits)").map(token => token.text)
+  == ["IPv4", "größe", "(", "16", "bits", ")"]
