@@ -3,6 +3,7 @@ import big { Integer }
 import ./drawing { Drawing, Span }
 import ./label { BadLabel, Label }
 import ./layout { Field, Layout }
+import ./names { made_distinct }
 import ./refusal { Refusal }
 
 pub fn read(drawing: Drawing) -> Layout {
@@ -11,6 +12,7 @@ pub fn read(drawing: Drawing) -> Layout {
     fields.push(field_of(span) catch e { fail Refusal { line: span.line, message: e.message } })
   }
 
+  for at, name in made_distinct(fields.map(field => field.name)) { fields[at].name = name }
   Layout { fields }
 }
 

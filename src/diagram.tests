@@ -51,3 +51,5 @@ test "a width in a label has to be the width that's drawn" {
   expect fields([ruled, "|8-bit A        |", "|      (7)      |", ruled])
     == "line 3: `A` is labeled as 7 bits wide, but drawn as 8"
 }
+
+expect fields([ruled, "|R|R|   |   R   |", ruled]) == "R: 1, R 2: 1, Unnamed: 2, R 3: 4"
