@@ -17,7 +17,7 @@ pub fn read(drawing: Drawing) -> Layout {
 }
 
 fn field_of(span: Span) -> Field {
-  label = Label.read(span.label)
+  label = Label.read_all(span.labels)
   Field { name: label.name, width: width_of(label, span) }
 }
 

@@ -53,3 +53,60 @@ test "a width in a label has to be the width that's drawn" {
 }
 
 expect fields([ruled, "|R|R|   |   R   |", ruled]) == "R: 1, R 2: 1, Unnamed: 2, R 3: 4"
+
+test "an open border joins the boxes above and below it" {
+  expect fields([
+    ruled,
+    "| A |           |",
+    "+-+-+           +",
+    "|   Link-Layer  |",
+    "+    Address    +",
+    "|   (26 bits)   |",
+    "|       +-+-+-+-+",
+    "|       |   B   |",
+    ruled,
+  ]) == "A: 2, Link-Layer Address: 26, B: 4"
+}
+
+test "a name that's repeated in an open box is read once" {
+  expect fields([ruled, "|    Key (16)   |", "+               +", "|      Key      |", ruled])
+    == "Key: 16"
+}
+
+test "a label can say that its box continues the one before" {
+  start = "|   A   | B (12)|"
+  expect fields([ruled, start, ruled, "|   B (cont.)   |", ruled]) == "A: 4, B: 12"
+  expect fields([ruled, start, ruled, "|  (continued)  |", ruled]) == "A: 4, B: 12"
+  expect fields([ruled, start, ruled, "| (cont)|   C   |", ruled])
+    == "line 3: `B` is labeled as 12 bits wide, but drawn as 8"
+  expect fields([ruled, start, ruled, "|   A (cont.)   |", ruled])
+    == "line 3: `B` is continued under another name, `A`"
+  expect fields([ruled, "|   A (cont.)   |", ruled])
+    == "line 3: `A (cont.)` has no field to continue"
+}
+
+test "a field can run off one row and onto the next" {
+  start = "|   A   |   B"
+  expect fields([ruled, start, ruled, "       B", ruled, "    |     C     |", ruled])
+    == "A: 4, B: 14, C: 6"
+  expect fields([ruled, start, ruled, "|       C       |", ruled])
+    == "line 3: the row has no wall at its right end, but doesn't go on in the next row"
+  expect fields([ruled, start, ruled])
+    == "line 3: the row has no wall at its right end, but doesn't go on in the next row"
+  expect fields([ruled, "    A   |   B   |", ruled])
+    == "line 3: the row has to start with a wall under the ruler's first bit"
+}
+
+test "a border that's only partly open is refused" {
+  row = "|       A       |"
+  expect fields([ruled, row, "+ - - - - - - - +", row, ruled])
+    == "line 4: the border is broken in column 2"
+  expect fields([ruled, row, "+-+-+-+-+       +", row, ruled])
+    == "line 4: the border is broken in column 10"
+}
+
+test "an opening can't join bits that aren't next to each other" {
+  row = "|   A   |   B   |"
+  expect fields([ruled, row, "+-+-+-+-+       +", row, ruled])
+    == "line 4: the border is broken in column 10"
+}

@@ -1,40 +1,101 @@
 // Works out which parts of a drawing are one field, and how many bits each has.
 import ./border { is_border }
+import ./label { is_continued }
 import ./line { Line }
 import ./refusal { Refusal }
-import ./row { Row }
+import ./row { Box, Row }
 import ./ruler { Ruler }
 
 // One diagram's lines. The body starts with the top border.
 pub data Drawing { ruler: Line, body: List<Line> } where body.size > 0
 
-// A field as it's drawn, before its label is read.
-pub data Span { line: Int, bits: Int, label: Text }
+// A field as it's drawn, before its labels are read. If it takes several rows, it may have a label
+// on each.
+pub data Span { line: Int, bits: Int, labels: List<Text> } where labels.size > 0
 
 // A row, and the border below it.
 data Band { row: Row, floor: Line }
+
+// How a box is related to the one before it.
+type Link =
+  | separate
+  | through_border(Text)  // The border between them is open, and has this text in it.
+  | through_walls         // Neither has a wall where one row ends and the next starts.
 
 pub fn Drawing.spans(self) -> List<Span> {
   top = @body[0]
   ruler = Ruler.read(@ruler, origin: top.indent())
   bands = bands_of(ruler, @body)
-  border.check(ruler, top, bands[0].row.last().to)
+  border.check_outer(ruler, top, bands[0].row)
+  check_walls_meet(none, bands[0].row)
 
   var spans = List<Span>()
   for at, band in bands {
-    if bands.get(at + 1) is some(next) {
-      check_full(ruler, band.row)
-      border.check(ruler, band.floor, max(band.row.last().to, next.row.last().to))
-    } else {
-      border.check(ruler, band.floor, band.row.last().to)
-    }
-
-    for box in band.row.boxes {
-      spans.push(Span { line: band.row.line, bits: box.to - box.from, label: box.text })
+    link = if at == 0 { Link.separate } else { link_between(ruler, bands[at - 1], band.row) }
+    for position, box in band.row.boxes {
+      add_box(edit spans, box, if position == 0 { link } else { :separate }, band.row.line)
     }
   }
 
+  bottom = bands[bands.size - 1]
+  check_walls_meet(bottom.row, none)
+  border.check_outer(ruler, bottom.floor, bottom.row)
   spans
+}
+
+fn link_between(ruler: Ruler, above: Band, below: Row) -> Link {
+  check_full(ruler, above.row)
+  check_walls_meet(above.row, below)
+  if border.read_between(ruler, above.floor, above.row, below) is some(text) {
+    return :through_border(text)
+  }
+
+  if below.is_open_left { :through_walls } else { :separate }
+}
+
+// A wall may only be left out where a field runs off one row and onto the next.
+fn check_walls_meet(above: read Row?, below: read Row?) {
+  runs_off = above is some(row) and row.is_open_right
+  runs_on = below is some(row) and row.is_open_left
+  if above is some(row) and runs_off and not runs_on {
+    fail row.refusal("the row has no wall at its right end, but doesn't go on in the next row")
+  }
+
+  if below is some(row) and runs_on and not runs_off {
+    fail row.refusal("the row has to start with a wall under the ruler's first bit")
+  }
+}
+
+fn add_box(edit spans: List<Span>, box: Box, link: Link, line: Int) {
+  bits = box.to - box.from
+  if link is :separate and not is_continued(box.text) {
+    spans.push(Span { line, bits, labels: [box.text] })
+    return
+  }
+
+  if spans.is_empty() {
+    fail Refusal { line, message: "`{box.text}` has no field to continue" }
+  }
+
+  edit span = spans[spans.size - 1]
+  span.bits += bits
+  if link is :through_border(text) {
+    span.add_text(text)
+    span.add_text(box.text)
+  } else {
+    span.labels.push(box.text)
+  }
+}
+
+// The text in a box of several rows is one label, unless it starts again with the field's name.
+fn Span.add_text(edit self, text: Str) {
+  if text.is_empty() { return }
+  edit last = @labels[@labels.size - 1]
+  if is_continued(text) or text.cut('(').0.trim() == last.cut('(').0.trim() {
+    @labels.push(text)
+  } else {
+    last.add(" {text}")
+  }
 }
 
 fn bands_of(ruler: Ruler, body: [Line]) -> List<Band> {
@@ -60,7 +121,8 @@ fn bands_of(ruler: Ruler, body: [Line]) -> List<Band> {
 fn check_full(ruler: Ruler, row: Row) {
   end = row.last().to
   if end < ruler.bits {
-    message = "the row stops after {end} of its {ruler.bits} bits, so the rest belong to no field"
-    fail Refusal { line: row.line, message }
+    fail row.refusal(
+      "the row stops after {end} of its {ruler.bits} bits, so the rest belong to no field"
+    )
   }
 }

@@ -1,6 +1,7 @@
 // What the text in a box says: the field's name, and anything about its width.
 import big { Integer }
 import system
+import ./names { key_of }
 import ./tokens { Token, tokens_of }
 
 pub data Label {
@@ -13,8 +14,43 @@ pub data BadLabel { message: Text }
 // Punctuation that only separates a name from its width, as in "Length: 8 bits".
 const separators = ascii_set(" ,:;=-")
 
-pub fn Label.read(text: Str) -> Label {
-  (outside, notes) = split_notes(text)
+// Reads the labels of one field. Those on its later rows may repeat its name, or leave it out.
+pub fn Label.read_all(texts: [Text]) -> Label {
+  var whole = Label {}
+  for text in texts {
+    part = Label.read(text)
+    if whole.name.is_empty() { whole.name = part.name }
+    if not part.name.is_empty() and key_of(part.name) != key_of(whole.name) {
+      fail BadLabel { message: "`{whole.name}` is continued under another name, `{part.name}`" }
+    }
+
+    whole.widths.extend(part.widths)
+  }
+
+  whole
+}
+
+// Whether a box's text says that it's more of the field before it.
+pub fn is_continued(text: Str) -> Bool { without_continued(text) is not none }
+
+// Removes a mark such as "(cont.)" or ", continued", if there is one. Outside parentheses it has to
+// be in lower case, so that "Is Continued" can be a field's name.
+fn without_continued(text: Str) -> Text? {
+  tokens = tokens_of(text)
+  for at, token in tokens {
+    if not token.is_among(["cont", "contd", "continued"]) { continue }
+    rest = text[token.end..].trim_prefix("'d").trim_prefix(".").trim_start()
+    is_last = rest.is_empty() or rest[0] is '(' | ')' | ','
+    if is_last and (token.text[0] == 'c' or (at > 0 and tokens[at - 1].text == "(")) {
+      return text[..token.start] + rest
+    }
+  }
+
+  none
+}
+
+fn Label.read(text: Str) -> Label {
+  (outside, notes) = split_notes(without_continued(text) else text)
   var label = Label {}
   name = label.take_widths(outside)
   label.name = tidy(name)

@@ -35,3 +35,10 @@ expect described("(reserved)") == "reserved []"
 expect described("Port (99999999999999999999)") == "Port [99999999999999999999]"
 expect described("Size (16/64)") == "`16/64` isn't one exact width"
 expect described("Size (16") == "the label `Size (16` has a bracket that isn't closed"
+
+test "the ways to say that a field is continued" {
+  text = each("Key (cont)", "Key (Cont.)", "Key (cont'd)", "Key, continued", "Key cont.")
+  expect is_continued(text) and described(text) == "Key []"
+}
+
+expect not is_continued("Is Continued") and not is_continued("CONT")

@@ -1,6 +1,7 @@
 // A row of boxes, which is the lines of text between two borders.
 import unicode
 import ./line { Line }
+import ./refusal { Refusal }
 import ./ruler { Ruler }
 
 // A box reaches from one of the ruler's edges to a later one.
@@ -9,38 +10,43 @@ pub data Box { from: Int, to: Int, text: Text }
 pub data Row {
   line: Int,  // The number of its first line.
   boxes: List<Box>,
+  is_open_left: Bool,   // Its first box has no left wall.
+  is_open_right: Bool,  // Its last box has no right wall, and reaches the ruler's end.
 } where boxes.size > 0
 
 pub fn Row.read(ruler: Ruler, lines: [Line]) -> Row {
   require lines.size > 0
 
-  walls = walls_of(ruler, lines[0])
+  var edges = walls_of(ruler, lines[0])
   for line in lines[1..] {
-    if walls_of(ruler, line) != walls {
+    if walls_of(ruler, line) != edges {
       fail line.refusal("the walls aren't where they are on the line above")
     }
   }
 
-  boxes = List.filled_by(walls.size - 1, at => read_box(ruler, lines, walls[at], walls[at + 1]))
-  Row { line: lines[0].number, boxes }
+  is_open_left = edges.first() != 0
+  is_open_right = lines.any(line => not line.shape.ends_with("|"))
+  if is_open_left { edges.insert(0, 0) }
+  if is_open_right { edges.push(ruler.bits) }
+  if edges.size < 2 { fail lines[0].refusal("the row has no boxes") }
+
+  boxes = List.filled_by(edges.size - 1, at => read_box(ruler, lines, edges[at], edges[at + 1]))
+  Row { line: lines[0].number, boxes, is_open_left, is_open_right }
 }
 
 pub fn Row.first(self) -> read Box { @boxes[0] }
 pub fn Row.last(self) -> read Box { @boxes[@boxes.size - 1] }
+pub fn Row.refusal(self, message: Str) -> Refusal { Refusal { line: @line, message } }
 
-// Returns the edges that have a wall, starting with 0.
+// Returns the edges that have a wall.
 fn walls_of(ruler: Ruler, line: Line) -> List<Int> {
   var walls = List<Int>()
   for column, byte in line.shape.bytes {
-    if byte == '|' { walls.push(ruler.measure(line, column)) }
-  }
-
-  if line.indent() != ruler.origin or walls.first() != 0 {
-    fail line.refusal("the row has to start with a wall under the ruler's first bit")
-  }
-
-  if walls.size < 2 or not line.shape.ends_with("|") {
-    fail line.refusal("the row has no wall at its right end")
+    if byte == '|' {
+      walls.push(ruler.measure(line, column))
+    } else if byte != ' ' and not (ruler.origin < column < ruler.column_of(ruler.bits)) {
+      fail line.refusal("the text in column {column + 1} is outside the boxes")
+    }
   }
 
   walls

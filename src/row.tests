@@ -31,10 +31,15 @@ test "a wall is never rounded to the nearest bit" {
   expect measured(["|  A    |   B     |"]) == "line 1: the `|` in column 19 is outside the ruler"
 }
 
-test "a row needs all of its walls on every line" {
+test "a row has the same walls on every line, and nothing beside them" {
   expect measured(["|  A    |   B   |", "|               |"])
     == "line 2: the walls aren't where they are on the line above"
-  expect measured(["        |   B   |"])
-    == "line 1: the row has to start with a wall under the ruler's first bit"
-  expect measured(["|  A    |   B"]) == "line 1: the row has no wall at its right end"
+  expect measured(["|  A    |   B   | note"])
+    == "line 1: the text in column 19 is outside the boxes"
+  expect measured(["|"]) == "line 1: the row has no boxes"
+}
+
+test "a box with no wall reaches the ruler's end" {
+  expect measured(["   A    |   B   |"]) == "0..4 A, 4..8 B"
+  expect measured(["|  A    |", "|       |   B"]) == "0..4 A, 4..8 B"
 }
