@@ -1,6 +1,5 @@
 // What the text in a box says: the field's name, and anything about its width.
 import big { Integer }
-import system
 import ./names { key_of }
 import ./tokens { Token, tokens_of }
 
@@ -99,10 +98,10 @@ fn closing_bracket(text: Str, open: Size) -> Size {
 fn Label.read_note(edit self, note: Str) {
   tokens = tokens_of(note)
   match tokens {
-    [count] if count.is_number() => @widths.push(number(count))
-    [count, unit] if count.is_number() and unit.text == "b" => @widths.push(number(count))
+    [count] if count.is_number() => @widths.push(count.number())
+    [count, unit] if count.is_number() and unit.text == "b" => @widths.push(count.number())
     [count, unit] if count.is_number() and unit.text == "B" =>
-      @widths.push(number(count).mul_int(8))
+      @widths.push(count.number().mul_int(8))
     [count, ..] if count.is_number() and tokens.all(is_in_list_of_numbers) => {
       fail BadLabel { message: "`{note}` isn't one exact width" }
     }
@@ -137,7 +136,7 @@ fn width_at(tokens: [Token]) -> (Integer, Int)? {
   if not (try tokens.first()).is_number() { return none }
   unit_at = if (try tokens.get(1)).text == "-" { 2 } else { 1 }
   bits = try unit_bits(try tokens.get(unit_at))
-  (number(tokens[0]).mul_int(bits), unit_at + 1)
+  (tokens[0].number().mul_int(bits), unit_at + 1)
 }
 
 fn unit_bits(token: Token) -> Int? {
@@ -147,7 +146,3 @@ fn unit_bits(token: Token) -> Int? {
 
 // In "32-bit words", the number is the size of a word and not of the field.
 fn is_word_unit(token: Token) -> Bool { token.is_among(["words", "units", "blocks"]) }
-
-fn number(token: Token) -> Integer {
-  Integer.parse_decimal(token.text, system.no_limit) else panic("a number token is all digits")
-}

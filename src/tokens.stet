@@ -1,4 +1,6 @@
 // Splits a label into numbers, words and single symbols.
+import big { Integer }
+import system
 
 // A token takes the bytes `start..end` of its label.
 pub data Token { text: Text, start: Size, end: Size }
@@ -28,6 +30,12 @@ pub fn tokens_of(text: Str) -> List<Token> {
 }
 
 pub fn Token.is_number(self) -> Bool { @text[0].is_digit() }
+
+pub fn Token.number(self) -> Integer {
+  require @is_number()
+
+  Integer.parse_decimal(@text, system.no_limit) else panic("a number token is all digits")
+}
 
 // Whether it's one of these words, in any case.
 pub fn Token.is_among(self, words: [Str]) -> Bool {

@@ -1,0 +1,109 @@
+// Reads a length such as `(IHL - 5) * 4`, which may name earlier fields.
+import big { Integer }
+import ./formula { Formula }
+import ./names { key_of }
+import ./tokens { Token }
+
+// The positions of the fields so far. If a name is repeated, it means the latest.
+pub type EarlierFields { positions: Map<Text, Size> }
+
+pub fn EarlierFields.new() -> EarlierFields { EarlierFields { positions: Map() } }
+
+pub fn EarlierFields.add(edit self, name: Str, position: Size) {
+  @positions[spelling(name)] = position
+}
+
+// Hyphens count here, or `Length-2` could mean a field called "Length 2".
+fn spelling(name: Str) -> Text { name.split('-').map(part => key_of(part)).join("-") }
+
+// The reason finishes a sentence that starts with the length.
+pub data BadLength { reason: Text }
+
+pub fn read_formula(tokens: [Token], earlier: EarlierFields) -> Formula {
+  var parser = Parser { tokens, earlier }
+  formula = parser.sum() catch TooDeep(_) { fail BadLength { reason: "is nested too deeply" } }
+  if tokens.get(parser.at) is some(extra) { fail unexpected(extra) }
+  formula
+}
+
+type Parser { tokens: [Token], earlier: read EarlierFields, at: Size = 0 }
+
+fn Parser.sum(edit self) -> Formula {
+  max_depth 1000  // The stack has room for this many parentheses.
+
+  var total = @product()
+  loop {
+    if @accept(["+"]) {
+      total.add(@product())
+    } else if @accept(["-"]) {
+      total.add(@product().times(Integer.from_int(-1)))
+    } else {
+      return total
+    }
+  }
+}
+
+fn Parser.product(edit self) -> Formula {
+  var product = @operand()
+  while @accept(["*", "x", "×"]) {
+    next = @operand()
+    if next.is_constant() {
+      product = product.times(next.constant)
+    } else if product.is_constant() {
+      product = next.times(product.constant)
+    } else {
+      fail BadLength { reason: "multiplies one field by another" }
+    }
+  }
+
+  product
+}
+
+fn Parser.operand(edit self) -> Formula {
+  if @accept(["("]) {
+    inner = @sum()
+    if not @accept([")"]) { fail unexpected(@next()) }
+    return inner
+  }
+
+  token = @next()
+  if @longest_name() is some((field, size)) and (size > 1 or not token.is_number()) {
+    @at += size
+    return Formula.of_field(field)
+  }
+
+  if not token.is_number() {
+    fail BadLength { reason: "has `{token.text}`, which isn't an earlier field" }
+  }
+
+  @at += 1
+  Formula.of_number(token.number())
+}
+
+// Finds the field whose name takes the most of the next tokens, and how many it takes.
+fn Parser.longest_name(self) -> (Size, Size)? {
+  var name = "", found: (Size, Size)? = none
+  for at in @at..@tokens.size {
+    token = @tokens[at]
+    is_minus = token.text == "-" and at > 0 and @tokens[at - 1].end < token.start
+    if is_minus or token.is_among(["+", "*", "(", ")"]) { break }
+    name.add(spelling(token.text))
+    if @earlier.positions.get(name) is some(field) { found = (field, at + 1 - @at) }
+  }
+
+  found
+}
+
+fn Parser.next(self) -> Token {
+  @tokens.get(@at) else fail BadLength { reason: "isn't finished" }
+}
+
+fn Parser.accept(edit self, words: [Str]) -> Bool {
+  is_next = @tokens.get(@at) is some(token) and token.is_among(words)
+  if is_next { @at += 1 }
+  is_next
+}
+
+fn unexpected(token: Token) -> BadLength {
+  BadLength { reason: "has `{token.text}` where +, - or * should be" }
+}

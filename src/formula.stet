@@ -1,0 +1,63 @@
+// A number of bits that may depend on fields' values, such as `32*IHL - 160`. Its arithmetic is
+// exact, however large a field is.
+import big { Integer }
+
+// The value of the field at this position, times a factor.
+pub data Term { field: Size, factor: Integer }
+
+// The sum of the terms and the constant. No field has two terms, and no factor is 0.
+pub type Formula { pub readonly terms: List<Term>, pub readonly constant: Integer }
+
+pub fn Formula.of_number(take constant: Integer) -> Formula { Formula { terms: [], constant } }
+
+pub fn Formula.of_field(field: Size) -> Formula {
+  Formula { terms: [Term { field, factor: Integer.from_int(1) }], constant: Integer.from_int(0) }
+}
+
+pub fn Formula.is_constant(self) -> Bool { @terms.is_empty() }
+
+pub fn Formula.add(edit self, other: Formula) {
+  @constant = @constant.add(other.constant)
+  for term in other.terms {
+    if @terms.find_where(own => own.field == term.field) is some(at) {
+      @terms[at].factor = @terms[at].factor.add(term.factor)
+      if @terms[at].factor.is_zero() { _ = @terms.remove(at) }
+    } else {
+      @terms.push(term)
+    }
+  }
+}
+
+pub fn Formula.times(self, factor: Integer) -> Formula {
+  terms = @terms.map(term => Term { ..term, factor: term.factor.mul(factor) })
+  Formula {
+    terms: terms.filter(term => not term.factor.is_zero()),
+    constant: @constant.mul(factor),
+  }
+}
+
+// Writes it out, given the names of all the fields.
+pub fn Formula.written(self, names: [Text]) -> Text {
+  var text = ""
+  for term in @terms {
+    size = term.factor.abs()
+    name = names[term.field]
+    add_signed(edit text, term.factor, if size.to_int() == 1 { name } else { "{size}*{name}" })
+  }
+
+  if text.is_empty() or not @constant.is_zero() {
+    add_signed(edit text, @constant, "{@constant.abs()}")
+  }
+
+  text
+}
+
+fn add_signed(edit text: Text, sign: Integer, part: Str) {
+  if not text.is_empty() {
+    text.add(if sign.negative { " - " } else { " + " })
+  } else if sign.negative {
+    text.add("-")
+  }
+
+  text.add(part)
+}
