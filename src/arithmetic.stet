@@ -73,7 +73,7 @@ fn Parser.operand(edit self) -> Formula {
   }
 
   if not token.is_number() {
-    fail BadLength { reason: "has `{token.text}`, which isn't an earlier field" }
+    fail BadLength { reason: "needs an earlier field called `{token.text}`" }
   }
 
   @at += 1

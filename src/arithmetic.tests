@@ -20,7 +20,7 @@ test "a hyphen is a minus unless it's in a name" {
   expect simplified("Total 2") == "Total 2"
 }
 
-expect simplified("Lenght") == "has `Lenght`, which isn't an earlier field"
+expect simplified("Lenght") == "needs an earlier field called `Lenght`"
 expect simplified("IHL * Total") == "multiplies one field by another"
 expect simplified("IHL / 2") == "has `/` where +, - or * should be"
 expect simplified("(IHL") == "isn't finished"

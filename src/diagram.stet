@@ -1,37 +1,78 @@
 // Turns a drawing into a layout, by reading each label and holding it to what's drawn.
 import big { Integer }
+import ./arithmetic { EarlierFields }
 import ./drawing { Drawing, Span }
 import ./label { BadLabel, Label }
-import ./layout { Field, Layout }
+import ./layout { Field, Layout, Width }
 import ./names { made_distinct }
 import ./refusal { Refusal }
 
 pub fn read(drawing: Drawing) -> Layout {
-  var fields = List<Field>()
-  for span in drawing.spans() {
-    fields.push(field_of(span) catch e { fail Refusal { line: span.line, message: e.message } })
+  spans = drawing.spans()
+  var fields = List<Field>(), earlier = EarlierFields()
+  for at, span in spans {
+    field = field_of(span, earlier, fields, is_last: at == spans.size - 1) catch e {
+      fail Refusal { line: span.line, message: e.message }
+    }
+
+    earlier.add(field.name, fields.size)
+    fields.push(field)
   }
 
   for at, name in made_distinct(fields.map(field => field.name)) { fields[at].name = name }
   Layout { fields }
 }
 
-fn field_of(span: Span) -> Field {
-  label = Label.read_all(span.labels)
-  Field { name: label.name, width: width_of(label, span) }
-}
+fn field_of(span: Span, earlier: EarlierFields, before: [Field], is_last: Bool) -> Field {
+  label = Label.read_all(span.labels, earlier)
+  width = width_of(label, span)
+  if width is :rest and not is_last {
+    fail label.fault("varies in length and isn't last, so it needs a note such as `(Length bytes)`")
+  }
 
-fn width_of(label: Label, span: Span) -> Int {
-  // Every width that's written is the width that's drawn, or the field is refused.
-  claim succeeds == every written in label.widths { written.value() == span.bits }
-  claim if succeeds { result == span.bits }
+  if label.is_conditional and width is not :rest {
+    fail label.fault("is only there in some messages, and the drawing can't say which")
+  }
 
-  for written in label.widths {
-    if written.compare(Integer.from_int(span.bits)) != 0 {
-      message = "`{label.name}` is labeled as {written} bits wide, but drawn as {span.bits}"
-      fail BadLabel { message }
+  if width is :computed(formula) {
+    for term in formula.terms {
+      source = before[term.field]
+      if source.width is not :fixed(_) {
+        fail label.fault("takes its length from `{source.name}`, which has no fixed width")
+      }
     }
   }
 
-  span.bits
+  Field { name: label.name, width }
+}
+
+fn width_of(label: Label, span: Span) -> Width {
+  // A field is only accepted if every width that's written is the width that's drawn.
+  claim if succeeds {
+    every written in label.widths { written.value() == span.bits and result == :fixed(span.bits) }
+  }
+
+  for written in label.widths {
+    if written.compare(Integer.from_int(span.bits)) != 0 {
+      fail label.fault("is labeled as {written} bits wide, but drawn as {span.bits}")
+    }
+  }
+
+  if not label.widths.is_empty() {
+    if label.is_variable or not label.formulas.is_empty() {
+      fail label.fault("is labeled with a fixed width and a variable one")
+    }
+
+    return :fixed(span.bits)
+  }
+
+  if label.formulas.first() is some(formula) {
+    if label.formulas.any(other => other != formula) {
+      fail label.fault("has two different lengths")
+    }
+
+    return :computed(formula)
+  }
+
+  if label.is_variable { :rest } else { :fixed(span.bits) }
 }

@@ -4,7 +4,7 @@ import ./document
 fn fields(lines: [Str]) -> Text {
   drawings = document.drawings(" 0 1 2 3 4 5 6 7\n" + lines.join("\n"))
   layout = read(drawings[0]) catch e { return "line {e.line}: {e.message}" }
-  layout.fields.map(field => "{field.name}: {field.width}").join(", ")
+  layout.fields.map(field => "{field.name}: {field.width.written(layout.names())}").join(", ")
 }
 
 const ruled = "+-+-+-+-+-+-+-+-+"
@@ -109,4 +109,33 @@ test "an opening can't join bits that aren't next to each other" {
   row = "|   A   |   B   |"
   expect fields([ruled, row, "+-+-+-+-+       +", row, ruled])
     == "line 4: the border is broken in column 10"
+}
+
+test "a length comes from the latest field of that name" {
+  length = "|      Len      |"
+  value = "| V (Len bytes) |"
+  expect fields([ruled, length, ruled, value, ruled, length, ruled, value, ruled])
+    == "Len: 8, V: 8*Len, Len 2: 8, V 2: 8*Len 2"
+}
+
+test "a length has to come from an earlier field of fixed width" {
+  expect fields([ruled, "| V (N bytes)   |", ruled, "|       N       |", ruled])
+    == "line 3: `V` has the length `N bytes`, which needs an earlier field called `N`"
+  expect fields([ruled, "|N| V (N bits)  |", ruled, "|  W (V bits)   |", ruled])
+    == "line 5: `W` takes its length from `V`, which has no fixed width"
+}
+
+test "a variable field with no length takes the rest, so it has to be last" {
+  expect fields([ruled, "| A | Data ...  |", ruled]) == "A: 2, Data: rest"
+  expect fields([ruled, "| Data ...  | A |", ruled])
+    == "line 3: `Data` varies in length and isn't last, so it needs a note such as `(Length bytes)`"
+}
+
+test "a label that doesn't give one width is refused" {
+  expect fields([ruled, "|N|V (N bits)(7)|", ruled])
+    == "line 3: `V` is labeled with a fixed width and a variable one"
+  expect fields([ruled, "|N| V (N bits)  |", "| |  (N bytes)  |", ruled])
+    == "line 3: `V` has two different lengths"
+  expect fields([ruled, "|N| V (if N = 1)|", ruled])
+    == "line 3: `V` is only there in some messages, and the drawing can't say which"
 }

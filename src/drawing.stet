@@ -11,7 +11,7 @@ pub data Drawing { ruler: Line, body: List<Line> } where body.size > 0
 
 // A field as it's drawn, before its labels are read. If it takes several rows, it may have a label
 // on each.
-pub data Span { line: Int, bits: Int, labels: List<Text> } where labels.size > 0
+pub data Span { line: Int, bits: Size, labels: List<Text> } where labels.size > 0
 
 // A row, and the border below it.
 data Band { row: Row, floor: Line }

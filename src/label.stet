@@ -1,29 +1,48 @@
 // What the text in a box says: the field's name, and anything about its width.
 import big { Integer }
+import ./arithmetic { EarlierFields, read_formula }
+import ./formula { Formula }
 import ./names { key_of }
 import ./tokens { Token, tokens_of }
 
 pub data Label {
   name: Text = "",
-  widths: List<Integer> = [],  // Every width that's written, in bits.
+  widths: List<Integer> = [],    // Every fixed width that's written, in bits.
+  formulas: List<Formula> = [],  // Every width that depends on earlier fields.
+  is_variable: Bool = false,     // It says "(variable)", or has "..." in it.
+  is_conditional: Bool = false,  // It says "(optional)" or "(if ...)".
 }
 
 pub data BadLabel { message: Text }
+
+pub fn Label.fault(self, complaint: Str) -> BadLabel {
+  subject = if @name.is_empty() { "a box with no name" } else { "`{@name}`" }
+  BadLabel { message: "{subject} {complaint}" }
+}
+
+// Words that may come with a width and don't change it, as in "(high 32 bits)".
+const qualifiers: List<Str> = [
+  "high", "low", "order", "upper", "lower", "most", "least", "significant", "first", "last",
+  "signed", "unsigned", "-",
+]
 
 // Punctuation that only separates a name from its width, as in "Length: 8 bits".
 const separators = ascii_set(" ,:;=-")
 
 // Reads the labels of one field. Those on its later rows may repeat its name, or leave it out.
-pub fn Label.read_all(texts: [Text]) -> Label {
+pub fn Label.read_all(texts: [Text], earlier: EarlierFields) -> Label {
   var whole = Label {}
   for text in texts {
-    part = Label.read(text)
+    part = Label.read(text, earlier)
     if whole.name.is_empty() { whole.name = part.name }
     if not part.name.is_empty() and key_of(part.name) != key_of(whole.name) {
-      fail BadLabel { message: "`{whole.name}` is continued under another name, `{part.name}`" }
+      fail whole.fault("is continued under another name, `{part.name}`")
     }
 
     whole.widths.extend(part.widths)
+    whole.formulas.extend(part.formulas)
+    if part.is_variable { whole.is_variable = true }
+    if part.is_conditional { whole.is_conditional = true }
   }
 
   whole
@@ -48,16 +67,24 @@ fn without_continued(text: Str) -> Text? {
   none
 }
 
-fn Label.read(text: Str) -> Label {
+fn Label.read(text: Str, earlier: EarlierFields) -> Label {
   (outside, notes) = split_notes(without_continued(text) else text)
-  var label = Label {}
-  name = label.take_widths(outside)
+  var label = Label { is_variable: has_ellipsis(outside) }
+  name = label.take_widths(without_ellipses(outside))
   label.name = tidy(name)
   for note in notes {
-    for clause in note.split(',') { label.read_note(clause.trim()) }
+    for clause in note.split(',') { label.read_note(clause.trim(), earlier) }
   }
 
   label
+}
+
+pub fn has_ellipsis(text: Str) -> Bool {
+  text.contains("..") or text.contains(". .") or text.contains("…")
+}
+
+fn without_ellipses(text: Str) -> Text {
+  if has_ellipsis(text) { text.replace(".", " ").replace("…", " ") } else { text }
 }
 
 fn tidy(name: Str) -> Text { name.trim_chars(separators).words().list().join(" ") }
@@ -95,25 +122,94 @@ fn closing_bracket(text: Str, open: Size) -> Size {
   fail BadLabel { message: "the label `{text}` has a bracket that isn't closed" }
 }
 
-fn Label.read_note(edit self, note: Str) {
+fn Label.read_note(edit self, note: Str, earlier: EarlierFields) {
   tokens = tokens_of(note)
   match tokens {
     [count] if count.is_number() => @widths.push(count.number())
     [count, unit] if count.is_number() and unit.text == "b" => @widths.push(count.number())
     [count, unit] if count.is_number() and unit.text == "B" =>
       @widths.push(count.number().mul_int(8))
-    [count, ..] if count.is_number() and tokens.all(is_in_list_of_numbers) => {
+    _ if is_choice_of_widths(tokens) => {
       fail BadLabel { message: "`{note}` isn't one exact width" }
     }
+    [word, ..] if word.is_among(["if", "only", "optional", "present"]) => @is_conditional = true
+    [word, ..] if word.is_among(["var", "variable"]) => @is_variable = true
+    [word, noun, ..] if word.is_among(["in"]) and noun.is_among(["units", "multiples"]) => {}
+    [word, noun] if not word.is_number() and noun.is_among(["bit"]) => {}  // As in "(marker bit)".
     else => {
-      remark = @take_widths(note)
+      if length_in(tokens) is some(length) { return @read_length(note, length, earlier) }
+      check_has_no_length(note, tokens, earlier)
+      if has_ellipsis(note) { @is_variable = true }
+      remark = @take_widths(without_ellipses(note))
       if @name.is_empty() { @name = tidy(remark) }
     }
   }
 }
 
-fn is_in_list_of_numbers(token: Token) -> Bool {
-  token.is_number() or token.is_among(["/", "-", ".", "+", "or", "to"])
+// A note such as "IHL - 5 32-bit words long", split around its unit.
+data Length { amount: [Token], unit_bits: Integer, is_in_words: Bool = false, after: [Token] }
+
+fn length_in(tokens: [Token]) -> Length? {
+  at = try tokens.find_last_where(token => unit_bits(token) is not none)
+  var length = Length {
+    amount: tokens[..at],
+    unit_bits: Integer.from_int(try unit_bits(tokens[at])),
+    after: tokens[at + 1..],
+  }
+
+  if tokens.get(at + 1) is some(next) and is_word_unit(next) {
+    start = try tokens[..at].find_last_where(token => token.text != "-")
+    if width_at(tokens[start..]) is some((bits, _)) {
+      length = Length {
+        amount: tokens[..start],
+        unit_bits: bits,
+        is_in_words: true,
+        after: tokens[at + 2..],
+      }
+    }
+  }
+
+  if is_remark(length) { none } else { length }
+}
+
+// Notes such as "(in bytes)", "(16-bit unsigned)" and "(high 32 bits)" have a unit, but nothing to
+// work out. A width in one is found as it would be in a name.
+fn is_remark(length: Length) -> Bool {
+  words = length.amount.filter(token => not token.is_among(qualifiers))
+  if length.after.any(token => token.is_among(["+", "*", "x", "×"])) { return false }
+  match words {
+    [] => true
+    [only] if only.is_number() => not length.is_in_words
+    else => words[words.size - 1].is_among(["in", "of"])
+  }
+}
+
+fn Label.read_length(edit self, note: Str, length: Length, earlier: EarlierFields) {
+  if not length.after.all(token => token.is_among(["long", "wide"])) {
+    fail @fault("has the length `{note}`, which has to end with its unit")
+  }
+
+  amount = read_formula(length.amount, earlier) catch e {
+    fail @fault("has the length `{note}`, which {e.reason}")
+  }
+
+  bits = amount.times(length.unit_bits)
+  if bits.is_constant() { @widths.push(bits.constant) } else { @formulas.push(bits) }
+}
+
+// "(Length)" or "(Length words)" is surely a length, but its unit would be a guess.
+fn check_has_no_length(note: Str, tokens: [Token], earlier: EarlierFields) {
+  amount = tokens.filter(token => not is_word_unit(token))
+  _ = read_formula(amount, earlier) catch _ { return }
+  fail BadLabel { message: "the length `{note}` has to say whether it's in bits or bytes" }
+}
+
+// Such as "16/64" or "0-40 bytes".
+fn is_choice_of_widths(tokens: [Token]) -> Bool {
+  rest = tokens.filter(token => not token.is_number() and unit_bits(token) is none)
+  tokens.count(token => token.is_number()) > 1
+    and rest.all(token => token.is_among(["/", "-", ".", "or", "to"]))
+    and tokens[0].is_number()
 }
 
 // Records each width such as "16 bits" or "2-byte", and returns the text without them.

@@ -1,6 +1,10 @@
+// Gives the name and the widths of a label that comes after a field called Length.
 fn described(text: Str) -> Text {
-  label = Label.read(text) catch e { return e.message }
-  "{label.name} {label.widths}"
+  var earlier = EarlierFields()
+  earlier.add("Length", 0)
+  label = Label.read(text, earlier) catch e { return e.message }
+  widths = label.widths.map(bits => "{bits}") + label.formulas.map(bits => bits.written(["Length"]))
+  "{label.name} [{widths.join(", ")}]{if label.is_variable { " variable" } else { "" }}"
 }
 
 test "the ways to write a width" {
@@ -17,6 +21,9 @@ test "the ways to write a width" {
     "16-bit Port",
     "Port (16-bit unsigned)",
     "Port (high 16 bits)",
+    "Port (low-order 16 bits)",
+    "Port (2 * 8 bits)",
+    "Port (2 8-bit words)",
   )
   expect described(text) == "Port [16]"
 }
@@ -25,6 +32,8 @@ test "other numbers aren't widths" {
   expect described("Source [1]") == "Source [1] []"
   expect described("IPv4 Address 2") == "IPv4 Address 2 []"
   expect described("Length (in 32-bit words)") == "Length []"
+  expect described("Length (in units of 8 octets)") == "Length []"
+  expect described("M (marker bit)") == "M []"
   expect described("Length (bytes)") == "Length []"
   expect described("Version (0x01)") == "Version []"
 }
@@ -42,3 +51,29 @@ test "the ways to say that a field is continued" {
 }
 
 expect not is_continued("Is Continued") and not is_continued("CONT")
+
+test "a length that's given by an earlier field" {
+  expect described("Value (Length bytes)") == "Value [8*Length]"
+  expect described("Value [length bits]") == "Value [Length]"
+  expect described("Value (Length - 2 octets long)") == "Value [8*Length - 16]"
+  expect described("Value ((Length + 1) * 4 bytes)") == "Value [32*Length + 32]"
+  expect described("Value (Length 32-bit words)") == "Value [32*Length]"
+  expect described("Value... (variable, Length bytes)") == "Value [8*Length] variable"
+}
+
+test "a length that would have to be guessed is refused" {
+  expect described("Value (Length)")
+    == "the length `Length` has to say whether it's in bits or bytes"
+  expect described("Value (Length words)")
+    == "the length `Length words` has to say whether it's in bits or bytes"
+  expect described("Value (Size bytes)")
+    == "`Value` has the length `Size bytes`, which needs an earlier field called `Size`"
+  expect described("Value (Length bytes - 2)")
+    == "`Value` has the length `Length bytes - 2`, which has to end with its unit"
+  expect described("Value (4 bytes * Length)")
+    == "`Value` has the length `4 bytes * Length`, which has to end with its unit"
+  expect described("Value (4-2 bytes)") == "`4-2 bytes` isn't one exact width"
+}
+
+expect described(each("Data ...", "Data . . .", "Data…", "Data (variable length)"))
+  == "Data [] variable"

@@ -1,18 +1,52 @@
 // The fields of a message, in order. Each starts where the one before it ends, so there's no way
 // to describe a gap or an overlap.
+import big { Integer }
 import unicode
+import ./formula { Formula }
 
-pub data Field { name: Text, width: Int }
+// In bits.
+pub type Width =
+  | fixed(Size)
+  | computed(Formula)
+  | rest  // Whatever is left of the message.
+
+pub data Field { name: Text, width: Width }
 
 pub data Layout { fields: List<Field> }
+  where every at in 0..fields.size { fields[at].width.is_known_at(at, fields.size) }
 
-// A table of each field's offset and width, in bits.
+// Whether a reader that has come to the field at this position can tell how wide it is.
+fn Width.is_known_at(self, position: Int, field_count: Int) -> Bool {
+  match self {
+    :fixed(_) => true
+    :computed(formula) => formula.terms.all(term => term.field < position)
+    :rest => position == field_count - 1
+  }
+}
+
+pub fn Layout.names(self) -> List<Text> { @fields.map(field => field.name) }
+
+// A table of each field's offset and width. Those that vary are shown as formulas.
 pub fn Layout.report(self) -> Text {
-  var rows: List<List<Text>> = [["Offset", "Width", "Field"]], offset = 0
+  names = @names()
+  var rows: List<List<Text>> = [["Offset", "Width", "Field"]]
+  var offset = Formula.of_number(Integer.from_int(0)), ending = ""
   for field in @fields {
-    rows.push(["{offset}", "{field.width}", field.name])
-    offset += field.width
+    rows.push([offset.written(names), field.width.written(names), field.name])
+    match field.width {
+      :fixed(bits) => offset.add(Formula.of_number(Integer.from_int(bits)))
+      :computed(formula) => offset.add(formula)
+      :rest => ending = ", and then {field.name}"
+    }
   }
 
-  unicode.format_table(rows, [:right, :right]) + "Total: {offset} bits\n"
+  unicode.format_table(rows, [:right, :right]) + "Total: {offset.written(names)} bits{ending}\n"
+}
+
+pub fn Width.written(self, names: [Text]) -> Text {
+  match self {
+    :fixed(bits) => "{bits}"
+    :computed(formula) => formula.written(names)
+    :rest => "rest"
+  }
 }
