@@ -1,7 +1,8 @@
 // The ruled lines above and below each row.
 import unicode
+import ./label { has_ellipsis }
 import ./line { Line }
-import ./row { Row }
+import ./row { Row, soft_walls }
 import ./ruler { Ruler }
 
 // A border that's open at its left end may start with a wall, but it's ruled further on.
@@ -11,14 +12,16 @@ pub fn is_border(line: Line) -> Bool {
 
 // Checks the border above the first row, or below the last.
 pub fn check_outer(ruler: Ruler, line: Line, row: Row) {
-  check_ends(ruler, line, row.last().to)
+  check_ends(ruler, line, [row])
   check_ruled(ruler, line, ruler.origin, line.shape.size)
 }
 
-// Checks the border below a full row. If it's open, so that the last box above it and the first
-// box below it are one field, this returns what's written in the opening.
-pub fn read_between(ruler: Ruler, line: Line, above: Row, below: Row) -> Text? {
-  check_ends(ruler, line, ruler.bits)
+// A gap in a border, which makes one field of the last box above it and the first box below it.
+pub data Opening { text: Text, is_stretchy: Bool }
+
+// Checks the border between two rows, and returns its opening if it has one.
+pub fn read_between(ruler: Ruler, line: Line, above: Row, below: Row) -> Opening? {
+  check_ends(ruler, line, [above, below])
 
   // Only these columns have one of those boxes above them and the other below. An opening anywhere
   // else would join bits that aren't next to each other in the message.
@@ -29,9 +32,11 @@ pub fn read_between(ruler: Ruler, line: Line, above: Row, below: Row) -> Text? {
     return none
   }
 
-  check_ruled(ruler, line, ruler.origin, left)
-  check_ruled(ruler, line, right, line.shape.size)
-  line.text_in(left, right)
+  is_soft_left = line.has_at(left - 1, soft_walls)
+  is_soft_right = line.has_at(right, soft_walls)
+  check_ruled(ruler, line, ruler.origin, if is_soft_left { left - 1 } else { left })
+  check_ruled(ruler, line, if is_soft_right { right + 1 } else { right }, line.shape.size)
+  Opening { text: line.text_in(left, right), is_stretchy: is_soft_left or is_soft_right }
 }
 
 // An opening is blank or has part of a label in it. It has nothing left of a line, even a dashed
@@ -41,15 +46,24 @@ fn is_opening(text: Str) -> Bool {
     return false
   }
 
-  text.is_empty() or text.char_list().any(char => unicode.is_letter(char) or char.is_digit())
+  text.is_empty()
+    or has_ellipsis(text)
+    or text.char_list().any(char => unicode.is_letter(char) or char.is_digit())
 }
 
-fn check_ends(ruler: Ruler, line: Line, end: Int) {
+fn check_ends(ruler: Ruler, line: Line, beside: [Row]) {
   if line.indent() != ruler.origin {
     fail line.refusal("the border has to start under the ruler's first bit")
   }
 
-  if line.shape.size != ruler.column_of(end) + 1 {
+  // Beside a box that trails off, the border may trail off too.
+  var end = 0
+  for row in beside {
+    end = max(end, if row.trails_off() { row.last().from } else { row.last().to })
+  }
+
+  excess = line.shape.size - (ruler.column_of(end) + 1)
+  if excess < 0 or (excess > 0 and not beside.any(row => row.trails_off())) {
     fail line.refusal(
       "the border has to end where the boxes do, after {end.with_noun("bit", "bits")}"
     )

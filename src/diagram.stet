@@ -30,6 +30,10 @@ fn field_of(span: Span, earlier: EarlierFields, before: [Field], is_last: Bool) 
     fail label.fault("varies in length and isn't last, so it needs a note such as `(Length bytes)`")
   }
 
+  if width is :fixed(_) and span.stops_short {
+    fail label.fault("stops short of its row's end, so the rest of the row belongs to no field")
+  }
+
   if label.is_conditional and width is not :rest {
     fail label.fault("is only there in some messages, and the drawing can't say which")
   }
@@ -74,5 +78,10 @@ fn width_of(label: Label, span: Span) -> Width {
     return :computed(formula)
   }
 
-  if label.is_variable { :rest } else { :fixed(span.bits) }
+  if label.is_variable or span.is_stretchy { return :rest }
+  if span.is_tall {
+    fail label.fault("may be one row or several: mark its rows with `+`, or label its width")
+  }
+
+  :fixed(span.bits)
 }

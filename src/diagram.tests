@@ -139,3 +139,61 @@ test "a label that doesn't give one width is refused" {
   expect fields([ruled, "|N| V (if N = 1)|", ruled])
     == "line 3: `V` is only there in some messages, and the drawing can't say which"
 }
+
+test "a soft wall says that a box's length varies" {
+  row = each(
+    "~     Data      ~",
+    "/     Data      /",
+    "//    Data     //",
+    ":     Data      :",
+    ".     Data      .",
+    "|     Data      :",
+  )
+  expect fields([ruled, row, ruled]) == "Data: rest"
+  expect fields([ruled, "|               |", row, "|               |", ruled]) == "Data: rest"
+  expect fields([ruled, row, ruled, "|       A       |", ruled]).contains("varies in length")
+}
+
+test "a soft wall doesn't excuse a label from agreeing with the drawing" {
+  expect fields([ruled, "~    Key (8)    ~", ruled]) == "Key: 8"
+  expect fields([ruled, "~   Key (256)   ~", ruled])
+    == "line 3: `Key` is labeled as 256 bits wide, but drawn as 8"
+}
+
+test "a field may start and end part of the way along a row" {
+  expect fields([
+    ruled,
+    "|  N  |         |",
+    "+-+-+-+         :",
+    ":  V (N bytes)  :",
+    ":         +-+-+-+",
+    "|         |  B  |",
+    ruled,
+  ]) == "N: 3, V: 8*N, B: 3"
+  expect fields(["+-+-+-+-+-+-+-+", "|N|V (N bits) ~", ruled, "|       B       |", ruled])
+    == "N: 1, V: N, B: 8"
+}
+
+test "a box may trail off, and so may its borders" {
+  expect fields([ruled, "| Type| Data ...", "+-+-+-+-+-+-"]) == "Type: 3, Data: rest"
+  expect fields([ruled, "| Type| Data ...", "+-+-"])
+    == "line 4: the border has to end where the boxes do, after 3 bits"
+}
+
+test "a soft wall between two boxes is refused" {
+  expect fields([ruled, "|   A   :   B   |", ruled])
+    == "line 3: column 9 may be a wall, and a wall between boxes has to be `|`"
+}
+
+test "bits after a soft wall can't be skipped if the box's width is fixed" {
+  expect fields(["+-+-+-+-+", "| A (4) ~", ruled, "|       B       |", ruled])
+    == "line 3: `A` stops short of its row's end, so the rest of the row belongs to no field"
+}
+
+test "a tall box that may stand for several rows is refused" {
+  start = [ruled, "|   A   |   B   |", ruled, "|               |"]
+  expect fields(start + ["|      Key      |", ruled])
+    == "line 5: `Key` may be one row or several: mark its rows with `+`, or label its width"
+  expect fields(start + ["|    Key (8)    |", ruled]) == "A: 4, B: 4, Key: 8"
+  expect fields([ruled, "|               |", "|      Key      |", ruled]) == "Key: 8"
+}

@@ -2,6 +2,7 @@
 import ./border { is_border }
 import ./drawing { Drawing }
 import ./line { Line }
+import ./row { soft_walls }
 import ./ruler { looks_like_ruler }
 
 // A diagram is a line of numbers with a border below it, and the rows that follow.
@@ -33,12 +34,14 @@ fn end_of_drawing(lines: [Line], top: Int) -> Int {
   for at in top + 1..lines.size {
     line = lines[at]
     if line.shape.is_empty() or top_border(lines, at) is not none { break }
-    if is_border(line) or is_like_row(line) { end = at + 1 }
+    if is_border(line) or is_like_row(line, lines[top].indent()) { end = at + 1 }
   }
 
   end
 }
 
-fn is_like_row(line: Line) -> Bool {
-  line.shape.trim_start().starts_with("|") or line.shape.ends_with("|")
+fn is_like_row(line: Line, origin: Int) -> Bool {
+  line.shape.trim_start().starts_with("|")
+    or line.shape.ends_with("|")
+    or (line.indent() == origin and line.has_at(origin, soft_walls))
 }

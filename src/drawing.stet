@@ -1,9 +1,9 @@
 // Works out which parts of a drawing are one field, and how many bits each has.
-import ./border { is_border }
+import ./border { Opening, is_border }
 import ./label { is_continued }
 import ./line { Line }
 import ./refusal { Refusal }
-import ./row { Box, Row }
+import ./row { Row }
 import ./ruler { Ruler }
 
 // One diagram's lines. The body starts with the top border.
@@ -11,7 +11,19 @@ pub data Drawing { ruler: Line, body: List<Line> } where body.size > 0
 
 // A field as it's drawn, before its labels are read. If it takes several rows, it may have a label
 // on each.
-pub data Span { line: Int, bits: Size, labels: List<Text> } where labels.size > 0
+pub data Span {
+  line: Int,
+  bits: Size,
+  labels: List<Text>,
+  is_stretchy: Bool,
+
+  // It's a whole row with blank lines in it, and taller than another row. Some authors mean each
+  // line of such a box as a row.
+  is_tall: Bool,
+
+  // It ends short of the ruler's end, with another row below.
+  stops_short: Bool,
+} where labels.size > 0
 
 // A row, and the border below it.
 data Band { row: Row, floor: Line }
@@ -19,8 +31,8 @@ data Band { row: Row, floor: Line }
 // How a box is related to the one before it.
 type Link =
   | separate
-  | through_border(Text)  // The border between them is open, and has this text in it.
-  | through_walls         // Neither has a wall where one row ends and the next starts.
+  | through_border(Opening)
+  | through_walls  // Neither has a wall where one row ends and the next starts.
 
 pub fn Drawing.spans(self) -> List<Span> {
   top = @body[0]
@@ -30,10 +42,23 @@ pub fn Drawing.spans(self) -> List<Span> {
   check_walls_meet(none, bands[0].row)
 
   var spans = List<Span>()
+  usual_height = bands.map(band => band.row.height).min() else panic("a drawing has rows")
   for at, band in bands {
     link = if at == 0 { Link.separate } else { link_between(ruler, bands[at - 1], band.row) }
-    for position, box in band.row.boxes {
-      add_box(edit spans, box, if position == 0 { link } else { :separate }, band.row.line)
+    row = band.row
+    is_tall = row.first().to == ruler.bits and row.has_blank_line and row.height > usual_height
+    is_short = row.last().to < ruler.bits and at < bands.size - 1
+    for position, box in row.boxes {
+      part = Span {
+        line: row.line,
+        bits: box.to - box.from,
+        labels: [box.text],
+        is_stretchy: box.is_stretchy,
+        is_tall,
+        stops_short: is_short and position == row.boxes.size - 1,
+      }
+
+      add_part(edit spans, part, if position == 0 { link } else { :separate })
     }
   }
 
@@ -46,8 +71,8 @@ pub fn Drawing.spans(self) -> List<Span> {
 fn link_between(ruler: Ruler, above: Band, below: Row) -> Link {
   check_full(ruler, above.row)
   check_walls_meet(above.row, below)
-  if border.read_between(ruler, above.floor, above.row, below) is some(text) {
-    return :through_border(text)
+  if border.read_between(ruler, above.floor, above.row, below) is some(opening) {
+    return :through_border(opening)
   }
 
   if below.is_open_left { :through_walls } else { :separate }
@@ -57,7 +82,7 @@ fn link_between(ruler: Ruler, above: Band, below: Row) -> Link {
 fn check_walls_meet(above: read Row?, below: read Row?) {
   runs_off = above is some(row) and row.is_open_right
   runs_on = below is some(row) and row.is_open_left
-  if above is some(row) and runs_off and not runs_on {
+  if above is some(row) and runs_off and not runs_on and not row.trails_off() {
     fail row.refusal("the row has no wall at its right end, but doesn't go on in the next row")
   }
 
@@ -66,24 +91,32 @@ fn check_walls_meet(above: read Row?, below: read Row?) {
   }
 }
 
-fn add_box(edit spans: List<Span>, box: Box, link: Link, line: Int) {
-  bits = box.to - box.from
-  if link is :separate and not is_continued(box.text) {
-    spans.push(Span { line, bits, labels: [box.text] })
-    return
+// Adds the span of one box, as a new field or as more of the last one.
+fn add_part(edit spans: List<Span>, take part: Span, link: Link) {
+  // The box's bits go to exactly one field.
+  claim if succeeds {
+    spans.sum(span => span.bits) == (old spans).sum(span => span.bits) + old part.bits
   }
 
+  text = part.labels[0]
+  if link is :separate and not is_continued(text) { return spans.push(part) }
   if spans.is_empty() {
-    fail Refusal { line, message: "`{box.text}` has no field to continue" }
+    fail Refusal { line: part.line, message: "`{text}` has no field to continue" }
   }
 
   edit span = spans[spans.size - 1]
-  span.bits += bits
-  if link is :through_border(text) {
+  span.bits += part.bits
+  if part.stops_short { span.stops_short = true }
+  if part.is_stretchy { span.is_stretchy = true }
+  if link is :through_border(opening) {
+    // A drawing that marks some of a field's rows in its border marks them all.
+    span.is_tall = false
+    if opening.is_stretchy { span.is_stretchy = true }
+    span.add_text(opening.text)
     span.add_text(text)
-    span.add_text(box.text)
   } else {
-    span.labels.push(box.text)
+    if part.is_tall { span.is_tall = true }
+    span.labels.push(text)
   }
 }
 
@@ -117,10 +150,11 @@ fn bands_of(ruler: Ruler, body: [Line]) -> List<Band> {
   bands
 }
 
-// A row that stops short of the ruler would leave a hole before the next one.
+// A row that stops short of the ruler would leave a hole before the next one. After a soft wall,
+// that depends on whether the label fixes the box's width, so `stops_short` passes it on.
 fn check_full(ruler: Ruler, row: Row) {
   end = row.last().to
-  if end < ruler.bits {
+  if end < ruler.bits and not row.last().is_stretchy {
     fail row.refusal(
       "the row stops after {end} of its {ruler.bits} bits, so the rest belong to no field"
     )

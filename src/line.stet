@@ -49,6 +49,10 @@ pub fn Line.indent(self) -> Int { @shape.size - @shape.trim_start().size }
 // end.
 pub fn Line.text_in(self, from: Int, to: Int) -> Str { @text[@byte_at(from)..@byte_at(to)].trim() }
 
+pub fn Line.has_at(self, column: Int, set: AsciiSet) -> Bool {
+  @shape.get(column) is some(byte) and set.has(byte)
+}
+
 fn Line.byte_at(self, column: Int) -> Size {
   if column < @starts.size { @starts[column] } else { @text.size }
 }

@@ -1,15 +1,26 @@
 // A row of boxes, which is the lines of text between two borders.
 import unicode
+import ./label { has_ellipsis }
 import ./line { Line }
 import ./refusal { Refusal }
 import ./ruler { Ruler }
 
 // A box reaches from one of the ruler's edges to a later one.
-pub data Box { from: Int, to: Int, text: Text }
+pub data Box {
+  from: Int,
+  to: Int,
+  text: Text,
+  is_stretchy: Bool = false,  // It has a soft wall.
+}
+
+// At either end of a row, these are walls too, and say that the box's length varies.
+pub const soft_walls = ascii_set(":/\\~.")
 
 pub data Row {
   line: Int,  // The number of its first line.
   boxes: List<Box>,
+  height: Int,  // In lines of text.
+  has_blank_line: Bool,
   is_open_left: Bool,   // Its first box has no left wall.
   is_open_right: Bool,  // Its last box has no right wall, and reaches the ruler's end.
 } where boxes.size > 0
@@ -25,14 +36,23 @@ pub fn Row.read(ruler: Ruler, lines: [Line]) -> Row {
   }
 
   is_open_left = edges.first() != 0
-  is_open_right = lines.any(line => not line.shape.ends_with("|"))
+  is_open_right = lines.any(line => not is_wall(ruler, line, line.shape.size - 1))
   if is_open_left { edges.insert(0, 0) }
   if is_open_right { edges.push(ruler.bits) }
   if edges.size < 2 { fail lines[0].refusal("the row has no boxes") }
 
-  boxes = List.filled_by(edges.size - 1, at => read_box(ruler, lines, edges[at], edges[at + 1]))
-  Row { line: lines[0].number, boxes, is_open_left, is_open_right }
+  Row {
+    line: lines[0].number,
+    boxes: List.filled_by(edges.size - 1, at => read_box(ruler, lines, edges[at], edges[at + 1])),
+    height: lines.size,
+    has_blank_line: lines.any(line => line.shape.bytes.all(byte => byte is ' ' | '|')),
+    is_open_left,
+    is_open_right,
+  }
 }
+
+// Whether it ends as in `| Length | Value ...`, with no wall.
+pub fn Row.trails_off(self) -> Bool { @is_open_right and has_ellipsis(@last().text) }
 
 pub fn Row.first(self) -> read Box { @boxes[0] }
 pub fn Row.last(self) -> read Box { @boxes[@boxes.size - 1] }
@@ -42,8 +62,10 @@ pub fn Row.refusal(self, message: Str) -> Refusal { Refusal { line: @line, messa
 fn walls_of(ruler: Ruler, line: Line) -> List<Int> {
   var walls = List<Int>()
   for column, byte in line.shape.bytes {
-    if byte == '|' {
+    if is_wall(ruler, line, column) {
       walls.push(ruler.measure(line, column))
+    } else if is_lone_mark(line, column) and ruler.edge_at(column) is not none {
+      fail line.refusal("column {column + 1} may be a wall, and a wall between boxes has to be `|`")
     } else if byte != ' ' and not (ruler.origin < column < ruler.column_of(ruler.bits)) {
       fail line.refusal("the text in column {column + 1} is outside the boxes")
     }
@@ -52,12 +74,34 @@ fn walls_of(ruler: Ruler, line: Line) -> List<Int> {
   walls
 }
 
-fn read_box(ruler: Ruler, lines: [Line], from: Int, to: Int) -> Box {
-  left = ruler.column_of(from) + 1
-  right = ruler.column_of(to)
-  pieces = lines.map(line => line.text_in(left, right))
-  Box { from, to, text: join_pieces(pieces, is_narrow: right - left <= 2) }
+fn is_wall(ruler: Ruler, line: Line, column: Int) -> Bool {
+  byte = line.shape[column]
+  if not soft_walls.has(byte) { return byte == '|' }
+  if column == ruler.origin { return true }
+
+  // A full stop may also be the end of a label.
+  is_label = byte == '.' and (ruler.edge_at(column) is none or line.shape[column - 1] != ' ')
+  column == line.shape.size - 1 and not is_label
 }
+
+fn is_lone_mark(line: Line, column: Int) -> Bool {
+  line.shape.slice(column - 1, column + 2) is some(" : " | " ~ ")
+}
+
+fn read_box(ruler: Ruler, lines: [Line], from: Int, to: Int) -> Box {
+  left = ruler.column_of(from)
+  right = ruler.column_of(to)
+  is_stretchy = lines.any(line => line.has_at(left, soft_walls) or line.has_at(right, soft_walls))
+  var pieces = lines.map(line => line.text_in(left + 1, right))
+  if is_stretchy {
+    pieces = pieces.map(piece => piece.trim_chars(doubled_walls))
+  }
+
+  Box { from, to, text: join_pieces(pieces, is_narrow: right - left <= 3), is_stretchy }
+}
+
+// What's left inside a box by a wall such as `//`.
+const doubled_walls = ascii_set("/\\~ ")
 
 // Reads a box's lines from top to bottom. They're separate words, unless they spell one word
 // downward: a letter on each line, or whatever fits in a narrow box.

@@ -21,6 +21,8 @@ test "names written downward are joined, and words on several lines aren't" {
   expect measured(lines) == "0..4 Data Offset B, 4..5 URG, 5..6 A B, 6..8 ECN"
 }
 
+expect measured(["|C|", "|/|", "|R|"]) == "0..1 C/R"
+
 test "a narrow box may have two letters on a line" {
   row = Row.read(Ruler { origin: 0, pitch: 3, bits: 2 }, [Line(1, "|RS|  |"), Line(2, "|V1|Z |")])
   expect row.boxes.map(box => box.text) == ["RSV1", "Z"]
