@@ -1,6 +1,7 @@
 // A number of bits that may depend on fields' values, such as `32*IHL - 160`. Its arithmetic is
 // exact, however large a field is.
 import big { Integer }
+import ./bits { Bits, number, to_number }
 
 // The value of the field at this position, times a factor.
 pub data Term { field: Size, factor: Integer }
@@ -34,6 +35,28 @@ pub fn Formula.times(self, factor: Integer) -> Formula {
     terms: terms.filter(term => not term.factor.is_zero()),
     constant: @constant.mul(factor),
   }
+}
+
+pub spec fn Formula.value(self, values: [Bits]) -> Int {
+  @constant.value() + @terms.sum(term => term.value(values))
+}
+
+spec fn Term.value(self, values: [Bits]) -> Int {
+  if @field < values.size { @factor.value() * number(values[@field]) } else { 0 }
+}
+
+// `values` has the bits of each field, at least as far as the last one that the formula names.
+pub fn Formula.evaluate(self, values: [Bits]) -> Integer {
+  claim result.value() == @value(values)
+
+  var total = @constant
+  for at, term in @terms {
+    invariant total.value() == @constant.value() + @terms[..at].sum(done => done.value(values))
+
+    total = total.add(term.factor.mul(to_number(values[term.field])))
+  }
+
+  total
 }
 
 // Writes it out, given the names of all the fields.

@@ -1,0 +1,88 @@
+// Cuts a message into its fields' values, and puts one together from them.
+import big { Integer }
+import ./bits { Bits }
+import ./layout { Layout, Width }
+
+// Why some bits or some values aren't a message of the layout. Sizes are in bits.
+pub type Mismatch = wrong_size(field: Size, needed: Integer, found: Size) | left_over(Size)
+
+// Whether there's a value for each field, of the size that the layout gives it.
+pub spec fn conforms(layout: Layout, values: [Bits]) -> Bool {
+  values.size == layout.fields.size and every at in 0..values.size {
+    allows(layout.fields[at].width, values[..at], values[at].size)
+  }
+}
+
+pub spec fn allows(width: Width, earlier: [Bits], size: Int) -> Bool {
+  match width {
+    :fixed(bits) => size == bits
+    :computed(formula) => size == formula.value(earlier)
+    :rest => true
+  }
+}
+
+// The values one after another, with nothing between them.
+pub spec fn end_to_end(values: [Bits]) -> [Bool] {
+  last = values.last() else return []
+  end_to_end(values[..values.size - 1]) + last
+}
+
+// The size that a field has to have. A field that takes the rest has all that's `available`.
+fn size_of(width: Width, earlier: [Bits], available: Size) -> Integer {
+  claim allows(width, earlier, result.value())
+  claim if width is :rest { result.value() == available }
+
+  match width {
+    :fixed(bits) => Integer.from_int(bits)
+    :computed(formula) => formula.evaluate(earlier)
+    :rest => Integer.from_int(available)
+  }
+}
+
+pub fn split(layout: Layout, message: [Bool]) -> List<Bits> {
+  // Every bit of the message is in exactly one value, and each value has its field's size.
+  claim if succeeds { end_to_end(result) == message and conforms(layout, result) }
+
+  var values = List<Bits>(), start: Size = 0
+  for at, field in layout.fields {
+    invariant values.size == at and start <= message.size
+    invariant end_to_end(values) == message[..start]
+    invariant every done in 0..at {
+      allows(layout.fields[done].width, values[..done], values[done].size)
+    }
+
+    left = message.size - start
+    needed = size_of(field.width, values, left)
+    if needed.to_int() is some(size) and 0 <= size <= left {
+      values.push(copy message[start..start + size])
+      start += size
+    } else {
+      fail Mismatch.wrong_size(at, needed, left)
+    }
+  }
+
+  if start < message.size { fail Mismatch.left_over(message.size - start) }
+  values
+}
+
+pub fn join(layout: Layout, values: [Bits]) -> Bits {
+  require values.size == layout.fields.size
+
+  // Values are refused just when one has the wrong size, and none is ever cut or padded.
+  claim succeeds == conforms(layout, values)
+  claim if succeeds { result == end_to_end(values) }
+
+  var message = Bits()
+  for at, value in values {
+    invariant message == end_to_end(values[..at])
+    invariant every done in 0..at {
+      allows(layout.fields[done].width, values[..done], values[done].size)
+    }
+
+    needed = size_of(layout.fields[at].width, values[..at], value.size)
+    if needed.to_int() != value.size { fail Mismatch.wrong_size(at, needed, value.size) }
+    message.extend(value)
+  }
+
+  message
+}
