@@ -27,6 +27,10 @@ pub spec fn end_to_end(values: [Bits]) -> [Bool] {
   end_to_end(values[..values.size - 1]) + last
 }
 
+pub spec fn is_made_of(layout: Layout, message: [Bool], values: [Bits]) -> Bool {
+  conforms(layout, values) and end_to_end(values) == message
+}
+
 // The size that a field has to have. A field that takes the rest has all that's `available`.
 fn size_of(width: Width, earlier: [Bits], available: Size) -> Integer {
   claim allows(width, earlier, result.value())
@@ -43,6 +47,11 @@ pub fn split(layout: Layout, message: [Bool]) -> List<Bits> {
   // Every bit of the message is in exactly one value, and each value has its field's size.
   claim if succeeds { end_to_end(result) == message and conforms(layout, result) }
 
+  // No good message is refused, and there's only one way to cut it.
+  claim every built: [Bits] {
+    if is_made_of(layout, message, built) { succeeds and result == built }
+  }
+
   var values = List<Bits>(), start: Size = 0
   for at, field in layout.fields {
     invariant values.size == at and start <= message.size
@@ -51,8 +60,22 @@ pub fn split(layout: Layout, message: [Bool]) -> List<Bits> {
       allows(layout.fields[done].width, values[..done], values[done].size)
     }
 
+    invariant every built: [Bits] {
+      if is_made_of(layout, message, built) { values == built[..at] }
+    }
+
     left = message.size - start
     needed = size_of(field.width, values, left)
+    prove every built: [Bits] {
+      if is_made_of(layout, message, built) {
+        needed.value() == built[at].size
+          and built[at].size <= left
+          and built[at] == message[start..start + built[at].size]
+      }
+    } by {
+      if is_made_of(layout, message, built) { value_is_in_place(built, at) }
+    }
+
     if needed.to_int() is some(size) and 0 <= size <= left {
       values.push(copy message[start..start + size])
       start += size
@@ -85,4 +108,23 @@ pub fn join(layout: Layout, values: [Bits]) -> Bits {
   }
 
   message
+}
+
+// Building a message and decoding it gives back the same values.
+pub proof fn values_read_back(layout: Layout, values: [Bits]) {
+  require values.size == layout.fields.size
+  claim if join(layout, values) returns message { split(layout, message) == values }
+}
+
+// Decoding a message and building it again gives back the same bits.
+pub proof fn message_builds_back(layout: Layout, message: [Bool]) {
+  claim if split(layout, message) returns values { join(layout, values) == message }
+}
+
+proof fn value_is_in_place(values: [Bits], at: Int) {
+  require 0 <= at < values.size
+  claim (end_to_end(values[..at]) + values[at]).is_prefix_of(end_to_end(values))
+  claim if at == values.size - 1 { end_to_end(values[..at]) + values[at] == end_to_end(values) }
+
+  if at < values.size - 1 { value_is_in_place(values[..values.size - 1], at) }
 }
