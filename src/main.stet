@@ -2,19 +2,29 @@
 import cli
 import io
 import system
+import ./decode { decode }
 import ./diagram
 import ./document
 import ./layout { Layout }
+import ./sample { BadMessage }
 
-// Reads the field layout from a ruled bit diagram in a text file.
+// Reads the field layout from a ruled bit diagram in a text file, and converts messages by it.
 data Options { command: Command }
 
 type Command =
   | layout(file: cli.File)  // print each field's offset and width, in bits
+  // print the values in a sample, from HEX or standard input
+  | decode(file: cli.File, hex: List<Text>, Style)
+
+data Style {
+  hex: Bool,  // print numbers in hexadecimal
+}
 
 Options is cli.Cli { command as "COMMAND" }
+Style is cli.Cli { hex as "-x --hex" }
 
 table Fault   | exit_code: u8 {
+  bad_message | 1
   bad_usage   | 2
   bad_diagram | 3
   output_lost | 4
@@ -34,9 +44,23 @@ fn read_layout(file: cli.File) -> Layout {
   }
 }
 
-fn run(options: Options) {
-  output = match options.command {
+// The operands, a line each, or else standard input.
+fn read_input(operands: [Text]) -> Text {
+  if not operands.is_empty() { return operands.join("\n") }
+  bytes = io.read_stdin() catch e { fail Failure { fault: :bad_usage, message: "{e}" } }
+  bytes.utf8_lossy()
+}
+
+fn answer(command: Command) -> Text {
+  match command {
     :layout(file) => read_layout(file).report()
+    :decode(file, hex, style) => decode(read_layout(file), read_input(hex), prefers_hex: style.hex)
+  }
+}
+
+fn run(options: Options) {
+  output = answer(options.command) catch BadMessage(e) {
+    fail Failure { fault: :bad_message, message: e.message }
   }
 
   io.with_stdout(add => add(output)) catch e {

@@ -2,9 +2,10 @@
 import server/scenarios { CommandResult, run_command, start_command, write_file }
 
 const udp: Str = embed "../examples/udp.txt"
+const ipv4: Str = embed "../examples/ipv4.txt"
 
 fn with_tool(scene: fn()) {
-  scenarios.run(main, autostart: false, files: [("udp", udp)], scene)
+  scenarios.run(main, autostart: false, files: [("udp", udp), ("ipv4", ipv4)], scene)
 }
 
 fn prints(lines: [Str]) -> CommandResult { CommandResult { stdout: lines.join("\n") + "\n" } }
@@ -23,6 +24,70 @@ test "layout prints offsets and widths" with scenarios {
       "    48     16  Checksum",
       "Total: 64 bits",
     ])
+  })
+}
+
+test "offsets and widths that vary are formulas" with scenarios {
+  with_tool(() => {
+    expect run_command("layout ipv4").stdout.lines()[14..] == [
+      "   128                       32  Destination Address",
+      "   160             32*IHL - 160  Options",
+      "32*IHL  8*Total Length - 32*IHL  Data",
+      "Total: 8*Total Length bits",
+    ]
+  })
+}
+
+test "decode prints each field's value" with scenarios {
+  with_tool(() => {
+    values =
+      prints(["Source Port = 53", "Destination Port = 1024", "Length = 8", "Checksum = 65535"])
+    expect run_command("decode udp 003504000008FFff") == values
+    expect run_command("decode udp 0x0035, 0x0400 00:08 ff-ff") == values
+    expect run_command("decode udp", input: "0035 0400\r\n0008 ffff\r\n") == values
+    expect run_command("decode udp --hex 003504000008ffff").stdout.lines()[0]
+      == "Source Port = 0x0035"
+  })
+}
+
+// Six words of header, and two bytes of data.
+const packet = "4600001a1c4640004006b1e6ac100a63ac100a0c010101006869"
+
+test "decode follows the lengths in a sample" with scenarios {
+  with_tool(() => {
+    expect run_command("decode ipv4 {packet}") == prints([
+      "Version = 4",
+      "IHL = 6",
+      "Type of Service = 0",
+      "Total Length = 26",
+      "Identification = 7238",
+      "0 = 0",
+      "DF = 1",
+      "MF = 0",
+      "Fragment Offset = 0",
+      "Time to Live = 64",
+      "Protocol = 6",
+      "Header Checksum = 45542",
+      "Source Address = 2886732387",
+      "Destination Address = 2886732300",
+      "Options = 0x01010100",
+      "Data = 0x6869",
+    ])
+  })
+}
+
+test "a sample that isn't exactly one message is refused" with scenarios {
+  with_tool(() => {
+    expect run_command("decode udp 003504000008ff")
+      == stops(1, "the sample ends too soon: `Checksum` has 8 of its 16 bits")
+    expect run_command("decode ipv4 {packet}00")
+      == stops(1, "the sample has 8 bits left after the last field")
+    expect run_command("decode ipv4 44{packet[2..]}")
+      == stops(1, "`Options` has a negative length, since 32*IHL - 160 is -32")
+    expect run_command("decode udp 00é5")
+      == stops(1, "the sample has `é`, which isn't a hexadecimal digit")
+    expect run_command("decode udp 0x1 0x2")
+      == stops(1, "a group of the sample's digits stops in the middle of a byte")
   })
 }
 
