@@ -2,6 +2,7 @@
 import cli
 import io
 import system
+import ./build { build }
 import ./decode { decode }
 import ./diagram
 import ./document
@@ -12,9 +13,12 @@ import ./sample { BadMessage }
 data Options { command: Command }
 
 type Command =
-  | layout(file: cli.File)  // print each field's offset and width, in bits
-  // print the values in a sample, from HEX or standard input
+  // print each field's offset and width, in bits
+  | layout(file: cli.File)
+  // print the values in a hexadecimal sample, given as HEX or on standard input
   | decode(file: cli.File, hex: List<Text>, Style)
+  // print a sample in hexadecimal, from NAME=VALUE operands or lines of standard input
+  | build(file: cli.File, values: List<Text>)
 
 data Style {
   hex: Bool,  // print numbers in hexadecimal
@@ -55,6 +59,7 @@ fn answer(command: Command) -> Text {
   match command {
     :layout(file) => read_layout(file).report()
     :decode(file, hex, style) => decode(read_layout(file), read_input(hex), prefers_hex: style.hex)
+    :build(file, values) => build(read_layout(file), read_input(values))
   }
 }
 

@@ -91,6 +91,50 @@ test "a sample that isn't exactly one message is refused" with scenarios {
   })
 }
 
+test "build takes values in any order, under loosely spelled names" with scenarios {
+  with_tool(() => {
+    expect run_command(
+      "build udp checksum=0xffff 'Source Port = 53' destination-port=1024 LENGTH=8"
+    ) == prints(["003504000008ffff"])
+  })
+}
+
+test "build reads what decode prints" with scenarios {
+  flag = each("", "--hex")
+  with_tool(() => {
+    values = run_command("decode ipv4 {flag} {packet}").stdout
+    expect run_command("build ipv4", input: values) == prints([packet])
+    expect run_command("build ipv4", input: values.replace("0x6869", "0x686900"))
+      == stops(1, "`Data` has 24 bits, but its length, 8*Total Length - 32*IHL, is 16")
+  })
+}
+
+test "build needs one good value for each field" with scenarios {
+  with_tool(() => {
+    expect run_command("build udp length=8 checksum=0")
+      == stops(1, "there's no value for `Source Port`, `Destination Port`")
+    expect run_command("build udp length=8 Length=8") == stops(1, "`Length` is given twice")
+    expect run_command("build udp size=8") == stops(1, "the diagram has no field called `size`")
+    expect run_command("build udp 8") == stops(1, "expected NAME=VALUE, but got `8`")
+    expect run_command("build udp length=65536")
+      == stops(1, "65536 is too large for `Length`, which has 16 bits")
+  })
+}
+
+test "a message is never padded to fill its digits" with scenarios {
+  with_tool(() => {
+    write_file("five", " 0 1 2 3 4\n+-+-+-+-+-+\n|   V=2   |\n+-+-+-+-+-+\n")
+    expect run_command("build five V=2=2")
+      == stops(1, "the message has 5 bits, which don't fill whole hexadecimal digits")
+    write_file("four", " 0 1 2 3\n+-+-+-+-+\n|   A   |\n+-+-+-+-+\n")
+    expect run_command("build four a=10") == prints(["a"])
+    write_file("open", " 0 1 2 3\n+-+-+-+-+\n~   A   ~\n+-+-+-+-+\n")
+    refusal = stops(1, "the message has 12 bits, which isn't a whole number of bytes")
+    expect run_command("build open a=0x123") == refusal
+    expect run_command("decode open 123") == refusal
+  })
+}
+
 test "a file that can't be read, or has no good diagram" with scenarios {
   with_tool(() => {
     expect run_command("layout x") == stops(2, "\"x\": no such file or folder")

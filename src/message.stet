@@ -3,8 +3,12 @@ import big { Integer }
 import ./bits { Bits }
 import ./layout { Layout, Width }
 
-// Why some bits or some values aren't a message of the layout. Sizes are in bits.
-pub type Mismatch = wrong_size(field: Size, needed: Integer, found: Size) | left_over(Size)
+// The field at this position has to have `needed` bits, and its value or the rest of the message
+// has `found`.
+pub data WrongSize { field: Size, needed: Integer, found: Size }
+
+// A message goes on after its last field.
+pub data LeftOver { bits: Size }
 
 // Whether there's a value for each field, of the size that the layout gives it.
 pub spec fn conforms(layout: Layout, values: [Bits]) -> Bool {
@@ -80,11 +84,11 @@ pub fn split(layout: Layout, message: [Bool]) -> List<Bits> {
       values.push(copy message[start..start + size])
       start += size
     } else {
-      fail Mismatch.wrong_size(at, needed, left)
+      fail WrongSize { field: at, needed, found: left }
     }
   }
 
-  if start < message.size { fail Mismatch.left_over(message.size - start) }
+  if start < message.size { fail LeftOver { bits: message.size - start } }
   values
 }
 
@@ -103,7 +107,7 @@ pub fn join(layout: Layout, values: [Bits]) -> Bits {
     }
 
     needed = size_of(layout.fields[at].width, values[..at], value.size)
-    if needed.to_int() != value.size { fail Mismatch.wrong_size(at, needed, value.size) }
+    if needed.to_int() != value.size { fail WrongSize { field: at, needed, found: value.size } }
     message.extend(value)
   }
 

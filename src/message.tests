@@ -23,14 +23,32 @@ test "a message is cut where its length says" {
 
 test "a message that's too short or too long, or has a negative length" {
   layout = sample_layout(false)
-  expect split(layout, binary("11011")) fails Mismatch.wrong_size(1, Integer.from_int(4), 3)
-  expect split(layout, binary("01100")) fails Mismatch.left_over(2)
-  expect split(layout, binary("001")) fails Mismatch.wrong_size(1, Integer.from_int(-2), 1)
+  expect split(layout, binary("11011")) fails WrongSize {
+    field: 1,
+    needed: Integer.from_int(4),
+    found: 3,
+  }
+
+  expect split(layout, binary("01100")) fails LeftOver { bits: 2 }
+  expect split(layout, binary("001")) fails WrongSize {
+    field: 1,
+    needed: Integer.from_int(-2),
+    found: 1,
+  }
 }
 
 test "a value of the wrong size is refused" {
   layout = sample_layout(false)
   expect join(layout, pieces("10 11 0")) == binary("10110")
-  expect join(layout, pieces("10 111 0")) fails Mismatch.wrong_size(1, Integer.from_int(2), 3)
-  expect join(layout, pieces("10 11 00")) fails Mismatch.wrong_size(2, Integer.from_int(1), 2)
+  expect join(layout, pieces("10 111 0")) fails WrongSize {
+    field: 1,
+    needed: Integer.from_int(2),
+    found: 3,
+  }
+
+  expect join(layout, pieces("10 11 00")) fails WrongSize {
+    field: 2,
+    needed: Integer.from_int(1),
+    found: 2,
+  }
 }

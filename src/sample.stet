@@ -1,5 +1,5 @@
 // A whole message in hexadecimal.
-import ./bits { Bits, from_hex }
+import ./bits { Bits, from_hex, to_hex }
 import ./layout { Layout }
 
 // A sample, or a list of values, that isn't a message of the layout.
@@ -24,6 +24,17 @@ pub fn read(layout: Layout, text: Str) -> Bits {
 
   check_whole(layout, bits.size)
   bits
+}
+
+pub fn written(layout: Layout, bits: [Bool]) -> Text {
+  check_whole(layout, bits.size)
+  if bits.size % 4 != 0 {
+    fail BadMessage {
+      message: "the message has {bits.size} bits, which don't fill whole hexadecimal digits",
+    }
+  }
+
+  to_hex(bits)
 }
 
 fn not_hex(digits: Str) -> BadMessage {
