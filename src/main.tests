@@ -109,6 +109,40 @@ test "build reads what decode prints" with scenarios {
   })
 }
 
+test "build works out the lengths that are left out" with scenarios {
+  with_tool(() => {
+    lines = run_command("decode ipv4 {packet}").stdout.lines().map(line => "{line}")
+    values =
+      lines.filter(line => not line.starts_with("IHL") and not line.starts_with("Total")).join("\n")
+    expect run_command("build ipv4", input: values) == prints([packet])
+    expect run_command("build ipv4", input: values.replace("0x01010100", "0x0101"))
+      == stops(1, "`Options` has 16 bits, and no `IHL` gives that length")
+    expect run_command("build ipv4", input: values.replace("01010100", "01".repeat(44)))
+      == stops(1, "16 is too large for `IHL`, which has 4 bits")
+  })
+}
+
+test "a length may need one that's only found from a later field" with scenarios {
+  with_tool(() => {
+    write_file(
+      "two",
+      """
+         0 1 2 3 4 5 6 7
+        +-+-+-+-+-+-+-+-+
+        |   A   |   B   |
+        +-+-+-+-+-+-+-+-+
+        | X (A-B bytes) |
+        +-+-+-+-+-+-+-+-+
+        | Y (B bytes)   |
+        +-+-+-+-+-+-+-+-+
+        """,
+    )
+    expect run_command("build two x=0xaa y=0xbbcc") == prints(["32aabbcc"])
+    expect run_command("build two x=0xaabb y=0x a=1")
+      == stops(1, "`X` has 16 bits, and no `B` gives that length")
+  })
+}
+
 test "build needs one good value for each field" with scenarios {
   with_tool(() => {
     expect run_command("build udp length=8 checksum=0")
