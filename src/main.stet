@@ -6,13 +6,21 @@ import ./build { build }
 import ./decode { decode }
 import ./diagram
 import ./document
+import ./drawing { Drawing }
 import ./layout { Layout }
 import ./sample { BadMessage }
 
 // Reads the field layout from a ruled bit diagram in a text file, and converts messages by it.
-data Options { command: Command }
+data Options {
+  diagram: Position?,  // which diagram to use if the file has several, counting from 1
+  command: Command,
+}
+
+type Position = Int where it >= 1
 
 type Command =
+  // print each diagram's number, and its fields or why it's refused
+  | list(file: cli.File)
   // print each field's offset and width, in bits
   | layout(file: cli.File)
   // print the values in a hexadecimal sample, given as HEX or on standard input
@@ -24,7 +32,7 @@ data Style {
   hex: Bool,  // print numbers in hexadecimal
 }
 
-Options is cli.Cli { command as "COMMAND" }
+Options is cli.Cli { diagram as "-d --diagram N", command as "COMMAND" }
 Style is cli.Cli { hex as "-x --hex" }
 
 table Fault   | exit_code: u8 {
@@ -36,16 +44,42 @@ table Fault   | exit_code: u8 {
 
 data Failure { fault: Fault, message: Text }
 
-fn read_layout(file: cli.File) -> Layout {
+fn read_drawings(file: cli.File) -> List<Drawing> {
   bytes = io.read(file.path()) catch e { fail Failure { fault: :bad_usage, message: "{e}" } }
-  [drawing, ..] = document.drawings(bytes.utf8_lossy()) else {
+  drawings = document.drawings(bytes.utf8_lossy())
+  if drawings.is_empty() {
     message = "{file.text()}: found no diagram, which is a line of bit numbers above a border"
     fail Failure { fault: :bad_diagram, message }
   }
 
-  diagram.read(drawing) catch e {
+  drawings
+}
+
+fn read_layout(file: cli.File, choice: Position?) -> Layout {
+  drawings = read_drawings(file)
+  position = choice else 1
+  if position > drawings.size or (choice is none and drawings.size > 1) {
+    count = drawings.size.with_noun("diagram", "diagrams")
+    message = "{file.text()} has {count}: see them with `list`, and choose one with --diagram N"
+    fail Failure { fault: :bad_usage, message }
+  }
+
+  diagram.read(drawings[position - 1]) catch e {
     fail Failure { fault: :bad_diagram, message: "{file.text()}:{e.line}: {e.message}" }
   }
+}
+
+fn listing(drawings: [Drawing]) -> Text {
+  var lines = ""
+  for at, drawing in drawings {
+    summary = (diagram.read(drawing).names().join(", ")) catch e {
+      "refused at line {e.line}: {e.message}"
+    }
+
+    lines.add("{at + 1} (line {drawing.ruler.number}): {summary}\n")
+  }
+
+  lines
 }
 
 // The operands, a line each, or else standard input.
@@ -55,16 +89,18 @@ fn read_input(operands: [Text]) -> Text {
   bytes.utf8_lossy()
 }
 
-fn answer(command: Command) -> Text {
-  match command {
-    :layout(file) => read_layout(file).report()
-    :decode(file, hex, style) => decode(read_layout(file), read_input(hex), prefers_hex: style.hex)
-    :build(file, values) => build(read_layout(file), read_input(values))
+fn answer(options: Options) -> Text {
+  match options.command {
+    :list(file) => listing(read_drawings(file))
+    :layout(file) => read_layout(file, options.diagram).report()
+    :decode(file, hex, style) =>
+      decode(read_layout(file, options.diagram), read_input(hex), prefers_hex: style.hex)
+    :build(file, values) => build(read_layout(file, options.diagram), read_input(values))
   }
 }
 
 fn run(options: Options) {
-  output = answer(options.command) catch BadMessage(e) {
+  output = answer(options) catch BadMessage(e) {
     fail Failure { fault: :bad_message, message: e.message }
   }
 

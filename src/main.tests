@@ -169,6 +169,24 @@ test "a message is never padded to fill its digits" with scenarios {
   })
 }
 
+test "one of several diagrams has to be chosen" with scenarios {
+  with_tool(() => {
+    write_file("notes", udp.replace("   Length   ", " Length (8) ") + udp)
+    expect run_command("list notes") == prints([
+      "1 (line 4): refused at line 8: `Length` is labeled as 8 bits wide, but drawn as 16",
+      "2 (line 13): Source Port, Destination Port, Length, Checksum",
+    ])
+    expect run_command("layout notes --diagram 2") == run_command("layout udp")
+    expect run_command("-d 1 decode notes 00")
+      == stops(3, "notes:8: `Length` is labeled as 8 bits wide, but drawn as 16")
+
+    advice = stops(2, "notes has 2 diagrams: see them with `list`, and choose one with --diagram N")
+    expect run_command("layout notes") == advice
+    expect run_command("layout notes -d 3") == advice
+    expect run_command("layout notes -d 0").exit_code == 2
+  })
+}
+
 test "a file that can't be read, or has no good diagram" with scenarios {
   with_tool(() => {
     expect run_command("layout x") == stops(2, "\"x\": no such file or folder")
