@@ -5,43 +5,102 @@ import ./line { Line }
 import ./row { soft_walls }
 import ./ruler { looks_like_ruler }
 
+// What comes between a line and the one before it.
+type Gap = nothing | blank | page_break
+
+// A line that isn't blank, and isn't a page's header or footer.
+data Entry { line: Line, gap: Gap }
+
 // A diagram is a line of numbers with a border below it, and the rows that follow.
 pub fn drawings(text: Str) -> List<Drawing> {
-  var lines = List<Line>()
-  for at, source in text.trim_prefix("\u{feff}").lines() { lines.push(Line(at + 1, source)) }
-
+  entries = entries_of(text)
   var found = List<Drawing>()
-  for at, line in lines {
-    if top_border(lines, at) is some(top) {
-      found.push(Drawing { ruler: line, body: copy lines[top..end_of_drawing(lines, top)] })
+  for at, entry in entries {
+    if starts_diagram(entries[at..]) {
+      found.push(Drawing { ruler: entry.line, body: body_of(entries[at + 1..]) })
     }
   }
 
   found
 }
 
-// If a diagram's ruler is at `at`, returns where its top border is.
-fn top_border(lines: [Line], at: Int) -> Int? {
-  if not looks_like_ruler(lines[at]) { return none }
-  top = at + 1 + try lines[at + 1..].find_where(line => not line.shape.is_empty())
-  if is_border(lines[top]) { top } else { none }
-}
+// Pages are laid out as in an RFC: a footer with "[Page N]", a form feed, and a header.
+fn entries_of(text: Str) -> List<Entry> {
+  var entries = List<Entry>(), gap = Gap.nothing, is_in_header = false, has_seen_header = false
+  for at, source in text.trim_prefix("\u{feff}").lines() {
+    line = Line(at + 1, source.trim_prefix("\u{c}"))
+    is_footer = source.contains("[Page ")
+    if is_footer or source.starts_with("\u{c}") {
+      gap = :page_break
+      is_in_header = true
+      has_seen_header = false
+    }
 
-// A drawing takes its paragraph as far as the last line that's drawn. So a damaged line in the
-// middle is part of it and gets it refused, where stopping there would lose the rows below.
-fn end_of_drawing(lines: [Line], top: Int) -> Int {
-  var end = top + 1
-  for at in top + 1..lines.size {
-    line = lines[at]
-    if line.shape.is_empty() or top_border(lines, at) is not none { break }
-    if is_border(line) or is_like_row(line, lines[top].indent()) { end = at + 1 }
+    if is_footer { continue }
+    if line.shape.is_empty() {
+      if gap is :nothing { gap = :blank }
+      if has_seen_header { is_in_header = false }
+    } else if is_in_header and not is_drawn(line, line.indent()) and not looks_like_ruler(line) {
+      has_seen_header = true
+    } else {
+      entries.push(Entry { line, gap })
+      gap = :nothing
+      is_in_header = false
+    }
   }
 
-  end
+  entries
 }
 
-fn is_like_row(line: Line, origin: Int) -> Bool {
-  line.shape.trim_start().starts_with("|")
+fn starts_diagram(entries: [Entry]) -> Bool {
+  entries is [first, second, ..] and looks_like_ruler(first.line) and is_border(second.line)
+}
+
+// Collects the lines of the drawing whose top border comes first.
+fn body_of(entries: [Entry]) -> List<Line> {
+  origin = entries[0].line.indent()
+  var body = List<Line>(), start = 0
+  loop {
+    paragraph = drawn_paragraph(entries[start..], origin)
+    lines = paragraph.map(entry => entry.line)
+    if body.last() is some(last) {
+      if not resumes(last, paragraph, origin) { return body }
+
+      // A new page may start by drawing the last border again.
+      if is_border(last) and lines[0].shape == last.shape { _ = body.pop() }
+    }
+
+    body.append(lines)
+    start += paragraph.size
+  }
+}
+
+// Returns a paragraph as far as its last drawn line. So a damaged line in the middle is part of the
+// drawing and gets it refused, where stopping there would lose the rows below.
+fn drawn_paragraph(entries: [Entry], origin: Int) -> [Entry] {
+  var end = 0
+  for at, entry in entries {
+    if (at > 0 and entry.gap is not :nothing) or starts_diagram(entries[at..]) { break }
+    if is_drawn(entry.line, origin) { end = at + 1 }
+  }
+
+  entries[..end]
+}
+
+// Whether a paragraph is more of the drawing before it, and not prose or a drawing of its own.
+fn resumes(last: Line, paragraph: [Entry], origin: Int) -> Bool {
+  [first, ..] = paragraph else return false
+  if not is_border(last) { return true }
+  if first.line.indent() != origin or not is_drawn(first.line, origin) { return false }
+  if is_border(first.line) { return first.gap is :page_break }
+
+  // An RFC's asides start with `|` too.
+  paragraph.any(entry => is_border(entry.line) or entry.line.shape.ends_with("|"))
+}
+
+fn is_drawn(line: Line, origin: Int) -> Bool {
+  is_border(line)
+    or line.shape.trim_start().starts_with("|")
     or line.shape.ends_with("|")
     or (line.indent() == origin and line.has_at(origin, soft_walls))
 }
