@@ -4,6 +4,10 @@ import ./document
 fn fields(lines: [Str]) -> Text {
   drawings = document.drawings(" 0 1 2 3 4 5 6 7\n" + lines.join("\n"))
   layout = read(drawings[0]) catch e { return "line {e.line}: {e.message}" }
+  summary(layout)
+}
+
+fn summary(layout: Layout) -> Text {
   layout.fields.map(field => "{field.name}: {field.width.written(layout.names())}").join(", ")
 }
 
@@ -196,4 +200,59 @@ test "a tall box that may stand for several rows is refused" {
     == "line 5: `Key` may be one row or several: mark its rows with `+`, or label its width"
   expect fields(start + ["|    Key (8)    |", ruled]) == "A: 4, B: 4, Key: 8"
   expect fields([ruled, "|               |", "|      Key      |", ruled]) == "Key: 8"
+}
+
+const protocols: Str = embed "../examples/protocols.txt"
+
+test "diagrams in the styles of several RFCs" {
+  layouts = document.drawings(protocols).map(drawing => summary(read(drawing)))
+  expect layouts == [
+    "Source Port: 16, Destination Port: 16, Sequence Number: 32, Acknowledgment Number: 32, "
+      + "Data Offset: 4, Reserved: 6, URG: 1, ACK: 1, PSH: 1, RST: 1, SYN: 1, FIN: 1, Window: 16, "
+      + "Checksum: 16, Urgent Pointer: 16, Options: 32*Data Offset - 160, Data: rest",
+    "Version: 4, Traffic Class: 8, Flow Label: 20, Payload Length: 16, Next Header: 8, "
+      + "Hop Limit: 8, Source Address: 128, Destination Address: 128",
+    "TTL: 32, RDLENGTH: 16, RDATA: 8*RDLENGTH",
+    "Type: 8, Length: 8, Vendor-Id: 32, String: rest",
+  ]
+}
+
+// Whichever character is changed, the drawing's 36 bits are all still there, or it's refused.
+test "a slip of the pen never adds or loses a bit" {
+  drawing = [
+    " 0 1 2 3 4 5 6 7",
+    ruled,
+    "|A|B|     C     |",
+    "+-+-+   +-+-+-+-+",
+    "|       |   D",
+    ruled,
+    "    D   | E (8) |",
+    ruled,
+    "| (cont)|   F   |",
+    ruled,
+    "|   G   |",
+    "+-+-+-+-+",
+  ].join("\n")
+  expect total_bits(drawing) == 36
+  slip = each("", " ", "  ", "|", "+", "-", "~", ".", "(", "9", "x", "é", "\t", "\n")
+  for at in 0..drawing.size {
+    for damaged in [
+      drawing[..at] + slip + drawing[at + 1..],
+      drawing[..at] + slip + drawing[at..],
+    ] {
+      if total_bits(damaged) is some(bits) { expect (bits, damaged) == (36, damaged) }
+    }
+  }
+}
+
+// Returns none if there's no diagram, if it's refused, or if its size varies.
+fn total_bits(text: Str) -> Int? {
+  layout = read(try document.drawings(text).first()) catch _ { return none }
+  var total = 0
+  for field in layout.fields {
+    :fixed(bits) = field.width else return none
+    total += bits
+  }
+
+  total
 }

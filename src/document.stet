@@ -91,11 +91,12 @@ fn drawn_paragraph(entries: [Entry], origin: Int) -> [Entry] {
 fn resumes(last: Line, paragraph: [Entry], origin: Int) -> Bool {
   [first, ..] = paragraph else return false
   if not is_border(last) { return true }
-  if first.line.indent() != origin or not is_drawn(first.line, origin) { return false }
+  if not is_drawn(first.line, origin) { return false }
   if is_border(first.line) { return first.gap is :page_break }
 
-  // An RFC's asides start with `|` too.
-  paragraph.any(entry => is_border(entry.line) or entry.line.shape.ends_with("|"))
+  // An RFC's asides and Markdown's tables start with `|` too, but they have no border.
+  paragraph.any(entry => is_border(entry.line))
+    or (first.line.indent() == origin and first.line.shape.ends_with("|"))
 }
 
 fn is_drawn(line: Line, origin: Int) -> Bool {

@@ -27,6 +27,10 @@ test "a blank line doesn't cut off the rows below it" {
   expect bodies([numbers, "", ruled, boxes, ruled, "", boxes, "", ruled]) == [[3, 4, 5, 7, 9]]
 }
 
+test "a row after a gap is kept even if it's out of line, so that it's refused and not lost" {
+  expect bodies([numbers, ruled, boxes, ruled, "", "  A | B |", ruled]) == [[2, 3, 4, 6, 7]]
+}
+
 test "a diagram goes on after a page break" {
   page = [numbers, ruled, boxes, ruled, "", "Postel   [Page 7]", "\u{c}", "RFC 1", "Title", ""]
   expect bodies(page + [boxes, ruled]) == [[2, 3, 4, 11, 12]]
