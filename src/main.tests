@@ -1,5 +1,6 @@
 // These tests run the real main on a simulated machine.
 import server/scenarios { CommandResult, run_command, start_command, write_file }
+import ./sketch { Paper, draw, name_of }
 
 const udp: Str = embed "../examples/udp.txt"
 const ipv4: Str = embed "../examples/ipv4.txt"
@@ -204,5 +205,47 @@ test "a reader that goes away ends the tool with 141" with scenarios {
     process = start_command("layout udp")
     process.close_output()
     expect process.wait_for_exit(1m) == 141
+  })
+}
+
+type DrawnWidth = Int where 1 <= it <= 60
+
+// A field, and a number whose lowest bits are its value.
+data Sketched { width: DrawnWidth, seed: u64 }
+
+// The model keeps a message as a string of 0s and 1s. Its first field counts the bytes of its last.
+test "any drawing is read, built and decoded as a plain model says" (
+  paper: Paper,
+  sketched: List<Sketched>,
+  tail: List<u8>,
+) with scenarios {
+  bytes = tail.first_items(7)
+  var fields = sketched.first_items(100)
+    .map(field => (Int(field.width), Int(field.seed >> 4) % (1 << field.width)))
+  fields.insert(0, (3, bytes.size))
+  used = fields.sum(field => field.0)
+  fields.push((paper.row_bits - used % paper.row_bits, 1))
+
+  var table = List<Text>(), values = List<Text>(), digits = ""
+  for at, (width, value) in fields {
+    table.push("{digits.size} {width} {name_of(at)}")
+    values.push("{name_of(at)} = {value}")
+    digits.add(value.to_radix(2, width))
+  }
+
+  tail_hex = bytes.map(byte => Int(byte).hex(2)).join("")
+  table.push("{digits.size} 8*AA Tail")
+  values.push("Tail = 0x{tail_hex}")
+  nibbles =
+    digits.bytes.chunks(4).map(nibble => nibble.parse_digits(2) else panic("they're binary"))
+  hex = nibbles.map(nibble => Int(nibble).hex(1)).join("") + tail_hex
+
+  with_tool(() => {
+    write_file("drawn", draw(paper, fields.map(field => field.0), "Tail(AA bytes)"))
+    printed = run_command("layout drawn").stdout.lines().map(line => line.words().list().join(" "))
+    expect printed == ["Offset Width Field"] + table + ["Total: 8*AA + {digits.size} bits"]
+    expect run_command("build drawn", input: values.join("\n")) == prints([hex])
+    expect run_command("build drawn", input: values[1..].reversed().join("\n")) == prints([hex])
+    expect run_command("decode drawn {hex}") == CommandResult { stdout: values.join("\n") + "\n" }
   })
 }
