@@ -56,6 +56,12 @@ fn width_of(label: Label, span: Span) -> Width {
     every written in label.widths { written.value() == span.bits and result == :fixed(span.bits) }
   }
 
+  // A fixed field is as wide as it's drawn, and a label that agrees with that is accepted.
+  claim if succeeds and result is :fixed(bits) { bits == span.bits }
+  claim if label.widths.size > 0 and label.formulas.is_empty() and not label.is_variable {
+    succeeds == every written in label.widths { written.value() == span.bits }
+  }
+
   for written in label.widths {
     if written.compare(Integer.from_int(span.bits)) != 0 {
       fail label.fault("is labeled as {written} bits wide, but drawn as {span.bits}")

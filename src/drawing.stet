@@ -41,14 +41,33 @@ pub fn Drawing.spans(self) -> List<Span> {
   border.check_outer(ruler, top, bands[0].row)
   check_walls_meet(none, bands[0].row)
 
-  var spans = List<Span>()
+  spans = spans_of(ruler, bands)
+  bottom = bands[bands.size - 1]
+  check_walls_meet(bottom.row, none)
+  border.check_outer(ruler, bottom.floor, bottom.row)
+  spans
+}
+
+fn spans_of(ruler: Ruler, bands: [Band]) -> List<Span> {
+  // Joining boxes into fields neither loses a bit nor counts one twice.
+  claim if succeeds {
+    result.sum(span => span.bits) == bands.sum(band => band.row.last().to)
+  }
+
   usual_height = bands.map(band => band.row.height).min() else panic("a drawing has rows")
+  var spans = List<Span>()
   for at, band in bands {
+    invariant spans.sum(span => span.bits) == bands[..at].sum(done => done.row.last().to)
+
     link = if at == 0 { Link.separate } else { link_between(ruler, bands[at - 1], band.row) }
     row = band.row
     is_tall = row.first().to == ruler.bits and row.has_blank_line and row.height > usual_height
     is_short = row.last().to < ruler.bits and at < bands.size - 1
     for position, box in row.boxes {
+      invariant spans.sum(span => span.bits)
+        == bands[..at].sum(done => done.row.last().to)
+          + if position == 0 { 0 } else { row.boxes[position - 1].to }
+
       part = Span {
         line: row.line,
         bits: box.to - box.from,
@@ -62,9 +81,6 @@ pub fn Drawing.spans(self) -> List<Span> {
     }
   }
 
-  bottom = bands[bands.size - 1]
-  check_walls_meet(bottom.row, none)
-  border.check_outer(ruler, bottom.floor, bottom.row)
   spans
 }
 

@@ -16,14 +16,17 @@ pub data Box {
 // At either end of a row, these are walls too, and say that the box's length varies.
 pub const soft_walls = ascii_set(":/\\~.")
 
-pub data Row {
-  line: Int,  // The number of its first line.
-  boxes: List<Box>,
-  height: Int,  // In lines of text.
-  has_blank_line: Bool,
-  is_open_left: Bool,   // Its first box has no left wall.
-  is_open_right: Bool,  // Its last box has no right wall, and reaches the ruler's end.
-} where boxes.size > 0
+pub type Row {
+  pub readonly line: Int,    // The number of its first line.
+  pub readonly height: Int,  // In lines of text.
+  pub readonly boxes: List<Box>,
+  pub readonly has_blank_line: Bool,
+  pub readonly is_open_left: Bool,   // Its first box has no left wall.
+  pub readonly is_open_right: Bool,  // Its last box has no right wall, and reaches the ruler's end.
+}
+  // The boxes start at the row's first bit, and each starts where the one before it ends.
+  claim @boxes.size > 0 and @boxes[0].from == 0
+  claim every at in 1..@boxes.size { @boxes[at].from == @boxes[at - 1].to }
 
 pub fn Row.read(ruler: Ruler, lines: [Line]) -> Row {
   require lines.size > 0
