@@ -54,6 +54,7 @@ pub fn is_continued(text: Str) -> Bool { without_continued(text) is not none }
 // Removes a mark such as "(cont.)" or ", continued", if there is one. Outside parentheses it has to
 // be in lower case, so that "Is Continued" can be a field's name.
 fn without_continued(text: Str) -> Text? {
+  if text == "cont" { return none }  // By itself, that's likelier to be a flag.
   tokens = tokens_of(text)
   for at, token in tokens {
     if not token.is_among(["cont", "contd", "continued"]) { continue }
@@ -72,6 +73,11 @@ fn Label.read(text: Str, earlier: EarlierFields) -> Label {
   var label = Label { is_variable: has_ellipsis(outside) }
   name = label.take_widths(without_ellipses(outside))
   label.name = tidy(name)
+  if tokens_of(label.name) is [.., colon, count] and colon.text == ":" and count.is_number() {
+    label.widths.push(count.number())
+    label.name = tidy(label.name[..colon.start])
+  }
+
   for note in notes {
     for clause in note.split(',') { label.read_note(clause.trim(), earlier) }
   }
@@ -133,8 +139,13 @@ fn Label.read_note(edit self, note: Str, earlier: EarlierFields) {
       fail BadLabel { message: "`{note}` isn't one exact width" }
     }
     [word, ..] if word.is_among(["if", "only", "optional", "present"]) => @is_conditional = true
-    [word, ..] if word.is_among(["var", "variable"]) => @is_variable = true
+    [word, ..] if word.is_among(["var", "variable"]) and length_in(tokens) is none => {
+      @is_variable = true
+    }
     [word, noun, ..] if word.is_among(["in"]) and noun.is_among(["units", "multiples"]) => {}
+    [word, noun] if word.is_among(["one"]) and unit_bits(noun) is some(bits) => {
+      @widths.push(Integer.from_int(bits))
+    }
     [word, noun] if not word.is_number() and noun.is_among(["bit"]) => {}  // As in "(marker bit)".
     else => {
       if length_in(tokens) is some(length) { return @read_length(note, length, earlier) }

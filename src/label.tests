@@ -17,6 +17,7 @@ test "the ways to write a width" {
     "Port (2B)",
     "Port [16 bits]",
     "Port: 16 bits",
+    "Port:16",
     "Port - 16bits",
     "16-bit Port",
     "Port (16-bit unsigned)",
@@ -40,6 +41,7 @@ test "other numbers aren't widths" {
 
 expect described("16-bit Port (8)") == "Port [16, 8]"
 expect described("sync source (SSRC) id") == "sync source id []"
+expect described("Flag (one bit)") == "Flag [1]"
 expect described("(reserved)") == "reserved []"
 expect described("Port (99999999999999999999)") == "Port [99999999999999999999]"
 expect described("Size (16/64)") == "`16/64` isn't one exact width"
@@ -50,7 +52,7 @@ test "the ways to say that a field is continued" {
   expect is_continued(text) and described(text) == "Key []"
 }
 
-expect not is_continued("Is Continued") and not is_continued("CONT")
+expect not is_continued("Is Continued") and not is_continued(each("CONT", "cont"))
 
 test "a length that's given by an earlier field" {
   expect described("Value (Length bytes)") == "Value [8*Length]"
@@ -72,6 +74,8 @@ test "a length that would have to be guessed is refused" {
     == "`Value` has the length `Length bytes - 2`, which has to end with its unit"
   expect described("Value (4 bytes * Length)")
     == "`Value` has the length `4 bytes * Length`, which has to end with its unit"
+  expect described("Value (variable Length bytes)")
+    == "`Value` has the length `variable Length bytes`, which needs an earlier field called `variable`"
   expect described("Value (4-2 bytes)") == "`4-2 bytes` isn't one exact width"
 }
 
