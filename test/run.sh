@@ -33,3 +33,8 @@ expect_text err 'no such file or folder'
 
 expect_exit 0 "$PROGRAM" --help
 expect_text out usage
+
+expect_exit 0 "$PROGRAM" build diagram kind=5 count=31
+expect_text out bf
+expect_exit 1 "$PROGRAM" build diagram kind=8 count=0
+expect_text err '8 is too large for `Kind`'
