@@ -1,5 +1,18 @@
 # Notes
 
+## Open questions about the spec
+- **Is a short row in the middle of a diagram a hole?** It's refused, since the rest of that row
+  would belong to no field. Some RFCs, such as HTTP/2's, mean the next row to follow at once. The
+  last row may be short, and so may one that ends in a variable field with a soft wall.
+- **May soft walls stand for rows that aren't drawn?** No: `~ Key (256 bits) ~` on one row of 32 is
+  refused, since the spec says that a written width has to agree with the drawn one.
+- **Is a tall box one row or several?** A row is what lies between two borders. Some authors mean
+  each line as a row, so a box of the ruler's full width that has blank lines, and is taller than
+  another row, is refused unless its label gives a width that agrees.
+- **How does a drawing say which field gives a length?** Only by a note in the label, with a unit,
+  as in `(Length bytes)`. Nothing is inferred from a field's being called Length, since that may or
+  may not count the header.
+
 ## Rules that must always hold
 1. Every bit belongs to exactly one field. None is skipped or counted twice, in a drawing or in a sample.
 2. A diagram is refused if a width written in a label isn't the width that's drawn.
@@ -7,3 +20,32 @@
 4. A value that's too large for its field is refused, and never truncated.
 5. A field whose length is given by an earlier field has exactly that length.
 6. A drawing that can't be measured exactly is refused with the line at fault, and never guessed at.
+
+## Other rules
+Drawings:
+- A ruler may count up or down, by last digits or byte by byte. A line of tens above it is ignored.
+- Columns are counted as a terminal shows them, with a tab stop every 8.
+- Text beside the boxes is refused, and so is a border that's dashed or only partly open.
+- A diagram goes on across a blank line if a row comes next, and across an RFC's page break.
+- `list` exits with 0 even if it shows a diagram as refused.
+
+Labels:
+- What's in parentheses isn't part of a name, unless the box has nothing else in it.
+- A number alone in parentheses is always a width in bits, so `Reserved (0)` is refused. One in
+  square brackets is part of the name, as in `Source [1]`.
+- A label never fixes a value. `V=2` is only a name.
+- Boxes with the same name and a closed border between them are separate fields. Repeats are
+  numbered, as in `Reserved 2`, and a blank box is called `Unnamed`.
+- A width that isn't exact, such as `(16/64)` or `(0-40 bytes)`, is refused. So is a field marked
+  `(optional)` or `(if ...)`, unless it takes the rest.
+- A length may add and subtract earlier fixed fields, and multiply them by numbers, in up to 1,000
+  levels of parentheses. A repeated name means the latest such field. The size that a variable field
+  is drawn at doesn't matter.
+
+Messages:
+- A sample is exactly one message, so bits that are left over are refused, as is a negative length.
+- A message is never padded. It has to fill whole hexadecimal digits, and whole bytes if a field
+  takes the rest.
+- A sample may be in groups of whole bytes, with spaces, `:`, `,` or `-` between them, and `0x`
+  before each.
+- `decode` prints a fixed field in decimal up to 64 bits, and in hexadecimal above that.
