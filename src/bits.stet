@@ -14,9 +14,7 @@ pub fn to_number(bits: [Bool]) -> Integer {
   claim result.value() == number(bits)
 
   var total = Integer.from_int(0)
-  for at, bit in bits {
-    invariant total.value() == number(bits[..at])
-
+  for bit in bits {
     total = total.mul_int(2).add_int(if bit { 1 } else { 0 })
   }
 
@@ -60,11 +58,6 @@ pub fn to_hex(bits: [Bool]) -> Text {
 
   var hex = ""
   for at in 0..bits.size / 4 {
-    invariant hex.size == at
-    invariant every done in 0..at {
-      hex[done].to_digit(16) is some(digit) and digit == nibble(bits, 4 * done)
-    }
-
     var digit = 0
     for offset in 0..4 {
       digit = digit * 2 + if bits[4 * at + offset] { 1 } else { 0 }

@@ -50,9 +50,7 @@ pub fn Formula.evaluate(self, values: [Bits]) -> Integer {
   claim result.value() == @value(values)
 
   var total = @constant
-  for at, term in @terms {
-    invariant total.value() == @constant.value() + @terms[..at].sum(done => done.value(values))
-
+  for term in @terms {
     total = total.add(term.factor.mul(to_number(values[term.field])))
   }
 

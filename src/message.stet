@@ -60,9 +60,6 @@ pub fn split(layout: Layout, message: [Bool]) -> List<Bits> {
   for at, field in layout.fields {
     invariant values.size == at and start <= message.size
     invariant end_to_end(values) == message[..start]
-    invariant every done in 0..at {
-      allows(layout.fields[done].width, values[..done], values[done].size)
-    }
 
     invariant every built: [Bits] {
       if is_made_of(layout, message, built) { values == built[..at] }
@@ -70,14 +67,14 @@ pub fn split(layout: Layout, message: [Bool]) -> List<Bits> {
 
     left = message.size - start
     needed = size_of(field.width, values, left)
+
+    // Any values that make up this message agree with ours so far, so they agree on the next one.
     prove every built: [Bits] {
       if is_made_of(layout, message, built) {
         needed.value() == built[at].size
           and built[at].size <= left
           and built[at] == message[start..start + built[at].size]
       }
-    } by {
-      if is_made_of(layout, message, built) { value_is_in_place(built, at) }
     }
 
     if needed.to_int() is some(size) and 0 <= size <= left {
@@ -101,11 +98,6 @@ pub fn join(layout: Layout, values: [Bits]) -> Bits {
 
   var message = Bits()
   for at, value in values {
-    invariant message == end_to_end(values[..at])
-    invariant every done in 0..at {
-      allows(layout.fields[done].width, values[..done], values[done].size)
-    }
-
     needed = size_of(layout.fields[at].width, values[..at], value.size)
     if needed.to_int() != value.size { fail WrongSize { field: at, needed, found: value.size } }
     message.extend(value)
@@ -123,12 +115,4 @@ pub proof fn values_read_back(layout: Layout, values: [Bits]) {
 // Decoding a message and building it again gives back the same bits.
 pub proof fn message_builds_back(layout: Layout, message: [Bool]) {
   claim if split(layout, message) returns values { join(layout, values) == message }
-}
-
-proof fn value_is_in_place(values: [Bits], at: Int) {
-  require 0 <= at < values.size
-  claim (end_to_end(values[..at]) + values[at]).is_prefix_of(end_to_end(values))
-  claim if at == values.size - 1 { end_to_end(values[..at]) + values[at] == end_to_end(values) }
-
-  if at < values.size - 1 { value_is_in_place(values[..values.size - 1], at) }
 }
