@@ -17,8 +17,8 @@ pub data Span {
   labels: List<Text>,
   is_stretchy: Bool,
 
-  // It's a whole row with blank lines in it, and taller than another row. Some authors mean each
-  // line of such a box as a row.
+  // It has a whole row with blank lines in it, that's taller than another row. Some authors mean
+  // each line of such a box as a row.
   is_tall: Bool,
 
   // It ends short of the ruler's end, with another row below.
@@ -122,16 +122,14 @@ fn add_part(edit spans: List<Span>, take part: Span, link: Link) {
 
   edit span = spans[spans.size - 1]
   span.bits += part.bits
+  if part.is_tall { span.is_tall = true }
   if part.stops_short { span.stops_short = true }
   if part.is_stretchy { span.is_stretchy = true }
   if link is :through_border(opening) {
-    // A drawing that marks some of a field's rows in its border marks them all.
-    span.is_tall = false
     if opening.is_stretchy { span.is_stretchy = true }
     span.add_text(opening.text)
     span.add_text(text)
   } else {
-    if part.is_tall { span.is_tall = true }
     span.labels.push(text)
   }
 }
