@@ -11,6 +11,7 @@ test "prose, captions and tables with no ruler are left out" {
   expect bodies(["1 2", "text", ruled, boxes, ruled]) == []
   expect bodies(["text", numbers, ruled, boxes, ruled, "Figure 1", "", boxes]) == [[3, 4, 5]]
   expect bodies([numbers, ruled, boxes, ruled, "", ruled, boxes, ruled]) == [[2, 3, 4]]
+  expect bodies([numbers, ruled, boxes, ruled, "", "A table:", ruled, boxes, ruled]) == [[2, 3, 4]]
   expect bodies([numbers, ruled, boxes, ruled, "", "| Note: an aside."]) == [[2, 3, 4]]
 }
 

@@ -79,5 +79,5 @@ test "a length that would have to be guessed is refused" {
   expect described("Value (4-2 bytes)") == "`4-2 bytes` isn't one exact width"
 }
 
-expect described(each("Data ...", "Data . . .", "Data…", "Data (variable length)"))
+expect described(each("Data ...", "Data . . .", "Data…", "Data (...)", "Data (variable length)"))
   == "Data [] variable"

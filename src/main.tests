@@ -139,6 +139,7 @@ test "a length may need one that's only found from a later field" with scenarios
         """,
     )
     expect run_command("build two x=0xaa y=0xbbcc") == prints(["32aabbcc"])
+    expect run_command("build two x=0xaa") == stops(1, "there's no value for `A`, `B`, `Y`")
     expect run_command("build two x=0xaabb y=0x a=1")
       == stops(1, "`X` has 16 bits, and no `B` gives that length")
   })
@@ -165,6 +166,8 @@ test "a message is never padded to fill its digits" with scenarios {
     expect run_command("build four a=10") == prints(["a"])
     write_file("open", " 0 1 2 3\n+-+-+-+-+\n~   A   ~\n+-+-+-+-+\n")
     refusal = stops(1, "the message has 12 bits, which isn't a whole number of bytes")
+    expect run_command("layout open").stdout.ends_with("rest  A\nTotal: 0 bits, and then A\n")
+    expect run_command("build open", input: "\nA = 0x1234\n\n") == prints(["1234"])
     expect run_command("build open a=0x123") == refusal
     expect run_command("decode open 123") == refusal
   })
