@@ -138,6 +138,9 @@ fn Label.read_note(edit self, note: Str, earlier: EarlierFields) {
     _ if is_choice_of_widths(tokens) => {
       fail BadLabel { message: "`{note}` isn't one exact width" }
     }
+    _ if split_at_unit(tokens) is some(length) and is_arithmetic(length, earlier) => {
+      @read_length(note, length, earlier)
+    }
     [word, ..] if word.is_among(["if", "only", "optional", "present"]) => @is_conditional = true
     [word, ..] if word.is_among(["var", "variable"]) and length_in(tokens) is none => {
       @is_variable = true
@@ -161,6 +164,11 @@ fn Label.read_note(edit self, note: Str, earlier: EarlierFields) {
 data Length { amount: [Token], unit_bits: Integer, is_in_words: Bool = false, after: [Token] }
 
 fn length_in(tokens: [Token]) -> Length? {
+  length = try split_at_unit(tokens)
+  if is_remark(length) { none } else { length }
+}
+
+fn split_at_unit(tokens: [Token]) -> Length? {
   at = try tokens.find_last_where(token => unit_bits(token) is not none)
   var length = Length {
     amount: tokens[..at],
@@ -180,7 +188,14 @@ fn length_in(tokens: [Token]) -> Length? {
     }
   }
 
-  if is_remark(length) { none } else { length }
+  length
+}
+
+// A field's name may have words that a remark has too, as in "(Last - First bytes)". One such word
+// alone isn't enough to tell, since "(last bytes)" is plain English.
+fn is_arithmetic(length: Length, earlier: EarlierFields) -> Bool {
+  _ = read_formula(length.amount, earlier) catch _ { return false }
+  length.amount.size > 1 or length.is_in_words
 }
 
 // Notes such as "(in bytes)", "(16-bit unsigned)" and "(high 32 bits)" have a unit, but nothing to

@@ -64,3 +64,12 @@ fn runs_on(paper: Paper, owners: [Int], start: Int) -> Bool {
     and owners.get(start) == field
     and owners.count(owner => owner == field) <= paper.row_bits
 }
+
+// Draws a row of eight bits for each label, at a scale that has room for the longest.
+pub fn draw_bytes(labels: [Text]) -> Text {
+  pitch = (labels.map(label => label.size).max() else 0) / 8 + 2
+  ruled = "+{"-".repeat(8 * pitch - 1)}+\n"
+  ruler = List.filled_by(8, bit => "{bit}".pad_start(pitch)).join("")
+  rows = labels.map(label => "| {label}{" ".repeat(8 * pitch - 2 - label.char_count())}|\n{ruled}")
+  "{ruler}\n{ruled}{rows.join("")}"
+}
