@@ -12,6 +12,9 @@
 - **How does a drawing say which field gives a length?** Only by a note in the label, with a unit,
   as in `(Length bytes)`. Nothing is inferred from a field's being called Length, since that may or
   may not count the header.
+- **Which notes are only remarks?** One that puts a number or an earlier field's name beside a unit,
+  or in arithmetic, is obeyed or refused. So `(Length in bytes)` is refused if there's an earlier
+  field called Length, and is a remark if there isn't. A type such as `(u16)` is a remark.
 
 ## Rules that must always hold
 1. Every bit belongs to exactly one field. None is skipped or counted twice, in a drawing or in a sample.
@@ -32,7 +35,11 @@ Drawings:
 Labels:
 - What's in parentheses isn't part of a name, unless the box has nothing else in it.
 - A number alone in parentheses is always a width in bits, so `Reserved (0)` is refused. One in
-  square brackets is part of the name, as in `Source [1]`.
+  square brackets is part of the name, as in `Source [1]`. Square brackets that end with a unit or
+  may give a size are read as parentheses are, so `Data[Length]` is refused for having no unit.
+- `(high 16)`, `(width: 16)` and `(bits 0-15)` are widths too. `(bit 7)` is only a position.
+- A length needs brackets, so `Total Bytes` is only a name. A width in a name that ends a larger
+  amount, as in `Key 2 x 32 bits`, is refused.
 - A label never fixes a value. `V=2` is only a name.
 - Boxes with the same name and a closed border between them are separate fields. Repeats are
   numbered, as in `Reserved 2`, and a blank box is called `Unnamed`.

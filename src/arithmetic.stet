@@ -5,12 +5,30 @@ import ./names { key_of }
 import ./tokens { Token }
 
 // The positions of the fields so far. If a name is repeated, it means the latest.
-pub type EarlierFields { positions: Map<Text, Size> }
+pub type EarlierFields { positions: Map<Text, Size>, longest_name: Size = 0 }
 
 pub fn EarlierFields.new() -> EarlierFields { EarlierFields { positions: Map() } }
 
 pub fn EarlierFields.add(edit self, name: Str, position: Size) {
-  @positions[spelling(name)] = position
+  key = spelling(name)
+  @longest_name = max(@longest_name, key.size)
+  @positions[key] = position
+}
+
+// Finds the field whose name takes the most tokens from `start` on, and how many it takes. A number
+// by itself is never a name.
+pub fn EarlierFields.name_at(self, tokens: [Token], start: Size) -> (Size, Size)? {
+  var name = "", found: (Size, Size)? = none
+  for at in start..tokens.size {
+    token = tokens[at]
+    is_minus = token.text == "-" and at > 0 and tokens[at - 1].end < token.start
+    if is_minus or token.is_among(["+", "*", "(", ")"]) or name.size > @longest_name { break }
+    name.add(spelling(token.text))
+    if at == start and token.is_number() { continue }
+    if @positions.get(name) is some(field) { found = (field, at + 1 - start) }
+  }
+
+  found
 }
 
 // Hyphens count here, or `Length-2` could mean a field called "Length 2".
@@ -67,7 +85,7 @@ fn Parser.operand(edit self) -> Formula {
   }
 
   token = @next()
-  if @longest_name() is some((field, size)) and (size > 1 or not token.is_number()) {
+  if @earlier.name_at(@tokens, @at) is some((field, size)) {
     @at += size
     return Formula.of_field(field)
   }
@@ -78,20 +96,6 @@ fn Parser.operand(edit self) -> Formula {
 
   @at += 1
   Formula.of_number(token.number())
-}
-
-// Finds the field whose name takes the most of the next tokens, and how many it takes.
-fn Parser.longest_name(self) -> (Size, Size)? {
-  var name = "", found: (Size, Size)? = none
-  for at in @at..@tokens.size {
-    token = @tokens[at]
-    is_minus = token.text == "-" and at > 0 and @tokens[at - 1].end < token.start
-    if is_minus or token.is_among(["+", "*", "(", ")"]) { break }
-    name.add(spelling(token.text))
-    if @earlier.positions.get(name) is some(field) { found = (field, at + 1 - @at) }
-  }
-
-  found
 }
 
 fn Parser.next(self) -> Token {

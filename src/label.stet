@@ -3,7 +3,9 @@ import big { Integer }
 import ./arithmetic { EarlierFields, read_formula }
 import ./formula { Formula }
 import ./names { key_of }
+import ./remark { has_width, hints_at_size, measures }
 import ./tokens { Token, tokens_of }
+import ./units { is_word_unit, unit_bits, width_at }
 
 pub data Label {
   name: Text = "",
@@ -69,7 +71,7 @@ fn without_continued(text: Str) -> Text? {
 }
 
 fn Label.read(text: Str, earlier: EarlierFields) -> Label {
-  (outside, notes) = split_notes(without_continued(text) else text)
+  (outside, notes) = split_notes(without_continued(text) else text, earlier)
   var label = Label { is_variable: has_ellipsis(outside) }
   name = label.take_widths(without_ellipses(outside))
   label.name = tidy(name)
@@ -96,15 +98,14 @@ fn without_ellipses(text: Str) -> Text {
 fn tidy(name: Str) -> Text { name.trim_chars(separators).words().list().join(" ") }
 
 // Separates what's in parentheses from the rest. Square brackets are the same if they end with a
-// unit, and otherwise they're part of the name, as in "Source [1]".
-fn split_notes(text: Str) -> (Text, List<Text>) {
+// unit or may give a size, and otherwise they're part of the name, as in "Source [1]".
+fn split_notes(text: Str, earlier: EarlierFields) -> (Text, List<Text>) {
   var outside = "", notes = List<Text>(), at = 0
   while text.bytes[at..].find_where(byte => byte is '(' | '[') is some(distance) {
     open = at + distance
     close = closing_bracket(text, open)
     inside = text[open + 1..close]
-    if text[open] == '('
-        or (tokens_of(inside).last() is some(last) and unit_bits(last) is not none) {
+    if text[open] == '(' or is_about_size(tokens_of(inside), earlier) {
       outside.add("{text[at..open]} ")
       notes.push(inside)
     } else {
@@ -115,6 +116,10 @@ fn split_notes(text: Str) -> (Text, List<Text>) {
   }
 
   (outside + text[at..], notes)
+}
+
+fn is_about_size(tokens: [Token], earlier: EarlierFields) -> Bool {
+  (tokens.last() is some(last) and unit_bits(last) is not none) or hints_at_size(tokens, earlier)
 }
 
 fn closing_bracket(text: Str, open: Size) -> Size {
@@ -130,29 +135,23 @@ fn closing_bracket(text: Str, open: Size) -> Size {
 
 fn Label.read_note(edit self, note: Str, earlier: EarlierFields) {
   tokens = tokens_of(note)
-  match tokens {
-    [count] if count.is_number() => @widths.push(count.number())
-    [count, unit] if count.is_number() and unit.text == "b" => @widths.push(count.number())
-    [count, unit] if count.is_number() and unit.text == "B" =>
-      @widths.push(count.number().mul_int(8))
-    _ if is_choice_of_widths(tokens) => {
-      fail BadLabel { message: "`{note}` isn't one exact width" }
-    }
-    _ if split_at_unit(tokens) is some(length) and is_arithmetic(length, earlier) => {
-      @read_length(note, length, earlier)
-    }
-    [word, ..] if word.is_among(["if", "only", "optional", "present"]) => @is_conditional = true
-    [word, ..] if word.is_among(["var", "variable"]) and length_in(tokens) is none => {
-      @is_variable = true
-    }
-    [word, noun, ..] if word.is_among(["in"]) and noun.is_among(["units", "multiples"]) => {}
-    [word, noun] if word.is_among(["one"]) and unit_bits(noun) is some(bits) => {
-      @widths.push(Integer.from_int(bits))
-    }
-    [word, noun] if not word.is_number() and noun.is_among(["bit"]) => {}  // As in "(marker bit)".
-    else => {
-      if length_in(tokens) is some(length) { return @read_length(note, length, earlier) }
-      check_has_no_length(note, tokens, earlier)
+  if is_choice_of_widths(tokens) { fail BadLabel { message: "`{note}` isn't one exact width" } }
+  if width_alone(tokens) is some(bits) { return @widths.push(bits) }
+  if length_in(tokens, earlier) is some(length) { return @read_length(note, length, earlier) }
+
+  check_has_no_length(note, tokens, earlier)
+  aside = aside_of(tokens)
+  if hints_at_size(tokens, earlier) or (aside is not none and has_width(tokens)) {
+    fail @fault(
+      "has the note `{note}`, which may give a size: write it as `(16 bits)` or `(Length bytes)`"
+    )
+  }
+
+  match aside {
+    some(:condition) => @is_conditional = true
+    some(:variable) => @is_variable = true
+    some(:meaning) => {}
+    none => {
       if has_ellipsis(note) { @is_variable = true }
       remark = @take_widths(without_ellipses(note))
       if @name.is_empty() { @name = tidy(remark) }
@@ -160,12 +159,57 @@ fn Label.read_note(edit self, note: Str, earlier: EarlierFields) {
   }
 }
 
+// A note that says when a field is there, that its length varies, or what its value means.
+type Aside = condition | variable | meaning
+
+fn aside_of(tokens: [Token]) -> Aside? {
+  match tokens {
+    [word, ..] if word.is_among(["if", "only", "optional", "present"]) => :condition
+    [word, ..] if word.is_among(["var", "variable"]) => :variable
+    [word, noun, ..] if word.is_among(["in"]) and noun.is_among(["units", "multiples"]) => :meaning
+    [word, noun] if not word.is_number() and noun.is_among(["bit"]) => :meaning  // "marker bit"
+    else => none
+  }
+}
+
+// Reads a note that's just a width, in a form that a name can't have.
+fn width_alone(tokens: [Token]) -> Integer? {
+  match tokens {
+    [count, unit] if count.is_number() and unit.text == "b" => count.number()
+    [count, unit] if count.is_number() and unit.text == "B" => count.number().mul_int(8)
+    [word, noun] if word.is_among(["one"]) => Integer.from_int(try unit_bits(noun))
+    else => range_width(tokens) else lone_number(tokens)
+  }
+}
+
+// Such as "bits 31..16" or "bytes 0-3".
+fn range_width(tokens: [Token]) -> Integer? {
+  [unit, first, _, .., last] = tokens else return none
+  between = tokens[2..tokens.size - 1]
+  if not (first.is_number() and last.is_number()) { return none }
+  if not between.all(token => token.is_dash() or token.is_among([".", ":", "to"])) { return none }
+  last.number().sub(first.number()).abs().add_int(1).mul_int(try unit_bits(unit))
+}
+
+// Such as "16", "high 16" or "width: 16", but not "= 16" or "size - 1".
+fn lone_number(tokens: [Token]) -> Integer? {
+  [count] = tokens.filter(token => token.is_number()) else return none
+  for at, token in tokens {
+    is_word = (token.is_among(qualifiers) and not token.is_dash()) or token.is_among(measures)
+    is_mark = at > 0 and token.is_among([":", ";", "="])
+    if not (token.is_number() or is_word or is_mark) { return none }
+  }
+
+  count.number()
+}
+
 // A note such as "IHL - 5 32-bit words long", split around its unit.
 data Length { amount: [Token], unit_bits: Integer, is_in_words: Bool = false, after: [Token] }
 
-fn length_in(tokens: [Token]) -> Length? {
+fn length_in(tokens: [Token], earlier: EarlierFields) -> Length? {
   length = try split_at_unit(tokens)
-  if is_remark(length) { none } else { length }
+  if is_arithmetic(length, earlier) { return length }
+  if is_remark(length) or aside_of(tokens) is some(:condition | :meaning) { none } else { length }
 }
 
 fn split_at_unit(tokens: [Token]) -> Length? {
@@ -177,7 +221,7 @@ fn split_at_unit(tokens: [Token]) -> Length? {
   }
 
   if tokens.get(at + 1) is some(next) and is_word_unit(next) {
-    start = try tokens[..at].find_last_where(token => token.text != "-")
+    start = try tokens[..at].find_last_where(token => not token.is_dash())
     if width_at(tokens[start..]) is some((bits, _)) {
       length = Length {
         amount: tokens[..start],
@@ -244,7 +288,15 @@ fn Label.take_widths(edit self, text: Str) -> Text {
   var rest = "", copied = 0
   for at, token in tokens {
     some((bits, size)) = width_at(tokens[at..]) else continue
-    if tokens.get(at + size) is some(next) and is_word_unit(next) { continue }
+    is_word = tokens.get(at + size) is some(next) and is_word_unit(next)
+    is_counted = is_word and tokens.get(at - 1) is some(count) and count.is_number()
+    if is_counted or ends_larger_amount(tokens[..at + 1]) {
+      fail BadLabel {
+        message: "`{text.trim()}` has a width that has to be in parentheses of its own",
+      }
+    }
+
+    if is_word { continue }
     @widths.push(bits)
     rest.add(text[copied..token.start])
     copied = tokens[at + size - 1].end
@@ -253,18 +305,13 @@ fn Label.take_widths(edit self, text: Str) -> Text {
   rest + text[copied..]
 }
 
-// If the tokens start with a width, returns it in bits, and how many tokens it takes.
-fn width_at(tokens: [Token]) -> (Integer, Int)? {
-  if not (try tokens.first()).is_number() { return none }
-  unit_at = if (try tokens.get(1)).text == "-" { 2 } else { 1 }
-  bits = try unit_bits(try tokens.get(unit_at))
-  (tokens[0].number().mul_int(bits), unit_at + 1)
+// Whether the last number is only the end of an amount, such as "2 x 4", "N*4", "0-4" or "1.5".
+// With spaces, the dash in "Reserved 2 - 16 bits" only separates.
+fn ends_larger_amount(tokens: [Token]) -> Bool {
+  [.., before, sign, number] = tokens else return false
+  if sign.is_among(["*", "×", "+"]) { return true }
+  is_tight = before.end == sign.start and sign.end == number.start
+  before.is_number()
+    and (sign.is_among(["x", "/", "or", "to"])
+      or (is_tight and (sign.is_dash() or sign.text == ".")))
 }
-
-fn unit_bits(token: Token) -> Int? {
-  if token.is_among(["bit", "bits"]) { return 1 }
-  if token.is_among(["byte", "bytes", "octet", "octets"]) { 8 } else { none }
-}
-
-// In "32-bit words", the number is the size of a word and not of the field.
-fn is_word_unit(token: Token) -> Bool { token.is_among(["words", "units", "blocks"]) }

@@ -7,7 +7,15 @@ pub data Token { text: Text, start: Size, end: Size }
 
 const digits = ascii_set("0123456789")
 
-// A byte that isn't ASCII counts as a letter, so a character is never split.
+// A hyphen, a hyphen that doesn't break, an en dash and a minus may all stand for `-`.
+const dashes: List<Str> = ["-", "\u{2010}", "\u{2011}", "\u{2013}", "\u{2212}"]
+const symbols: List<Str> = dashes + ["×", "…"]
+
+fn symbol_size(text: [u8]) -> Size? {
+  symbols.first_where(symbol => text.starts_with(symbol)).map(symbol => symbol.size)
+}
+
+// Any other byte that isn't ASCII counts as a letter, so a character is never split.
 fn is_word_byte(byte: u8) -> Bool {
   byte.is_letter() or byte.is_digit() or byte == '_' or byte >= 128
 }
@@ -18,8 +26,12 @@ pub fn tokens_of(text: Str) -> List<Token> {
     var end = start + 1
     if text[start].is_digit() {
       end = text.bytes.skip(start, digits)
+    } else if symbol_size(text[start..]) is some(size) {
+      end = start + size
     } else if is_word_byte(text[start]) {
-      while end < text.size and is_word_byte(text[end]) { end += 1 }
+      while end < text.size and is_word_byte(text[end]) and symbol_size(text.bytes[end..]) is none {
+        end += 1
+      }
     }
 
     if text[start] != ' ' { tokens.push(Token { text: text[start..end], start, end }) }
@@ -30,6 +42,7 @@ pub fn tokens_of(text: Str) -> List<Token> {
 }
 
 pub fn Token.is_number(self) -> Bool { @text[0].is_digit() }
+pub fn Token.is_dash(self) -> Bool { @is_among(dashes) }
 
 pub fn Token.number(self) -> Integer {
   require @is_number()

@@ -1,0 +1,192 @@
+// A note that gives a width or a length is either obeyed or refused, and never passed over.
+import ./diagram
+import ./document
+import ./sketch { draw_bytes }
+
+// Gives the width of a last field that's drawn as 8 bits, below fields called Count, Length, Last,
+// Octets and C.
+fn width_with(label: Str) -> Text {
+  drawing = document.drawings(draw_bytes(["Count", "Length", "Last", "Octets", "C", "{label}"]))[0]
+  layout = diagram.read(drawing) catch e {
+    expect e.line == 13
+    return "refused"
+  }
+
+  layout.fields[5].width.written(layout.names())
+}
+
+// It's `factor` times the field, or just `factor` if there's no field.
+table Amount | text: Str    | factor: Int | field: Str {
+  digit      | "1"          | 1           | ""
+  digits     | "16"         | 16          | ""
+  numeral    | "two"        | 2           | ""
+  product    | "2 x 4"      | 8           | ""
+  named      | "Count"      | 1           | "Count"
+  measure    | "length"     | 1           | "Length"
+  qualifier  | "Last"       | 1           | "Last"
+  unit_name  | "Octets"     | 1           | "Octets"
+  scaled     | "Count * 4"  | 4           | "Count"
+  crossed    | "4×Count"    | 4           | "Count"
+  misspelled | "Lenght * 2" | 2           | "Lenght"
+}
+
+// Only a refusal will do for a unit of 0 bits, which has no agreed size.
+table Unit | text: Str             | bits: Int {
+  bit      | "bit"                 | 1
+  plural   | "bits"                | 1
+  byte     | "Byte"                | 8
+  octets   | "octets"              | 8
+  nibbles  | "nibbles"             | 4
+  sized    | "32-bit words"        | 32
+  typeset  | "16\u{2011}bit words" | 16
+  words    | "words"               | 0
+  dwords   | "dwords"              | 0
+}
+
+// `#` stands for the amount, and `%` for the unit.
+table Wording | text: Str {
+  plain       | "# %"
+  hyphenated  | "#-%"
+  typeset     | "#\u{2011}%"
+  long        | "# % long"
+  total       | "# % in all"
+  unsigned    | "unsigned # %"
+  exactly     | "exactly # %"
+  in_unit     | "# in %"
+  unit_first  | "%: #"
+  sized       | "size = # %"
+  sized_in    | "size in %: #"
+  variable    | "variable: # %"
+  optional    | "optional # %"
+  trailing    | "# % ..."
+  after_comma | "see below, # %"
+  semicolon   | "# %; see below"
+}
+
+// `#` stands for the note.
+table Setting | text: Str {
+  round       | "Value (#)"
+  square      | "Value[#]"
+  first       | "(#) Value"
+  alone       | "(#)"
+  second      | "Value (signed) (#)"
+  open_ended  | "Value ... (#)"
+}
+
+test "a note with a width or a length in it is obeyed or refused" {
+  wording = each(Wording.all)
+  setting = each(Setting.all)
+  for amount in Amount.all {
+    for unit in Unit.all {
+      label =
+        setting.text.replace("#", wording.text.replace("#", amount.text).replace("%", unit.text))
+      bits = amount.factor * unit.bits
+      meant = if amount.field.is_empty() { "{bits}" } else { "{bits}*{amount.field}" }
+      width = width_with(label)
+      if width != "refused" {
+        expect (label, width) == (label, "{meant.trim_prefix("1*")}")
+      }
+    }
+  }
+}
+
+test "a width is accepted just when it's the one that's drawn" {
+  wording = each(
+    "(#)",
+    "(# bits)",
+    "[#-bit]",
+    "(#b)",
+    "[#b]",
+    "#\u{2011}bit",
+    "(high #)",
+    "(width: #)",
+    "(#; unsigned)",
+    "(bits 1-#)",
+    "(bits #..1)",
+  )
+  for bits in 0..=17 {
+    expect width_with("Value {wording.replace("#", "{bits}")}")
+      == if bits == 8 { "8" } else { "refused" }
+  }
+}
+
+test "the end of an amount in a name isn't taken for the whole width" {
+  amount = each(
+    "2 x 8 bits",
+    "Count*8 bits",
+    "4 + 8 bits",
+    "0-8 bits",
+    "4 or 8 bits",
+    "1.8 bits",
+    "2 8-bit words",
+  )
+  expect width_with("Value {amount}") == "refused"
+  expect width_with(each("Reserved 2 - 8 bits", "Reserved 2: 8 bits", "Position X 8 bits")) == "8"
+}
+
+test "square brackets may hold any length" {
+  expect width_with("Value [Count 32-bit words]") == "32*Count"
+  expect width_with("Value [Count bytes long]") == "8*Count"
+}
+
+test "a length that can't be followed is refused" {
+  note = each(
+    "[Count]",
+    "[Count * 4]",
+    "(Count / 2)",
+    "(Count\u{2212}2)",
+    "(Count B)",
+    "(Count ...)",
+    "(Count…)",
+    "(variable: Count)",
+    "(size: Count)",
+    "(Lenght * 4)",
+    "(Lenght words)",
+    "(counts 32-bit words)",
+    "(1 byte - Count)",
+    "(1 byte per Count)",
+    "(Count number of bytes)",
+    "(in units of 4 bytes: 16 bits)",
+  )
+  expect width_with("Value {note}") == "refused"
+  expect width_with("Value ... {note}") == "refused"
+}
+
+test "a remark that gives no size is passed over" {
+  note = each(
+    "(RFC 791)",
+    "(must be 0)",
+    "(= 4)",
+    "(0x01)",
+    "(see Count)",
+    "(Count-specific)",
+    "(N)",
+    "[N]",
+    "[31:24]",
+    "(in bytes)",
+    "(size in bytes)",
+    "(words)",
+    "(in words - 1)",
+    "(size - 1)",
+    "(number of words)",
+    "(number of 32-bit words)",
+    "(32-bit words)",
+    "(in units of 8 octets)",
+    "(in multiples of 4)",
+    "(low byte of Count)",
+    "(byte 0)",
+    "(marker bit)",
+  )
+  expect width_with("Value {note}") == "8"
+}
+
+test "a field may vary or be left out for reasons that give no size" {
+  note = each(
+    "(variable length)",
+    "(Variable-Length)",
+    "(variable per C)",
+    "(if Length > 5)",
+    "(if C bit is set)",
+  )
+  expect width_with("Value ... {note}") == "rest"
+}

@@ -1,0 +1,132 @@
+// Tells a remark, such as "in 32-bit words" or "see RFC 791", from a note that may give a size. It
+// only has to suspect one, since a note that it suspects is either understood or refused.
+import ./arithmetic { EarlierFields }
+import ./tokens { Token }
+import ./units { is_word_unit, unit_bits, width_at }
+
+// The part that a word, or a few together, could play in a size.
+type Part =
+  | number
+  | field          // The name of an earlier one.
+  | width          // Such as "16 bits".
+  | unit           // Such as "bytes", "dwords" or "32-bit words".
+  | field_or_unit  // Such as "bytes", if an earlier field is called that.
+  | measure        // Such as "size" in "size: Count".
+  | sign
+  | times
+  | link  // Such as "in" or ":", which may come between the others.
+  | prose
+
+const numerals: List<Str> = [
+  "one", "two", "three", "four", "five", "six", "seven", "eight", "nine", "ten", "twelve",
+  "sixteen",
+]
+
+// These say that a size is meant, but not how many bits it is.
+const vague_units: List<Str> = [
+  "word", "dword", "dwords", "qword", "qwords", "nibble", "nibbles", "chars", "characters", "kb",
+  "kib", "long", "wide",
+]
+
+pub const measures: List<Str> = ["length", "len", "size", "width"]
+
+// Whether it has a plain width, such as "16 bits", anywhere in it.
+pub fn has_width(tokens: [Token]) -> Bool { parts_of(tokens, EarlierFields()).has(:width) }
+
+// Whether it may give a size in any other way.
+pub fn hints_at_size(tokens: [Token], earlier: EarlierFields) -> Bool {
+  parts = parts_of(tokens, earlier)
+
+  // In "Lenght words", what counts the words is a name that we don't know.
+  if parts is [.., :prose, _]
+      and tokens is [.., before, last]
+      and last.is_among(["words", "dwords"]) {
+    if not before.is_among(["of"]) and unit_bits(before) is none { return true }
+  }
+
+  (parts is [:field | :field_or_unit, ..] and parts[1..].all(part => part is :link))
+    or parts.split_where(part => part is :prose).any(phrase => is_size(phrase))
+}
+
+fn is_size(phrase: [Part]) -> Bool {
+  // The 1 in "in words - 1" only adjusts something else.
+  var amounts = List<Size>()
+  for at, part in phrase {
+    if part.is_field() or (part is :number and phrase.get(at - 1) != :sign) { amounts.push(at) }
+  }
+
+  last_amount = amounts.last() else return false
+  operands = phrase.count(part => part.is_field() or part is :number | :width)
+  phrase.has(:unit)
+    or (phrase.has(:field_or_unit) and amounts.size > 1)
+    or phrase.has(:times)
+    or phrase[..last_amount].has(:measure)
+    or (phrase.has(:sign) and operands > 1 and phrase.any(part => part.is_field()))
+}
+
+fn Part.is_field(self) -> Bool { self is :field | :field_or_unit }
+
+fn parts_of(tokens: [Token], earlier: EarlierFields) -> List<Part> {
+  var parts = List<Part>(), at = 0
+  while at < tokens.size {
+    (part, size) = part_at(tokens, at, parts.last() else :prose, earlier)
+    parts.push(part)
+    at += size
+  }
+
+  parts
+}
+
+// Returns the part that starts at this token, and how many tokens it takes.
+fn part_at(tokens: [Token], at: Size, before: Part, earlier: EarlierFields) -> (Part, Int) {
+  if set_phrase(tokens[at..]) is some(found) { return found }
+  part = part_of(tokens[at], before)
+  if earlier.name_at(tokens, at) is some((_, size)) {
+    return (if size == 1 and part is :unit { :field_or_unit } else { :field }, size)
+  }
+
+  // In "if C bit is set", the bit is the field itself.
+  is_condition = tokens.first_items(3).any(token => token.is_among(["if", "when"]))
+  if is_condition and before is :field and tokens[at].is_among(["bit"]) { return (:prose, 1) }
+  (part, 1)
+}
+
+// The phrases that mean the same whatever the earlier fields are called.
+fn set_phrase(tokens: [Token]) -> (Part, Int)? {
+  if width_at(tokens) is some((_, size)) {
+    is_unit = tokens.get(size) is some(next) and is_word_unit(next)
+    return if is_unit { (:unit, size + 1) } else { (:width, size) }
+  }
+
+  [first, second, ..] = tokens else return none
+  if first.is_among(["units", "multiples"]) and second.is_among(["of"]) {
+    (_, size) = try width_at(tokens[2..])
+    return (:unit, size + 2)
+  }
+
+  if first.is_among(["var", "variable"]) {
+    noun_at = if second.is_dash() or second.text == "." { 2 } else { 1 }
+    if (try tokens.get(noun_at)).is_among(measures) { return (:measure, noun_at + 1) }
+  }
+
+  if first.is_among(["number"]) and second.is_among(["of"]) { return (:link, 2) }
+
+  // "bit 7" is a position.
+  if first.is_among(["bit", "byte", "octet", "word"]) and second.is_number() { return (:prose, 2) }
+  none
+}
+
+fn part_of(token: Token, before: Part) -> Part {
+  if token.is_number() or token.is_among(numerals) { return :number }
+  if unit_bits(token) is not none or is_word_unit(token) or token.is_among(vague_units) {
+    return :unit
+  }
+
+  if token.is_among(["b"]) and before is :number | :field { return :unit }
+  if token.is_among(measures) or token.is_among(["var", "variable"]) { return :measure }
+  if token.is_dash() or token.is_among(["+", "/", "plus", "minus"]) { return :sign }
+  if token.is_among(["per"]) and before is :width { return :sign }
+  if token.is_among(["*", "×", "times"]) { return :times }
+  if token.is_among(["x"]) and before is :number | :field { return :times }
+  if token.is_among(["in", ":", ";", "=", ".", "…", "(", ")"]) { :link } else { :prose }
+}
