@@ -30,6 +30,8 @@ Drawings:
 - Columns are counted as a terminal shows them, with a tab stop every 8.
 - Text beside the boxes is refused, and so is a border that's dashed or only partly open.
 - A diagram goes on across a blank line if a row comes next, and across an RFC's page break.
+- A fault in a label is reported at its field's first line. If two lines disagree, such as a row and
+  its border, the refusal names one of them.
 - `list` exits with 0 even if it shows a diagram as refused.
 
 Labels:

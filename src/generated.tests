@@ -1,0 +1,151 @@
+// Generated drawings with wide fields, widths in their labels, continued boxes and several lengths.
+import big { Nat }
+import system
+import ./build { build }
+import ./decode { decode }
+import ./diagram
+import ./document
+import ./labeled { Drawn, Joint, draw_labeled }
+import ./refusal { Refusal }
+import ./sample { BadMessage }
+import ./sketch { Paper, name_of }
+
+type DrawnBits = Int where 1 <= it <= 200
+
+// `@` stands for the name, and `#` for the number of units.
+table Note  | text: Str            | unit: Int {
+  bare      | "@ (#)"              | 1
+  in_bits   | "@ (# bits)"         | 1
+  in_octets | "@ (# octets)"       | 8
+  square    | "@ [# bytes]"        | 8
+  leading   | "#-bit @"            | 1
+  remarked  | "@ (signed, # bits)" | 1
+}
+
+type Kind =
+  | unlabeled
+  | labeled(Note)
+  | counted(Count)  // Its length comes from the latest fixed field of up to 4 bits.
+
+// `@` stands for the name of the field that gives the length.
+table Count | text: Str            | factor: Int | extra: Int {
+  in_bits   | "@ bits"             | 1           | 0
+  in_bytes  | "@ bytes"            | 8           | 0
+  adjusted  | "3*@+2 bits"         | 3           | 2
+  in_words  | "(@+1) 16-bit words" | 16          | 16
+  remainder | "15-@ octets"        | -8          | 120
+}
+
+// A value is the seed's bits, repeated as far as they're needed.
+data Plan { bits: DrawnBits, kind: Kind, joint: Joint, seed: u32 }
+
+type Plans = List<Plan> where it.size <= 24
+
+// A field as the model has it. Its value is a string of 0s and 1s.
+data Modeled { drawn: Drawn, digits: Text, is_fixed: Bool }
+
+fn labeled(note: Note, name: Str, count: Int) -> Text {
+  note.text.replace("@", name).replace("#", "{count}")
+}
+
+// A short field comes first, to give lengths, and a last one fills the last hexadecimal digit.
+fn model(plans: [Plan]) -> List<Modeled> {
+  var fields = List<Modeled>()
+  add_field(edit fields, Plan { bits: 3, kind: :unlabeled, joint: :continued, seed: 5 << 29 })
+  for plan in plans { add_field(edit fields, plan) }
+  bits = 4 - fields.sum(field => field.digits.size) % 4
+  add_field(edit fields, Plan { bits, kind: :unlabeled, joint: :continued, seed: 0 })
+  fields
+}
+
+fn add_field(edit fields: List<Modeled>, plan: Plan) {
+  name = name_of(fields.size)
+  var drawn = Drawn { name, label: name, bits: plan.bits, joint: plan.joint }
+  if plan.kind is :labeled(note) {
+    drawn.bits = drawn.bits.round_up(note.unit)
+    drawn.label = labeled(note, name, drawn.bits / note.unit)
+  }
+
+  var size = drawn.bits
+  if plan.kind is :counted(count) {
+    source = fields.last_where(field => field.is_fixed and field.digits.size <= 4)
+      else panic("the first field is short")
+    drawn.label = "{name} ({count.text.replace("@", source.drawn.name)})"
+    size =
+      count.factor * Int(source.digits.parse_digits(2) else panic("they're binary")) + count.extra
+  }
+
+  digits = Int(plan.seed).to_radix(2, 32).repeat(size / 32 + 1)[..size]
+  fields.push(Modeled { drawn, digits, is_fixed: plan.kind is not :counted(_) })
+}
+
+fn hex_of(digits: Str) -> Text {
+  nibbles =
+    digits.bytes.chunks(4).map(nibble => nibble.parse_digits(2) else panic("they're binary"))
+  nibbles.map(nibble => Int(nibble).hex(1)).join("")
+}
+
+fn Modeled.line(self, prefers_hex: Bool) -> Text {
+  size = @digits.size
+  value = if not @is_fixed {
+    if size % 4 == 0 { "0x{hex_of(@digits)}" } else { "0b{@digits}" }
+  } else if size > 64 or prefers_hex {
+    "0x{hex_of(@digits.pad_start(size.round_up(4), '0'))}"
+  } else {
+    "{Nat.parse_radix(@digits, 2, system.no_limit) else panic("they're binary")}"
+  }
+
+  "{@drawn.name} = {value}\n"
+}
+
+test "a labeled drawing is read, built and decoded as a plain model says" (
+  paper: Paper,
+  plans: Plans,
+) {
+  fields = model(plans)
+  picture = draw_labeled(paper, fields.map(field => field.drawn))
+  layout = diagram.read(document.drawings(picture.text)[0])
+  expect layout.names() == fields.map(field => field.drawn.name)
+
+  hex = hex_of(fields.map(field => field.digits).join(""))
+  for prefers_hex in [false, true] {
+    lines = fields.map(field => field.line(prefers_hex)).join("")
+    expect decode(layout, hex, prefers_hex) == lines
+    expect build(layout, lines) == "{hex}\n"
+  }
+
+  in_binary = fields.map(field => "{field.drawn.name}=0b{field.digits}\n").reversed().join("")
+  expect build(layout, in_binary) == "{hex}\n"
+
+  // One more bit in any value is refused.
+  for field in fields {
+    start = "{field.drawn.name}=0b"
+    expect build(layout, in_binary.replace(start, "{start}1")) fails BadMessage { .. }
+  }
+}
+
+test "one wrong width in a drawing is refused at its field's first line" (
+  paper: Paper,
+  plans: Plans,
+  choice: u8,
+  note: Note,
+  error: i8,
+) {
+  var fields = model(plans).map(field => field.drawn)
+  at = choice % fields.size
+  Drawn { name, bits, .. } = fields[at]
+  count = max(bits / note.unit + error, 0)
+  if count * note.unit == bits { return }
+
+  fields[at].label = labeled(note, name, count)
+  picture = draw_labeled(paper, fields)
+  expect refusal_of(picture.text) == Refusal {
+    line: picture.first_lines[at],
+    message: "`{name}` is labeled as {count * note.unit} bits wide, but drawn as {bits}",
+  }
+}
+
+fn refusal_of(text: Str) -> Refusal? {
+  _ = diagram.read(document.drawings(text)[0]) catch e { return e }
+  none
+}
