@@ -145,6 +145,28 @@ test "one wrong width in a drawing is refused at its field's first line" (
   }
 }
 
+test "a wall or a corner in the middle of a bit is refused at its own line" (
+  paper: Paper,
+  plans: Plans,
+  line_choice: u16,
+  bit_choice: u8,
+) {
+  picture = draw_labeled(paper, model(plans).map(field => field.drawn))
+  var lines = picture.text.lines().map(line => "{line}")
+  at = 1 + line_choice % (lines.size - 1)
+  line = lines[at]
+  column = bit_choice % (line.size / paper.pitch) * paper.pitch + 1
+  is_border = line.starts_with("+")
+  mark = if is_border { "+" } else { "|" }
+  lines[at] = line[..column] + mark + line[column + 1..]
+
+  refusal = refusal_of(lines.join("\n"))
+  expect refusal?.line == at + 1
+  if not (is_border and line.has(' ')) {
+    expect refusal?.message == "the `{mark}` in column {column + 1} is in the middle of a bit"
+  }
+}
+
 fn refusal_of(text: Str) -> Refusal? {
   _ = diagram.read(document.drawings(text)[0]) catch e { return e }
   none
