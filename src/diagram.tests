@@ -258,3 +258,25 @@ fn total_bits(text: Str) -> Int? {
 
   total
 }
+
+test "a row isn't lost by being taken for a page's footer or header" {
+  expect fields([
+    ruled,
+    "|       A       |",
+    ruled,
+    "| Base [Page 0] |",
+    ruled,
+    "|       B       |",
+    ruled,
+  ]) == "A: 8, Base [Page 0]: 8, B: 8"
+  expect fields([
+    ruled,
+    "|   A   |   B",
+    ruled,
+    "\u{c}",
+    "       B",
+    ruled,
+    "    |     C     |",
+    ruled,
+  ]) == "line 3: the row has no wall at its right end, but doesn't go on in the next row"
+}

@@ -1,6 +1,7 @@
 // Finds the diagrams among a document's prose.
 import ./border { is_border }
 import ./drawing { Drawing }
+import ./label { has_ellipsis }
 import ./line { Line }
 import ./row { soft_walls }
 import ./ruler { looks_like_ruler }
@@ -27,9 +28,10 @@ pub fn drawings(text: Str) -> List<Drawing> {
 // Pages are laid out as in an RFC: a footer with "[Page N]", a form feed, and a header.
 fn entries_of(text: Str) -> List<Entry> {
   var entries = List<Entry>(), gap = Gap.nothing, is_in_header = false, has_seen_header = false
-  for at, source in text.trim_prefix("\u{feff}").lines() {
+  sources = text.trim_prefix("\u{feff}").lines()
+  for at, source in sources {
     line = Line(at + 1, source.trim_prefix("\u{c}"))
-    is_footer = source.contains("[Page ")
+    is_footer = source.contains("[Page ") and not is_drawn(line, line.indent())
     if is_footer or source.starts_with("\u{c}") {
       gap = :page_break
       is_in_header = true
@@ -40,7 +42,7 @@ fn entries_of(text: Str) -> List<Entry> {
     if line.shape.is_empty() {
       if gap is :nothing { gap = :blank }
       if has_seen_header { is_in_header = false }
-    } else if is_in_header and not is_drawn(line, line.indent()) and not looks_like_ruler(line) {
+    } else if is_in_header and may_be_header(line, entries, sources.get(at + 1) else "") {
       has_seen_header = true
     } else {
       entries.push(Entry { line, gap })
@@ -50,6 +52,21 @@ fn entries_of(text: Str) -> List<Entry> {
   }
 
   entries
+}
+
+fn may_be_header(line: Line, before: [Entry], next: Str) -> Bool {
+  if is_drawn(line, line.indent()) or looks_like_ruler(line) { return false }
+
+  // A row that one field runs right through has no walls, so only what's around it shows that it's
+  // a row.
+  [.., row, floor] = before else return true
+  is_between_borders = is_border(floor.line) and is_border(Line(line.number + 1, next))
+  not (is_between_borders and runs_off(row.line))
+}
+
+fn runs_off(row: Line) -> Bool {
+  has_wall = row.shape.ends_with("|") or row.has_at(row.shape.size - 1, soft_walls)
+  not has_wall and not has_ellipsis(row.text_in(0, row.shape.size))
 }
 
 fn starts_diagram(entries: [Entry]) -> Bool {
