@@ -21,6 +21,9 @@ pub data Opening { text: Text, is_stretchy: Bool }
 
 // Checks the border between two rows, and returns its opening if it has one.
 pub fn read_between(ruler: Ruler, line: Line, above: Row, below: Row) -> Opening? {
+  // Boxes are only joined through a border if part of one is right above the other.
+  claim if succeeds and result is not none { above.last().from < below.first().to }
+
   check_ends(ruler, line, [above, below])
 
   // Only these columns have one of those boxes above them and the other below. An opening anywhere

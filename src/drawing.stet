@@ -3,7 +3,7 @@ import ./border { Opening, is_border }
 import ./label { is_continued }
 import ./line { Line }
 import ./refusal { Refusal }
-import ./row { Row }
+import ./row { Box, Row }
 import ./ruler { Ruler }
 
 // One diagram's lines. The body starts with the top border.
@@ -34,7 +34,50 @@ type Link =
   | through_border(Opening)
   | through_walls  // Neither has a wall where one row ends and the next starts.
 
+// The line that a field starts on, and the bits that it has.
+spec data Extent { line: Int, bits: Int }
+
+// The fields that these rows show. A box's bits go to the field before it if the box is marked as
+// continued, or starts a row that's joined to the one above. Any other box starts a field.
+spec fn extents(ruler: Ruler, bands: [Band]) -> [Extent] {
+  band = bands.last() else return []
+  above = bands[..bands.size - 1]
+  is_joined = above.last() is some(upper) and joins(ruler, upper, band.row)
+  with_boxes(extents(ruler, above), band.row.boxes, band.row.line, is_joined)
+}
+
+spec fn joins(ruler: Ruler, above: Band, below: Row) -> Bool {
+  below.is_open_left or border.read_between(ruler, above.floor, above.row, below) returns some(_)
+}
+
+spec fn is_marked(text: Str) -> Bool { is_continued(text) returns _ and is_continued(text) }
+
+spec fn with_boxes(above: [Extent], boxes: [Box], line: Int, is_joined: Bool) -> [Extent] {
+  box = boxes.last() else return above
+  before = with_boxes(above, boxes[..boxes.size - 1], line, is_joined)
+  goes_on = (is_joined and boxes.size == 1) or is_marked(box.text)
+  with_extent(before, Extent { line, bits: box.to - box.from }, goes_on)
+}
+
+spec fn with_extent(before: [Extent], extent: Extent, goes_on: Bool) -> [Extent] {
+  if goes_on and before.last() is some(last) {
+    before[..before.size - 1] + [Extent { line: last.line, bits: last.bits + extent.bits }]
+  } else {
+    before + [extent]
+  }
+}
+
+spec fn extents_of(spans: [Span]) -> [Extent] {
+  spans.map(span => Extent { line: span.line, bits: span.bits })
+}
+
 pub fn Drawing.spans(self) -> List<Span> {
+  claim if succeeds {
+    Ruler.read(@ruler, @body[0].indent()) returns ruler
+      and bands_of(ruler, @body) returns bands
+      and extents_of(result) == extents(ruler, bands)
+  }
+
   top = @body[0]
   ruler = Ruler.read(@ruler, origin: top.indent())
   bands = bands_of(ruler, @body)
@@ -54,10 +97,14 @@ fn spans_of(ruler: Ruler, bands: [Band]) -> List<Span> {
     result.sum(span => span.bits) == bands.sum(band => band.row.last().to)
   }
 
+  // Each box's bits go to the field that it's drawn in, and the fields are in the order drawn.
+  claim if succeeds { extents_of(result) == extents(ruler, bands) }
+
   usual_height = bands.map(band => band.row.height).min() else panic("a drawing has rows")
   var spans = List<Span>()
   for at, band in bands {
     invariant spans.sum(span => span.bits) == bands[..at].sum(done => done.row.last().to)
+    invariant extents_of(spans) == extents(ruler, bands[..at])
 
     link = if at == 0 { Link.separate } else { link_between(ruler, bands[at - 1], band.row) }
     row = band.row
@@ -67,6 +114,12 @@ fn spans_of(ruler: Ruler, bands: [Band]) -> List<Span> {
       invariant spans.sum(span => span.bits)
         == bands[..at].sum(done => done.row.last().to)
           + if position == 0 { 0 } else { row.boxes[position - 1].to }
+      invariant extents_of(spans) == with_boxes(
+        extents(ruler, bands[..at]),
+        row.boxes[..position],
+        row.line,
+        link is not :separate,
+      )
 
       part = Span {
         line: row.line,
@@ -85,6 +138,13 @@ fn spans_of(ruler: Ruler, bands: [Band]) -> List<Span> {
 }
 
 fn link_between(ruler: Ruler, above: Band, below: Row) -> Link {
+  claim if succeeds { (result is not :separate) == joins(ruler, above, below) }
+
+  // No bit is skipped at the end of a row, unless a soft wall stands for it.
+  claim if succeeds {
+    above.row.last().to >= ruler.bits or above.row.last().is_stretchy
+  }
+
   check_full(ruler, above.row)
   check_walls_meet(above.row, below)
   if border.read_between(ruler, above.floor, above.row, below) is some(opening) {
@@ -112,6 +172,14 @@ fn add_part(edit spans: List<Span>, take part: Span, link: Link) {
   // The box's bits go to exactly one field.
   claim if succeeds {
     spans.sum(span => span.bits) == (old spans).sum(span => span.bits) + old part.bits
+  }
+
+  claim if succeeds {
+    extents_of(spans) == with_extent(
+      extents_of(old spans),
+      Extent { line: old part.line, bits: old part.bits },
+      link is not :separate or is_marked(old part.labels[0]),
+    )
   }
 
   text = part.labels[0]
@@ -146,8 +214,13 @@ fn Span.add_text(edit self, text: Str) {
 }
 
 fn bands_of(ruler: Ruler, body: [Line]) -> List<Band> {
+  // No line below the top border is left out.
+  claim if succeeds { 1 + result.sum(band => band.row.height + 1) == body.size }
+
   var bands = List<Band>(), start = 1
   for at in 1..body.size {
+    invariant start <= at and 1 + bands.sum(band => band.row.height + 1) == start
+
     line = body[at]
     if not is_border(line) { continue }
     if at == start {

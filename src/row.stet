@@ -30,9 +30,33 @@ pub type Row {
 
 pub fn Row.read(ruler: Ruler, lines: [Line]) -> Row {
   require lines.size > 0
+  claim if succeeds {
+    result.height == lines.size and result.line == lines[0].number
+  }
+
+  // On each line, no `|` is inside a box, and there's a wall between any two boxes.
+  claim if succeeds {
+    every line in lines {
+      every column in 0..line.shape.size {
+        if line.shape[column] == '|' {
+          every box in result.boxes {
+            not (ruler.place_of(box.from) < column < ruler.place_of(box.to))
+          }
+        }
+      }
+    }
+  }
+
+  claim if succeeds {
+    every line in lines {
+      every at in 1..result.boxes.size { has_wall(line, ruler.place_of(result.boxes[at].from)) }
+    }
+  }
 
   var edges = walls_of(ruler, lines[0])
-  for line in lines[1..] {
+  for done, line in lines[1..] {
+    invariant every at in 0..done + 1 { are_walls(ruler, lines[at], lines[at].shape.size, edges) }
+
     if walls_of(ruler, line) != edges {
       fail line.refusal("the walls aren't where they are on the line above")
     }
@@ -61,10 +85,34 @@ pub fn Row.first(self) -> read Box { @boxes[0] }
 pub fn Row.last(self) -> read Box { @boxes[@boxes.size - 1] }
 pub fn Row.refusal(self, message: Str) -> Refusal { Refusal { line: @line, message } }
 
+spec fn has_wall(line: Line, column: Int) -> Bool {
+  0 <= column < line.shape.size
+    and (line.shape[column] == '|' or soft_walls.has(line.shape[column]))
+}
+
+// Whether these edges are walls, from left to right, and take in each `|` before the column `end`.
+spec fn are_walls(ruler: Ruler, line: Line, end: Int, edges: [Int]) -> Bool {
+  (every edge in edges {
+    0 <= edge <= ruler.bits and ruler.place_of(edge) < end and has_wall(line, ruler.place_of(edge))
+  })
+    and (every right in 0..edges.size {
+      every left in 0..right { ruler.place_of(edges[left]) < ruler.place_of(edges[right]) }
+    })
+    and (every column in 0..min(end, line.shape.size) {
+      if line.shape[column] == '|' {
+        any edge in edges { ruler.place_of(edge) == column }
+      }
+    })
+}
+
 // Returns the edges that have a wall.
 fn walls_of(ruler: Ruler, line: Line) -> List<Int> {
+  claim if succeeds { are_walls(ruler, line, line.shape.size, result) }
+
   var walls = List<Int>()
   for column, byte in line.shape.bytes {
+    invariant are_walls(ruler, line, column, walls)
+
     if is_wall(ruler, line, column) {
       walls.push(ruler.measure(line, column))
     } else if is_lone_mark(line, column) and ruler.edge_at(column) is not none {

@@ -53,6 +53,9 @@ pub fn Ruler.read(line: Line, origin: Int) -> Ruler {
 
 pub fn Ruler.column_of(self, edge: Int) -> Int { @origin + edge * @pitch }
 
+// The column that claims expect an edge to be in.
+pub spec fn Ruler.place_of(self, edge: Int) -> Int { @origin + edge * @pitch }
+
 // Returns none for a column that's inside a bit, or outside the ruler.
 pub fn Ruler.edge_at(self, column: Int) -> Int? {
   // A measurement is exact, and never rounded to the nearest bit.
