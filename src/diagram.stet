@@ -7,10 +7,56 @@ import ./layout { Field, Layout, Width }
 import ./names { made_distinct }
 import ./refusal { Refusal }
 
+// Whether a width is the one that a field's label and its drawing give it.
+spec fn agrees(width: Width, label: Label, span: Span) -> Bool {
+  match width {
+    :fixed(bits) => bits == span.bits
+      and (every written in label.widths { written.value() == bits })
+      and label.formulas.size == 0
+      and not (label.is_variable or label.is_conditional or span.stops_short)
+      and (label.widths.size > 0 or not (span.is_stretchy or span.is_tall))
+    :computed(formula) => label.formulas.size > 0
+      and (every written in label.formulas { written == formula })
+      and label.widths.size == 0
+      and not label.is_conditional
+    :rest =>
+      label.widths.size + label.formulas.size == 0 and (label.is_variable or span.is_stretchy)
+  }
+}
+
+// The names of these spans' fields, as the label of the next one sees them.
+spec fn names_in(spans: [Span]) -> EarlierFields? {
+  span = spans.last() else return EarlierFields()
+  earlier = try names_in(spans[..spans.size - 1])
+  if with_name(earlier, span, spans.size - 1) returns more { more } else { none }
+}
+
+fn with_name(take earlier: EarlierFields, span: Span, position: Size) -> EarlierFields {
+  earlier.add(Label.read_all(span.labels, earlier).name, position)
+  earlier
+}
+
+spec fn is_read_from(width: Width, spans: [Span], at: Int) -> Bool {
+  spans.get(at) is some(span)
+    and names_in(spans[..at]) is some(earlier)
+    and Label.read_all(span.labels, earlier) returns label
+    and agrees(width, label, span)
+}
+
 pub fn read(drawing: Drawing) -> Layout {
+  // There's one field for each span, in order, and of the width that it's drawn and labeled with.
+  claim if succeeds {
+    drawing.spans() returns spans
+      and result.fields.size == spans.size
+      and every at, field in result.fields { is_read_from(field.width, spans, at) }
+  }
+
   spans = drawing.spans()
   var fields = List<Field>(), earlier = EarlierFields()
   for at, span in spans {
+    invariant fields.size == at and identical(names_in(spans[..at]), some(earlier))
+    invariant every done, field in fields { is_read_from(field.width, spans, done) }
+
     field = field_of(span, earlier, fields, is_last: at == spans.size - 1) catch e {
       fail Refusal { line: span.line, message: e.message }
     }
@@ -24,6 +70,12 @@ pub fn read(drawing: Drawing) -> Layout {
 }
 
 fn field_of(span: Span, earlier: EarlierFields, before: [Field], is_last: Bool) -> Field {
+  claim if succeeds {
+    Label.read_all(span.labels, earlier) returns label
+      and result.name == label.name
+      and agrees(result.width, label, span)
+  }
+
   label = Label.read_all(span.labels, earlier)
   width = width_of(label, span)
   if width is :rest and not is_last {

@@ -22,6 +22,11 @@ pub fn Label.fault(self, complaint: Str) -> BadLabel {
   BadLabel { message: "{subject} {complaint}" }
 }
 
+spec fn Label.keeps(self, part: Label) -> Bool {
+  (every width in part.widths { @widths.has(width) })
+    and every formula in part.formulas { @formulas.has(formula) }
+}
+
 // Words that may come with a width and don't change it, as in "(high 32 bits)".
 const qualifiers: List<Str> = [
   "high", "low", "order", "upper", "lower", "most", "least", "significant", "first", "last",
@@ -33,8 +38,19 @@ const separators = ascii_set(" ,:;=-")
 
 // Reads the labels of one field. Those on its later rows may repeat its name, or leave it out.
 pub fn Label.read_all(texts: [Text], earlier: EarlierFields) -> Label {
+  // No row's width or length is dropped.
+  claim if succeeds {
+    every text in texts {
+      Label.read(text, earlier) returns part and result.keeps(part)
+    }
+  }
+
   var whole = Label {}
-  for text in texts {
+  for at, text in texts {
+    invariant every done in texts[..at] {
+      Label.read(done, earlier) returns part and whole.keeps(part)
+    }
+
     part = Label.read(text, earlier)
     if whole.name.is_empty() { whole.name = part.name }
     if not part.name.is_empty() and key_of(part.name) != key_of(whole.name) {
@@ -134,6 +150,11 @@ fn closing_bracket(text: Str, open: Size) -> Size {
 }
 
 fn Label.read_note(edit self, note: Str, earlier: EarlierFields) {
+  // A note that's suspected of giving a size is never passed over as a remark.
+  claim if succeeds and hints_at_size(tokens_of(note), earlier) {
+    @widths.size + @formulas.size > old @widths.size + old @formulas.size
+  }
+
   tokens = tokens_of(note)
   if is_choice_of_widths(tokens) { fail BadLabel { message: "`{note}` isn't one exact width" } }
   if width_alone(tokens) is some(bits) { return @widths.push(bits) }
