@@ -1,7 +1,9 @@
 // Reads a length such as `(IHL - 5) * 4`, which may name earlier fields.
 import big { Integer }
+import ./bits { Bits }
 import ./formula { Formula }
 import ./names { key_of }
+import ./reckoning { Reading, Reckoning }
 import ./tokens { Token }
 
 // The positions of the fields so far. If a name is repeated, it means the latest.
@@ -18,6 +20,8 @@ pub fn EarlierFields.add(edit self, name: Str, position: Size) {
 // Finds the field whose name takes the most tokens from `start` on, and how many it takes. A number
 // by itself is never a name.
 pub fn EarlierFields.name_at(self, tokens: [Token], start: Size) -> (Size, Size)? {
+  claim if result is some((_, size)) { 0 < size <= tokens.size - start }
+
   var name = "", found: (Size, Size)? = none
   for at in start..tokens.size {
     token = tokens[at]
@@ -38,6 +42,14 @@ fn spelling(name: Str) -> Text { name.split('-').map(part => key_of(part)).join(
 pub data BadLength { reason: Text }
 
 pub fn read_formula(tokens: [Token], earlier: EarlierFields) -> Formula {
+  // Whatever values the fields have, the formula comes to what the written arithmetic does.
+  claim if succeeds {
+    every values: [Bits] {
+      Reckoning { tokens, earlier, values }.sum(0)
+        == Reading { value: result.value(values), end: tokens.size }
+    }
+  }
+
   var parser = Parser { tokens, earlier }
   formula = parser.sum() catch TooDeep(_) { fail BadLength { reason: "is nested too deeply" } }
   if tokens.get(parser.at) is some(extra) { fail unexpected(extra) }
@@ -45,12 +57,31 @@ pub fn read_formula(tokens: [Token], earlier: EarlierFields) -> Formula {
 }
 
 type Parser { tokens: [Token], earlier: read EarlierFields, at: Size = 0 }
+  claim @at <= @tokens.size
+
+spec fn Parser.reckoning(self, values: [Bits]) -> Reckoning {
+  Reckoning { tokens: @tokens, earlier: @earlier, values }
+}
+
+spec fn Parser.reading(self, formula: Formula, values: [Bits]) -> Reading {
+  Reading { value: formula.value(values), end: @at }
+}
 
 fn Parser.sum(edit self) -> Formula {
+  claim identical(@tokens, old @tokens) and identical(@earlier, old @earlier)
+  claim if succeeds {
+    every values: [Bits] { @reckoning(values).sum(old @at) == @reading(result, values) }
+  }
+
   max_depth 1000  // The stack has room for this many parentheses.
 
   var total = @product()
   loop {
+    invariant identical(@tokens, old @tokens) and identical(@earlier, old @earlier)
+    invariant every values: [Bits] {
+      @reckoning(values).sum(old @at) == @reckoning(values).more_terms(@reading(total, values))
+    }
+
     if @accept(["+"]) {
       total.add(@product())
     } else if @accept(["-"]) {
@@ -62,8 +93,21 @@ fn Parser.sum(edit self) -> Formula {
 }
 
 fn Parser.product(edit self) -> Formula {
+  claim identical(@tokens, old @tokens) and identical(@earlier, old @earlier)
+  claim if succeeds {
+    every values: [Bits] {
+      @reckoning(values).product(old @at) == @reading(result, values)
+    }
+  }
+
   var product = @operand()
   while @accept(["*", "x", "×"]) {
+    invariant identical(@tokens, old @tokens) and identical(@earlier, old @earlier)
+    invariant every values: [Bits] {
+      @reckoning(values).product(old @at)
+        == @reckoning(values).more_factors(@reading(product, values))
+    }
+
     next = @operand()
     if next.is_constant() {
       product = product.times(next.constant)
@@ -78,6 +122,13 @@ fn Parser.product(edit self) -> Formula {
 }
 
 fn Parser.operand(edit self) -> Formula {
+  claim identical(@tokens, old @tokens) and identical(@earlier, old @earlier)
+  claim if succeeds {
+    every values: [Bits] {
+      @reckoning(values).operand(old @at) == @reading(result, values)
+    }
+  }
+
   if @accept(["("]) {
     inner = @sum()
     if not @accept([")"]) { fail unexpected(@next()) }

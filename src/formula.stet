@@ -8,6 +8,7 @@ pub data Term { field: Size, factor: Integer }
 
 // The sum of the terms and the constant. No field has two terms, and no factor is 0.
 pub type Formula { pub readonly terms: List<Term>, pub readonly constant: Integer }
+  claim every term in @terms { term.factor.value() != 0 }
 
 pub fn Formula.of_number(take constant: Integer) -> Formula { Formula { terms: [], constant } }
 
@@ -18,8 +19,19 @@ pub fn Formula.of_field(field: Size) -> Formula {
 pub fn Formula.is_constant(self) -> Bool { @terms.is_empty() }
 
 pub fn Formula.add(edit self, other: Formula) {
+  claim every values: [Bits] {
+    @value(values) == (old self).value(values) + other.value(values)
+  }
+
   @constant = @constant.add(other.constant)
-  for term in other.terms {
+  for done, term in other.terms {
+    invariant every own in @terms { own.factor.value() != 0 }
+    invariant every values: [Bits] {
+      @terms.sum(own => own.value(values))
+        == (old @terms).sum(own => own.value(values))
+          + other.terms[..done].sum(added => added.value(values))
+    }
+
     if @terms.find_where(own => own.field == term.field) is some(at) {
       @terms[at].factor = @terms[at].factor.add(term.factor)
       if @terms[at].factor.is_zero() { _ = @terms.remove(at) }
@@ -30,11 +42,21 @@ pub fn Formula.add(edit self, other: Formula) {
 }
 
 pub fn Formula.times(self, factor: Integer) -> Formula {
-  terms = @terms.map(term => Term { ..term, factor: term.factor.mul(factor) })
-  Formula {
-    terms: terms.filter(term => not term.factor.is_zero()),
-    constant: @constant.mul(factor),
+  claim every values: [Bits] { result.value(values) == @value(values) * factor.value() }
+
+  if factor.is_zero() { return Formula.of_number(Integer.from_int(0)) }
+  var terms = List<Term>()
+  for done, term in @terms {
+    invariant every scaled in terms { scaled.factor.value() != 0 }
+    invariant every values: [Bits] {
+      terms.sum(scaled => scaled.value(values))
+        == @terms[..done].sum(own => own.value(values)) * factor.value()
+    }
+
+    terms.push(Term { ..term, factor: term.factor.mul(factor) })
   }
+
+  Formula { terms, constant: @constant.mul(factor) }
 }
 
 pub spec fn Formula.value(self, values: [Bits]) -> Int {

@@ -1,8 +1,10 @@
 // What the text in a box says: the field's name, and anything about its width.
 import big { Integer }
 import ./arithmetic { EarlierFields, read_formula }
+import ./bits { Bits }
 import ./formula { Formula }
 import ./names { key_of }
+import ./reckoning { Reckoning }
 import ./remark { has_width, hints_at_size, measures }
 import ./tokens { Token, tokens_of }
 import ./units { is_word_unit, unit_bits, width_at }
@@ -275,7 +277,22 @@ fn is_remark(length: Length) -> Bool {
   }
 }
 
+// Whether its latest width or its latest formula comes to this many bits.
+spec fn Label.gives(self, bits: Int, values: [Bits]) -> Bool {
+  (@widths.last() is some(width) and width.value() == bits)
+    or (@formulas.last() is some(formula) and formula.value(values) == bits)
+}
+
 fn Label.read_length(edit self, note: Str, length: Length, earlier: EarlierFields) {
+  // What's recorded is the written amount times the size of its unit.
+  claim if succeeds {
+    every values: [Bits] {
+      Reckoning { tokens: length.amount, earlier, values }.sum(0) is some(amount)
+        and amount.end == length.amount.size
+        and @gives(amount.value * length.unit_bits.value(), values)
+    }
+  }
+
   if not length.after.all(token => token.is_among(["long", "wide"])) {
     fail @fault("has the length `{note}`, which has to end with its unit")
   }

@@ -1,5 +1,5 @@
 // Splits a label into numbers, words and single symbols.
-import big { Integer }
+import big { Integer, Nat }
 import system
 
 // A token takes the bytes `start..end` of its label.
@@ -46,8 +46,10 @@ pub fn Token.is_dash(self) -> Bool { @is_among(dashes) }
 
 pub fn Token.number(self) -> Integer {
   require @is_number()
+  claim result.value() == value_of_digits(@text, 10)
 
-  Integer.parse_decimal(@text, system.no_limit) else panic("a number token is all digits")
+  number = Nat.parse_decimal(@text, system.no_limit) else panic("a number token is all digits")
+  number.to_integer()
 }
 
 // Whether it's one of these words, in any case.
