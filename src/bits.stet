@@ -13,13 +13,45 @@ pub spec fn number(bits: [Bool]) -> Int {
 pub fn to_number(bits: [Bool]) -> Integer {
   claim result.value() == number(bits)
 
-  var total = Integer.from_int(0)
-  for bit in bits {
-    total = total.mul_int(2).add_int(if bit { 1 } else { 0 })
+  // The first byte is the one that may be short.
+  var bytes = List<u8>(), byte = 0
+  for at, bit in bits {
+    spec scale = 1 << (at - bits.size).floor_mod(8)
+
+    invariant 0 <= byte < scale and big_endian(bytes) * scale + byte == number(bits[..at])
+
+    byte = byte * 2 + if bit { 1 } else { 0 }
+    if (bits.size - at) % 8 == 1 {
+      bytes.push(u8(byte))
+      byte = 0
+    }
   }
 
-  total
+  Nat.from_bytes(bytes).to_integer()
 }
+
+// Zeros in front don't change a number.
+pub proof fn padding_is_ignored(zeros: [Bool], bits: [Bool]) {
+  require every bit in zeros { not bit }
+  claim number(zeros + bits) == number(bits)
+
+  if bits.size > 0 {
+    padding_is_ignored(zeros, bits[..bits.size - 1])
+  } else if zeros.size > 0 {
+    padding_is_ignored(zeros[..zeros.size - 1], bits)
+  }
+}
+
+// A number has only one spelling in a given width.
+pub proof fn same_number_same_bits(left: [Bool], right: [Bool]) {
+  claim if left.size == right.size and number(left) == number(right) { left == right }
+
+  if left.size > 0 and right.size > 0 {
+    same_number_same_bits(left[..left.size - 1], right[..right.size - 1])
+  }
+}
+
+pub proof fn number_fits(bits: [Bool]) { claim number(bits) < power(2, bits.size) }
 
 // Returns none if the number needs more than `width` bits.
 pub fn of_number(value: Nat, width: Size) -> Bits? {
@@ -89,7 +121,27 @@ pub proof fn hex_reads_back(bits: [Bool]) {
   claim from_hex(to_hex(bits)) is some(read_back) and read_back == bits
 }
 
+pub proof fn hex_value(hex: [u8], bits: [Bool]) {
+  require spells(hex, bits)
+  claim value_of_digits(hex, 16) == number(bits)
+
+  if hex.size > 0 {
+    hex_value(hex[..hex.size - 1], bits[..bits.size - 4])
+    prove number(bits) == number(bits[..bits.size - 4]) * 16 + nibble(bits, bits.size - 4) by {
+      unfold number(bits) 4
+    }
+  }
+}
+
+pub spec fn spells_in_binary(digits: [u8], bits: [Bool]) -> Bool {
+  digits.size == bits.size and every at in 0..bits.size {
+    digits[at] == if bits[at] { '1' } else { '0' }
+  }
+}
+
 pub fn to_binary(bits: [Bool]) -> Text {
+  claim spells_in_binary(result, bits)
+
   var digits = ""
   for bit in bits {
     digits.push(if bit { '1' } else { '0' })
@@ -99,5 +151,17 @@ pub fn to_binary(bits: [Bool]) -> Text {
 }
 
 pub fn from_binary(digits: [u8]) -> Bits? {
+  claim (result is none) == digits.any(byte => byte is not '0' | '1')
+  claim if result is some(bits) { spells_in_binary(digits, bits) }
+
   if digits.all(byte => byte is '0' | '1') { digits.map(byte => byte == '1') } else { none }
+}
+
+pub proof fn binary_value(digits: [u8], bits: [Bool]) {
+  require spells_in_binary(digits, bits)
+  claim value_of_digits(digits, 2) == number(bits)
+
+  if bits.size > 0 {
+    binary_value(digits[..digits.size - 1], bits[..bits.size - 1])
+  }
 }
