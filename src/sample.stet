@@ -1,5 +1,5 @@
 // A whole message in hexadecimal.
-import ./bits { Bits, from_hex, to_hex }
+import ./bits { Bits, from_hex, spells, to_hex }
 import ./layout { Layout }
 
 // A sample, or a list of values, that isn't a message of the layout.
@@ -7,10 +7,51 @@ pub data BadMessage { message: Text }
 
 const separators = ascii_set(" \t\r\n:,-")
 
+// A sample's digits, without what's between its groups or in front of each.
+pub spec fn digits_in(text: Str) -> [u8] {
+  text.split_in(separators).flat_map(group => digits_of(group))
+}
+
+spec fn digits_of(group: [u8]) -> [u8] {
+  if group is ['0', 'x' | 'X', ..] { group[2..] } else { group }
+}
+
+// Whether a message of this many bits can be written with no padding.
+pub spec fn is_whole(layout: Layout, size: Int) -> Bool {
+  size % 4 == 0 and (size % 8 == 0 or every field in layout.fields { field.width is not :rest })
+}
+
+// Whether the text is one line, of just these bits' digits.
+pub spec fn is_line_of(text: [u8], bits: [Bool]) -> Bool {
+  text.last() == '\n' and spells(text[..text.size - 1], bits)
+}
+
 // The digits may be in groups, as in "45 00", "45:00" or "0x45, 0x00".
 pub fn read(layout: Layout, text: Str) -> Bits {
+  // No digit is skipped, added or moved.
+  claim if succeeds {
+    spells(digits_in(text), result) and is_whole(layout, result.size)
+  }
+
+  // What `build` prints is never refused.
+  claim every built: [Bool] {
+    if is_line_of(text, built) and is_whole(layout, built.size) { succeeds and result == built }
+  }
+
+  groups = text.split_in(separators)
+  prove every built: [Bool] {
+    if is_line_of(text, built) {
+      groups.size == 2 and groups[0] == text.bytes[..text.size - 1] and groups[1].size == 0
+    }
+  }
+
   var bits = Bits()
-  for group in text.split_in(separators) {
+  for at, group in groups {
+    invariant spells(groups[..at].flat_map(done => digits_of(done)), bits)
+    invariant every built: [Bool] {
+      if is_line_of(text, built) and at > 0 { bits == built }
+    }
+
     if group.is_empty() { continue }
 
     // "0x1 0x2" means two bytes, so it mustn't be read as the one byte 12.
@@ -27,6 +68,9 @@ pub fn read(layout: Layout, text: Str) -> Bits {
 }
 
 pub fn written(layout: Layout, bits: [Bool]) -> Text {
+  claim succeeds == is_whole(layout, bits.size)
+  claim if succeeds { spells(result, bits) }
+
   check_whole(layout, bits.size)
   if bits.size % 4 != 0 {
     fail BadMessage {
