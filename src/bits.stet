@@ -121,6 +121,10 @@ pub proof fn hex_reads_back(bits: [Bool]) {
   claim from_hex(to_hex(bits)) is some(read_back) and read_back == bits
 }
 
+pub proof fn same_hex_same_bits(hex: [u8], left: [Bool], right: [Bool]) {
+  claim if spells(hex, left) and spells(hex, right) { left == right }
+}
+
 pub proof fn hex_value(hex: [u8], bits: [Bool]) {
   require spells(hex, bits)
   claim value_of_digits(hex, 16) == number(bits)

@@ -1,10 +1,11 @@
 // From named values to a hexadecimal sample.
 import big { Integer, Nat }
 import ./bits { Bits }
-import ./layout { Layout }
-import ./message { WrongSize }
+import ./decode { decode, listing }
+import ./layout { Field, Layout }
+import ./message { WrongSize, conforms, end_to_end }
 import ./names { key_of }
-import ./sample { BadMessage }
+import ./sample { BadMessage, is_sample_of, is_whole }
 import ./value
 
 // A value for each field. One that isn't known yet is empty, so it counts as 0 in a formula.
@@ -12,39 +13,125 @@ data Draft { values: List<Bits>, is_known: List<Bool> }
 
 // Each line of `assignments` is blank, or is such as `Length = 8`.
 pub fn build(layout: Layout, assignments: Str) -> Text {
-  var draft = read_values(layout, assignments)
-  draft.fill_lengths(layout)
-  draft.check_complete(layout)
-  bits = message.join(layout, draft.values) catch e {
-    fail BadMessage { message: explain(layout, e) }
+  // The sample has each value whole, and each has the size that its field has to have.
+  claim if succeeds {
+    values_for(layout, assignments) returns values and is_sample_of(layout, result, values)
   }
+
+  // Values that make a message are never refused.
+  claim if values_for(layout, assignments) returns values {
+    succeeds == (conforms(layout, values) and is_whole(layout, end_to_end(values).size))
+  }
+
+  values = values_for(layout, assignments)
+  bits = message.join(layout, values) catch e { fail BadMessage { message: explain(layout, e) } }
 
   "{sample.written(layout, bits)}\n"
 }
 
-fn read_values(layout: Layout, assignments: Str) -> Draft {
+// Decoding what `build` prints lists the values that went in. That it isn't refused is one of
+// `decode`'s own claims.
+pub proof fn sample_decodes_back(layout: Layout, assignments: Str, prefers_hex: Bool) {
+  claim if build(layout, assignments) returns hex {
+    if decode(layout, hex, prefers_hex) returns lines {
+      listing(layout.fields, values_for(layout, assignments), prefers_hex) == some(lines.bytes)
+    }
+  }
+}
+
+// Whether the line names this field, and gives it exactly these bits.
+spec fn assigns(line: Str, field: Field, bits: [Bool]) -> Bool {
+  sides_of(line) is some((name, text))
+    and key_of(name) returns _
+    and key_of(field.name) returns _
+    and key_of(name) == key_of(field.name)
+    and value.denotes(text, field.width, bits)
+}
+
+// Whether some field's length depends on the one at this position.
+spec fn is_length(layout: Layout, position: Int) -> Bool {
+  any field in layout.fields {
+    field.width is :computed(formula) and any term in formula.terms { term.field == position }
+  }
+}
+
+fn values_for(layout: Layout, assignments: Str) -> List<Bits> {
+  claim if succeeds { result.size == layout.fields.size }
+
+  // No line is ignored, and no value is cut short, changed or given to another field.
+  claim if succeeds {
+    every line in assignments.lines() {
+      line.is_blank() or any at, field in layout.fields { assigns(line, field, result[at]) }
+    }
+  }
+
+  // Nothing but a length is ever made up.
+  claim if succeeds {
+    every at, field in layout.fields {
+      is_length(layout, at) or any line in assignments.lines() { assigns(line, field, result[at]) }
+    }
+  }
+
+  var draft = read_values(layout, assignments.lines())
+  draft.fill_lengths(layout)
+  draft.check_complete(layout)
+  draft.values
+}
+
+// Whether it has the value from each of these lines, and no others.
+spec fn Draft.is_from(self, layout: Layout, lines: [Str]) -> Bool {
+  @values.size == layout.fields.size
+    and @is_known.size == layout.fields.size
+    and (every line in lines {
+      line.is_blank()
+        or any at, field in layout.fields { @is_known[at] and assigns(line, field, @values[at]) }
+    })
+    and every at, field in layout.fields {
+      if @is_known[at] {
+        any line in lines { assigns(line, field, @values[at]) }
+      }
+    }
+}
+
+fn read_values(layout: Layout, lines: [Str]) -> Draft {
+  claim if succeeds { result.is_from(layout, lines) }
+
   var positions = Map<Text, Size>()
-  for at, field in layout.fields { positions[key_of(field.name)] = at }
+  for at, field in layout.fields {
+    invariant every key, position in positions {
+      position < at
+        and key_of(layout.fields[position].name) returns _
+        and key_of(layout.fields[position].name) == key
+    }
+
+    positions[key_of(field.name)] = at
+  }
 
   var draft = Draft {
     values: layout.fields.map(_ => Bits()),
     is_known: layout.fields.map(_ => false),
   }
 
-  for line in assignments.lines() {
-    if line.is_blank() { continue }
+  for done, line in lines {
+    invariant draft.is_from(layout, lines[..done])
 
-    // A name may have `=` in it, as RTP's "V=2" does.
-    (name, some(text)) = line.cut_last('=')
+    if line.is_blank() { continue }
+    (name, text) = sides_of(line)
       else fail BadMessage { message: "expected NAME=VALUE, but got `{line}`" }
-    at = positions.get(key_of(name.trim()))
-      else fail BadMessage { message: "the diagram has no field called `{name.trim()}`" }
+    at = positions.get(key_of(name))
+      else fail BadMessage { message: "the diagram has no field called `{name}`" }
     field = layout.fields[at]
     if draft.is_known[at] { fail BadMessage { message: "`{field.name}` is given twice" } }
-    draft.set(at, value.read(field, text.trim()))
+    draft.set(at, value.read(field, text))
   }
 
   draft
+}
+
+// Cuts a line into its name and its value. A name may have `=` in it, as RTP's "V=2" does.
+fn sides_of(line: Str) -> (Str, Str)? {
+  (name, text) = line.cut_last('=')
+  (name.trim(), (try text).trim())
 }
 
 fn Draft.set(edit self, field: Size, take bits: Bits) {
@@ -52,13 +139,36 @@ fn Draft.set(edit self, field: Size, take bits: Bits) {
   @is_known[field] = true
 }
 
+// Whether it has each value that `given` has, and nothing more but lengths.
+spec fn Draft.adds_lengths_to(self, given: Draft, layout: Layout) -> Bool {
+  size = layout.fields.size
+  @values.size == size
+    and @is_known.size == size
+    and given.values.size == size
+    and given.is_known.size == size
+    and every at in 0..size {
+      if given.is_known[at] {
+        @is_known[at] and @values[at] == given.values[at]
+      } else {
+        is_length(layout, at) or not @is_known[at]
+      }
+    }
+}
+
 // Works out each length that was left out, from the size of the value that it measures. It repeats,
 // since one length may be needed to find another. `join` checks the results like any other values.
 fn Draft.fill_lengths(edit self, layout: Layout) {
+  proved require @values.size == layout.fields.size and @is_known.size == layout.fields.size
+  claim if succeeds { @adds_lengths_to(old self, layout) }
+
   var has_progress = true
   while has_progress {
+    invariant @adds_lengths_to(old self, layout)
+
     has_progress = false
     for at, field in layout.fields {
+      invariant @adds_lengths_to(old self, layout)
+
       :computed(formula) = field.width else continue
       [unknown] = formula.terms.filter(term => not @is_known[term.field]) else continue
       if not @is_known[at] { continue }
@@ -78,17 +188,40 @@ fn Draft.fill_lengths(edit self, layout: Layout) {
 
 // Returns none unless it's whole and isn't negative.
 fn exact_quotient(dividend: Integer, divisor: Integer) -> Nat? {
+  proved require divisor.value() != 0
+  claim if result is some(quotient) {
+    quotient.value() * divisor.value() == dividend.value()
+  } else {
+    every quotient: Nat { quotient.value() * divisor.value() != dividend.value() }
+  }
+
   division = dividend.div_rem_floor(divisor) else panic("a term's factor isn't 0")
-  if division.remainder.is_zero() and not division.quotient.negative {
+  prove every quotient: Nat {
+    if quotient.value() * divisor.value() == dividend.value() {
+      quotient.value() == division.quotient.value() and division.remainder.value() == 0
+    }
+  } by {
+    small_multiple_is_zero(quotient.value() - division.quotient.value(), divisor.value())
+  }
+
+  if division.remainder.is_zero() and division.quotient.sign() >= 0 {
     division.quotient.magnitude
   } else {
     none
   }
 }
 
+proof fn small_multiple_is_zero(count: Int, step: Int) {
+  claim if 0 <= count * step < step or step < count * step <= 0 { count == 0 }
+}
+
 fn Draft.check_complete(self, layout: Layout) {
+  claim succeeds == every at in 0..layout.fields.size { @is_known.get(at) == true }
+
   var missing = List<Text>()
   for at, field in layout.fields {
+    invariant missing.is_empty() == every done in 0..at { @is_known.get(done) == true }
+
     if not @is_known[at] { missing.push("`{field.name}`") }
   }
 

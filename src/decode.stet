@@ -1,12 +1,48 @@
 // From a hexadecimal sample to named values.
-import ./layout { Layout }
-import ./message { LeftOver, WrongSize }
-import ./sample { BadMessage }
+import ./bits { Bits, same_hex_same_bits, spells }
+import ./layout { Field, Layout }
+import ./message { LeftOver, WrongSize, conforms, end_to_end }
+import ./sample { BadMessage, digits_in, is_sample_of }
 import ./value
+
+// A line for each field, with its name and the text of its value.
+pub spec fn listing(fields: [Field], values: [Bits], prefers_hex: Bool) -> [u8]? {
+  field = fields.last() else return some([])
+  at = fields.size - 1
+  before = try listing(fields[..at], values, prefers_hex)
+  bits = try values.get(at)
+  if value.written(field.width, bits, prefers_hex) returns text {
+    if value.denotes(text, field.width, bits) { return before + field.name + " = " + text + "\n" }
+  }
+
+  none
+}
 
 // Returns a line such as `Length = 8` for each field, which `build` can read back.
 pub fn decode(layout: Layout, hex: Str, prefers_hex: Bool) -> Text {
+  // The values that are printed have their fields' sizes, and together they're the whole sample.
+  claim if succeeds {
+    any values: [Bits] {
+      conforms(layout, values)
+        and spells(digits_in(hex), end_to_end(values))
+        and listing(layout.fields, values, prefers_hex) == some(result.bytes)
+    }
+  }
+
+  // A sample that's made of good values is never refused, and gives just those values.
+  claim every built: [Bits] {
+    if is_sample_of(layout, hex, built) {
+      succeeds and listing(layout.fields, built, prefers_hex) == some(result.bytes)
+    }
+  }
+
   bits = sample.read(layout, hex)
+  prove every built: [Bits] {
+    if is_sample_of(layout, hex, built) { message.is_made_of(layout, bits, built) }
+  } by {
+    same_hex_same_bits(hex.bytes[..hex.size - 1], bits, end_to_end(built))
+  }
+
   values = message.split(layout, bits) catch e {
     fail BadMessage {
       message: match e {
@@ -19,6 +55,8 @@ pub fn decode(layout: Layout, hex: Str, prefers_hex: Bool) -> Text {
 
   var lines = ""
   for at, field in layout.fields {
+    invariant listing(layout.fields[..at], values, prefers_hex) == some(lines.bytes)
+
     lines.add("{field.name} = {value.written(field.width, values[at], prefers_hex)}\n")
   }
 

@@ -13,7 +13,8 @@ pub type Width =
 pub data Field { name: Text, width: Width }
 
 pub data Layout { fields: List<Field> }
-  where every at in 0..fields.size { fields[at].width.is_known_at(at, fields.size) }
+  where every at in 0..fields.size { fields[at].width.is_known_at(at, fields.size) },
+    every field in fields { field.width is not :fixed(0) }
 
 // Whether a reader that has come to the field at this position can tell how wide it is.
 fn Width.is_known_at(self, position: Int, field_count: Int) -> Bool {

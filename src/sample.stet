@@ -1,6 +1,7 @@
 // A whole message in hexadecimal.
 import ./bits { Bits, from_hex, spells, to_hex }
 import ./layout { Layout }
+import ./message { conforms, end_to_end }
 
 // A sample, or a list of values, that isn't a message of the layout.
 pub data BadMessage { message: Text }
@@ -22,8 +23,18 @@ pub spec fn is_whole(layout: Layout, size: Int) -> Bool {
 }
 
 // Whether the text is one line, of just these bits' digits.
-pub spec fn is_line_of(text: [u8], bits: [Bool]) -> Bool {
+spec fn is_line_of(text: [u8], bits: [Bool]) -> Bool {
   text.last() == '\n' and spells(text[..text.size - 1], bits)
+}
+
+spec fn is_hex_line(text: [u8]) -> Bool {
+  text.last() == '\n' and every at in 0..text.size - 1 { text[at].to_digit(16) is not none }
+}
+
+// Whether the text is the message that has these values, and each has its field's size.
+pub spec fn is_sample_of(layout: Layout, text: [u8], values: [Bits]) -> Bool {
+  bits = end_to_end(values)
+  conforms(layout, values) and is_whole(layout, bits.size) and is_line_of(text, bits)
 }
 
 // The digits may be in groups, as in "45 00", "45:00" or "0x45, 0x00".
@@ -34,23 +45,19 @@ pub fn read(layout: Layout, text: Str) -> Bits {
   }
 
   // What `build` prints is never refused.
-  claim every built: [Bool] {
-    if is_line_of(text, built) and is_whole(layout, built.size) { succeeds and result == built }
+  claim if is_hex_line(text) and is_whole(layout, 4 * (text.size - 1)) {
+    succeeds and is_line_of(text, result)
   }
 
   groups = text.split_in(separators)
-  prove every built: [Bool] {
-    if is_line_of(text, built) {
-      groups.size == 2 and groups[0] == text.bytes[..text.size - 1] and groups[1].size == 0
-    }
+  prove if is_hex_line(text) {
+    groups.size == 2 and groups[0] == text.bytes[..text.size - 1] and groups[1].size == 0
   }
 
   var bits = Bits()
   for at, group in groups {
     invariant spells(groups[..at].flat_map(done => digits_of(done)), bits)
-    invariant every built: [Bool] {
-      if is_line_of(text, built) and at > 0 { bits == built }
-    }
+    invariant if is_hex_line(text) and at > 0 { is_line_of(text, bits) }
 
     if group.is_empty() { continue }
 
