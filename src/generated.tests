@@ -8,7 +8,7 @@ import ./document
 import ./labeled { Drawn, Joint, draw_labeled }
 import ./refusal { Refusal }
 import ./sample { BadMessage }
-import ./sketch { Paper, name_of }
+import ./sketch { Paper, draw_bytes, name_of }
 
 type DrawnBits = Int where 1 <= it <= 200
 
@@ -170,4 +170,57 @@ test "a wall or a corner in the middle of a bit is refused at its own line" (
 fn refusal_of(text: Str) -> Refusal? {
   _ = diagram.read(document.drawings(text)[0]) catch e { return e }
   none
+}
+
+const scraps: List<Str> = [
+  "A",
+  "a",
+  "2",
+  "8",
+  " ",
+  "=",
+  "_",
+  "-",
+  ":",
+  ",",
+  "(",
+  ")",
+  "[",
+  "]",
+  "...",
+  "*",
+  "×",
+  "bits",
+  "in",
+  "words",
+  "cont",
+  "(A bits)",
+  "é",
+  "e\u{301}",
+  "\u{2011}",
+  "\u{200b}",
+  "\u{feff}",
+]
+
+test "whatever the labels are, build reads back what decode prints" (choices: [List<u8>; 3]) {
+  labels = choices.map(label => label.first_items(8).map(at => scraps[at % scraps.size]).join(""))
+  layout = diagram.read(document.drawings(draw_bytes(labels))[0]) catch e {
+    // The walls are in the right columns, though a lone `:` may be taken for another.
+    expect e.line is 3 | 5 | 7
+    expect e.message.contains("column") == e.message.contains("may be a wall")
+    return
+  }
+
+  // Each byte is 8, so that a field of "(A bits)" is a byte too.
+  lines = decode(layout, "080808", false) catch _ {
+    expect layout.fields.any(field => field.width is :computed(_))
+    return
+  }
+
+  expect build(layout, lines) == "080808\n"
+}
+
+test "a byte-order mark isn't part of a name" {
+  layout = diagram.read(document.drawings(draw_bytes(["\u{feff}A"]))[0])
+  expect build(layout, decode(layout, "08", false)) == "08\n"
 }

@@ -3,6 +3,7 @@ import unicode
 import ./refusal { Refusal }
 
 const tab_stop = 8
+const byte_order_mark: Char = '\u{feff}'
 
 pub type Line {
   pub readonly number: Int,
@@ -19,6 +20,9 @@ pub fn Line.new(number: Int, source: Str) -> Line {
   var line = Line { number }
   (visible, _) = unicode.split_suffix_where(source, char => char.is_space())
   for char in visible.chars {
+    // It takes no room, and `build` would drop it from the start of a name that `decode` printed.
+    if char == byte_order_mark { continue }
+
     if char == '\t' {
       for _ in 0..tab_stop - line.shape.size % tab_stop { line.add(' ') }
     } else if char.is_space() {

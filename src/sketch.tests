@@ -1,4 +1,5 @@
 // Draws a diagram from a list of widths, for tests to read back. It uses none of the program.
+import unicode
 
 pub table Paper | row_bits: Int | pitch: Int {
   bytes         | 8             | 2
@@ -70,6 +71,8 @@ pub fn draw_bytes(labels: [Text]) -> Text {
   pitch = (labels.map(label => label.size).max() else 0) / 8 + 2
   ruled = "+{"-".repeat(8 * pitch - 1)}+\n"
   ruler = List.filled_by(8, bit => "{bit}".pad_start(pitch)).join("")
-  rows = labels.map(label => "| {label}{" ".repeat(8 * pitch - 2 - label.char_count())}|\n{ruled}")
+  rows = labels.map(
+    label => "| {label}{" ".repeat(8 * pitch - 2 - unicode.display_width(label))}|\n{ruled}"
+  )
   "{ruler}\n{ruled}{rows.join("")}"
 }

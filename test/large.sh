@@ -36,3 +36,12 @@ $border
 END
 { printf 400000; repeat 524288 0123456789abcdef; echo; } > sample
 round_trip
+
+# A remark of 60,000 words, on 10,000 lines.
+{
+  echo "$ruler"; echo "$border"; echo '|                    Length                     |'; echo "$border"
+  echo '|               Value (24 bits) (               |'
+  repeat 10000 '|         see Length for the whole tale         |\n'
+  echo '|                       )                       |'; echo "$border"
+} > diagram
+test "$("$PROGRAM" layout diagram | tail -n 1)" = 'Total: 48 bits'
