@@ -117,6 +117,15 @@ test "a labeled drawing is read, built and decoded as a plain model says" (
   in_binary = fields.map(field => "{field.drawn.name}=0b{field.digits}\n").reversed().join("")
   expect build(layout, in_binary) == "{hex}\n"
 
+  // Each length can be left out, and is worked out again.
+  others = fields.filter(field => {
+    not fields.any(
+      other => not other.is_fixed and other.drawn.label[2..].contains(field.drawn.name)
+    )
+  })
+
+  expect build(layout, others.map(field => field.line(false)).join("")) == "{hex}\n"
+
   // One more bit in any value is refused.
   for field in fields {
     start = "{field.drawn.name}=0b"
@@ -211,10 +220,10 @@ test "whatever the labels are, build reads back what decode prints" (choices: [L
     return
   }
 
-  // Each byte is 8, so that a field of "(A bits)" is a byte too.
-  lines = decode(layout, "080808", false) catch _ {
-    expect layout.fields.any(field => field.width is :computed(_))
-    return
+  // Each byte is 8, so that a field of "(A bits)" is usually a byte too.
+  lines = decode(layout, "080808", false) catch e {
+    if layout.fields.any(field => field.width is :computed(_)) { return }
+    fail e
   }
 
   expect build(layout, lines) == "080808\n"
