@@ -129,12 +129,7 @@ pub proof fn hex_value(hex: [u8], bits: [Bool]) {
   require spells(hex, bits)
   claim value_of_digits(hex, 16) == number(bits)
 
-  if hex.size > 0 {
-    hex_value(hex[..hex.size - 1], bits[..bits.size - 4])
-    prove number(bits) == number(bits[..bits.size - 4]) * 16 + nibble(bits, bits.size - 4) by {
-      unfold number(bits) 4
-    }
-  }
+  if hex.size > 0 { hex_value(hex[..hex.size - 1], bits[..bits.size - 4]) }
 }
 
 pub spec fn spells_in_binary(digits: [u8], bits: [Bool]) -> Bool {

@@ -167,8 +167,6 @@ fn Draft.fill_lengths(edit self, layout: Layout) {
 
     has_progress = false
     for at, field in layout.fields {
-      invariant @adds_lengths_to(old self, layout)
-
       :computed(formula) = field.width else continue
       [unknown] = formula.terms.filter(term => not @is_known[term.field]) else continue
       if not @is_known[at] { continue }
@@ -220,8 +218,6 @@ fn Draft.check_complete(self, layout: Layout) {
 
   var missing = List<Text>()
   for at, field in layout.fields {
-    invariant missing.is_empty() == every done in 0..at { @is_known.get(done) == true }
-
     if not @is_known[at] { missing.push("`{field.name}`") }
   }
 

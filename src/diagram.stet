@@ -55,6 +55,8 @@ pub fn read(drawing: Drawing) -> Layout {
   var fields = List<Field>(), earlier = EarlierFields()
   for at, span in spans {
     invariant fields.size == at and identical(names_in(spans[..at]), some(earlier))
+
+    // Each field so far came from the span at its own position.
     invariant every done, field in fields { is_read_from(field.width, spans, done) }
 
     field = field_of(span, earlier, fields, is_last: at == spans.size - 1) catch e {

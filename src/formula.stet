@@ -47,7 +47,6 @@ pub fn Formula.times(self, factor: Integer) -> Formula {
   if factor.is_zero() { return Formula.of_number(Integer.from_int(0)) }
   var terms = List<Term>()
   for done, term in @terms {
-    invariant every scaled in terms { scaled.factor.value() != 0 }
     invariant every values: [Bits] {
       terms.sum(scaled => scaled.value(values))
         == @terms[..done].sum(own => own.value(values)) * factor.value()

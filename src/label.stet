@@ -48,11 +48,7 @@ pub fn Label.read_all(texts: [Text], earlier: EarlierFields) -> Label {
   }
 
   var whole = Label {}
-  for at, text in texts {
-    invariant every done in texts[..at] {
-      Label.read(done, earlier) returns part and whole.keeps(part)
-    }
-
+  for text in texts {
     part = Label.read(text, earlier)
     if whole.name.is_empty() { whole.name = part.name }
     if not part.name.is_empty() and key_of(part.name) != key_of(whole.name) {

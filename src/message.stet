@@ -58,7 +58,6 @@ pub fn split(layout: Layout, message: [Bool]) -> List<Bits> {
 
   var values = List<Bits>(), start: Size = 0
   for at, field in layout.fields {
-    invariant values.size == at and start <= message.size
     invariant end_to_end(values) == message[..start]
 
     invariant every built: [Bits] {

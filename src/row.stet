@@ -111,6 +111,7 @@ fn walls_of(ruler: Ruler, line: Line) -> List<Int> {
 
   var walls = List<Int>()
   for column, byte in line.shape.bytes {
+    // Every wall to the left of this column has been found.
     invariant are_walls(ruler, line, column, walls)
 
     if is_wall(ruler, line, column) {

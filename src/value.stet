@@ -49,7 +49,7 @@ pub fn written(width: Width, bits: [Bool], prefers_hex: Bool) -> Text {
 
   if bits.size <= max_decimal_bits and not prefers_hex { return to_number(bits).decimal() }
   zeros = List.filled(bits.size.round_up(4) - bits.size, false)
-  proof padding_is_ignored(zeros, bits)
+  proof padding_is_ignored(zeros, bits)  // They fill the first digit, and leave the number alone.
   padded = zeros + bits
   hex = to_hex(padded)
   proof hex_value(hex, padded)
