@@ -142,6 +142,7 @@ test "a length that can't be followed is refused" {
     "(size: Count)",
     "(Lenght * 4)",
     "(Lenght words)",
+    "(bits 0 and 7)",
     "(counts 32-bit words)",
     "(1 byte - Count)",
     "(1 byte per Count)",

@@ -3,7 +3,7 @@ import big { Integer, Nat }
 import system
 
 // A token takes the bytes `start..end` of its label.
-pub data Token { text: Text, start: Size, end: Size }
+pub data Token { text: Text, start: Size, end: Size } where text.size > 0
 
 const digits = ascii_set("0123456789")
 
