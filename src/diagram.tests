@@ -204,6 +204,32 @@ test "a tall box that may stand for several rows is refused" {
   expect fields([ruled, "|               |", "|      Key      |", ruled]) == "Key: 8"
 }
 
+test "a width on any row of a field is checked" {
+  open = "+               +"
+  rows = each(
+    ["|       A       |", ruled, "| A (cont.) (#) |"],
+    ["|       A", ruled, "      A (#)     |"],
+    ["|       A       |", open, "|     A (#)     |"],
+    ["|       A       |", open, "|       (#)     |"],
+    ["|       A       |", "+       (#)     +", "|               |"],
+  )
+  expect fields([ruled, rows.join("\n").replace("#) ", "16)"), ruled]) == "A: 16"
+  expect fields([ruled, rows.join("\n").replace("#", "8"), ruled])
+    == "line 3: `A` is labeled as 8 bits wide, but drawn as 16"
+}
+
+test "what one row says about a field holds for all of it" {
+  first = "|       A       |"
+  more = "|    (cont.)    |"
+  expect fields([ruled, first, ruled, "~    (cont.)    ~", ruled]) == "A: rest"
+  expect fields([ruled, first, "+               ~", "|               |", ruled]) == "A: rest"
+  expect fields([ruled, "| A (variable)  |", ruled, more, ruled]) == "A: rest"
+  expect fields([ruled, "| A (optional)  |", ruled, more, ruled])
+    == "line 3: `A` is only there in some messages, and the drawing can't say which"
+  expect fields([ruled, "|    A (12)     |", ruled, "| (cont)~", ruled, "|       B       |", ruled])
+    == "line 3: `A` stops short of its row's end, so the rest of the row belongs to no field"
+}
+
 const protocols: Str = embed "../examples/protocols.txt"
 
 test "diagrams in the styles of several RFCs" {
