@@ -306,3 +306,13 @@ test "a row isn't lost by being taken for a page's footer or header" {
     ruled,
   ]) == "line 3: the row has no wall at its right end, but doesn't go on in the next row"
 }
+
+test "two rows aren't read as one if the border between them has no corners" {
+  expect fields([ruled, "|       A       |", "|---------------|", "|       B       |", ruled])
+    == "line 4: the line may be a border, and a border has to have `+` at its corners"
+}
+
+test "a dotted border doesn't join the rows that it parts" {
+  expect fields([ruled, "|       A       |", "+...............+", "|       B       |", ruled])
+    == "line 4: the border is broken in column 2"
+}
