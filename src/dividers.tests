@@ -1,0 +1,57 @@
+// However the line between two rows is drawn, the rows are both read or the drawing is refused.
+import ./diagram
+import ./document
+
+const ruled = "+-+-+-+-+-+-+-+-+"
+
+// Gives the widths of the fields, or none if the drawing is refused at its fourth line.
+fn widths(lines: [Str]) -> Text? {
+  drawing = document.drawings(" 0 1 2 3 4 5 6 7\n{ruled}\n{lines.join("\n")}\n{ruled}")[0]
+  layout = diagram.read(drawing) catch e {
+    expect (lines, e.line) == (lines, 4)
+    return none
+  }
+
+  layout.fields.map(field => field.width.written([])).join(" ")
+}
+
+// `@` stands for a letter.
+table Boxes | text: Str           | widths: Str {
+  whole     | "|       @       |" | "8"
+  halves    | "|   @   |   @   |" | "4 4"
+  uneven    | "|@| @ |    @    |" | "1 2 5"
+  flags     | "|@|@|@|@|@|@|@|@|" | "1 1 1 1 1 1 1 1"
+}
+
+test "a line that's ruled right across never merges the rows beside it" {
+  boxes = each(Boxes.all)
+  stroke = each("-", "=", "_", ".", "~", "*", "#", "─", "═", "- ", ". ", "-.", "=-")
+  marks = stroke.char_list()
+  for end in ["|", "+", ":", "~"] {
+    for joint in ["|", "+", ""] {
+      var divider = "{end}"
+      for column in 1..16 {
+        is_joint = boxes.text[column] == '|' and not joint.is_empty()
+        divider.add(if is_joint { "{joint}" } else { "{marks[(column - 1) % marks.size]}" })
+      }
+
+      divider.add(end)
+      if widths([boxes.text.replace("@", "A"), divider, boxes.text.replace("@", "B")])
+          is some(seen) {
+        expect (divider, seen) == (divider, "{boxes.widths} {boxes.widths}")
+      }
+    }
+  }
+}
+
+test "a box isn't parted by a line that's ruled across it alone" {
+  expect widths(["|   A   |   B   |", "|-------|       |", "|   C   |       |"]) is none
+}
+
+test "marks that part nothing are a label" {
+  expect widths(["|-------|   B   |"]) == "4 4"
+  expect widths(["|///////|       |", "|///////|   B   |", "|///////|       |"]) == "4 4"
+  expect widths(["|     |C|       |", "| --- |-|   B   |", "|     |D|       |"]) == "3 1 4"
+  expect widths(["|   A   | Data  |", "|       | . . . |", "|       |       |"]) == "4 rest"
+  expect widths(["|     Data      |", "+      ...      +", "|               |"]) == "rest"
+}
