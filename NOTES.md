@@ -28,7 +28,9 @@
 Drawings:
 - A ruler may count up or down, by last digits or byte by byte. A line of tens above it is ignored.
 - Columns are counted as a terminal shows them, with a tab stop every 8.
-- Text beside the boxes is refused, and so is a border that's dashed or only partly open.
+- Text beside the boxes is refused, and so is a border that's dashed, dotted or only partly open.
+  So is a line that's ruled across a row with no `+`, such as `|-------|`. One mark in each box,
+  as in `|-|-|-|`, is part of the names that are written downward.
 - A diagram goes on across a blank line if a row comes next, and across an RFC's page break.
 - A fault in a label is reported at its field's first line. If two lines disagree, such as a row and
   its border, the refusal names one of them.

@@ -1,7 +1,6 @@
 // The ruled lines above and below each row.
-import unicode
 import ./label { has_ellipsis }
-import ./line { Line }
+import ./line { Line, ellipsis_marks, has_letter_or_digit }
 import ./row { Row, soft_walls }
 import ./ruler { Ruler }
 
@@ -30,7 +29,7 @@ pub fn read_between(ruler: Ruler, line: Line, above: Row, below: Row) -> Opening
   // else would join bits that aren't next to each other in the message.
   left = ruler.column_of(above.last().from) + 1
   right = ruler.column_of(below.first().to)
-  if left >= right or not is_opening(line.text_in(left, right)) {
+  if left >= right or not is_opening(line, left, right) {
     check_ruled(ruler, line, ruler.origin, line.shape.size)
     return none
   }
@@ -43,15 +42,15 @@ pub fn read_between(ruler: Ruler, line: Line, above: Row, below: Row) -> Opening
 }
 
 // An opening is blank or has part of a label in it. It has nothing left of a line, even a dashed
-// one.
-fn is_opening(text: Str) -> Bool {
+// or dotted one.
+fn is_opening(line: Line, from: Int, to: Int) -> Bool {
+  if line.rule_marks(from, to) is some(marks) and marks > ellipsis_marks { return false }
+  text = line.text_in(from, to)
   if ["--", "==", "+-", "-+", "+=", "=+", "- -", "|"].any(part => text.contains(part)) {
     return false
   }
 
-  text.is_empty()
-    or has_ellipsis(text)
-    or text.char_list().any(char => unicode.is_letter(char) or char.is_digit())
+  text.is_empty() or has_ellipsis(text) or has_letter_or_digit(text)
 }
 
 fn check_ends(ruler: Ruler, line: Line, beside: [Row]) {

@@ -20,7 +20,7 @@ table Boxes | text: Str           | widths: Str {
   whole     | "|       @       |" | "8"
   halves    | "|   @   |   @   |" | "4 4"
   uneven    | "|@| @ |    @    |" | "1 2 5"
-  flags     | "|@|@|@|@|@|@|@|@|" | "1 1 1 1 1 1 1 1"
+  narrow    | "| @ | @ | @ |@|@|" | "2 2 2 1 1"
 }
 
 test "a line that's ruled right across never merges the rows beside it" {
@@ -52,6 +52,11 @@ test "marks that part nothing are a label" {
   expect widths(["|-------|   B   |"]) == "4 4"
   expect widths(["|///////|       |", "|///////|   B   |", "|///////|       |"]) == "4 4"
   expect widths(["|     |C|       |", "| --- |-|   B   |", "|     |D|       |"]) == "3 1 4"
+  expect widths(["|A|B|C|D|E|F|G|H|", "|-|-|-|-|-|-|-|-|", "|1|2|3|4|5|6|7|8|"])
+    == "1 1 1 1 1 1 1 1"
+  expect widths([
+    "| A | B | C | D |", "| ( | + | - | . |", "| x | 1 | 2 | 3 |", "| ) |   |   |   |",
+  ]) == "2 2 2 2"
   expect widths(["|   A   | Data  |", "|       | . . . |", "|       |       |"]) == "4 rest"
   expect widths(["|     Data      |", "+      ...      +", "|               |"]) == "rest"
 }

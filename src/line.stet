@@ -57,6 +57,22 @@ pub fn Line.has_at(self, column: Int, set: AsciiSet) -> Bool {
   @shape.get(column) is some(byte) and set.has(byte)
 }
 
+// Counts the marks of a line, in any stroke, that's ruled across the columns `from..to`. Returns
+// none if they have anything else in them, or if there's more than one space in a row.
+pub fn Line.rule_marks(self, from: Int, to: Int) -> Int? {
+  text = @text_in(from, to)
+  is_across = unicode.display_width(text) >= max(to - from - 2, 1) and not text.contains("  ")
+  if not is_across or has_letter_or_digit(text) { return none }
+  text.char_count() - text.count(" ")
+}
+
+// More marks than this are a ruled line, and not a sign in a label.
+pub const ellipsis_marks = 3
+
+pub fn has_letter_or_digit(text: Str) -> Bool {
+  text.char_list().any(char => unicode.is_letter(char) or char.is_digit())
+}
+
 fn Line.byte_at(self, column: Int) -> Size {
   if column < @starts.size { @starts[column] } else { @text.size }
 }

@@ -1,7 +1,7 @@
 // A row of boxes, which is the lines of text between two borders.
 import unicode
 import ./label { has_ellipsis }
-import ./line { Line }
+import ./line { Line, ellipsis_marks }
 import ./refusal { Refusal }
 import ./ruler { Ruler }
 
@@ -67,6 +67,7 @@ pub fn Row.read(ruler: Ruler, lines: [Line]) -> Row {
   if is_open_left { edges.insert(0, 0) }
   if is_open_right { edges.push(ruler.bits) }
   if edges.size < 2 { fail lines[0].refusal("the row has no boxes") }
+  check_undivided(ruler, lines, edges)
 
   Row {
     line: lines[0].number,
@@ -138,6 +139,33 @@ fn is_wall(ruler: Ruler, line: Line, column: Int) -> Bool {
 
 fn is_lone_mark(line: Line, column: Int) -> Bool {
   line.shape.slice(column - 1, column + 2) is some(" : " | " ~ ")
+}
+
+// A border with no corners would pass for a line of labels, and make one row of two.
+fn check_undivided(ruler: Ruler, lines: [Line], edges: [Int]) {
+  for at in 1..lines.size - 1 {
+    if may_divide(ruler, lines[at], lines[at - 1], edges) {
+      fail lines[at].refusal(
+        "the line may be a border, and a border has to have `+` at its corners"
+      )
+    }
+  }
+}
+
+// Whether the line is ruled across a wide box, or across every box. One mark in each is no rule,
+// since names that are written downward may have hyphens.
+fn may_divide(ruler: Ruler, line: Line, above: Line, edges: [Int]) -> Bool {
+  var counts = List<Int>()
+  for at in 1..edges.size {
+    left = ruler.column_of(edges[at - 1]) + 1
+    right = ruler.column_of(edges[at])
+    marks = line.rule_marks(left, right) else continue
+    is_hatched = line.text_in(left, right) == above.text_in(left, right)
+    if not is_hatched { counts.push(marks) }
+  }
+
+  is_right_across = counts.size == edges.size - 1
+  counts.any(marks => marks > if is_right_across { 1 } else { ellipsis_marks })
 }
 
 fn read_box(ruler: Ruler, lines: [Line], from: Int, to: Int) -> Box {
