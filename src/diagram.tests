@@ -316,3 +316,35 @@ test "a dotted border doesn't join the rows that it parts" {
   expect fields([ruled, "|       A       |", "+...............+", "|       B       |", ruled])
     == "line 4: the border is broken in column 2"
 }
+
+test "a row with soft walls isn't lost in a drawing with a blank line after each line" {
+  expect fields([ruled, "", "|       A       |", "", ruled, "", "~     Data      ~", "", ruled])
+    == "A: 8, Data: rest"
+}
+
+test "the rows after a footer that isn't an RFC's aren't lost" {
+  expect fields([
+    ruled,
+    "|       A       |",
+    ruled,
+    "",
+    "Page 7",
+    "\u{c}",
+    "|       B       |",
+    ruled,
+  ]) == "line 6: the text in column 1 is outside the boxes"
+}
+
+test "the rows after an ellipsis aren't lost" {
+  expect fields([
+    ruled,
+    "|    First      |",
+    ruled,
+    "",
+    "      ...",
+    "",
+    ruled,
+    "|     Last      |",
+    ruled,
+  ]) == "line 6: the row has to start with a wall under the ruler's first bit"
+}
