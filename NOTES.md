@@ -31,7 +31,9 @@ Drawings:
 - Text beside the boxes is refused, and so is a border that's dashed, dotted or only partly open.
   So is a line that's ruled across a row with no `+`, such as `|-------|`. One mark in each box,
   as in `|-|-|-|`, is part of the names that are written downward.
-- A diagram goes on across a blank line if a row comes next, and across an RFC's page break.
+- A diagram goes on across a blank line if a row comes next, and across an RFC's page break. It's
+  refused if any other text is followed by a row that has no top border of its own, or if only dots
+  come between it and more rows.
 - A fault in a label is reported at its field's first line. If two lines disagree, such as a row and
   its border, the refusal names one of them.
 - `list` exits with 0 even if it shows a diagram as refused.

@@ -65,7 +65,9 @@ fn may_be_header(line: Line, before: [Entry], next: Str) -> Bool {
 }
 
 fn runs_off(row: Line) -> Bool {
-  has_wall = row.shape.ends_with("|") or row.has_at(row.shape.size - 1, soft_walls)
+  ends_sentence = row.shape.ends_with(".") and not row.shape.ends_with(" .")
+  has_wall =
+    row.shape.ends_with("|") or (row.has_at(row.shape.size - 1, soft_walls) and not ends_sentence)
   not has_wall and not has_ellipsis(row.text_in(0, row.shape.size))
 }
 
@@ -75,20 +77,20 @@ fn starts_diagram(entries: [Entry]) -> Bool {
 
 // Collects the lines of the drawing whose top border comes first.
 fn body_of(entries: [Entry]) -> List<Line> {
-  origin = entries[0].line.indent()
+  top = entries[0].line
   var body = List<Line>(), start = 0
   loop {
-    paragraph = drawn_paragraph(entries[start..], origin)
-    lines = paragraph.map(entry => entry.line)
+    var more = drawn_paragraph(entries[start..], top.indent())
     if body.last() is some(last) {
-      if not resumes(last, paragraph, origin) { return body }
+      if not resumes(last, more, top) { more = stranded_rows(entries[start..], top) }
+      if more.is_empty() { return body }
 
       // A new page may start by drawing the last border again.
-      if is_border(last) and lines[0].shape == last.shape { _ = body.pop() }
+      if is_border(last) and more[0].line.shape == last.shape { _ = body.pop() }
     }
 
-    body.append(lines)
-    start += paragraph.size
+    body.append(more.map(entry => entry.line))
+    start += more.size
   }
 }
 
@@ -105,15 +107,48 @@ fn drawn_paragraph(entries: [Entry], origin: Int) -> [Entry] {
 }
 
 // Whether a paragraph is more of the drawing before it, and not prose or a drawing of its own.
-fn resumes(last: Line, paragraph: [Entry], origin: Int) -> Bool {
+fn resumes(last: Line, paragraph: [Entry], top: Line) -> Bool {
   [first, ..] = paragraph else return false
   if not is_border(last) { return true }
-  if not is_drawn(first.line, origin) { return false }
+  if not is_drawn(first.line, top.indent()) { return false }
   if is_border(first.line) { return first.gap is :page_break }
+  paragraph.any(entry => is_border(entry.line)) or is_row(first.line, top)
+}
 
-  // An RFC's asides and Markdown's tables start with `|` too, but they have no border.
-  paragraph.any(entry => is_border(entry.line))
-    or (first.line.indent() == origin and first.line.shape.ends_with("|"))
+// Returns everything as far as the next border, if that can't be the top of something else because
+// a row or an ellipsis leads up to it. Any prose on the way gets the drawing refused, where
+// stopping at it would lose the rows below.
+fn stranded_rows(entries: [Entry], top: Line) -> [Entry] {
+  at = entries.find_where(entry => is_border(entry.line)) else return []
+  [.., above] = entries[..at] else return []
+  floor = entries[at]
+  origin = top.indent()
+  is_in_line = floor.line.indent() == origin
+    and (floor.line.has_at(origin, "+") or floor.line.shape.size == top.shape.size)
+  is_close = at == 1 or floor.gap is :nothing
+  is_more = entries[..at].all(entry => is_dots(entry.line))
+    or is_row(above.line, top)
+    or (is_close and is_drawn(above.line, origin))
+  if is_in_line and is_more and not has_bit_numbers(above.line) { entries[..at + 1] } else { [] }
+}
+
+// Whether a line is a row by its looks alone. An RFC's asides start with `|` too.
+fn is_row(line: Line, top: Line) -> Bool {
+  if not is_drawn(line, top.indent()) { return false }
+  is_full = line.shape.size == top.shape.size and not runs_off(line)
+  has_boxes = line.shape.count("|") > 1
+    or line.shape.ends_with("|")
+    or (line.shape.has('|') and has_ellipsis(line.text_in(0, line.shape.size)))
+  is_full or (line.indent() == top.indent() and has_boxes)
+}
+
+fn is_dots(line: Line) -> Bool {
+  line.text_in(0, line.shape.size).char_list().all(char => char is '.' | ':' | '…' | '⋮' | ' ')
+}
+
+// A ruler that we can't read, such as one with walls between its bytes, still starts something new.
+fn has_bit_numbers(line: Line) -> Bool {
+  line.shape.contains("0 1 2 3") or line.shape.contains("3 2 1 0")
 }
 
 fn is_drawn(line: Line, origin: Int) -> Bool {

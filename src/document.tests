@@ -38,6 +38,7 @@ test "a diagram goes on after a page break" {
   expect bodies(page + [ruled, boxes, ruled]) == [[2, 3, 11, 12, 13]]
   expect bodies(page[..7] + [boxes, ruled]) == [[2, 3, 4, 8, 9]]
   expect bodies(["\u{c}", "RFC 1", numbers, ruled, boxes, ruled]) == [[4, 5, 6]]
-  expect bodies(page + ["Prose.", "", boxes, ruled]) == [[2, 3, 4]]
+  expect bodies(page + ["Prose.", "", boxes, ruled]) == [[2, 3, 4, 11, 13, 14]]
+  expect bodies(page + ["Prose.", "", ruled, boxes, ruled]) == [[2, 3, 4]]
   expect bodies(page + [numbers, ruled, boxes, ruled]) == [[2, 3, 4], [12, 13, 14]]
 }
