@@ -348,3 +348,13 @@ test "the rows after an ellipsis aren't lost" {
     ruled,
   ]) == "line 6: the row has to start with a wall under the ruler's first bit"
 }
+
+test "two boxes aren't read as one if the wall between them isn't a `|`" {
+  expect fields([ruled, "|   A   {each("│", "!")}   B   |", ruled])
+    == "line 3: column 9 may be a wall, and a wall between boxes has to be `|`"
+}
+
+test "two rows aren't read as one if the line between them has a title" {
+  expect fields([ruled, "|       A       |", "|---- body -----|", "|       B       |", ruled])
+    == "line 4: the line may be a border, and a border has to have `+` at its corners"
+}
