@@ -60,3 +60,27 @@ test "marks that part nothing are a label" {
   expect widths(["|   A   | Data  |", "|       | . . . |", "|       |       |"]) == "4 rest"
   expect widths(["|     Data      |", "+      ...      +", "|               |"]) == "rest"
 }
+
+test "a ruled line with a title in it never merges the rows beside it" {
+  stroke = each("-", "=", "_", "~", "*", "#", "─", "═")
+  title = each("body", " body ", "[ 2 ]")
+  for before in 2..=13 - title.size {
+    divider = "|{stroke.repeat(before)}{title}{stroke.repeat(15 - title.size - before)}|"
+    expect (divider, widths(["|       A       |", divider, "|       B       |"])) == (divider, none)
+  }
+}
+
+test "an upright stroke never merges the boxes beside it" {
+  stroke = each("|", "!", "¦", "│", "┃", "║", "┆", "┇", "┊", "┋", "╎", "╏", "∣", "‖")
+  filler = each(" ", "a")
+  for bits in 1..8 {
+    row = "|{filler.repeat(2 * bits - 1)}{stroke}{filler.repeat(15 - 2 * bits)}|"
+    if widths(["", row]) is some(seen) { expect (row, seen) == (row, "{bits} {8 - bits}") }
+  }
+}
+
+test "punctuation in a label parts nothing" {
+  expect widths([each("| Data  + Pad   |", "| Type  / Code  |", "|  Zero!        |")]) == "8"
+  expect widths(["|     Data      |", "| -- or less -- |"]) == "8"
+  expect widths(["|               |", "|   -- Pad --   |", "|               |"]) == "8"
+}
