@@ -29,8 +29,10 @@ Drawings:
 - A ruler may count up or down, by last digits or byte by byte. A line of tens above it is ignored.
 - Columns are counted as a terminal shows them, with a tab stop every 8.
 - Text beside the boxes is refused, and so is a border that's dashed, dotted or only partly open.
-  So is a line that's ruled across a row with no `+`, such as `|-------|`. One mark in each box,
-  as in `|-|-|-|`, is part of the names that are written downward.
+  So is a line that's ruled across a row with no `+`, such as `|-------|` or `|-- body --|`. One
+  mark in each box, as in `|-|-|-|`, is part of the names that are written downward.
+- A wall between boxes is `|`. Between two bits, a `!`, a stroke such as `│`, or a `:` or `~` with a
+  space on each side is refused. Other marks are part of the label, as in `Data + Padding` or `A:B`.
 - A diagram goes on across a blank line if a row comes next, and across an RFC's page break. It's
   refused if any other text is followed by a row that has no top border of its own, or if only dots
   come between it and more rows.

@@ -58,12 +58,19 @@ pub fn Line.has_at(self, column: Int, set: AsciiSet) -> Bool {
 }
 
 // Counts the marks of a line, in any stroke, that's ruled across the columns `from..to`. Returns
-// none if they have anything else in them, or if there's more than one space in a row.
+// none if they have anything in them but the line and its title, or more than one space in a row.
 pub fn Line.rule_marks(self, from: Int, to: Int) -> Int? {
   text = @text_in(from, to)
   is_across = unicode.display_width(text) >= max(to - from - 2, 1) and not text.contains("  ")
-  if not is_across or has_letter_or_digit(text) { return none }
+  if not is_across or (has_letter_or_digit(text) and not is_titled_rule(text)) { return none }
   text.char_count() - text.count(" ")
+}
+
+// Such as "--- options ---".
+fn is_titled_rule(text: Str) -> Bool {
+  ["--", "==", "__", "~~", "**", "##", "──", "══"].any(
+    marks => text.starts_with(marks) and text.ends_with(marks)
+  )
 }
 
 // More marks than this are a ruled line, and not a sign in a label.
