@@ -358,3 +358,13 @@ test "two rows aren't read as one if the line between them has a title" {
   expect fields([ruled, "|       A       |", "|---- body -----|", "|       B       |", ruled])
     == "line 4: the line may be a border, and a border has to have `+` at its corners"
 }
+
+test "a field isn't cut in two because of how its mark is spelled" {
+  more = each("|  A (cont’d)   |", "|  A (CONT'D)   |", "|   A [cont.]   |")
+  expect fields([ruled, "|       A       |", ruled, more, ruled]) == "A: 16"
+}
+
+test "a name that may only continue the one before it is refused" {
+  expect fields([ruled, "|       A       |", ruled, "|  A Continued  |", ruled])
+    == "line 5: `A Continued` may be more of `A`: mark it with `(cont.)`, or rename it"
+}
