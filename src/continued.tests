@@ -1,0 +1,53 @@
+// However a box says that it's more of the field before it, it never becomes a field of its own.
+import ./diagram
+import ./document
+import ./sketch { draw_bytes }
+
+// Describes the fields of a byte called Key, and a byte with this label.
+fn after_key(label: Str) -> Text {
+  layout = diagram.read(document.drawings(draw_bytes(["Key", "{label}"]))[0]) catch _ {
+    return "refused"
+  }
+
+  layout.fields.map(field => "{field.name}: {field.width.written([])}").join(", ")
+}
+
+const marks: List<Str> = [
+  "cont", "cont.", "contd", "contd.", "cont'd", "cont’d", "cont'd.", "con't", "con’t", "ctd.",
+  "continued", "continuation",
+]
+
+fn in_each_case(mark: Str) -> List<Text> {
+  ["{mark}", mark.upper_ascii(), mark[..1].upper_ascii() + mark[1..]]
+}
+
+test "a mark in brackets joins the boxes" {
+  setting =
+    each("Key (#)", "Key(#)", "Key ( # )", "Key [#]", "(#) Key", "(#)", "[#]", "Key (#, 16)")
+  for mark in in_each_case(each(marks)) {
+    label = setting.replace("#", mark)
+    expect (label, after_key(label)) == (label, "Key: 16")
+  }
+}
+
+test "a mark in any other place joins the boxes or is refused" {
+  setting = each(
+    "Key #",
+    "Key, #",
+    "Key - #",
+    "Key (# 2)",
+    "Key (# from above)",
+    "Key (#; signed)",
+    "Key (signed, #)",
+  )
+  for mark in in_each_case(each(marks)) {
+    label = setting.replace("#", mark)
+    if after_key(label) != "refused" { expect (label, after_key(label)) == (label, "Key: 16") }
+  }
+}
+
+test "a field of its own may have such a word in its label" {
+  name = each("Is Continued", "Flow Cont.", "continuation", "ctd", "Key Continuation Count")
+  expect after_key(name) == "Key: 8, {name}: 8"
+  expect after_key("C (continuation flag)") == "Key: 8, C: 8"
+}
