@@ -49,6 +49,9 @@ Labels:
 - A length needs brackets, so `Total Bytes` is only a name. A width in a name that ends a larger
   amount, as in `Key 2 x 32 bits`, is refused.
 - A label never fixes a value. `V=2` is only a name.
+- `(cont'd)`, `[cont.]`, `(ctd.)`, `(continuation)` and `, continued` are the same as `(cont.)`.
+  Outside brackets a mark has to be in lower case, so `Is Continued` is a name. `Key Continued` is
+  refused right after a field called Key.
 - Boxes with the same name and a closed border between them are separate fields. Repeats are
   numbered, as in `Reserved 2`, and a blank box is called `Unnamed`.
 - A width that isn't exact, such as `(16/64)` or `(0-40 bytes)`, is refused. So is a field marked

@@ -1,6 +1,7 @@
 // Turns a drawing into a layout, by reading each label and holding it to what's drawn.
 import big { Integer }
 import ./arithmetic { EarlierFields }
+import ./continuation { may_continue }
 import ./drawing { Drawing, Span }
 import ./label { BadLabel, Label }
 import ./layout { Field, Layout, Width }
@@ -79,6 +80,10 @@ fn field_of(span: Span, earlier: EarlierFields, before: [Field], is_last: Bool) 
   }
 
   label = Label.read_all(span.labels, earlier)
+  if before.last() is some(previous) and may_continue(label.name, previous.name) {
+    fail label.fault("may be more of `{previous.name}`: mark it with `(cont.)`, or rename it")
+  }
+
   width = width_of(label, span)
   if width is :rest and not is_last {
     fail label.fault("varies in length and isn't last, so it needs a note such as `(Length bytes)`")

@@ -1,6 +1,6 @@
 // Works out which parts of a drawing are one field, and how many bits each has.
 import ./border { Opening, is_border }
-import ./label { is_continued }
+import ./continuation { is_continued }
 import ./line { Line }
 import ./refusal { Refusal }
 import ./row { Box, Row }

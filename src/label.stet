@@ -2,6 +2,7 @@
 import big { Integer }
 import ./arithmetic { EarlierFields, read_formula }
 import ./bits { Bits }
+import ./continuation { without_continued }
 import ./formula { Formula }
 import ./names { key_of }
 import ./reckoning { Reckoning }
@@ -62,26 +63,6 @@ pub fn Label.read_all(texts: [Text], earlier: EarlierFields) -> Label {
   }
 
   whole
-}
-
-// Whether a box's text says that it's more of the field before it.
-pub fn is_continued(text: Str) -> Bool { without_continued(text) is not none }
-
-// Removes a mark such as "(cont.)" or ", continued", if there is one. Outside parentheses it has to
-// be in lower case, so that "Is Continued" can be a field's name.
-fn without_continued(text: Str) -> Text? {
-  if text == "cont" { return none }  // By itself, that's likelier to be a flag.
-  tokens = tokens_of(text)
-  for at, token in tokens {
-    if not token.is_among(["cont", "contd", "continued"]) { continue }
-    rest = text[token.end..].trim_prefix("'d").trim_prefix(".").trim_start()
-    is_last = rest.is_empty() or rest[0] is '(' | ')' | ','
-    if is_last and (token.text[0] == 'c' or (at > 0 and tokens[at - 1].text == "(")) {
-      return text[..token.start] + rest
-    }
-  }
-
-  none
 }
 
 fn Label.read(text: Str, earlier: EarlierFields) -> Label {

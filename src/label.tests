@@ -1,3 +1,5 @@
+import ./continuation { is_continued }
+
 // Gives the name and the widths of a label that comes after a field called Length.
 fn described(text: Str) -> Text {
   var earlier = EarlierFields()
