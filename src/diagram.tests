@@ -368,3 +368,9 @@ test "a name that may only continue the one before it is refused" {
   expect fields([ruled, "|       A       |", ruled, "|  A Continued  |", ruled])
     == "line 5: `A Continued` may be more of `A`: mark it with `(cont.)`, or rename it"
 }
+
+test "a range in a label doesn't make its field take the rest" {
+  expect fields([ruled, "|  Addr[7..0]   |", ruled])
+    == "line 3: `Addr[7-0]` may vary in length: label its width, or mark it `(variable)`"
+  expect fields([ruled, "|Addr[7..0] (8) |", ruled]) == "Addr[7-0]: 8"
+}
