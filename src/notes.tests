@@ -191,3 +191,17 @@ test "a field may vary or be left out for reasons that give no size" {
   )
   expect width_with("Value ... {note}") == "rest"
 }
+
+test "a range neither makes a field vary nor keeps it from varying" {
+  setting = each("Value [#]", "Value[#]", "Value #", "Value <#>", "Value (values #)")
+  for dots in ["..", "...", "…", " .. ", " ... "] {
+    for range in ["7{dots}0", "1{dots}255", "0x00{dots}0xff"] {
+      label = setting.replace("#", range)
+      widths = ["", " (8)", " (variable)", " ..."].map(note => width_with(label + note))
+      expect (label, widths.join(" ")) == (label, "refused 8 rest rest")
+    }
+  }
+
+  expect width_with(each("Value 0..8 bits", "Value (Count + 1..2 bytes)")) == "refused"
+  expect width_with(each("Value (1..n)", "Value (8..)", "Item 1 ... Item n")) == "rest"
+}
