@@ -48,6 +48,9 @@ Labels:
 - `(high 16)`, `(width: 16)` and `(bits 0-15)` are widths too. `(bit 7)` is only a position.
 - A length needs brackets, so `Total Bytes` is only a name. A width in a name that ends a larger
   amount, as in `Key 2 x 32 bits`, is refused.
+- Dots between two numbers, as in `Addr[7..0]`, are a range and not an ellipsis, and a name shows it
+  as `7-0`. It may be of bits, values or sizes, so its field is refused unless it has a width, a
+  length or another mark of being variable.
 - A label never fixes a value. `V=2` is only a name.
 - `(cont'd)`, `[cont.]`, `(ctd.)`, `(continuation)` and `, continued` are the same as `(cont.)`.
   Outside brackets a mark has to be in lower case, so `Is Continued` is a name. `Key Continued` is

@@ -1,5 +1,5 @@
 // The ruled lines above and below each row.
-import ./label { has_ellipsis }
+import ./dots { has_ellipsis }
 import ./line { Line, ellipsis_marks, has_letter_or_digit }
 import ./row { Row, soft_walls }
 import ./ruler { Ruler }

@@ -15,7 +15,7 @@ spec fn agrees(width: Width, label: Label, span: Span) -> Bool {
       and (every written in label.widths { written.value() == bits })
       and label.formulas.size == 0
       and not (label.is_variable or label.is_conditional or span.stops_short)
-      and (label.widths.size > 0 or not (span.is_stretchy or span.is_tall))
+      and (label.widths.size > 0 or not (span.is_stretchy or span.is_tall or label.may_vary))
     :computed(formula) => label.formulas.size > 0
       and (every written in label.formulas { written == formula })
       and label.widths.size == 0
@@ -144,6 +144,10 @@ fn width_of(label: Label, span: Span) -> Width {
   }
 
   if label.is_variable or span.is_stretchy { return :rest }
+  if label.may_vary {
+    fail label.fault("may vary in length: label its width, or mark it `(variable)`")
+  }
+
   if span.is_tall {
     fail label.fault("may be one row or several: mark its rows with `+`, or label its width")
   }

@@ -1,7 +1,7 @@
 // Finds the diagrams among a document's prose.
 import ./border { is_border }
 import ./drawing { Drawing }
-import ./label { has_ellipsis }
+import ./dots { has_ellipsis }
 import ./line { Line }
 import ./row { soft_walls }
 import ./ruler { looks_like_ruler }

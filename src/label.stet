@@ -3,6 +3,7 @@ import big { Integer }
 import ./arithmetic { EarlierFields, read_formula }
 import ./bits { Bits }
 import ./continuation { without_continued }
+import ./dots { has_ellipsis, has_range, without_ellipses }
 import ./formula { Formula }
 import ./names { key_of }
 import ./reckoning { Reckoning }
@@ -12,9 +13,10 @@ import ./units { is_word_unit, unit_bits, width_at }
 
 pub data Label {
   name: Text = "",
-  widths: List<Integer> = [],    // Every fixed width that's written, in bits.
+  widths: List<Integer> = [],  // Every fixed width that's written, in bits.
   formulas: List<Formula> = [],  // Every width that depends on earlier fields.
-  is_variable: Bool = false,     // It says "(variable)", or has "..." in it.
+  is_variable: Bool = false,  // It says "(variable)", or has "..." in it.
+  may_vary: Bool = false,  // It has something such as "[0..7]", which may or may not be its sizes.
   is_conditional: Bool = false,  // It says "(optional)" or "(if ...)".
 }
 
@@ -59,6 +61,7 @@ pub fn Label.read_all(texts: [Text], earlier: EarlierFields) -> Label {
     whole.widths.extend(part.widths)
     whole.formulas.extend(part.formulas)
     if part.is_variable { whole.is_variable = true }
+    if part.may_vary { whole.may_vary = true }
     if part.is_conditional { whole.is_conditional = true }
   }
 
@@ -67,7 +70,7 @@ pub fn Label.read_all(texts: [Text], earlier: EarlierFields) -> Label {
 
 fn Label.read(text: Str, earlier: EarlierFields) -> Label {
   (outside, notes) = split_notes(without_continued(text) else text, earlier)
-  var label = Label { is_variable: has_ellipsis(outside) }
+  var label = Label { is_variable: has_ellipsis(outside), may_vary: has_range(outside) }
   name = label.take_widths(without_ellipses(outside))
   label.name = tidy(name)
   if tokens_of(label.name) is [.., colon, count] and colon.text == ":" and count.is_number() {
@@ -80,14 +83,6 @@ fn Label.read(text: Str, earlier: EarlierFields) -> Label {
   }
 
   label
-}
-
-pub fn has_ellipsis(text: Str) -> Bool {
-  text.contains("..") or text.contains(". .") or text.contains("…")
-}
-
-fn without_ellipses(text: Str) -> Text {
-  if has_ellipsis(text) { text.replace(".", " ").replace("…", " ") } else { text }
 }
 
 fn tidy(name: Str) -> Text { name.trim_chars(separators).words().list().join(" ") }
@@ -153,6 +148,7 @@ fn Label.read_note(edit self, note: Str, earlier: EarlierFields) {
     some(:meaning) => {}
     none => {
       if has_ellipsis(note) { @is_variable = true }
+      if has_range(note) { @may_vary = true }
       remark = @take_widths(without_ellipses(note))
       if @name.is_empty() { @name = tidy(remark) }
     }

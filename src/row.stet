@@ -1,6 +1,6 @@
 // A row of boxes, which is the lines of text between two borders.
 import unicode
-import ./label { has_ellipsis }
+import ./dots { has_ellipsis }
 import ./line { Line, ellipsis_marks }
 import ./refusal { Refusal }
 import ./ruler { Ruler }
