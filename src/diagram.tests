@@ -374,3 +374,10 @@ test "a range in a label doesn't make its field take the rest" {
     == "line 3: `Addr[7-0]` may vary in length: label its width, or mark it `(variable)`"
   expect fields([ruled, "|Addr[7..0] (8) |", ruled]) == "Addr[7-0]: 8"
 }
+
+test "a field that's said to vary or repeat isn't read as fixed" {
+  expect fields([ruled, "| A [variable]  |", ruled]) == "A: rest"
+  expect fields([ruled, "|A (8 bits min) |", ruled]) == "line 3: `8 bits min` isn't one exact width"
+  expect fields([ruled, "| A (8) x 4     |", ruled])
+    == "line 3: `A x 4` may be repeated, so its whole size has to be in one note"
+}
