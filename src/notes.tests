@@ -205,3 +205,79 @@ test "a range neither makes a field vary nor keeps it from varying" {
   expect width_with(each("Value 0..8 bits", "Value (Count + 1..2 bytes)")) == "refused"
   expect width_with(each("Value (1..n)", "Value (8..)", "Item 1 ... Item n")) == "rest"
 }
+
+test "a width isn't taken as exact if the words around it say otherwise" {
+  wording = each(
+    "# or more",
+    "# min",
+    "# maximum",
+    "# at least",
+    "# each",
+    "# per entry",
+    "#/entry",
+    "# optional",
+    "# if C",
+    "# when set",
+    "up to #",
+    "at most #",
+    "less than #",
+    ">= #",
+    "< #",
+    "≥ #",
+    "~#",
+    "2^#",
+  )
+  for setting in ["Value #", "Value: #", "Value (#)", "Value [#]", "Value (signed, #)"] {
+    for width in ["8 bits", "1 byte", "1 octet"] {
+      label = setting.replace("#", wording.replace("#", width))
+      expect (label, width_with(label)) == (label, "refused")
+    }
+  }
+}
+
+test "a size isn't taken for the whole field's if it's multiplied outside its note" {
+  setting = each("Value (%) * #", "# * Value (%)", "Value * # (%)", "Value (%, * #)")
+  for count in ["4", "Count", "N"] {
+    for sign in ["*", "x", "×"] {
+      for size in ["8", "1 byte", "Length bytes"] {
+        label = setting.replace("*", sign).replace("#", count).replace("%", size)
+        expect (label, width_with(label)) == (label, "refused")
+      }
+    }
+  }
+}
+
+test "a field that's said to vary or to be optional is never fixed" {
+  setting = each("Value (#)", "Value [#]")
+  for note in ["variable", "varies", "length varies", "size: variable", "length is variable"] {
+    expect (note, width_with(setting.replace("#", note))) == (note, "rest")
+  }
+
+  for note in ["optional", "opt.", "conditional", "if C is set", "when C is set", "8+"] {
+    expect (note, width_with(setting.replace("#", note))) == (note, "refused")
+  }
+
+  for name in ["Value, variable", "Value - variable length", "Variable-size Value"] {
+    expect (name, width_with(name), width_with("{name} ...")) == (name, "refused", "rest")
+  }
+
+  expect width_with(each("Value ⋯", "Value⋮")) == "rest"
+}
+
+test "the same words may be part of a name" {
+  label = each(
+    "8-bit Max Size",
+    "8 bit optional length",
+    "Max 8 bits",
+    "Reply To 8 bits",
+    "Value = 8 bits",
+    "Value <8 bits>",
+    "Value (8 bits at offset 4)",
+    "Speed x axis (8)",
+    "Value* (8)",
+    "Option Type (OPT)",
+    "State Variable",
+    "Variable Length Code (8)",
+  )
+  expect width_with(label) == "8"
+}
