@@ -57,8 +57,9 @@ Labels:
   refused right after a field called Key.
 - Boxes with the same name and a closed border between them are separate fields. Repeats are
   numbered, as in `Reserved 2`, and a blank box is called `Unnamed`.
-- A width that isn't exact, such as `(16/64)` or `(0-40 bytes)`, is refused. So is a field marked
-  `(optional)` or `(if ...)`, unless it takes the rest.
+- A width that isn't exact, such as `(16/64)`, `(0-40 bytes)`, `(4 bytes max)` or `(32) x 4`, is
+  refused. So is a field marked `(optional)`, `(if ...)` or `(when ...)`, unless it takes the rest.
+- A name such as `Variable-length Data` is treated as one with a range is.
 - A length may add and subtract earlier fixed fields, and multiply them by numbers, in up to 1,000
   levels of parentheses. A repeated name means the latest such field. The size that a variable field
   is drawn at doesn't matter.

@@ -7,11 +7,12 @@ pub fn has_range(text: Str) -> Bool { with_dashed_ranges(text) != text }
 // A range is kept, as "7-0".
 pub fn without_ellipses(text: Str) -> Text {
   dashed = with_dashed_ranges(text)
-  if has_dots(dashed) { dashed.replace(".", " ").replace("…", " ") } else { dashed }
+  if not has_dots(dashed) { return dashed }
+  dashed.replace(".", " ").replace("…", " ").replace("⋯", " ").replace("⋮", " ")
 }
 
 fn has_dots(text: Str) -> Bool {
-  text.contains("..") or text.contains(". .") or text.contains("…")
+  ["..", ". .", "…", "⋯", "⋮"].any(dots => text.contains(dots))
 }
 
 fn with_dashed_ranges(text: Str) -> Text {

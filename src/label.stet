@@ -7,7 +7,7 @@ import ./dots { has_ellipsis, has_range, without_ellipses }
 import ./formula { Formula }
 import ./names { key_of }
 import ./reckoning { Reckoning }
-import ./remark { has_width, hints_at_size, measures }
+import ./remark { has_width, hints_at_size, is_hedged, measures, multiplies, says_variable }
 import ./tokens { Token, tokens_of }
 import ./units { is_word_unit, unit_bits, width_at }
 
@@ -65,12 +65,25 @@ pub fn Label.read_all(texts: [Text], earlier: EarlierFields) -> Label {
     if part.is_conditional { whole.is_conditional = true }
   }
 
+  whole.check_name(earlier)
   whole
+}
+
+// Refuses a name that has part of the field's size in it.
+fn Label.check_name(self, earlier: EarlierFields) {
+  has_size = not (@widths.is_empty() and @formulas.is_empty())
+  if has_size and multiplies(tokens_of(@name), earlier) {
+    fail @fault("may be repeated, so its whole size has to be in one note")
+  }
 }
 
 fn Label.read(text: Str, earlier: EarlierFields) -> Label {
   (outside, notes) = split_notes(without_continued(text) else text, earlier)
-  var label = Label { is_variable: has_ellipsis(outside), may_vary: has_range(outside) }
+  var label = Label {
+    is_variable: has_ellipsis(outside),
+    may_vary: has_range(outside) or says_variable(tokens_of(outside)),
+  }
+
   name = label.take_widths(without_ellipses(outside))
   label.name = tidy(name)
   if tokens_of(label.name) is [.., colon, count] and colon.text == ":" and count.is_number() {
@@ -109,7 +122,9 @@ fn split_notes(text: Str, earlier: EarlierFields) -> (Text, List<Text>) {
 }
 
 fn is_about_size(tokens: [Token], earlier: EarlierFields) -> Bool {
-  (tokens.last() is some(last) and unit_bits(last) is not none) or hints_at_size(tokens, earlier)
+  (tokens.last() is some(last) and unit_bits(last) is not none)
+    or hints_at_size(tokens, earlier)
+    or aside_of(tokens) is some(:condition | :variable)
 }
 
 fn closing_bracket(text: Str, open: Size) -> Size {
@@ -158,10 +173,14 @@ fn Label.read_note(edit self, note: Str, earlier: EarlierFields) {
 // A note that says when a field is there, that its length varies, or what its value means.
 type Aside = condition | variable | meaning
 
+const conditions: List<Str> = ["if", "when", "only", "optional", "conditional", "present"]
+const variations: List<Str> = ["var", "variable", "varies"]
+
 fn aside_of(tokens: [Token]) -> Aside? {
   match tokens {
-    [word, ..] if word.is_among(["if", "only", "optional", "present"]) => :condition
-    [word, ..] if word.is_among(["var", "variable"]) => :variable
+    [word, ..] if word.is_among(conditions) or word.text == "opt" => :condition
+    [word, ..] if word.is_among(variations) => :variable
+    [noun, .., word] if noun.is_among(measures) and word.is_among(variations) => :variable
     [word, noun, ..] if word.is_among(["in"]) and noun.is_among(["units", "multiples"]) => :meaning
     [word, noun] if not word.is_number() and noun.is_among(["bit"]) => :meaning  // "marker bit"
     else => none
@@ -308,6 +327,10 @@ fn Label.take_widths(edit self, text: Str) -> Text {
     }
 
     if is_word { continue }
+    if is_hedged(tokens, at, at + size) {
+      fail BadLabel { message: "`{text.trim()}` isn't one exact width" }
+    }
+
     @widths.push(bits)
     rest.add(text[copied..token.start])
     copied = tokens[at + size - 1].end

@@ -45,7 +45,50 @@ pub fn hints_at_size(tokens: [Token], earlier: EarlierFields) -> Bool {
   }
 
   (parts is [:field | :field_or_unit, ..] and parts[1..].all(part => part is :link))
+    or parts is [:number, :sign] | [:times, _, ..]
     or parts.split_where(part => part is :prose).any(phrase => is_size(phrase))
+}
+
+// Whether a name has a product in it, as "Entry x 4" does.
+pub fn multiplies(name: [Token], earlier: EarlierFields) -> Bool {
+  parts = parts_of(name, earlier)
+  parts.size > 2 and parts[1..parts.size - 1].has(:times)
+}
+
+// Whether a name is such as "Variable-length Data" or "Data, variable".
+pub fn says_variable(name: [Token]) -> Bool {
+  at = name.find_last_where(token => token.is_among(["variable"])) else return false
+  set_phrase(name[at..]) is some((:measure, _))
+    or (at == name.size - 1 and name.get(at - 1) is some(mark) and mark.is_among([",", ":", "-"]))
+}
+
+// Whether the width in the tokens `start..end` is only a bound, or is only for some messages or for
+// each of several items.
+pub fn is_hedged(tokens: [Token], start: Int, end: Int) -> Bool {
+  // In "16-bit Max Size", what follows is the name.
+  is_adjective = tokens[start + 1].is_dash() or tokens[start + 1].is_among(["bit"])
+  is_bracketed = tokens.get(end) is some(next) and next.text == ">"
+  (ends_with_hedge(tokens[..start]) and not is_bracketed)
+    or (starts_with_hedge(tokens[end..]) and not is_adjective)
+}
+
+fn ends_with_hedge(tokens: [Token]) -> Bool {
+  [.., last] = tokens else return false
+  last.is_among(["<", ">", "≤", "≥", "~", "^", "than"]) or is_bound(tokens.last_items(2))
+}
+
+const later_hedges: List<Str> = [
+  "or", "min", "minimum", "max", "maximum", "each", "per", "/", "optional", "if", "when",
+]
+
+fn starts_with_hedge(tokens: [Token]) -> Bool {
+  [first, ..] = tokens else return false
+  first.is_among(later_hedges) or is_bound(tokens.first_items(2))
+}
+
+fn is_bound(pair: [Token]) -> Bool {
+  words = pair.map(token => token.text.lower_ascii()).join(" ")
+  words is "at least" | "at most" | "up to" | "< =" | "> ="
 }
 
 fn is_size(phrase: [Part]) -> Bool {
@@ -85,10 +128,20 @@ fn part_at(tokens: [Token], at: Size, before: Part, earlier: EarlierFields) -> (
     return (if size == 1 and part is :unit { :field_or_unit } else { :field }, size)
   }
 
+  if tokens[at].text == "x" and is_beside_count(tokens, at, earlier) { return (:times, 1) }
+
   // In "if C bit is set", the bit is the field itself.
   is_condition = tokens.first_items(3).any(token => token.is_among(["if", "when"]))
   if is_condition and before is :field and tokens[at].is_among(["bit"]) { return (:prose, 1) }
   (part, 1)
+}
+
+fn is_beside_count(tokens: [Token], at: Size, earlier: EarlierFields) -> Bool {
+  next = tokens.get(at + 1) else return false
+  next.is_number()
+    or next.is_among(["n"])
+    or earlier.name_at(tokens, at + 1) is not none
+    or (tokens.get(at - 1) is some(previous) and previous.is_among(["n"]))
 }
 
 // The phrases that mean the same whatever the earlier fields are called.
