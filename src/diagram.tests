@@ -381,3 +381,11 @@ test "a field that's said to vary or repeat isn't read as fixed" {
   expect fields([ruled, "| A (8) x 4     |", ruled])
     == "line 3: `A x 4` may be repeated, so its whole size has to be in one note"
 }
+
+test "a length isn't passed over for having no brackets, or an unknown unit or sign" {
+  start = [ruled, "|       N       |", ruled]
+  expect fields(start + ["|  V: N octets  |", ruled])
+    == "line 5: `V: N octets` may give a length, which has to be a note such as `(Length bytes)`"
+  expect fields(start + [each("| V (N entries) |", "|  V (N << 2)   |"), ruled])
+    .contains("may give a size")
+}
