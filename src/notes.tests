@@ -281,3 +281,48 @@ test "the same words may be part of a name" {
   )
   expect width_with(label) == "8"
 }
+
+test "a length is obeyed or refused wherever it's written" {
+  setting =
+    each("Value #", "Value, #", "Value: #", "Value - #", "Value \{#}", "Value <#>", "# of Value")
+  for amount in Amount.all.filter(amount => amount.field is not "" | "Lenght") {
+    for unit in Unit.all {
+      for ending in ["", " ..."] {
+        label = setting.replace("#", "{amount.text} {unit.text}") + ending
+        meant = "{amount.factor * unit.bits}*{amount.field}"
+        width = width_with(label)
+        if width != "refused" {
+          expect (label, width) == (label, "{meant.trim_prefix("1*")}")
+        }
+      }
+    }
+  }
+}
+
+test "a field that counts something, or is in any arithmetic, isn't taken for a remark" {
+  setting = each("Value (#)", "Value [#]", "Value ... (#)")
+  var notes = ["entries", "items", "addresses", "byets", "字节"].map(noun => "Count {noun}")
+  for sign in ["+", "-", "*", "/", "%", "^", "**", "<<", ">>", "&", "÷", "mod", "div"] {
+    notes.append(["Count {sign} 2", "2 {sign} Count"])
+  }
+
+  for note in notes {
+    expect (note, width_with(setting.replace("#", note))) == (note, "refused")
+  }
+}
+
+test "a label may mention an earlier field and give no length" {
+  label = each(
+    "Last Byte",
+    "Count Bytes",
+    "Byte Count Limit",
+    "Length in Bytes",
+    "Header Length in Words",
+    "Octets Sent",
+    "Count Bytes Sent (8)",
+    "Value (Count specific)",
+    "Value (Last address)",
+    "Value (Last status)",
+  )
+  expect width_with(label) == "8"
+}
