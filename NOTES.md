@@ -46,8 +46,9 @@ Labels:
   square brackets is part of the name, as in `Source [1]`. Square brackets that end with a unit or
   may give a size are read as parentheses are, so `Data[Length]` is refused for having no unit.
 - `(high 16)`, `(width: 16)` and `(bits 0-15)` are widths too. `(bit 7)` is only a position.
-- A length needs brackets, so `Total Bytes` is only a name. A width in a name that ends a larger
-  amount, as in `Key 2 x 32 bits`, is refused.
+- A length needs brackets. A name with an earlier field and a unit among other words, such as
+  `Value, Total bytes`, is refused unless its size is labeled. `Total Bytes` is only a name.
+- A width in a name that ends a larger amount, as in `Key 2 x 32 bits`, is refused.
 - Dots between two numbers, as in `Addr[7..0]`, are a range and not an ellipsis, and a name shows it
   as `7-0`. It may be of bits, values or sizes, so its field is refused unless it has a width, a
   length or another mark of being variable.

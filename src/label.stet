@@ -7,7 +7,9 @@ import ./dots { has_ellipsis, has_range, without_ellipses }
 import ./formula { Formula }
 import ./names { key_of }
 import ./reckoning { Reckoning }
-import ./remark { has_width, hints_at_size, is_hedged, measures, multiplies, says_variable }
+import ./remark {
+  has_length, has_width, hints_at_size, is_hedged, measures, multiplies, says_variable,
+}
 import ./tokens { Token, tokens_of }
 import ./units { is_word_unit, unit_bits, width_at }
 
@@ -74,6 +76,10 @@ fn Label.check_name(self, earlier: EarlierFields) {
   has_size = not (@widths.is_empty() and @formulas.is_empty())
   if has_size and multiplies(tokens_of(@name), earlier) {
     fail @fault("may be repeated, so its whole size has to be in one note")
+  }
+
+  if not has_size and has_length(tokens_of(@name), earlier) {
+    fail @fault("may give a length, which has to be a note such as `(Length bytes)`")
   }
 }
 

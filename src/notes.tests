@@ -282,18 +282,14 @@ test "the same words may be part of a name" {
   expect width_with(label) == "8"
 }
 
-test "a length is obeyed or refused wherever it's written" {
+test "a length that isn't in a note is refused, wherever it's written" {
   setting =
     each("Value #", "Value, #", "Value: #", "Value - #", "Value \{#}", "Value <#>", "# of Value")
   for amount in Amount.all.filter(amount => amount.field is not "" | "Lenght") {
     for unit in Unit.all {
       for ending in ["", " ..."] {
         label = setting.replace("#", "{amount.text} {unit.text}") + ending
-        meant = "{amount.factor * unit.bits}*{amount.field}"
-        width = width_with(label)
-        if width != "refused" {
-          expect (label, width) == (label, "{meant.trim_prefix("1*")}")
-        }
+        expect (label, width_with(label)) == (label, "refused")
       }
     }
   }

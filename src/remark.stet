@@ -28,6 +28,8 @@ const vague_units: List<Str> = [
   "kib", "long", "wide",
 ]
 
+const signs: List<Str> = ["+", "/", "%", "^", "&", "÷", "plus", "minus", "mod", "div"]
+
 pub const measures: List<Str> = ["length", "len", "size", "width"]
 
 // Whether it has a plain width, such as "16 bits", anywhere in it.
@@ -44,9 +46,29 @@ pub fn hints_at_size(tokens: [Token], earlier: EarlierFields) -> Bool {
     if not before.is_among(["of"]) and unit_bits(before) is none { return true }
   }
 
+  // Such as "Count entries".
+  if parts is [:field, :prose] and tokens is [.., noun] and may_be_plural(noun) { return true }
+
   (parts is [:field | :field_or_unit, ..] and parts[1..].all(part => part is :link))
     or parts is [:number, :sign] | [:times, _, ..]
     or parts.split_where(part => part is :prose).any(phrase => is_size(phrase))
+}
+
+fn may_be_plural(word: Token) -> Bool {
+  text = word.text.lower_ascii()
+  not text.is_ascii()
+    or (text.ends_with("s") and not text.ends_with("ss") and not text.ends_with("us"))
+}
+
+// Whether a name has an earlier field and then a unit in it, as "Value, Length bytes" does. With
+// nothing else, as in "Total Bytes", they're only a name.
+pub fn has_length(name: [Token], earlier: EarlierFields) -> Bool {
+  parts = parts_of(name, earlier)
+  if parts.size <= 2 { return false }
+  parts.split_where(part => part is :prose | :link).any(phrase => {
+    phrase.find_where(part => part.is_field()) is some(at)
+      and phrase[at + 1..].any(part => part is :unit | :field_or_unit)
+  })
 }
 
 // Whether a name has a product in it, as "Entry x 4" does.
@@ -162,6 +184,8 @@ fn set_phrase(tokens: [Token]) -> (Part, Int)? {
     if (try tokens.get(noun_at)).is_among(measures) { return (:measure, noun_at + 1) }
   }
 
+  if first.is_among(measures) and second.is_among(["varies"]) { return (:measure, 2) }
+  if first.is_among(["<", ">"]) and second.text == first.text { return (:sign, 2) }
   if first.is_among(["number"]) and second.is_among(["of"]) { return (:link, 2) }
 
   // "bit 7" is a position.
@@ -177,7 +201,7 @@ fn part_of(token: Token, before: Part) -> Part {
 
   if token.is_among(["b"]) and before is :number | :field { return :unit }
   if token.is_among(measures) or token.is_among(["var", "variable"]) { return :measure }
-  if token.is_dash() or token.is_among(["+", "/", "plus", "minus"]) { return :sign }
+  if token.is_dash() or token.is_among(signs) { return :sign }
   if token.is_among(["per"]) and before is :width { return :sign }
   if token.is_among(["*", "×", "times"]) { return :times }
   if token.is_among(["x"]) and before is :number | :field { return :times }
