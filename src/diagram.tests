@@ -389,3 +389,14 @@ test "a length isn't passed over for having no brackets, or an unknown unit or s
   expect fields(start + [each("| V (N entries) |", "|  V (N << 2)   |"), ruled])
     .contains("may give a size")
 }
+
+test "a ruler that counts bytes isn't read as one of bits" {
+  border = "+--------+--------+--------+--------+"
+  lines = [
+    "    0        1        2        3",
+    border,
+    "|  Type  |  Code  |     Length      |",
+    border,
+  ]
+  expect read(document.drawings(lines.join("\n"))[0]) fails Refusal { line: 1, .. }
+}
