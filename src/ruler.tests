@@ -37,3 +37,17 @@ test "only the columns between bits are edges" {
   expect List.filled_by(8, column => ruler.edge_at(column))
     == [none, 0, none, 1, none, 2, none, none]
 }
+
+// Documents give a byte from 6 to 16 columns, and a flag in a diagram of its own up to 4.
+test "a few numbers that are far apart aren't taken for bits" {
+  pitch = each(2..=17)
+  for count in 2..=8 {
+    for first in [0, 1] {
+      upward = List.filled_by(count, at => "{first + at}".pad_start(pitch))
+      for text in [upward.join(""), upward.reversed().join("")] {
+        is_bits = count == 8 or pitch <= 4
+        expect (text, complaint(text) == "accepted") == (text, is_bits)
+      }
+    }
+  }
+}
