@@ -15,6 +15,8 @@
 - **Which notes are only remarks?** One that puts a number or an earlier field's name beside a unit,
   or in arithmetic, is obeyed or refused. So `(Length in bytes)` is refused if there's an earlier
   field called Length, and is a remark if there isn't. A type such as `(u16)` is a remark.
+- **Does a ruler always count bits?** One of fewer than 8 numbers, more than 4 columns apart, usually
+  counts bytes, so it's refused. Any other is read as bits, even `0` to `7` over eight bytes.
 
 ## Rules that must always hold
 1. Every bit belongs to exactly one field. None is skipped or counted twice, in a drawing or in a sample.

@@ -22,6 +22,9 @@ const cycles = [
   Cycle { lowest: 0, period: 16 },
 ]
 
+// A ruler of fewer than 8 numbers that are further apart than this usually counts bytes.
+const widest_flag = 4
+
 // Whether the line has several numbers and nothing else.
 pub fn looks_like_ruler(line: Line) -> Bool {
   line.shape.bytes.all(byte => byte.is_digit() or byte == ' ') and line.shape.words().count() >= 2
@@ -46,6 +49,10 @@ pub fn Ruler.read(line: Line, origin: Int) -> Ruler {
     if mark.start < ruler.column_of(bit) or mark.end > ruler.column_of(bit + 1) {
       fail line.refusal("the ruler doesn't line up with the border below it")
     }
+  }
+
+  if ruler.bits < 8 and pitch > widest_flag {
+    fail line.refusal("the ruler may count bytes, so it has to number at least 8 bits")
   }
 
   ruler
