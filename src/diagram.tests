@@ -400,3 +400,9 @@ test "a ruler that counts bytes isn't read as one of bits" {
   ]
   expect read(document.drawings(lines.join("\n"))[0]) fails Refusal { line: 1, .. }
 }
+
+test "a length doesn't come from just the second half of its field" {
+  halves = [ruled, "|  Len (high)   |", ruled, "|   Len (low)   |", ruled]
+  expect fields(halves + ["| V (Len bytes) |", ruled])
+    == "line 7: `V` takes its length from `Len`, and two fields in a row have that name"
+}
