@@ -130,3 +130,13 @@ test "a length is followed even if its fields' names are words of a remark" {
   )
   check_length(amount, each(Unit.all), each(Style.all), [0, 0, 0, 1, 5, 4, 0])
 }
+
+test "a length in two boxes is used whole or refused, and never in part" {
+  first = each("Size", "SIZE", "Size (high)", "Size (high byte)", "Size (of key)")
+  second = each("Size", "Size (low)", "Size (8)", "Size (of value)", "Size (cont.)")
+  for amount in ["Size", "2 * Size", "Kind + Size"] {
+    labels: List<Text> = ["Kind", first, second, "Value ({amount} bytes)"]
+    layout = diagram.read(document.drawings(draw_bytes(labels))[0]) catch _ { continue }
+    expect (labels, layout.fields[1].width) == (labels, :fixed(16))
+  }
+}
