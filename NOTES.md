@@ -64,8 +64,8 @@ Labels:
   refused. So is a field marked `(optional)`, `(if ...)` or `(when ...)`, unless it takes the rest.
 - A name such as `Variable-length Data` is treated as one with a range is.
 - A length may add and subtract earlier fixed fields, and multiply them by numbers, in up to 1,000
-  levels of parentheses. A repeated name means the latest such field. The size that a variable field
-  is drawn at doesn't matter.
+  levels of parentheses. A repeated name means the latest such field, and is refused if that comes
+  right after another of the same name. The size that a variable field is drawn at doesn't matter.
 
 Messages:
 - A sample is exactly one message, so bits that are left over are refused, as is a negative length.

@@ -5,7 +5,7 @@ import ./continuation { may_continue }
 import ./drawing { Drawing, Span }
 import ./label { BadLabel, Label }
 import ./layout { Field, Layout, Width }
-import ./names { made_distinct }
+import ./names { key_of, made_distinct }
 import ./refusal { Refusal }
 
 // Whether a width is the one that a field's label and its drawing give it.
@@ -102,6 +102,13 @@ fn field_of(span: Span, earlier: EarlierFields, before: [Field], is_last: Bool) 
       source = before[term.field]
       if source.width is not :fixed(_) {
         fail label.fault("takes its length from `{source.name}`, which has no fixed width")
+      }
+
+      // They may be the halves of one number.
+      if before.get(term.field - 1) is some(other) and key_of(other.name) == key_of(source.name) {
+        fail label.fault(
+          "takes its length from `{source.name}`, and two fields in a row have that name"
+        )
       }
     }
   }
