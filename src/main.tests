@@ -77,6 +77,13 @@ test "decode follows the lengths in a sample" with scenarios {
   })
 }
 
+test "the offset in a hex dump isn't decoded as part of the message" with scenarios {
+  with_tool(() => {
+    expect run_command("decode udp", input: "0x0000:  0035 0400 0008\n")
+      == stops(1, "the sample has `0x0000:`, which may be a hex dump's offset")
+  })
+}
+
 test "a sample that isn't exactly one message is refused" with scenarios {
   with_tool(() => {
     expect run_command("decode udp 003504000008ff")
