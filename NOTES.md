@@ -72,5 +72,6 @@ Messages:
 - A message is never padded. It has to fill whole hexadecimal digits, and whole bytes if a field
   takes the rest.
 - A sample may be in groups of whole bytes, with spaces, `:`, `,` or `-` between them, and `0x`
-  before each.
+  before each. A word whose only colon is at its end, such as `0010:`, is refused as a dump's offset.
+  An offset with no colon can't be told from the message, and is read as part of it.
 - `decode` prints a fixed field in decimal up to 64 bits, and in hexadecimal above that.

@@ -49,6 +49,7 @@ pub fn read(layout: Layout, text: Str) -> Bits {
     succeeds and is_line_of(text, result)
   }
 
+  if text.has(':') { check_has_no_offset(text) }
   groups = text.split_in(separators)
   prove if is_hex_line(text) {
     groups.size == 2 and groups[0] == text.bytes[..text.size - 1] and groups[1].size == 0
@@ -86,6 +87,13 @@ pub fn written(layout: Layout, bits: [Bool]) -> Text {
   }
 
   to_hex(bits)
+}
+
+// A dump starts each line with an offset, such as "0x0010:", whose digits aren't the message's.
+fn check_has_no_offset(text: Str) {
+  if text.words().first_where(word => word.find(':') == word.size - 1) is some(offset) {
+    fail BadMessage { message: "the sample has `{offset}`, which may be a hex dump's offset" }
+  }
 }
 
 fn not_hex(digits: Str) -> BadMessage {
