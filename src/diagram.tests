@@ -406,3 +406,9 @@ test "a length doesn't come from just the second half of its field" {
   expect fields(halves + ["| V (Len bytes) |", ruled])
     == "line 7: `V` takes its length from `Len`, and two fields in a row have that name"
 }
+
+test "a wrong width isn't passed over for being a type, or in other words" {
+  expect fields([ruled, each("|    A (u16)    |", "|    A（16）    |"), ruled])
+    == "line 3: `A` is labeled as 16 bits wide, but drawn as 8"
+  expect fields([ruled, each("| A (2 Oktette) |", "| A, two bytes  |"), ruled]).contains("may give")
+}
