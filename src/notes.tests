@@ -322,3 +322,46 @@ test "a label may mention an earlier field and give no length" {
   )
   expect width_with(label) == "8"
 }
+
+test "a type is a width, which has to be the one that's drawn" {
+  setting = each("Value (#)", "Value [#]", "Value: #", "# Value", "Value (#, big-endian)")
+  for form in ["u#", "U#", "i#", "f#", "be#", "u#le", "int#", "uint#_t", "UINT#", "Float#"] {
+    for bits in [8, 16, 24, 32, 64, 128] {
+      label = setting.replace("#", form.replace("#", "{bits}"))
+      expect (label, width_with(label)) == (label, if bits == 8 { "8" } else { "refused" })
+    }
+  }
+}
+
+test "a size that isn't the one that's drawn is refused, whatever its words" {
+  setting = each("Value (#)", "Value [#]", "Value（#）", "Value #", "Value, #", "#")
+  var sizes: List<Text> = ["16b", "16—bit", "１６ bits", "1,008 bits", "u8[Count]"]
+  for amount in ["2", "two", "eleven", "twenty", "sixty-four", "n"] {
+    for unit in ["bits", "octets", "words"] { sizes.push("{amount} {unit}") }
+  }
+
+  for size in sizes {
+    label = setting.replace("#", size)
+    expect (label, width_with(label)) == (label, "refused")
+  }
+}
+
+test "a note that counts something unknown is refused" {
+  note = each("2 Oktette", "16 bts", "2-oktett", "16ビット", "4 entries", "single bit")
+  expect width_with(each("Value (#)", "Value [#]").replace("#", note)) == "refused"
+}
+
+test "a number in a label needn't be a size" {
+  label = each(
+    "Value (100 ms)",
+    "Value (2nd)",
+    "Value (3GPP)",
+    "Value (0 = off)",
+    "Value (number of uint32 values)",
+    "S16 Tunnel",
+    "Word 1 Byte 2",
+    "N bit",
+    "Two-Byte Header Flag (8)",
+  )
+  expect width_with(label) == "8"
+}
