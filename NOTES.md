@@ -14,7 +14,8 @@
   may not count the header.
 - **Which notes are only remarks?** One that puts a number or an earlier field's name beside a unit,
   or in arithmetic, is obeyed or refused. So `(Length in bytes)` is refused if there's an earlier
-  field called Length, and is a remark if there isn't. A type such as `(u16)` is a remark.
+  field called Length, and is a remark if there isn't. A number and any other word, as in
+  `(2 Oktette)` or `(4 entries)`, is refused too, unless the word is a unit of time.
 - **Does a ruler always count bits?** One of fewer than 8 numbers, more than 4 columns apart, usually
   counts bytes, so it's refused. Any other is read as bits, even `0` to `7` over eight bytes.
 
@@ -48,6 +49,11 @@ Labels:
   square brackets is part of the name, as in `Source [1]`. Square brackets that end with a unit or
   may give a size are read as parentheses are, so `Data[Length]` is refused for having no unit.
 - `(high 16)`, `(width: 16)` and `(bits 0-15)` are widths too. `(bit 7)` is only a position.
+- A type of 8, 16, 24, 32, 64 or 128 bits, such as `(u16)` or `uint32_t count`, is a width. An array
+  of them, such as `u8[4]`, is refused.
+- A name with any other amount and unit, such as `Key, two bytes` or `Key 16b`, is refused unless its
+  size is labeled.
+- Full-width brackets and digits, as in `（１６）`, are read and printed as ASCII ones.
 - A length needs brackets. A name with an earlier field and a unit among other words, such as
   `Value, Total bytes`, is refused unless its size is labeled. `Total Bytes` is only a name.
 - A width in a name that ends a larger amount, as in `Key 2 x 32 bits`, is refused.

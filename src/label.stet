@@ -8,10 +8,11 @@ import ./formula { Formula }
 import ./names { key_of }
 import ./reckoning { Reckoning }
 import ./remark {
-  has_length, has_width, hints_at_size, is_hedged, measures, multiplies, says_variable,
+  has_amount, has_length, has_width, hints_at_size, is_array, is_hedged, measures, multiplies,
+  says_variable,
 }
 import ./tokens { Token, tokens_of }
-import ./units { is_word_unit, unit_bits, width_at }
+import ./units { is_word_unit, type_bits, unit_bits, width_at }
 
 pub data Label {
   name: Text = "",
@@ -73,12 +74,17 @@ pub fn Label.read_all(texts: [Text], earlier: EarlierFields) -> Label {
 
 // Refuses a name that has part of the field's size in it.
 fn Label.check_name(self, earlier: EarlierFields) {
+  name = tokens_of(@name)
   has_size = not (@widths.is_empty() and @formulas.is_empty())
-  if has_size and multiplies(tokens_of(@name), earlier) {
+  if has_size and (multiplies(name, earlier) or is_array(name)) {
     fail @fault("may be repeated, so its whole size has to be in one note")
   }
 
-  if not has_size and has_length(tokens_of(@name), earlier) {
+  if not has_size and has_amount(name, earlier) {
+    fail @fault("may give a width, which has to be a note such as `(16 bits)`")
+  }
+
+  if not has_size and has_length(name, earlier) {
     fail @fault("may give a length, which has to be a note such as `(Length bytes)`")
   }
 }
@@ -198,7 +204,7 @@ fn width_alone(tokens: [Token]) -> Integer? {
   match tokens {
     [count, unit] if count.is_number() and unit.text == "b" => count.number()
     [count, unit] if count.is_number() and unit.text == "B" => count.number().mul_int(8)
-    [word, noun] if word.is_among(["one"]) => Integer.from_int(try unit_bits(noun))
+    [word, noun] if word.is_among(["one", "single"]) => Integer.from_int(try unit_bits(noun))
     else => range_width(tokens) else lone_number(tokens)
   }
 }
@@ -318,11 +324,15 @@ fn is_choice_of_widths(tokens: [Token]) -> Bool {
     and tokens[0].is_number()
 }
 
-// Records each width such as "16 bits" or "2-byte", and returns the text without them.
+// Records each width such as "16 bits" or "2-byte", and returns the text without them. A type such
+// as "u16" is recorded too, but stays in the text.
 fn Label.take_widths(edit self, text: Str) -> Text {
   tokens = tokens_of(text)
   var rest = "", copied = 0
   for at, token in tokens {
+    is_counted_in = tokens.get(at - 1) is some(word) and word.is_among(["in", "of"])
+    if type_bits(token) is some(bits) and not is_counted_in { @widths.push(Integer.from_int(bits)) }
+
     some((bits, size)) = width_at(tokens[at..]) else continue
     is_word = tokens.get(at + size) is some(next) and is_word_unit(next)
     is_counted = is_word and tokens.get(at - 1) is some(count) and count.is_number()
@@ -353,5 +363,5 @@ fn ends_larger_amount(tokens: [Token]) -> Bool {
   is_tight = before.end == sign.start and sign.end == number.start
   before.is_number()
     and (sign.is_among(["x", "/", "or", "to"])
-      or (is_tight and (sign.is_dash() or sign.text == ".")))
+      or (is_tight and (sign.is_dash() or sign.is_among([".", ","]))))
 }

@@ -43,7 +43,12 @@ fn Line.add(edit self, char: Char) {
     @shape.push_char(if Int(char) < 128 { char } else { '?' })
   }
 
-  @text.push_char(char)
+  @text.push_char(narrowed(char))
+}
+
+// A width may be written in the wide forms of East Asian text, as in "（１６）".
+fn narrowed(char: Char) -> Char {
+  if char is '（' | '）' | '［' | '］' | '０'..='９' { Char(u8(Int(char) - 0xfee0)) } else { char }
 }
 
 // The first column that isn't a space.

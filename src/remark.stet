@@ -2,7 +2,7 @@
 // only has to suspect one, since a note that it suspects is either understood or refused.
 import ./arithmetic { EarlierFields }
 import ./tokens { Token }
-import ./units { is_word_unit, unit_bits, width_at }
+import ./units { is_word_unit, type_bits, unit_bits, width_at }
 
 // The part that a word, or a few together, could play in a size.
 type Part =
@@ -18,8 +18,8 @@ type Part =
   | prose
 
 const numerals: List<Str> = [
-  "one", "two", "three", "four", "five", "six", "seven", "eight", "nine", "ten", "twelve",
-  "sixteen",
+  "one", "two", "three", "four", "five", "six", "seven", "eight", "nine", "ten", "eleven",
+  "twelve", "thirteen", "fourteen", "fifteen", "sixteen", "twenty", "thirty", "forty", "sixty",
 ]
 
 // These say that a size is meant, but not how many bits it is.
@@ -46,6 +46,8 @@ pub fn hints_at_size(tokens: [Token], earlier: EarlierFields) -> Bool {
     if not before.is_among(["of"]) and unit_bits(before) is none { return true }
   }
 
+  if is_array(tokens) or (counts_something(tokens) and not parts.has(:width)) { return true }
+
   // Such as "Count entries".
   if parts is [:field, :prose] and tokens is [.., noun] and may_be_plural(noun) { return true }
 
@@ -54,10 +56,36 @@ pub fn hints_at_size(tokens: [Token], earlier: EarlierFields) -> Bool {
     or parts.split_where(part => part is :prose).any(phrase => is_size(phrase))
 }
 
+// Whether it has a type with a count, such as "u8[4]".
+pub fn is_array(tokens: [Token]) -> Bool {
+  tokens.find_where(token => type_bits(token) is not none) is some(at)
+    and tokens[at..].any(token => token.text == "[")
+}
+
+const time_units: List<Str> = ["s", "ms", "us", "ns", "sec", "second", "seconds", "minutes"]
+
+// Whether it's a number and a word, such as "2 Oktette", which may be a unit that we don't know. In
+// "2nd" or "0x01" they're one word.
+fn counts_something(tokens: [Token]) -> Bool {
+  [count, noun] = tokens.filter(token => not token.is_dash()) else return false
+  is_word = not noun.text.is_ascii() or (noun.text[0].is_letter() and noun.start > count.end)
+  count.is_number() and is_word and not noun.is_among(time_units)
+}
+
 fn may_be_plural(word: Token) -> Bool {
   text = word.text.lower_ascii()
   not text.is_ascii()
     or (text.ends_with("s") and not text.ends_with("ss") and not text.ends_with("us"))
+}
+
+// Whether a name has a number and then a unit that aren't a plain width, as in "Value, two bytes".
+pub fn has_amount(name: [Token], earlier: EarlierFields) -> Bool {
+  parts = parts_of(name, earlier)
+  for at in 1..parts.size {
+    if parts[at - 1] is :number and parts[at] is :unit | :field_or_unit { return true }
+  }
+
+  false
 }
 
 // Whether a name has an earlier field and then a unit in it, as "Value, Length bytes" does. With
@@ -151,6 +179,11 @@ fn part_at(tokens: [Token], at: Size, before: Part, earlier: EarlierFields) -> (
   }
 
   if tokens[at].text == "x" and is_beside_count(tokens, at, earlier) { return (:times, 1) }
+
+  // "n bytes" is an amount, but "N bit" is a flag.
+  if tokens[at..] is [letter, noun, ..] and letter.is_among(["n"]) and may_be_plural(noun) {
+    return (:number, 1)
+  }
 
   // In "if C bit is set", the bit is the field itself.
   is_condition = tokens.first_items(3).any(token => token.is_among(["if", "when"]))

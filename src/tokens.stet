@@ -7,8 +7,8 @@ pub data Token { text: Text, start: Size, end: Size } where text.size > 0
 
 const digits = ascii_set("0123456789")
 
-// A hyphen, a hyphen that doesn't break, an en dash and a minus may all stand for `-`.
-const dashes: List<Str> = ["-", "\u{2010}", "\u{2011}", "\u{2013}", "\u{2212}"]
+// A hyphen, a hyphen that doesn't break, either dash and a minus may all stand for `-`.
+const dashes: List<Str> = ["-", "\u{2010}", "\u{2011}", "\u{2013}", "\u{2014}", "\u{2212}"]
 const symbols: List<Str> = dashes + ["×", "…"]
 
 fn symbol_size(text: [u8]) -> Size? {

@@ -15,5 +15,17 @@ pub fn unit_bits(token: Token) -> Int? {
   if token.is_among(["byte", "bytes", "octet", "octets"]) { 8 } else { none }
 }
 
+const type_names: List<Str> = ["u", "i", "s", "f", "be", "le", "int", "uint", "sint", "float"]
+
+// The width of a type such as "u16", "u16be" or "uint32_t". "S8" is likelier to be a name.
+pub fn type_bits(token: Token) -> Int? {
+  digits_at = try token.text.bytes.find_where(byte => byte.is_digit())
+  name = token.text[..digits_at]
+  if name is "I" | "S" | "F" or not type_names.has(name.lower_ascii()) { return none }
+  rest = token.text[digits_at..].lower_ascii()
+  bits = try rest.trim_suffix("_t").trim_suffix("be").trim_suffix("le").to_int()
+  if bits is 8 | 16 | 24 | 32 | 64 | 128 { bits } else { none }
+}
+
 // In "32-bit words", the number is the size of a word and not of the field.
 pub fn is_word_unit(token: Token) -> Bool { token.is_among(["words", "units", "blocks"]) }
