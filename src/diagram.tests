@@ -412,3 +412,13 @@ test "a wrong width isn't passed over for being a type, or in other words" {
     == "line 3: `A` is labeled as 16 bits wide, but drawn as 8"
   expect fields([ruled, each("| A (2 Oktette) |", "| A, two bytes  |"), ruled]).contains("may give")
 }
+
+test "a remark that changes a size isn't passed over" {
+  start = [ruled, "|       N       |", ruled]
+  expect fields(start + ["| V (N bytes,   |", "| padded to 4)  |", ruled])
+    == "line 5: `V` has a remark that may change its length, which has to be all in one note"
+  expect fields(start + ["|V (8, repeated)|", ruled])
+    == "line 5: `V` has a remark that says that its size isn't exact"
+  expect fields(start + ["|V (any length) |", ruled])
+    == "line 5: `V` may vary in length: label its width, or mark it `(variable)`"
+}
