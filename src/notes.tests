@@ -365,3 +365,73 @@ test "a number in a label needn't be a size" {
   )
   expect width_with(label) == "8"
 }
+
+// `%` stands for a size, and `#` for a remark.
+const beside_size: List<Str> = [
+  "Value (%, #)", "Value (#, %)", "Value (%) (#)", "Value (%) #", "Value [%], #",
+]
+
+test "a size isn't taken as exact if a remark beside it says otherwise" {
+  setting = each(beside_size)
+  for remark in [
+    "max", "minimum", "at least", "or more", "or less", "each", "per entry", "repeated",
+  ] {
+    for size in ["8 bits", "1 byte", "Count bytes"] {
+      label = setting.replace("%", size).replace("#", remark)
+      expect (label, width_with(label)) == (label, "refused")
+    }
+  }
+}
+
+test "a length isn't followed if a remark beside it changes it" {
+  remark = each(
+    "- 2",
+    "minus 2",
+    "less 4",
+    "+ padding",
+    "plus a terminator",
+    "padded to 4",
+    "zero-padded",
+    "word aligned",
+    "rounded up",
+    "including the header",
+    "excl. header",
+  )
+  for setting in beside_size {
+    label = setting.replace("%", "Count bytes").replace("#", remark)
+    expect (label, width_with(label)) == (label, "refused")
+  }
+}
+
+test "a remark that leaves a size alone may come beside it" {
+  setting = each(beside_size)
+  for remark in ["opaque", "null-terminated", "max 200", "see below"] {
+    for (size, width) in [("8 bits", "8"), ("Count bytes", "8*Count")] {
+      label = setting.replace("%", size).replace("#", remark)
+      expect (label, width_with(label)) == (label, "{width}")
+    }
+  }
+
+  expect width_with("Value (8 bits, zero-padded)") == "8"
+  expect width_with("Data + Padding (Count bytes)") == "8*Count"
+}
+
+test "a field isn't fixed if a remark says in other words that it varies" {
+  note = each(
+    "of variable length",
+    "varlen",
+    "arbitrary length",
+    "any size",
+    "rest of packet",
+    "null-terminated",
+    "one or more",
+    "repeated",
+    "may be empty",
+    "may be absent",
+    "can be omitted",
+    "unless C is set",
+  )
+  expect (width_with("Value ({note})"), width_with("Value ... ({note})")) == ("refused", "rest")
+}
+
+expect width_with(each("Value (n entries)", "Value (two entries)")) == "refused"
