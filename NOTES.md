@@ -67,8 +67,12 @@ Labels:
 - Boxes with the same name and a closed border between them are separate fields. Repeats are
   numbered, as in `Reserved 2`, and a blank box is called `Unnamed`.
 - A width that isn't exact, such as `(16/64)`, `(0-40 bytes)`, `(4 bytes max)` or `(32) x 4`, is
-  refused. So is a field marked `(optional)`, `(if ...)` or `(when ...)`, unless it takes the rest.
-- A name such as `Variable-length Data` is treated as one with a range is.
+  refused. So is a field marked `(optional)`, `(if ...)`, `(unless ...)` or `(may be absent)`,
+  unless it takes the rest.
+- A name such as `Variable-length Data`, or a remark such as `(null-terminated)` or `(repeated)`, is
+  treated as a range is.
+- A size is refused beside a remark such as `max` or `repeated`. A length is also refused beside one
+  such as `padded to 4`, `minus 2` or `including header`, even if the remark changes nothing.
 - A length may add and subtract earlier fixed fields, and multiply them by numbers, in up to 1,000
   levels of parentheses. A repeated name means the latest such field, and is refused if that comes
   right after another of the same name. The size that a variable field is drawn at doesn't matter.

@@ -2,6 +2,7 @@
 import big { Integer }
 import ./arithmetic { EarlierFields, read_formula }
 import ./bits { Bits }
+import ./caveat { adjusts_length, hedges_size, is_open_ended, may_be_left_out }
 import ./continuation { without_continued }
 import ./dots { has_ellipsis, has_range, without_ellipses }
 import ./formula { Formula }
@@ -21,6 +22,8 @@ pub data Label {
   is_variable: Bool = false,  // It says "(variable)", or has "..." in it.
   may_vary: Bool = false,  // It has something such as "[0..7]", which may or may not be its sizes.
   is_conditional: Bool = false,  // It says "(optional)" or "(if ...)".
+  is_hedged: Bool = false,  // It has a remark such as "max" or "repeated".
+  is_adjusted: Bool = false,  // It has a remark such as "padded to 4".
 }
 
 pub data BadLabel { message: Text }
@@ -66,25 +69,39 @@ pub fn Label.read_all(texts: [Text], earlier: EarlierFields) -> Label {
     if part.is_variable { whole.is_variable = true }
     if part.may_vary { whole.may_vary = true }
     if part.is_conditional { whole.is_conditional = true }
+    if part.is_hedged { whole.is_hedged = true }
+    if part.is_adjusted { whole.is_adjusted = true }
   }
 
   whole.check_name(earlier)
+  whole.check_caveats()
   whole
+}
+
+fn Label.has_size(self) -> Bool { not (@widths.is_empty() and @formulas.is_empty()) }
+
+fn Label.check_caveats(self) {
+  if @is_hedged and @has_size() {
+    fail @fault("has a remark that says that its size isn't exact")
+  }
+
+  if @is_adjusted and not @formulas.is_empty() {
+    fail @fault("has a remark that may change its length, which has to be all in one note")
+  }
 }
 
 // Refuses a name that has part of the field's size in it.
 fn Label.check_name(self, earlier: EarlierFields) {
   name = tokens_of(@name)
-  has_size = not (@widths.is_empty() and @formulas.is_empty())
-  if has_size and (multiplies(name, earlier) or is_array(name)) {
+  if @has_size() and (multiplies(name, earlier) or is_array(name)) {
     fail @fault("may be repeated, so its whole size has to be in one note")
   }
 
-  if not has_size and has_amount(name, earlier) {
+  if not @has_size() and has_amount(name, earlier) {
     fail @fault("may give a width, which has to be a note such as `(16 bits)`")
   }
 
-  if not has_size and has_length(name, earlier) {
+  if not @has_size() and has_length(name, earlier) {
     fail @fault("may give a length, which has to be a note such as `(Length bytes)`")
   }
 }
@@ -107,7 +124,18 @@ fn Label.read(text: Str, earlier: EarlierFields) -> Label {
     for clause in note.split(',') { label.read_note(clause.trim(), earlier) }
   }
 
+  // A remark may also follow the last note, as in "Value (Length bytes) + padding".
+  if text.bytes.find_last_where(byte => byte is ')' | ']') is some(close) {
+    label.read_caveats(tokens_of(text[close + 1..].trim_prefix(",")))
+  }
+
   label
+}
+
+fn Label.read_caveats(edit self, remark: [Token]) {
+  if is_open_ended(remark) { @may_vary = true }
+  if hedges_size(remark) { @is_hedged = true }
+  if adjusts_length(remark) { @is_adjusted = true }
 }
 
 fn tidy(name: Str) -> Text { name.trim_chars(separators).words().list().join(" ") }
@@ -176,6 +204,7 @@ fn Label.read_note(edit self, note: Str, earlier: EarlierFields) {
     none => {
       if has_ellipsis(note) { @is_variable = true }
       if has_range(note) { @may_vary = true }
+      @read_caveats(tokens)
       remark = @take_widths(without_ellipses(note))
       if @name.is_empty() { @name = tidy(remark) }
     }
@@ -185,10 +214,11 @@ fn Label.read_note(edit self, note: Str, earlier: EarlierFields) {
 // A note that says when a field is there, that its length varies, or what its value means.
 type Aside = condition | variable | meaning
 
-const conditions: List<Str> = ["if", "when", "only", "optional", "conditional", "present"]
+const conditions: List<Str> = ["if", "when", "unless", "only", "optional", "conditional", "present"]
 const variations: List<Str> = ["var", "variable", "varies"]
 
 fn aside_of(tokens: [Token]) -> Aside? {
+  if may_be_left_out(tokens) { return :condition }
   match tokens {
     [word, ..] if word.is_among(conditions) or word.text == "opt" => :condition
     [word, ..] if word.is_among(variations) => :variable

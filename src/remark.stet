@@ -69,7 +69,9 @@ const time_units: List<Str> = ["s", "ms", "us", "ns", "sec", "second", "seconds"
 fn counts_something(tokens: [Token]) -> Bool {
   [count, noun] = tokens.filter(token => not token.is_dash()) else return false
   is_word = not noun.text.is_ascii() or (noun.text[0].is_letter() and noun.start > count.end)
-  count.is_number() and is_word and not noun.is_among(time_units)
+  is_count = count.is_number()
+    or ((count.is_among(numerals) or count.is_among(["n"])) and may_be_plural(noun))
+  is_count and is_word and not noun.is_among(time_units)
 }
 
 fn may_be_plural(word: Token) -> Bool {
