@@ -422,3 +422,8 @@ test "a remark that changes a size isn't passed over" {
   expect fields(start + ["|V (any length) |", ruled])
     == "line 5: `V` may vary in length: label its width, or mark it `(variable)`"
 }
+
+test "a field isn't cut in two by a mark that isn't understood" {
+  expect fields([ruled, "| A (continues) |", ruled, "|       A       |", ruled])
+    == "line 3: `A` has the note `continues`: write just `(cont.)`, in each box after a field's first"
+}
