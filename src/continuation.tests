@@ -51,3 +51,14 @@ test "a field of its own may have such a word in its label" {
   expect after_key(name) == "Key: 8, {name}: 8"
   expect after_key("C (continuation flag)") == "Key: 8, C: 8"
 }
+
+test "a note in either box that says that the field goes on joins them or is refused" {
+  verb = each("continued", "Continues", "continuing", "contin.", "cont.", "cont'd")
+  for ending in ["", " above", " below", " on next row", " from above", " here"] {
+    label = "Key ({verb}{ending})"
+    for labels in [[label, "Key"], ["Key", label]] {
+      layout = diagram.read(document.drawings(draw_bytes(labels))[0]) catch _ { continue }
+      expect (labels, layout.names()) == (labels, ["Key"])
+    }
+  }
+}
