@@ -63,7 +63,7 @@ Labels:
 - A label never fixes a value. `V=2` is only a name.
 - `(cont'd)`, `[cont.]`, `(ctd.)`, `(continuation)` and `, continued` are the same as `(cont.)`.
   Outside brackets a mark has to be in lower case, so `Is Continued` is a name. `Key Continued` is
-  refused right after a field called Key.
+  refused right after a field called Key. A note such as `(continues)` or `(cont. below)` is refused.
 - Boxes with the same name and a closed border between them are separate fields. Repeats are
   numbered, as in `Reserved 2`, and a blank box is called `Unnamed`.
 - A width that isn't exact, such as `(16/64)`, `(0-40 bytes)`, `(4 bytes max)` or `(32) x 4`, is

@@ -34,6 +34,12 @@ pub fn without_continued(text: Str) -> Text? {
   none
 }
 
+// Whether a note is such as "continues" or "cont. below", which doesn't say which boxes to join.
+pub fn is_unclear_mark(note: [Token]) -> Bool {
+  note is [word, ..]
+    and word.is_among(["cont", "contd", "contin", "continued", "continues", "continuing"])
+}
+
 // Whether a name is just the one before it and a word such as "Continued".
 pub fn may_continue(name: Str, previous: Str) -> Bool {
   text = name.trim_suffix(".")

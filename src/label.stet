@@ -3,7 +3,7 @@ import big { Integer }
 import ./arithmetic { EarlierFields, read_formula }
 import ./bits { Bits }
 import ./caveat { adjusts_length, hedges_size, is_open_ended, may_be_left_out }
-import ./continuation { without_continued }
+import ./continuation { is_unclear_mark, without_continued }
 import ./dots { has_ellipsis, has_range, without_ellipses }
 import ./formula { Formula }
 import ./names { key_of }
@@ -188,6 +188,10 @@ fn Label.read_note(edit self, note: Str, earlier: EarlierFields) {
   if is_choice_of_widths(tokens) { fail BadLabel { message: "`{note}` isn't one exact width" } }
   if width_alone(tokens) is some(bits) { return @widths.push(bits) }
   if length_in(tokens, earlier) is some(length) { return @read_length(note, length, earlier) }
+
+  if is_unclear_mark(tokens) {
+    fail @fault("has the note `{note}`: write just `(cont.)`, in each box after a field's first")
+  }
 
   check_has_no_length(note, tokens, earlier)
   aside = aside_of(tokens)
