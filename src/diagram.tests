@@ -427,3 +427,8 @@ test "a field isn't cut in two by a mark that isn't understood" {
   expect fields([ruled, "| A (continues) |", ruled, "|       A       |", ruled])
     == "line 3: `A` has the note `continues`: write just `(cont.)`, in each box after a field's first"
 }
+
+test "two boxes aren't read as one if the stroke between them is out of line" {
+  expect fields([ruled, "|  A   │    B   |", ruled])
+    == "line 3: column 8 may be a wall, and a wall between boxes has to be `|`"
+}
