@@ -70,12 +70,23 @@ test "a ruled line with a title in it never merges the rows beside it" {
   }
 }
 
+const upright: List<Str> = ["|", "!", "¦", "│", "┃", "║", "┆", "┇", "┊", "┋", "╎", "╏", "∣", "‖"]
+
 test "an upright stroke never merges the boxes beside it" {
-  stroke = each("|", "!", "¦", "│", "┃", "║", "┆", "┇", "┊", "┋", "╎", "╏", "∣", "‖")
+  stroke = each(upright)
   filler = each(" ", "a")
   for bits in 1..8 {
     row = "|{filler.repeat(2 * bits - 1)}{stroke}{filler.repeat(15 - 2 * bits)}|"
     if widths(["", row]) is some(seen) { expect (row, seen) == (row, "{bits} {8 - bits}") }
+  }
+}
+
+// Only `!` is also punctuation.
+test "an upright stroke in the middle of a bit is refused" {
+  stroke = each(upright.filter(mark => mark != "!"))
+  for before in 0..15 by 2 {
+    row = "|{" ".repeat(before)}{stroke}{" ".repeat(14 - before)}|"
+    expect (row, widths(["", row])) == (row, none)
   }
 }
 
