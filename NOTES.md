@@ -34,8 +34,8 @@ Drawings:
 - Text beside the boxes is refused, and so is a border that's dashed, dotted or only partly open.
   So is a line that's ruled across a row with no `+`, such as `|-------|` or `|-- body --|`. One
   mark in each box, as in `|-|-|-|`, is part of the names that are written downward.
-- A wall between boxes is `|`. Between two bits, a `!`, a stroke such as `│`, or a `:` or `~` with a
-  space on each side is refused. Other marks are part of the label, as in `Data + Padding` or `A:B`.
+- A wall between boxes is `|`. A stroke such as `│` is refused. Between two bits, so is a `!`, or a
+  `:` or `~` with a space on each side. Other marks are part of the label, as in `Data + Padding`.
 - A diagram goes on across a blank line if a row comes next, and across an RFC's page break. It's
   refused if any other text is followed by a row that has no top border of its own, or if only dots
   come between it and more rows.

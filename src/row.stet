@@ -117,7 +117,7 @@ fn walls_of(ruler: Ruler, line: Line) -> List<Int> {
 
     if is_wall(ruler, line, column) {
       walls.push(ruler.measure(line, column))
-    } else if ruler.edge_at(column) is not none and may_be_wall(line, column) {
+    } else if may_be_wall(ruler, line, column) {
       fail line.refusal("column {column + 1} may be a wall, and a wall between boxes has to be `|`")
     } else if byte != ' ' and not (ruler.origin < column < ruler.column_of(ruler.bits)) {
       fail line.refusal("the text in column {column + 1} is outside the boxes")
@@ -137,11 +137,14 @@ fn is_wall(ruler: Ruler, line: Line, column: Int) -> Bool {
   column == line.shape.size - 1 and not is_label
 }
 
-const upright_strokes: List<Str> = ["!", "¦", "│", "┃", "║", "┆", "┇", "┊", "┋", "╎", "╏", "∣", "‖"]
+const upright_strokes: List<Str> = ["¦", "│", "┃", "║", "┆", "┇", "┊", "┋", "╎", "╏", "∣", "‖"]
 
-fn may_be_wall(line: Line, column: Int) -> Bool {
-  line.shape.slice(column - 1, column + 2) is some(" : " | " ~ ")
-    or upright_strokes.has(line.text_in(column, column + 1))
+// Punctuation may only be a wall if it's between two bits.
+fn may_be_wall(ruler: Ruler, line: Line, column: Int) -> Bool {
+  if line.shape[column] == '?' { return upright_strokes.has(line.text_in(column, column + 1)) }
+  is_mark =
+    line.shape[column] == '!' or line.shape.slice(column - 1, column + 2) is some(" : " | " ~ ")
+  is_mark and ruler.edge_at(column) is not none
 }
 
 // A border with no corners would pass for a line of labels, and make one row of two.
