@@ -405,7 +405,7 @@ test "a length isn't followed if a remark beside it changes it" {
 
 test "a remark that leaves a size alone may come beside it" {
   setting = each(beside_size)
-  for remark in ["opaque", "null-terminated", "max 200", "see below"] {
+  for remark in ["opaque", "null-terminated", "max 200", "see below", "per RFC 791", "per RFC791"] {
     for (size, width) in [("8 bits", "8"), ("Count bytes", "8*Count")] {
       label = setting.replace("%", size).replace("#", remark)
       expect (label, width_with(label)) == (label, "{width}")
