@@ -22,7 +22,11 @@ pub fn is_open_ended(remark: [Token]) -> Bool {
 // bound is on the value.
 pub fn hedges_size(remark: [Token]) -> Bool {
   [first, ..] = remark else return false
-  bounds.has(words_of(remark)) or first.is_among(["each", "per"]) or mentions(remark, repeats)
+  is_citation = remark.any(token => token.text.bytes.any(byte => byte.is_digit()))  // "per RFC 791"
+  bounds.has(words_of(remark))
+    or first.is_among(["each"])
+    or (first.is_among(["per"]) and not is_citation)
+    or mentions(remark, repeats)
 }
 
 // Whether a length beside it isn't all that the field takes, as with "padded to 4" or "minus 2".
