@@ -35,7 +35,12 @@ pub fn Label.fault(self, complaint: Str) -> BadLabel {
 
 spec fn Label.keeps(self, part: Label) -> Bool {
   (every width in part.widths { @widths.has(width) })
-    and every formula in part.formulas { @formulas.has(formula) }
+    and (every formula in part.formulas { @formulas.has(formula) })
+    and (@is_variable or not part.is_variable)
+    and (@may_vary or not part.may_vary)
+    and (@is_conditional or not part.is_conditional)
+    and (@is_hedged or not part.is_hedged)
+    and (@is_adjusted or not part.is_adjusted)
 }
 
 // Words that may come with a width and don't change it, as in "(high 32 bits)".
@@ -49,7 +54,7 @@ const separators = ascii_set(" ,:;=-")
 
 // Reads the labels of one field. Those on its later rows may repeat its name, or leave it out.
 pub fn Label.read_all(texts: [Text], earlier: EarlierFields) -> Label {
-  // No row's width or length is dropped.
+  // No row's width or length is dropped, and neither is a mark that casts doubt on it.
   claim if succeeds {
     every text in texts {
       Label.read(text, earlier) returns part and result.keeps(part)
