@@ -8,7 +8,14 @@
   refused, since the spec says that a written width has to agree with the drawn one.
 - **Is a tall box one row or several?** A row is what lies between two borders. Some authors mean
   each line as a row, so a box of the ruler's full width that has blank lines, and is taller than
-  another row, is refused unless its label gives a width that agrees.
+  another row, is refused unless its label gives a width that agrees. If no row is shorter, each is
+  one row, even if its author meant several.
+- **Are boxes of the same name one field?** Not with a closed border between them and no `(cont.)`,
+  since `Reserved` and `Pad` are often repeated. So `Key` above `Key` gives `Key` and `Key 2`.
+- **Is a number with no unit or parentheses a width?** Only in `Name:16`. In `Source [1]`,
+  `Addr[15:0]`, `Key <16>` and `Reserved 2` it's part of the name, and isn't checked.
+- **Do rows with their own top border, and no ruler, belong to the diagram above?** Not after a blank
+  line, where they're taken for a separate table and left out. After a page break they do.
 - **How does a drawing say which field gives a length?** Only by a note in the label, with a unit,
   as in `(Length bytes)`. Nothing is inferred from a field's being called Length, since that may or
   may not count the header.
@@ -55,7 +62,8 @@ Labels:
   size is labeled.
 - Full-width brackets and digits, as in `（１６）`, are read and printed as ASCII ones.
 - A length needs brackets. A name with an earlier field and a unit among other words, such as
-  `Value, Total bytes`, is refused unless its size is labeled. `Total Bytes` is only a name.
+  `Value, Total bytes`, is refused unless its size is labeled. `Total Bytes` is only a name. A note
+  of an earlier field and a plural, such as `(Count entries)`, is refused for having no unit.
 - A width in a name that ends a larger amount, as in `Key 2 x 32 bits`, is refused.
 - Dots between two numbers, as in `Addr[7..0]`, are a range and not an ellipsis, and a name shows it
   as `7-0`. It may be of bits, values or sizes, so its field is refused unless it has a width, a
@@ -64,8 +72,7 @@ Labels:
 - `(cont'd)`, `[cont.]`, `(ctd.)`, `(continuation)` and `, continued` are the same as `(cont.)`.
   Outside brackets a mark has to be in lower case, so `Is Continued` is a name. `Key Continued` is
   refused right after a field called Key. A note such as `(continues)` or `(cont. below)` is refused.
-- Boxes with the same name and a closed border between them are separate fields. Repeats are
-  numbered, as in `Reserved 2`, and a blank box is called `Unnamed`.
+- Repeated names are numbered, as in `Reserved 2`, and a blank box is called `Unnamed`.
 - A width that isn't exact, such as `(16/64)`, `(0-40 bytes)`, `(4 bytes max)` or `(32) x 4`, is
   refused. So is a field marked `(optional)`, `(if ...)`, `(unless ...)` or `(may be absent)`,
   unless it takes the rest.
