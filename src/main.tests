@@ -84,6 +84,26 @@ test "the offset in a hex dump isn't decoded as part of the message" with scenar
   })
 }
 
+test "an offset with no colon isn't decoded as part of the message" with scenarios {
+  with_tool(() => {
+    write_file("datagram", "{udp}|{"Data ...".pad_end(63)}|\n{"+-".repeat(32)}+\n")
+    dump = """
+      0000   00 35 04 00 00 1c ff ff 12 34 01 00 00 01 00 00
+      0010   00 00 00 00 01 61 00 00 01 00 01 00
+      """
+    refusal = stops(1, "the sample starts with `0000`, which may be a hex dump's offset")
+    expect run_command("decode datagram", input: dump) == refusal
+    expect run_command("decode datagram {dump.replace("\n", " ")}") == refusal
+    expect run_command("decode datagram 0000 0035 0009 ffff 2a") == prints([
+      "Source Port = 0",
+      "Destination Port = 53",
+      "Length = 9",
+      "Checksum = 65535",
+      "Data = 0x2a",
+    ])
+  })
+}
+
 test "a sample that isn't exactly one message is refused" with scenarios {
   with_tool(() => {
     expect run_command("decode udp 003504000008ff")
