@@ -90,5 +90,6 @@ Messages:
   takes the rest.
 - A sample may be in groups of whole bytes, with spaces, `:`, `,` or `-` between them, and `0x`
   before each. A word whose only colon is at its end, such as `0010:`, is refused as a dump's offset.
-  An offset with no colon can't be told from the message, and is read as part of it.
+  So is a first group of four or more zeros with no `0x`, if the second has fewer digits, not
+  counting its `0x`. That goes for a real message too, such as `0000 35`.
 - `decode` prints a fixed field in decimal up to 64 bits, and in hexadecimal above that.

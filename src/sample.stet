@@ -55,6 +55,7 @@ pub fn read(layout: Layout, text: Str) -> Bits {
     groups.size == 2 and groups[0] == text.bytes[..text.size - 1] and groups[1].size == 0
   }
 
+  check_first_is_no_offset(groups)
   var bits = Bits()
   for at, group in groups {
     invariant spells(groups[..at].flat_map(done => digits_of(done)), bits)
@@ -67,7 +68,7 @@ pub fn read(layout: Layout, text: Str) -> Bits {
       fail BadMessage { message: "a group of the sample's digits stops in the middle of a byte" }
     }
 
-    digits = group.strip_prefix("0x") else group.strip_prefix("0X") else group
+    digits = without_prefix(group)
     bits.append(from_hex(digits) else fail not_hex(digits))
   }
 
@@ -94,6 +95,21 @@ fn check_has_no_offset(text: Str) {
   if text.words().first_where(word => word.find(':') == word.size - 1) is some(offset) {
     fail BadMessage { message: "the sample has `{offset}`, which may be a hex dump's offset" }
   }
+}
+
+// With no colon, an offset can only be told by being zeros, and wider than the group after it.
+fn check_first_is_no_offset(groups: [Str]) {
+  [first, second, ..] = groups.filter(group => not group.is_empty()) else return
+  is_zeros = first.size >= 4 and first.bytes.all(byte => byte == '0')
+  if is_zeros and without_prefix(second).size < first.size {
+    fail BadMessage {
+      message: "the sample starts with `{first}`, which may be a hex dump's offset",
+    }
+  }
+}
+
+fn without_prefix(group: Str) -> Str {
+  group.strip_prefix("0x") else group.strip_prefix("0X") else group
 }
 
 fn not_hex(digits: Str) -> BadMessage {
