@@ -200,6 +200,39 @@ test "a message is never padded to fill its digits" with scenarios {
   })
 }
 
+// Draws these rows under a ruler of 32 bits. A line gets walls at its ends, unless it's a border.
+fn stacked(rows: [List<Text>]) -> Text {
+  var text = udp.lines()[2..5].join("\n") + "\n"
+  for row in rows {
+    for line in row {
+      text.add(if line.starts_with("+") { "{line}\n" } else { "|{line.pad_end(63)}|\n" })
+    }
+
+    text.add("{"+-".repeat(32)}+\n")
+  }
+
+  text
+}
+
+test "a tall box is refused even if no row is shorter" with scenarios {
+  with_tool(() => {
+    write_file("d", stacked([["", "Source Address", "", ""], ["", "Destination Address", "", ""]]))
+    expect run_command("layout d") == stops(
+      3,
+      "d:4: `Source Address` may be one row or several: mark its rows with `+`, or label its width",
+    )
+
+    stamp = ["", "+{"Stamp".pad_end(63)}+", ""]
+    write_file("d", stacked([
+      ["", "Key (32 bits)", "", ""],
+      stamp,
+      ["", "Data (variable)", "", ""],
+    ]))
+    expect run_command("decode d 00000001 0000000000000002 abcd")
+      == prints(["Key = 1", "Stamp = 2", "Data = 0xabcd"])
+  })
+}
+
 test "one of several diagrams has to be chosen" with scenarios {
   with_tool(() => {
     write_file("notes", udp.replace("   Length   ", " Length (8) ") + udp)
