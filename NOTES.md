@@ -6,10 +6,6 @@
   last row may be short, and so may one that ends in a variable field with a soft wall.
 - **May soft walls stand for rows that aren't drawn?** No: `~ Key (256 bits) ~` on one row of 32 is
   refused, since the spec says that a written width has to agree with the drawn one.
-- **Is a tall box one row or several?** A row is what lies between two borders. Some authors mean
-  each line as a row, so a box of the ruler's full width that has blank lines, and is taller than
-  another row, is refused unless its label gives a width that agrees. If no row is shorter, each is
-  one row, even if its author meant several.
 - **Are boxes of the same name one field?** Not with a closed border between them and no `(cont.)`,
   since `Reserved` and `Pad` are often repeated. So `Key` above `Key` gives `Key` and `Key 2`.
 - **Is a number with no unit or parentheses a width?** Only in `Name:16`. In `Source [1]`,
@@ -33,6 +29,7 @@
 4. A value that's too large for its field is refused, and never truncated.
 5. A field whose length is given by an earlier field has exactly that length.
 6. A drawing that can't be measured exactly is refused with the line at fault, and never guessed at.
+7. Whether a tall box is refused never depends on how tall the other rows are.
 
 ## Other rules
 Drawings:
@@ -43,6 +40,9 @@ Drawings:
   mark in each box, as in `|-|-|-|`, is part of the names that are written downward.
 - A wall between boxes is `|`. A stroke such as `│` is refused. Between two bits, so is a `!`, or a
   `:` or `~` with a space on each side. Other marks are part of the label, as in `Data + Padding`.
+- A row is what lies between two borders, open or closed. Some authors mean each line as a row, so a
+  row of two or more lines that's one box of the ruler's full width, and has a blank line, is refused
+  unless its field has a labeled width that agrees, has a length or takes the rest.
 - A diagram goes on across a blank line if a row comes next, and across an RFC's page break. It's
   refused if any other text is followed by a row that has no top border of its own, or if only dots
   come between it and more rows.

@@ -201,7 +201,8 @@ test "a tall box that may stand for several rows is refused" {
   expect fields([ruled, "|   A   |  Key  |", "+-+-+-+-+       |", start[3], start[3], ruled])
     == "line 3: `Key` may be one row or several: mark its rows with `+`, or label its width"
   expect fields(start + ["|    Key (8)    |", ruled]) == "A: 4, B: 4, Key: 8"
-  expect fields([ruled, "|               |", "|      Key      |", ruled]) == "Key: 8"
+  expect fields([ruled, "|               |", "|      Key      |", ruled])
+    == "line 3: `Key` may be one row or several: mark its rows with `+`, or label its width"
 }
 
 test "a width on any row of a field is checked" {

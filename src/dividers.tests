@@ -93,5 +93,5 @@ test "an upright stroke in the middle of a bit is refused" {
 test "punctuation in a label parts nothing" {
   expect widths([each("| Data  + Pad   |", "| Type  / Code  |", "|  Zero!        |")]) == "8"
   expect widths(["|     Data      |", "| -- or less -- |"]) == "8"
-  expect widths(["|               |", "|   -- Pad --   |", "|               |"]) == "8"
+  expect widths(["|               |", "|   -- Pad --   |", "|      (8)      |"]) == "8"
 }

@@ -17,8 +17,8 @@ pub data Span {
   labels: List<Text>,
   is_stretchy: Bool,
 
-  // It has a whole row with blank lines in it, that's taller than another row. Some authors mean
-  // each line of such a box as a row.
+  // It has a whole row of several lines, one of them blank. Some authors mean each line of such a
+  // box as a row.
   is_tall: Bool,
 
   // It ends short of the ruler's end, with another row below.
@@ -100,7 +100,6 @@ fn spans_of(ruler: Ruler, bands: [Band]) -> List<Span> {
   // Each box's bits go to the field that it's drawn in, and the fields are in the order drawn.
   claim if succeeds { extents_of(result) == extents(ruler, bands) }
 
-  usual_height = bands.map(band => band.row.height).min() else panic("a drawing has rows")
   var spans = List<Span>()
   for at, band in bands {
     invariant spans.sum(span => span.bits) == bands[..at].sum(done => done.row.last().to)
@@ -108,7 +107,7 @@ fn spans_of(ruler: Ruler, bands: [Band]) -> List<Span> {
 
     link = if at == 0 { Link.separate } else { link_between(ruler, bands[at - 1], band.row) }
     row = band.row
-    is_tall = row.first().to == ruler.bits and row.has_blank_line and row.height > usual_height
+    is_tall = row.first().to == ruler.bits and row.has_blank_line and row.height > 1
     is_short = row.last().to < ruler.bits and at < bands.size - 1
     for position, box in row.boxes {
       invariant spans.sum(span => span.bits)

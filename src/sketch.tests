@@ -21,7 +21,11 @@ pub fn draw(paper: Paper, widths: [Int], last_label: Str) -> Text {
   for bit in 0..paper.row_bits { text.add("{bit % 10}".pad_start(paper.pitch)) }
   for start in 0..owners.size by paper.row_bits {
     text.add("\n{border_above(paper, owners, start)}")
-    for letter in 0..2 { text.add("\n{row_line(paper, owners, start, letter)}") }
+
+    // A row with no name in it has just one line, since more might each stand for a row.
+    is_blank = owners.get(start - 1) == owners[start + paper.row_bits - 1]
+    height = if is_blank { 1 } else { 2 }
+    for letter in 0..height { text.add("\n{row_line(paper, owners, start, letter)}") }
   }
 
   ruled = border_above(paper, owners, 0)
