@@ -233,6 +233,20 @@ test "a tall box is refused even if no row is shorter" with scenarios {
   })
 }
 
+test "a range of bits has to be the width that's drawn" with scenarios {
+  with_tool(() => {
+    for (label, name) in [("Addr[15:0]", "Addr[15:0]"), ("Addr (15:0)", "Addr")] {
+      write_file("d", stacked([["{"Type".pad_end(31)}|Code"], ["{label.pad_end(15)}|Rest"]]))
+      expect run_command("layout d")
+        == stops(3, "d:6: `{name}` is labeled as 16 bits wide, but drawn as 8")
+    }
+
+    write_file("d", stacked([["   Addr[15:8]  |   Addr[7:0]   |  Count (0:15)"], ["Source [1]"]]))
+    expect run_command("decode d 1234000500000006")
+      == prints(["Addr[15:8] = 18", "Addr[7:0] = 52", "Count = 5", "Source [1] = 6"])
+  })
+}
+
 test "one of several diagrams has to be chosen" with scenarios {
   with_tool(() => {
     write_file("notes", udp.replace("   Length   ", " Length (8) ") + udp)
