@@ -8,8 +8,6 @@
   refused, since the spec says that a written width has to agree with the drawn one.
 - **Are boxes of the same name one field?** Not with a closed border between them and no `(cont.)`,
   since `Reserved` and `Pad` are often repeated. So `Key` above `Key` gives `Key` and `Key 2`.
-- **Is a number with no unit or parentheses a width?** Only in `Name:16`. In `Source [1]`,
-  `Addr[15:0]`, `Key <16>` and `Reserved 2` it's part of the name, and isn't checked.
 - **Do rows with their own top border, and no ruler, belong to the diagram above?** Not after a blank
   line, where they're taken for a separate table and left out. After a page break they do.
 - **How does a drawing say which field gives a length?** Only by a note in the label, with a unit,
@@ -24,7 +22,8 @@
 
 ## Rules that must always hold
 1. Every bit belongs to exactly one field. None is skipped or counted twice, in a drawing or in a sample.
-2. A diagram is refused if a width written in a label isn't the width that's drawn.
+2. A diagram is refused if a width written in a label, a range of bits included, isn't the width
+   that's drawn.
 3. Building a message and decoding it gives back the same values.
 4. A value that's too large for its field is refused, and never truncated.
 5. A field whose length is given by an earlier field has exactly that length.
@@ -39,7 +38,8 @@ Drawings:
   So is a line that's ruled across a row with no `+`, such as `|-------|` or `|-- body --|`. One
   mark in each box, as in `|-|-|-|`, is part of the names that are written downward.
 - A wall between boxes is `|`. A stroke such as `│` is refused. Between two bits, so is a `!`, or a
-  `:` or `~` with a space on each side. Other marks are part of the label, as in `Data + Padding`.
+  `:` or `~` with a space on each side. Other marks are part of the label, as in `Data + Padding`,
+  and so is the colon of a range that's all on one line, as in `Addr[15 : 0]`.
 - A row is what lies between two borders, open or closed. Some authors mean each line as a row, so a
   row of two or more lines that's one box of the ruler's full width, and has a blank line, is refused
   unless its field has a labeled width that agrees, has a length or takes the rest.
@@ -55,6 +55,12 @@ Labels:
 - A number alone in parentheses is always a width in bits, so `Reserved (0)` is refused. One in
   square brackets is part of the name, as in `Source [1]`. Square brackets that end with a unit or
   may give a size are read as parentheses are, so `Data[Length]` is refused for having no unit.
+- A number with no unit or parentheses is only a width in `Name:16`. In `Key [16]`, `Key <16>` and
+  `Reserved 2` it's part of the name, and isn't checked.
+- Two decimal numbers with a colon between them, alone in square brackets or parentheses, are a range
+  of bits, in either order and with both ends included. It's a width of the whole field, even inside
+  a note, as in `Low (Addr[15:0])`. But in a note that names an earlier field, as `(Len[7:0] bytes)`
+  does, the range in that name is the earlier field's. `(15:0, signed)` is only a remark.
 - `(high 16)`, `(width: 16)` and `(bits 0-15)` are widths too. `(bit 7)` is only a position.
 - A type of 8, 16, 24, 32, 64 or 128 bits, such as `(u16)` or `uint32_t count`, is a width. An array
   of them, such as `u8[4]`, is refused.

@@ -1,6 +1,7 @@
 // What the text in a box says: the field's name, and anything about its width.
 import big { Integer }
 import ./arithmetic { EarlierFields, read_formula }
+import ./bit_range { is_range, range_widths, without_last_range }
 import ./bits { Bits }
 import ./caveat { adjusts_length, hedges_size, is_open_ended, may_be_left_out }
 import ./continuation { is_unclear_mark, without_continued }
@@ -65,7 +66,10 @@ pub fn Label.read_all(texts: [Text], earlier: EarlierFields) -> Label {
   for text in texts {
     part = Label.read(text, earlier)
     if whole.name.is_empty() { whole.name = part.name }
-    if not part.name.is_empty() and key_of(part.name) != key_of(whole.name) {
+
+    // A box with only "(15:0)" in it is called that for want of a name.
+    has_name = not (part.name.is_empty() or is_range("({part.name})"))
+    if has_name and key_of(part.name) != key_of(whole.name) {
       fail whole.fault("is continued under another name, `{part.name}`")
     }
 
@@ -98,7 +102,9 @@ fn Label.check_caveats(self) {
 // Refuses a name that has part of the field's size in it.
 fn Label.check_name(self, earlier: EarlierFields) {
   name = tokens_of(@name)
-  if @has_size() and (multiplies(name, earlier) or is_array(name)) {
+
+  // The X in "Axis 1 X[7:0]" multiplies nothing.
+  if @has_size() and (multiplies(without_last_range(name), earlier) or is_array(name)) {
     fail @fault("may be repeated, so its whole size has to be in one note")
   }
 
@@ -125,7 +131,10 @@ fn Label.read(text: Str, earlier: EarlierFields) -> Label {
     label.name = tidy(label.name[..colon.start])
   }
 
+  // A name's own range counts, even if an earlier field has the same name.
+  label.widths.append(range_widths(outside, EarlierFields()))
   for note in notes {
+    label.widths.append(range_widths("({note})", earlier))
     for clause in note.split(',') { label.read_note(clause.trim(), earlier) }
   }
 

@@ -1,5 +1,6 @@
 // A row of boxes, which is the lines of text between two borders.
 import unicode
+import ./bit_range { is_range_colon }
 import ./dots { has_ellipsis }
 import ./line { Line, ellipsis_marks }
 import ./refusal { Refusal }
@@ -144,7 +145,9 @@ fn may_be_wall(ruler: Ruler, line: Line, column: Int) -> Bool {
   if line.shape[column] == '?' { return upright_strokes.has(line.text_in(column, column + 1)) }
   is_mark =
     line.shape[column] == '!' or line.shape.slice(column - 1, column + 2) is some(" : " | " ~ ")
-  is_mark and ruler.edge_at(column) is not none
+  if not is_mark or ruler.edge_at(column) is none { return false }
+  line.shape[column] != ':'
+    or not is_range_colon(line.text_in(0, column), line.text_in(column + 1, line.shape.size))
 }
 
 // A border with no corners would pass for a line of labels, and make one row of two.
