@@ -247,6 +247,20 @@ test "a range of bits has to be the width that's drawn" with scenarios {
   })
 }
 
+test "a name may have 300 characters, and no more" with scenarios {
+  with_tool(() => {
+    header: List<Text> = ["{"Type".pad_end(31)}|Code"]
+    start = List.filled(4, "a".repeat(60))
+    write_file("d", stacked([header, start + ["b".repeat(56), "(a remark)"]]))
+    expect run_command("decode d 0001000200000003")
+      == prints(["Type = 1", "Code = 2", "{start.join(" ")} {"b".repeat(56)} = 3"])
+
+    write_file("d", stacked([header, start + ["b".repeat(57), "(a remark)"]]))
+    expect run_command("layout d")
+      == stops(3, "d:6: the name that starts `{"a".repeat(20)}` has more than 300 characters")
+  })
+}
+
 test "one of several diagrams has to be chosen" with scenarios {
   with_tool(() => {
     write_file("notes", udp.replace("   Length   ", " Length (8) ") + udp)
