@@ -1,4 +1,5 @@
 import ./document
+import ./sketch
 
 // Lists the fields of a drawing under a ruler of eight bits, or says why it's refused.
 fn fields(lines: [Str]) -> Text {
@@ -57,6 +58,11 @@ test "a width in a label has to be the width that's drawn" {
 }
 
 expect fields([ruled, "|R|R|   |   R   |", ruled]) == "R: 1, R 2: 1, Unnamed: 2, R 3: 4"
+
+test "the number that's given to a repeat may take a name past its limit" {
+  name = "a".repeat(300)
+  expect read(document.drawings(sketch.draw_bytes([name, name]))[0]).names() == [name, "{name} 2"]
+}
 
 test "an open border joins the boxes above and below it" {
   expect fields([

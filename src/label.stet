@@ -62,6 +62,9 @@ pub fn Label.read_all(texts: [Text], earlier: EarlierFields) -> Label {
     }
   }
 
+  // No name is accepted that would be slow to look for in later notes.
+  claim if succeeds { result.name.char_count() <= 300 }
+
   var whole = Label {}
   for text in texts {
     part = Label.read(text, earlier)

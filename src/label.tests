@@ -83,3 +83,16 @@ test "a length that would have to be guessed is refused" {
 
 expect described(each("Data ...", "Data . . .", "Data…", "Data (...)", "Data (variable length)"))
   == "Data [] variable"
+
+// `#` stands for the name.
+test "a name is refused just when it has over 300 characters, whatever else is in its label" {
+  setting =
+    each("#", "# (8)", "#: 8 bits", "#:8", "# ...", "# (cont.)", "(#)", "# (see @)", "(see @) #")
+  for letter in ["a", "é", "長"] {
+    for size in [299, 300, 301, 3000] {
+      name = "{letter.repeat(100)} {letter.repeat(size - 101)}"
+      text = setting.replace("#", name).replace("@", "it ".repeat(200))
+      expect described(text).starts_with("{name} [") == (size <= 300)
+    }
+  }
+}
