@@ -52,6 +52,8 @@ Drawings:
 
 Labels:
 - What's in parentheses isn't part of a name, unless the box has nothing else in it.
+- A name of more than 300 characters is refused. They're Unicode code points, and its notes and the
+  number given to a repeat don't count. A note has no limit, unless it's all there is for a name.
 - A number alone in parentheses is always a width in bits, so `Reserved (0)` is refused. One in
   square brackets is part of the name, as in `Source [1]`. Square brackets that end with a unit or
   may give a size are read as parentheses are, so `Data[Length]` is refused for having no unit.

@@ -44,6 +44,9 @@ spec fn Label.keeps(self, part: Label) -> Bool {
     and (@is_adjusted or not part.is_adjusted)
 }
 
+// Each word of a note is tried as the start of an earlier name, so long names make that slow.
+const max_name_chars = 300
+
 // Words that may come with a width and don't change it, as in "(high 32 bits)".
 const qualifiers: List<Str> = [
   "high", "low", "order", "upper", "lower", "most", "least", "significant", "first", "last",
@@ -121,6 +124,8 @@ fn Label.check_name(self, earlier: EarlierFields) {
 }
 
 fn Label.read(text: Str, earlier: EarlierFields) -> Label {
+  claim if succeeds { result.name.char_count() <= max_name_chars }
+
   (outside, notes) = split_notes(without_continued(text) else text, earlier)
   var label = Label {
     is_variable: has_ellipsis(outside),
@@ -144,6 +149,13 @@ fn Label.read(text: Str, earlier: EarlierFields) -> Label {
   // A remark may also follow the last note, as in "Value (Length bytes) + padding".
   if text.bytes.find_last_where(byte => byte is ')' | ']') is some(close) {
     label.read_caveats(tokens_of(text[close + 1..].trim_prefix(",")))
+  }
+
+  if label.name.char_count() > max_name_chars {
+    start = label.name.first_bytes(20)
+    fail BadLabel {
+      message: "the name that starts `{start}` has more than {max_name_chars} characters",
+    }
   }
 
   label
