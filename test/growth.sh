@@ -27,3 +27,7 @@ expect_layout() {
 
 { box "$(repeat 64000 'ab ')"; box "Value (see $(repeat 64000 'cd ') too)"; } |
   expect_layout 'a long name' 3 'diagram:3: the name that starts'
+
+# A word such as `_` adds nothing to a name, so a name's length doesn't stop the search for one.
+{ box Len; box "Value (see $(repeat 128000 '_ ') too)"; } |
+  expect_layout 'a note of underscores' 0 'Total: 64 bits'
