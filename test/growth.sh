@@ -31,3 +31,19 @@ expect_layout() {
 # A word such as `_` adds nothing to a name, so a name's length doesn't stop the search for one.
 { box Len; box "Value (see $(repeat 128000 '_ ') too)"; } |
   expect_layout 'a note of underscores' 0 'Total: 64 bits'
+
+# Notes of each kind of word, after the longest name that's allowed.
+for word in 'ab' 'ab _' 'ab,' '(ab)' '[63:32]' 'cont x'; do
+  { box "$(repeat 99 'ab ')xyz"; box "Value (see $(repeat $((128000 / ${#word})) "$word ") too)"; } |
+    expect_layout "a note of '$word'" 0 'Total: 64 bits'
+done
+
+# A label that goes on through open borders is put together a line at a time. This letter has three
+# bytes, which makes a long label of fewer lines.
+text=$(repeat 63 'ḁ')
+{ box 'Value ... [if' | sed '$d'; repeat 120000 "+$text+\n|$text|\n"; box ']'; } |
+  expect_layout 'a note across open borders' 0 'Total: 0 bits, and then Value'
+
+# The rows after a gap are gathered a border at a time, if there's text between them.
+{ box Len; echo; repeat 128000 "text\n$(box Len | sed '$d')\n$border\n"; } |
+  expect_layout 'text between rows' 3 'diagram:6: the text in column 1 is outside the boxes'
