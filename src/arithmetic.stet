@@ -7,13 +7,20 @@ import ./reckoning { Reading, Reckoning }
 import ./tokens { Token }
 
 // The positions of the fields so far. If a name is repeated, it means the latest.
-pub type EarlierFields { positions: Map<Text, Size>, longest_name: Size = 0 }
+pub type EarlierFields {
+  positions: Map<Text, Size>,
+  longest_name: Size = 0,
+
+  // No name has more tokens than this. It ends a search through `_`s, which spell nothing.
+  most_tokens: Size = 0,
+}
 
 pub fn EarlierFields.new() -> EarlierFields { EarlierFields { positions: Map() } }
 
 pub fn EarlierFields.add(edit self, name: Str, position: Size) {
   key = spelling(name)
   @longest_name = max(@longest_name, key.size)
+  @most_tokens = max(@most_tokens, name.size)
   @positions[key] = position
 }
 
@@ -26,7 +33,8 @@ pub fn EarlierFields.name_at(self, tokens: [Token], start: Size) -> (Size, Size)
   for at in start..tokens.size {
     token = tokens[at]
     is_minus = token.text == "-" and at > 0 and tokens[at - 1].end < token.start
-    if is_minus or token.is_among(["+", "*", "(", ")"]) or name.size > @longest_name { break }
+    is_too_long = name.size > @longest_name or at - start > @most_tokens
+    if is_minus or token.is_among(["+", "*", "(", ")"]) or is_too_long { break }
     name.add(spelling(token.text))
     if at == start and token.is_number() { continue }
     if @positions.get(name) is some(field) { found = (field, at + 1 - start) }

@@ -80,7 +80,13 @@ fn body_of(entries: [Entry]) -> List<Line> {
   top = entries[0].line
   var body = List<Line>(), start = 0
   loop {
-    var more = drawn_paragraph(entries[start..], top.indent())
+    // Prose after a border resumes nothing. Its paragraph may be long, and would be searched again
+    // after each border in it.
+    is_prose = body.last() is some(line)
+      and is_border(line)
+      and entries.get(start) is some(next)
+      and not is_drawn(next.line, top.indent())
+    var more = if is_prose { entries[..0] } else { drawn_paragraph(entries[start..], top.indent()) }
     if body.last() is some(last) {
       if not resumes(last, more, top) { more = stranded_rows(entries[start..], top) }
       if more.is_empty() { return body }
@@ -110,7 +116,6 @@ fn drawn_paragraph(entries: [Entry], origin: Int) -> [Entry] {
 fn resumes(last: Line, paragraph: [Entry], top: Line) -> Bool {
   [first, ..] = paragraph else return false
   if not is_border(last) { return true }
-  if not is_drawn(first.line, top.indent()) { return false }
   if is_border(first.line) { return first.gap is :page_break }
   paragraph.any(entry => is_border(entry.line)) or is_row(first.line, top)
 }

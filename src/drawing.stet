@@ -205,11 +205,18 @@ fn add_part(edit spans: List<Span>, take part: Span, link: Link) {
 fn Span.add_text(edit self, text: Str) {
   if text.is_empty() { return }
   edit last = @labels[@labels.size - 1]
-  if is_continued(text) or text.cut('(').0.trim() == last.cut('(').0.trim() {
+  if is_continued(text) or has_name(last, text.cut('(').0.trim()) {
     @labels.push(text)
   } else {
     last.add(" {text}")
   }
+}
+
+// Whether that's all that comes before the label's first `(`. It doesn't search the label for one,
+// since it's asked again for each line that's added.
+fn has_name(label: Str, name: Str) -> Bool {
+  rest = label.trim_start().strip_prefix(name) else return false
+  rest.trim_start().get(0) is none | some('(')
 }
 
 fn bands_of(ruler: Ruler, body: [Line]) -> List<Band> {
