@@ -1,24 +1,10 @@
 # Notes
 
 ## Open questions about the spec
-- **Is a short row in the middle of a diagram a hole?** It's refused, since the rest of that row
-  would belong to no field. Some RFCs, such as HTTP/2's, mean the next row to follow at once. The
-  last row may be short, and so may one that ends in a variable field with a soft wall.
-- **May soft walls stand for rows that aren't drawn?** No: `~ Key (256 bits) ~` on one row of 32 is
-  refused, since the spec says that a written width has to agree with the drawn one.
-- **Are boxes of the same name one field?** Not with a closed border between them and no `(cont.)`,
-  since `Reserved` and `Pad` are often repeated. So `Key` above `Key` gives `Key` and `Key 2`.
-- **Do rows with their own top border, and no ruler, belong to the diagram above?** Not after a blank
-  line, where they're taken for a separate table and left out. After a page break they do.
-- **How does a drawing say which field gives a length?** Only by a note in the label, with a unit,
-  as in `(Length bytes)`. Nothing is inferred from a field's being called Length, since that may or
-  may not count the header.
-- **Which notes are only remarks?** One that puts a number or an earlier field's name beside a unit,
-  or in arithmetic, is obeyed or refused. So `(Length in bytes)` is refused if there's an earlier
-  field called Length, and is a remark if there isn't. A number and any other word, as in
-  `(2 Oktette)` or `(4 entries)`, is refused too, unless the word is a unit of time.
-- **Does a ruler always count bits?** One of fewer than 8 numbers, more than 4 columns apart, usually
-  counts bytes, so it's refused. Any other is read as bits, even `0` to `7` over eight bytes.
+- **Does time have to grow in proportion to the file even with thousands of lengths?** It doesn't
+  where lengths name thousands of different fields, since every line of `layout`'s table is as wide
+  as its longest formula, and `build` works out a chain of lengths a pass at a time. Nor does it
+  where one length multiplies thousands of numbers. Ruling those out would take a limit on lengths.
 
 ## Rules that must always hold
 1. Every bit belongs to exactly one field. None is skipped or counted twice, in a drawing or in a sample.
@@ -33,6 +19,14 @@
 ## Other rules
 Drawings:
 - A ruler may count up or down, by last digits or byte by byte. A line of tens above it is ignored.
+- A ruler of fewer than 8 numbers, more than 4 columns apart, usually counts bytes, so it's refused.
+  Any other is read as bits.
+- A short row in the middle of a diagram is refused, since the rest of that row would belong to no
+  field. The last row may be short, and so may one that ends in a variable field with a soft wall.
+- Soft walls don't stand for rows that aren't drawn, so `~ Key (256 bits) ~` on one row of 32 is
+  refused.
+- Boxes of the same name, with a closed border between them and no `(cont.)`, are two fields. So
+  `Key` above `Key` gives `Key` and `Key 2`.
 - Columns are counted as a terminal shows them, with a tab stop every 8.
 - Text beside the boxes is refused, and so is a border that's dashed, dotted or only partly open.
   So is a line that's ruled across a row with no `+`, such as `|-------|` or `|-- body --|`. One
@@ -46,6 +40,8 @@ Drawings:
 - A diagram goes on across a blank line if a row comes next, and across an RFC's page break. It's
   refused if any other text is followed by a row that has no top border of its own, or if only dots
   come between it and more rows.
+- After a blank line, rows with their own top border and no ruler are taken for a separate table, and
+  left out. After a page break they belong to the diagram above.
 - A fault in a label is reported at its field's first line. If two lines disagree, such as a row and
   its border, the refusal names one of them.
 - `list` exits with 0 even if it shows a diagram as refused.
@@ -69,6 +65,12 @@ Labels:
 - A name with any other amount and unit, such as `Key, two bytes` or `Key 16b`, is refused unless its
   size is labeled.
 - Full-width brackets and digits, as in `（１６）`, are read and printed as ASCII ones.
+- Only a note with a unit, as in `(Length bytes)`, says which field gives a length. Nothing is
+  inferred from a field's being called Length.
+- A note that puts a number or an earlier field's name beside a unit, or in arithmetic, is obeyed or
+  refused. So `(Length in bytes)` is refused if there's an earlier field called Length, and is a
+  remark if there isn't. A number and any other word, as in `(2 Oktette)` or `(4 entries)`, is
+  refused too, unless the word is a unit of time.
 - A length needs brackets. A name with an earlier field and a unit among other words, such as
   `Value, Total bytes`, is refused unless its size is labeled. `Total Bytes` is only a name. A note
   of an earlier field and a plural, such as `(Count entries)`, is refused for having no unit.
