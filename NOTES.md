@@ -1,20 +1,24 @@
 # Notes
 
 ## Open questions about the spec
-- **Does time have to grow in proportion to the file even with thousands of lengths?** It doesn't
-  where lengths name thousands of different fields, since every line of `layout`'s table is as wide
-  as its longest formula, and `build` works out a chain of lengths a pass at a time. Nor does it
-  where one length multiplies thousands of numbers. Ruling those out would take a limit on lengths.
+- **Should `Data ... (if V)` be refused if V isn't a fixed field?** A test has to name a fixed one,
+  so it's taken for a note such as `(if any)`, which a field that takes the rest may have. That field
+  is then always present, as it is if the name is misspelled.
+- **Should `Key (optional, if K)` be accepted?** It's refused, since `optional` is one of the other
+  notes, and may mean that Key can be missing even if K is set.
 
 ## Rules that must always hold
-1. Every bit belongs to exactly one field. None is skipped or counted twice, in a drawing or in a sample.
+1. Every bit belongs to exactly one field, which in a sample is one that's present. None is skipped or
+   counted twice.
 2. A diagram is refused if a width written in a label, a range of bits included, isn't the width
    that's drawn.
-3. Building a message and decoding it gives back the same values.
+3. Building a message and decoding it gives back the same values, and no others but lengths that were
+   worked out.
 4. A value that's too large for its field is refused, and never truncated.
-5. A field whose length is given by an earlier field has exactly that length.
+5. A present field whose length is given by an earlier field has exactly that length.
 6. A drawing that can't be measured exactly is refused with the line at fault, and never guessed at.
 7. Whether a tall box is refused never depends on how tall the other rows are.
+8. In every message that's built or decoded, a field is present exactly when its condition is true.
 
 ## Other rules
 Drawings:
@@ -33,7 +37,8 @@ Drawings:
   mark in each box, as in `|-|-|-|`, is part of the names that are written downward.
 - A wall between boxes is `|`. A stroke such as `│` is refused. Between two bits, so is a `!`, or a
   `:` or `~` with a space on each side. Other marks are part of the label, as in `Data + Padding`,
-  and so is the colon of a range that's all on one line, as in `Addr[15 : 0]`.
+  and so are `!=` and the colon of a range that's all on one line, as in `Addr[15 : 0]`.
+- In an open border, `==` is taken for a piece of a ruled line unless it's the sign of a test.
 - A row is what lies between two borders, open or closed. Some authors mean each line as a row, so a
   row of two or more lines that's one box of the ruler's full width, and has a blank line, is refused
   unless its field has a labeled width that agrees, has a length or takes the rest.
@@ -84,8 +89,8 @@ Labels:
   refused right after a field called Key. A note such as `(continues)` or `(cont. below)` is refused.
 - Repeated names are numbered, as in `Reserved 2`, and a blank box is called `Unnamed`.
 - A width that isn't exact, such as `(16/64)`, `(0-40 bytes)`, `(4 bytes max)` or `(32) x 4`, is
-  refused. So is a field marked `(optional)`, `(if ...)`, `(unless ...)` or `(may be absent)`,
-  unless it takes the rest.
+  refused. So is a field marked `(optional)`, `(unless ...)`, `(may be absent)` or with an `(if ...)`
+  that isn't a condition, unless it takes the rest. The refusal shows how to write a condition.
 - A name such as `Variable-length Data`, or a remark such as `(null-terminated)` or `(repeated)`, is
   treated as a range is.
 - A size is refused beside a remark such as `max` or `repeated`. A length is also refused beside one
@@ -94,10 +99,31 @@ Labels:
   levels of parentheses. A repeated name means the latest such field, and is refused if that comes
   right after another of the same name. The size that a variable field is drawn at doesn't matter.
 
+Conditions:
+- A condition is a note, or a part of one between commas, that's `if` and then tests. It may be in
+  square brackets, and `if`, `and` and `or` may be in any case. It's never a box's name.
+- A test's field is found as a length's is, so a repeated name means the latest, and is refused right
+  after another of the same name. `and` or `or` is part of a name that's drawn with that word, but
+  `P or T` tests P and T even if there's a field called Port.
+- `(if K, or S)` isn't a condition, since the comma would cut off part of it.
+- A condition on any of a field's rows holds for the whole field, and two different ones are refused.
+  They're the same if they have the same tests in the same order, however those are spelled, so `K`
+  is `k != 0x0`. `layout` prints the first.
+- A number that the tested field can't hold is refused, whatever the sign. So a field of 4 bits can't
+  be tested with `< 16`.
+- A box is drawn, and checked, as it is when present. Only the last field may take the rest, even
+  with a condition.
+- `layout` counts a conditional field in later offsets and the total only as `size(Key)`. Those terms
+  come first, in the order drawn. A field that takes the rest has none.
+
 Messages:
+- An absent field takes no bits, and its own length is ignored, even if negative. Every test of it is
+  false, and it counts as 0 in a length. Repeats are numbered by the drawing, whichever are present.
+- `build` refuses any value for an absent field, even `0x`. A present field that any condition tests
+  has to be given, even if it's a length or the condition would come out the same without it.
 - A sample is exactly one message, so bits that are left over are refused, as is a negative length.
 - A message is never padded. It has to fill whole hexadecimal digits, and whole bytes if a field
-  takes the rest.
+  that's present takes the rest.
 - A sample may be in groups of whole bytes, with spaces, `:`, `,` or `-` between them, and `0x`
   before each. A word whose only colon is at its end, such as `0010:`, is refused as a dump's offset.
   So is a first group of four or more zeros with no `0x`, if the second has fewer digits, not
