@@ -2,6 +2,8 @@
 // to describe a gap or an overlap.
 import big { Integer }
 import unicode
+import ./bits { Bits }
+import ./condition { Condition }
 import ./formula { Formula }
 
 // In bits.
@@ -10,11 +12,14 @@ pub type Width =
   | computed(Formula)
   | rest  // Whatever is left of the message.
 
-pub data Field { name: Text, width: Width }
+// A field whose condition is false is absent. Its value is then empty, so it takes no bits and
+// counts as 0 in a formula.
+pub data Field { name: Text, width: Width, condition: Condition? = none }
 
 pub data Layout { fields: List<Field> }
   where every at in 0..fields.size { fields[at].width.is_known_at(at, fields.size) },
-    every field in fields { field.width is not :fixed(0) }
+    every field in fields { field.width is not :fixed(0) },
+    every at in 0..fields.size { fields[at].tests_only(fields[..at]) }
 
 // Whether a reader that has come to the field at this position can tell how wide it is.
 fn Width.is_known_at(self, position: Int, field_count: Int) -> Bool {
@@ -23,6 +28,25 @@ fn Width.is_known_at(self, position: Int, field_count: Int) -> Bool {
     :computed(formula) => formula.terms.all(term => term.field < position)
     :rest => position == field_count - 1
   }
+}
+
+// Whether each field that its condition tests is among these, and is fixed.
+fn Field.tests_only(self, earlier: [Field]) -> Bool {
+  some(condition) = @condition else return true
+  condition.alternatives.all(tests => tests.all(test => {
+    test.field < earlier.size and earlier[test.field].width is :fixed(_)
+  }))
+}
+
+pub spec fn Field.is_there(self, earlier: [Bits]) -> Bool {
+  if @condition is some(condition) { condition.is_true(earlier) } else { true }
+}
+
+// Whether it's in a message whose earlier fields have these values.
+pub fn Field.is_present(self, earlier: [Bits]) -> Bool {
+  claim result == @is_there(earlier)
+
+  if @condition is some(condition) { condition.evaluate(earlier) } else { true }
 }
 
 pub fn Layout.names(self) -> List<Text> { @fields.map(field => field.name) }

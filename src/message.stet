@@ -1,7 +1,7 @@
 // Cuts a message into its fields' values, and puts one together from them.
 import big { Integer }
 import ./bits { Bits }
-import ./layout { Layout, Width }
+import ./layout { Field, Layout }
 
 // The field at this position has to have `needed` bits, and its value or the rest of the message
 // has `found`.
@@ -12,13 +12,13 @@ pub data LeftOver { bits: Size }
 
 // Whether there's a value for each field, of the size that the layout gives it.
 pub spec fn conforms(layout: Layout, values: [Bits]) -> Bool {
-  values.size == layout.fields.size and every at in 0..values.size {
-    allows(layout.fields[at].width, values[..at], values[at].size)
-  }
+  values.size == layout.fields.size
+    and every at in 0..values.size { allows(layout.fields[at], values[..at], values[at].size) }
 }
 
-pub spec fn allows(width: Width, earlier: [Bits], size: Int) -> Bool {
-  match width {
+pub spec fn allows(field: Field, earlier: [Bits], size: Int) -> Bool {
+  if not field.is_there(earlier) { return size == 0 }
+  match field.width {
     :fixed(bits) => size == bits
     :computed(formula) => size == formula.value(earlier)
     :rest => true
@@ -36,11 +36,12 @@ pub spec fn is_made_of(layout: Layout, message: [Bool], values: [Bits]) -> Bool 
 }
 
 // The size that a field has to have. A field that takes the rest has all that's `available`.
-fn size_of(width: Width, earlier: [Bits], available: Size) -> Integer {
-  claim allows(width, earlier, result.value())
-  claim if width is :rest { result.value() == available }
+fn size_of(field: Field, earlier: [Bits], available: Size) -> Integer {
+  claim allows(field, earlier, result.value())
+  claim if field.width is :rest and field.is_there(earlier) { result.value() == available }
 
-  match width {
+  if not field.is_present(earlier) { return Integer.from_int(0) }
+  match field.width {
     :fixed(bits) => Integer.from_int(bits)
     :computed(formula) => formula.evaluate(earlier)
     :rest => Integer.from_int(available)
@@ -65,7 +66,7 @@ pub fn split(layout: Layout, message: [Bool]) -> List<Bits> {
     }
 
     left = message.size - start
-    needed = size_of(field.width, values, left)
+    needed = size_of(field, values, left)
 
     // Any values that make up this message agree with ours so far, so they agree on the next one.
     prove every built: [Bits] {
@@ -97,7 +98,7 @@ pub fn join(layout: Layout, values: [Bits]) -> Bits {
 
   var message = Bits()
   for at, value in values {
-    needed = size_of(layout.fields[at].width, values[..at], value.size)
+    needed = size_of(layout.fields[at], values[..at], value.size)
     if needed.to_int() != value.size { fail WrongSize { field: at, needed, found: value.size } }
     message.extend(value)
   }

@@ -1,6 +1,7 @@
 import ./bits { from_binary }
+import ./condition { Comparison, Condition, Test }
 import ./formula { Formula }
-import ./layout { Field }
+import ./layout { Width }
 
 // A length of two bits, twice that many bits less two, a flag, and perhaps the rest.
 fn sample_layout(has_rest: Bool) -> Layout {
@@ -51,4 +52,33 @@ test "a value of the wrong size is refused" {
     needed: Integer.from_int(1),
     found: 2,
   }
+}
+
+fn tested(field: Size, comparison: Comparison, number: Int) -> Condition {
+  test = Test { field, comparison, number: Integer.from_int(number) }
+  Condition { text: "", alternatives: [[test]] }
+}
+
+test "an absent field takes no bits, and its own length is ignored" {
+  var fields = sample_layout(true).fields
+  fields[1].condition = tested(0, :greater, 2)
+  fields[3].condition = tested(2, :equal, 1)
+  layout = Layout { fields }
+  expect split(layout, binary("110110100")) == pieces("11 0110 1 00")
+  expect split(layout, binary("000")) == pieces("00  0 ")
+  expect split(layout, binary("00011")) fails LeftOver { bits: 2 }
+  expect join(layout, pieces("10  1 0")) == binary("1010")
+  expect join(layout, pieces("10 11 1 0")) fails WrongSize { field: 1, .. }
+}
+
+test "every test of an absent field is false" {
+  layout = Layout {
+    fields: [
+      Field { name: "", width: :fixed(1) },
+      Field { name: "", width: :fixed(2), condition: tested(0, :unequal, 0) },
+      Field { name: "", width: :fixed(1), condition: tested(1, each(Comparison.all), each(0, 1)) },
+    ],
+  }
+
+  expect split(layout, binary("0")) == pieces("0  ")
 }

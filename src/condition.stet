@@ -1,0 +1,55 @@
+// What earlier fields have to hold for a field to be present, such as `Ver >= 2 or O and T`.
+import big { Integer }
+import ./bits { Bits, number, to_number }
+
+pub type Comparison = equal | unequal | less | at_most | greater | at_least
+
+// Compares the field at this position with a number. A name alone is `!= 0`.
+pub data Test { field: Size, comparison: Comparison, number: Integer }
+
+// It's true if all the tests of any one alternative are. Its text is what was written after `if`.
+pub data Condition { text: Text, alternatives: List<List<Test>> }
+
+pub fn Condition.tests(self) -> List<Test> { @alternatives.flat_map(tests => tests) }
+
+pub spec fn Condition.is_true(self, values: [Bits]) -> Bool {
+  any tests in @alternatives {
+    every test in tests { test.is_true(values) }
+  }
+}
+
+// A tested field is fixed, so its value is empty just when it's absent.
+spec fn Test.is_true(self, values: [Bits]) -> Bool {
+  bits = values.get(@field) else return false
+  bits.size > 0 and match @comparison {
+    :equal => number(bits) == @number.value()
+    :unequal => number(bits) != @number.value()
+    :less => number(bits) < @number.value()
+    :at_most => number(bits) <= @number.value()
+    :greater => number(bits) > @number.value()
+    :at_least => number(bits) >= @number.value()
+  }
+}
+
+// `values` has the bits of each field, at least as far as the last one that's tested.
+pub fn Condition.evaluate(self, values: [Bits]) -> Bool {
+  claim result == @is_true(values)
+
+  @alternatives.any(tests => tests.all(test => test.evaluate(values)))
+}
+
+fn Test.evaluate(self, values: [Bits]) -> Bool {
+  claim result == @is_true(values)
+
+  bits = values[@field]
+  if bits.is_empty() { return false }
+  order = to_number(bits).compare(@number)
+  match @comparison {
+    :equal => order == 0
+    :unequal => order != 0
+    :less => order < 0
+    :at_most => order <= 0
+    :greater => order > 0
+    :at_least => order >= 0
+  }
+}
