@@ -20,13 +20,13 @@ pub fn build(layout: Layout, assignments: Str) -> Text {
 
   // Values that make a message are never refused.
   claim if values_for(layout, assignments) returns values {
-    succeeds == (conforms(layout, values) and is_whole(layout, end_to_end(values).size))
+    succeeds == (conforms(layout, values) and is_whole(layout, values, end_to_end(values).size))
   }
 
   values = values_for(layout, assignments)
   bits = message.join(layout, values) catch e { fail BadMessage { message: explain(layout, e) } }
 
-  "{sample.written(layout, bits)}\n"
+  "{sample.written(layout, values, bits)}\n"
 }
 
 // Decoding what `build` prints lists the values that went in. That it isn't refused is one of

@@ -2,15 +2,16 @@
 import ./bits { Bits, same_hex_same_bits, spells }
 import ./layout { Field, Layout }
 import ./message { LeftOver, WrongSize, conforms, end_to_end }
-import ./sample { BadMessage, digits_in, is_sample_of }
+import ./sample { BadMessage, digits_in, is_sample_of, is_whole }
 import ./value
 
-// A line for each field, with its name and the text of its value.
+// A line for each field that's present, with its name and the text of its value.
 pub spec fn listing(fields: [Field], values: [Bits], prefers_hex: Bool) -> [u8]? {
   field = fields.last() else return some([])
   at = fields.size - 1
   before = try listing(fields[..at], values, prefers_hex)
   bits = try values.get(at)
+  if not field.is_there(values[..at]) { return before }
   if value.written(field.width, bits, prefers_hex) returns text {
     if value.denotes(text, field.width, bits) { return before + field.name + " = " + text + "\n" }
   }
@@ -18,13 +19,14 @@ pub spec fn listing(fields: [Field], values: [Bits], prefers_hex: Bool) -> [u8]?
   none
 }
 
-// Returns a line such as `Length = 8` for each field, which `build` can read back.
+// Returns a line such as `Length = 8` for each field that's present, which `build` can read back.
 pub fn decode(layout: Layout, hex: Str, prefers_hex: Bool) -> Text {
   // The values that are printed have their fields' sizes, and together they're the whole sample.
   claim if succeeds {
     any values: [Bits] {
       conforms(layout, values)
         and spells(digits_in(hex), end_to_end(values))
+        and is_whole(layout, values, end_to_end(values).size)
         and listing(layout.fields, values, prefers_hex) == some(result.bytes)
     }
   }
@@ -53,10 +55,13 @@ pub fn decode(layout: Layout, hex: Str, prefers_hex: Bool) -> Text {
     }
   }
 
+  sample.check_whole(layout, values, bits.size)
+
   var lines = ""
   for at, field in layout.fields {
     invariant listing(layout.fields[..at], values, prefers_hex) == some(lines.bytes)
 
+    if not field.is_present(values[..at]) { continue }
     lines.add("{field.name} = {value.written(field.width, values[at], prefers_hex)}\n")
   }
 

@@ -17,9 +17,14 @@ spec fn digits_of(group: [u8]) -> [u8] {
   if group is ['0', 'x' | 'X', ..] { group[2..] } else { group }
 }
 
-// Whether a message of this many bits can be written with no padding.
-pub spec fn is_whole(layout: Layout, size: Int) -> Bool {
-  size % 4 == 0 and (size % 8 == 0 or every field in layout.fields { field.width is not :rest })
+// Whether a message of this many bits can be written with no padding, if it has these values. With
+// no values, every condition is false, which leaves what's asked of any message.
+pub spec fn is_whole(layout: Layout, values: [Bits], size: Int) -> Bool {
+  size % 4 == 0 and (size % 8 == 0 or not has_rest(layout, values))
+}
+
+spec fn has_rest(layout: Layout, values: [Bits]) -> Bool {
+  any field in layout.fields { field.width is :rest and field.is_there(values) }
 }
 
 // Whether the text is one line, of just these bits' digits.
@@ -34,18 +39,18 @@ spec fn is_hex_line(text: [u8]) -> Bool {
 // Whether the text is the message that has these values, and each has its field's size.
 pub spec fn is_sample_of(layout: Layout, text: [u8], values: [Bits]) -> Bool {
   bits = end_to_end(values)
-  conforms(layout, values) and is_whole(layout, bits.size) and is_line_of(text, bits)
+  conforms(layout, values) and is_whole(layout, values, bits.size) and is_line_of(text, bits)
 }
 
 // The digits may be in groups, as in "45 00", "45:00" or "0x45, 0x00".
 pub fn read(layout: Layout, text: Str) -> Bits {
   // No digit is skipped, added or moved.
   claim if succeeds {
-    spells(digits_in(text), result) and is_whole(layout, result.size)
+    spells(digits_in(text), result) and is_whole(layout, [], result.size)
   }
 
   // What `build` prints is never refused.
-  claim if is_hex_line(text) and is_whole(layout, 4 * (text.size - 1)) {
+  claim if is_hex_line(text) and is_whole(layout, [], 4 * (text.size - 1)) {
     succeeds and is_line_of(text, result)
   }
 
@@ -72,15 +77,18 @@ pub fn read(layout: Layout, text: Str) -> Bits {
     bits.append(from_hex(digits) else fail not_hex(digits))
   }
 
-  check_whole(layout, bits.size)
+  if layout.fields.any(field => field.width is :rest and field.condition is none) {
+    check_whole_bytes(bits.size)
+  }
+
   bits
 }
 
-pub fn written(layout: Layout, bits: [Bool]) -> Text {
-  claim succeeds == is_whole(layout, bits.size)
+pub fn written(layout: Layout, values: [Bits], bits: [Bool]) -> Text {
+  claim succeeds == is_whole(layout, values, bits.size)
   claim if succeeds { spells(result, bits) }
 
-  check_whole(layout, bits.size)
+  check_whole(layout, values, bits.size)
   if bits.size % 4 != 0 {
     fail BadMessage {
       message: "the message has {bits.size} bits, which don't fill whole hexadecimal digits",
@@ -119,8 +127,16 @@ fn not_hex(digits: Str) -> BadMessage {
 }
 
 // A field that takes the rest would hide a dropped digit, so then a message has to be whole bytes.
-fn check_whole(layout: Layout, size: Size) {
-  if size % 8 != 0 and layout.fields.any(field => field.width is :rest) {
+pub fn check_whole(layout: Layout, values: [Bits], size: Size) {
+  claim fails == (size % 8 != 0 and has_rest(layout, values))
+
+  if layout.fields.any(field => field.width is :rest and field.is_present(values)) {
+    check_whole_bytes(size)
+  }
+}
+
+fn check_whole_bytes(size: Size) {
+  if size % 8 != 0 {
     fail BadMessage { message: "the message has {size} bits, which isn't a whole number of bytes" }
   }
 }
