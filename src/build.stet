@@ -55,24 +55,41 @@ spec fn is_length(layout: Layout, position: Int) -> Bool {
   }
 }
 
+// Whether some field's condition tests the one at this position.
+spec fn is_tested(layout: Layout, position: Int) -> Bool {
+  any field in layout.fields {
+    field.condition is some(condition) and any tests in condition.alternatives {
+      any test in tests { test.field == position }
+    }
+  }
+}
+
 fn values_for(layout: Layout, assignments: Str) -> List<Bits> {
   claim if succeeds { result.size == layout.fields.size }
 
-  // No line is ignored, and no value is cut short, changed or given to another field.
+  // No line is ignored, and no value is cut short, changed or given to another or an absent field.
   claim if succeeds {
     every line in assignments.lines() {
-      line.is_blank() or any at, field in layout.fields { assigns(line, field, result[at]) }
+      line.is_blank() or any at, field in layout.fields {
+        field.is_there(result[..at]) and assigns(line, field, result[at])
+      }
     }
   }
 
-  // Nothing but a length is ever made up.
+  // An absent field is empty, and nothing is ever made up but a length that no condition tests.
   claim if succeeds {
     every at, field in layout.fields {
-      is_length(layout, at) or any line in assignments.lines() { assigns(line, field, result[at]) }
+      if field.is_there(result[..at]) {
+        (is_length(layout, at) and not is_tested(layout, at))
+          or any line in assignments.lines() { assigns(line, field, result[at]) }
+      } else {
+        result[at].size == 0
+      }
     }
   }
 
   var draft = read_values(layout, assignments.lines())
+  draft.mark_absent(layout)
   draft.fill_lengths(layout)
   draft.check_complete(layout)
   draft.values
@@ -139,6 +156,44 @@ fn Draft.set(edit self, field: Size, take bits: Bits) {
   @is_known[field] = true
 }
 
+// Takes each absent field's empty value as known. That goes by the values that were given, so a
+// present field that's tested has to be one of them.
+fn Draft.mark_absent(edit self, layout: Layout) {
+  tested = tested_fields(layout)
+  var missing = List<Text>()
+  for at, field in layout.fields {
+    if field.is_present(@values[..at]) {
+      if tested.has(at) and not @is_known[at] { missing.push("`{field.name}`") }
+    } else if missing.is_empty() {  // Otherwise it may only seem to be absent.
+      if @is_known[at] { fail absent(field) }
+      @is_known[at] = true
+    }
+  }
+
+  if not missing.is_empty() {
+    fail BadMessage {
+      message: "there's no value for {missing.join(", ")}, which a condition tests",
+    }
+  }
+}
+
+fn tested_fields(layout: Layout) -> Set<Size> {
+  var tested = Set<Size>()
+  for field in layout.fields {
+    some(condition) = field.condition else continue
+    for test in condition.tests() { _ = tested.add(test.field) }
+  }
+
+  tested
+}
+
+fn absent(field: Field) -> BadMessage {
+  some(condition) = field.condition else panic("only a field with a condition can be absent")
+  BadMessage {
+    message: "`{field.name}` can't have a value, since it's only there if {condition.text}",
+  }
+}
+
 // Whether it has each value that `given` has, and nothing more but lengths.
 spec fn Draft.adds_lengths_to(self, given: Draft, layout: Layout) -> Bool {
   size = layout.fields.size
@@ -169,7 +224,7 @@ fn Draft.fill_lengths(edit self, layout: Layout) {
     for at, field in layout.fields {
       :computed(formula) = field.width else continue
       [unknown] = formula.terms.filter(term => not @is_known[term.field]) else continue
-      if not @is_known[at] { continue }
+      if not (@is_known[at] and field.is_present(@values[..at])) { continue }
 
       shortfall = Integer.from_int(@values[at].size).sub(formula.evaluate(@values))
       source = layout.fields[unknown.field]

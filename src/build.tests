@@ -1,0 +1,39 @@
+import ./condition { Condition, Test }
+import ./formula { Formula }
+
+fn if_set(field: Size, name: Str) -> Condition {
+  is_set = Test { field, comparison: :unequal, number: Integer.from_int(0) }
+  Condition { text: name, alternatives: [[is_set]] }
+}
+
+// Data has N bits, and Tail has M bits.
+fn built(values: Str) -> Text {
+  layout = Layout {
+    fields: [
+      Field { name: "F", width: :fixed(4) },
+      Field { name: "N", width: :fixed(4) },
+      Field { name: "M", width: :fixed(4), condition: if_set(0, "F") },
+      Field { name: "Data", width: :computed(Formula.of_field(1)), condition: if_set(0, "F") },
+      Field { name: "Tail", width: :computed(Formula.of_field(2)), condition: if_set(2, "M") },
+    ],
+  }
+
+  build(layout, values.replace(" ", "\n")) catch e { e.message }
+}
+
+test "an absent field needs no value, and can't have one" {
+  expect built("f=0 n=8") == "08\n"
+  expect built("f=0 n=8 m=0") == "`M` can't have a value, since it's only there if F"
+  expect built("f=0 n=0 data=0x") == "`Data` can't have a value, since it's only there if F"
+}
+
+test "a length is only worked out from a field that's present" {
+  expect built("f=1 m=0 data=0xab") == "180ab\n"
+  expect built("f=0") == "there's no value for `N`"
+}
+
+test "a field that's tested is never worked out" {
+  expect built("f=1 m=4 data=0x tail=0xc") == "104c\n"
+  expect built("f=1 data=0x tail=0xc") == "there's no value for `M`, which a condition tests"
+  expect built("m=4 data=0x tail=0xc") == "there's no value for `F`, which a condition tests"
+}
