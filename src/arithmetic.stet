@@ -4,7 +4,7 @@ import ./bits { Bits }
 import ./formula { Formula }
 import ./names { key_of }
 import ./reckoning { Reading, Reckoning }
-import ./tokens { Token }
+import ./tokens { Token, joiners }
 
 // The positions of the fields so far. If a name is repeated, it means the latest.
 pub type EarlierFields {
@@ -13,7 +13,11 @@ pub type EarlierFields {
 
   // No name has more tokens than this. It ends a search through `_`s, which spell nothing.
   most_tokens: Size = 0,
+
+  with_joiner: Set<Size> = Set(),  // The fields that have `and` or `or` as a word of their names.
 }
+
+const word_breaks = ascii_set(" _-/")
 
 pub fn EarlierFields.new() -> EarlierFields { EarlierFields { positions: Map() } }
 
@@ -22,6 +26,9 @@ pub fn EarlierFields.add(edit self, name: Str, position: Size) {
   @longest_name = max(@longest_name, key.size)
   @most_tokens = max(@most_tokens, name.size)
   @positions[key] = position
+  if name.lower_ascii().split_in(word_breaks).any(word => joiners.has(word)) {
+    _ = @with_joiner.add(position)
+  }
 }
 
 // Finds the field whose name takes the most tokens from `start` on, and how many it takes. A number
@@ -41,6 +48,16 @@ pub fn EarlierFields.name_at(self, tokens: [Token], start: Size) -> (Size, Size)
   }
 
   found
+}
+
+// The same for a name in a condition. Spaces don't count in a name, so "P or T" would otherwise be
+// taken for a field called Port.
+pub fn EarlierFields.tested_name_at(self, tokens: [Token], start: Size) -> (Size, Size)? {
+  (field, size) = try @name_at(tokens, start)
+  if @with_joiner.has(field) { return (field, size) }
+  joiner_at = tokens[start..start + size].find_last_where(token => token.is_joiner())
+    else return (field, size)
+  @tested_name_at(tokens[..start + joiner_at], start) else (field, size)
 }
 
 // Hyphens count here, or `Length-2` could mean a field called "Length 2".

@@ -11,6 +11,9 @@ const digits = ascii_set("0123456789")
 const dashes: List<Str> = ["-", "\u{2010}", "\u{2011}", "\u{2013}", "\u{2014}", "\u{2212}"]
 const symbols: List<Str> = dashes + ["×", "…"]
 
+// The words between a condition's tests.
+pub const joiners: List<Str> = ["and", "or"]
+
 fn symbol_size(text: [u8]) -> Size? {
   symbols.first_where(symbol => text.starts_with(symbol)).map(symbol => symbol.size)
 }
@@ -43,6 +46,7 @@ pub fn tokens_of(text: Str) -> List<Token> {
 
 pub fn Token.is_number(self) -> Bool { @text[0].is_digit() }
 pub fn Token.is_dash(self) -> Bool { @is_among(dashes) }
+pub fn Token.is_joiner(self) -> Bool { @is_among(joiners) }
 
 pub fn Token.number(self) -> Integer {
   require @is_number()

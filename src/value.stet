@@ -102,7 +102,7 @@ pub fn fitted(name: Str, value: Nat, width: Size) -> Bits {
   }
 }
 
-fn read_number(text: Str) -> Nat? {
+pub fn read_number(text: Str) -> Nat? {
   claim if result is some(value) {
     number_in(text) == value.value()
   } else {
