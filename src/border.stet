@@ -3,6 +3,7 @@ import ./dots { has_ellipsis }
 import ./line { Line, ellipsis_marks, has_letter_or_digit }
 import ./row { Row, soft_walls }
 import ./ruler { Ruler }
+import ./tokens { tokens_of }
 
 // A border that's open at its left end may start with a wall, but it's ruled further on.
 pub fn is_border(line: Line) -> Bool {
@@ -29,7 +30,7 @@ pub fn read_between(ruler: Ruler, line: Line, above: Row, below: Row) -> Opening
   // else would join bits that aren't next to each other in the message.
   left = ruler.column_of(above.last().from) + 1
   right = ruler.column_of(below.first().to)
-  if left >= right or not is_opening(line, left, right) {
+  if left >= right or not is_opening(line, left, right, above, below) {
     check_ruled(ruler, line, ruler.origin, line.shape.size)
     return none
   }
@@ -43,14 +44,23 @@ pub fn read_between(ruler: Ruler, line: Line, above: Row, below: Row) -> Opening
 
 // An opening is blank or has part of a label in it. It has nothing left of a line, even a dashed
 // or dotted one.
-fn is_opening(line: Line, from: Int, to: Int) -> Bool {
+fn is_opening(line: Line, from: Int, to: Int, above: Row, below: Row) -> Bool {
   if line.rule_marks(from, to) is some(marks) and marks > ellipsis_marks { return false }
   text = line.text_in(from, to)
-  if ["--", "==", "+-", "-+", "+=", "=+", "- -", "|"].any(part => text.contains(part)) {
-    return false
+  if ["--", "+-", "-+", "+=", "=+", "- -", "|"].any(part => text.contains(part)) { return false }
+  if text.contains("==") {
+    return has_tests(text, above.last().text, below.first().text)
   }
 
   text.is_empty() or has_ellipsis(text) or has_letter_or_digit(text)
+}
+
+// Whether each `==` in the text is the sign of a test, as in "if Len == 126". The test may start in
+// the box above, and end in the one below.
+fn has_tests(text: Str, above: Str, below: Str) -> Bool {
+  parts = text.split_text("==")
+  tokens_of("{above} {parts[0]}").any(token => token.is_among(["if"]) or token.is_joiner())
+    and parts[1..].all(part => (part.trim_start().get(0) else below.get(0)) is some('0'..='9'))
 }
 
 fn check_ends(ruler: Ruler, line: Line, beside: [Row]) {

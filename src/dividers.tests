@@ -95,3 +95,26 @@ test "punctuation in a label parts nothing" {
   expect widths(["|     Data      |", "| -- or less -- |"]) == "8"
   expect widths(["|               |", "|   -- Pad --   |", "|      (8)      |"]) == "8"
 }
+
+test "`!=` is never taken for a wall" {
+  for before in 0..=9 {
+    expect widths(["|{"{" ".repeat(before)}A != 1".pad_end(15)}|"]) == "8"
+  }
+
+  expect widths([
+    "| A |           |", "| ! |     B     |", "| = |           |", "| 1 |           |",
+  ]) == "2 6"
+  expect widths(["|       A       |", "|   B   ! = 1   |"]) is none
+}
+
+test "`==` in an open border is a ruled line, unless it's the sign of a test" {
+  rows = each(
+    ["|   Data ...    |", "+  (if A == 1)  +", "|               |"],
+    ["| Data ... (if A|", "+==1 or B == 0x2+", "|       )       |"],
+    ["| Data ... (if A|", "+      ==       +", "|      1)       |"],
+  )
+  expect widths(rows) == "rest"
+
+  border = each("+== body ==     +", "+   == 2nd      +", "+ if A === 1    +", "+ if A ==       +")
+  expect widths(["|       A       |", border, "|       B       |"]) is none
+}

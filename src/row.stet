@@ -54,11 +54,11 @@ pub fn Row.read(ruler: Ruler, lines: [Line]) -> Row {
     }
   }
 
-  var edges = walls_of(ruler, lines[0])
+  var edges = walls_of(ruler, lines[0], lines.get(1))
   for done, line in lines[1..] {
     invariant every at in 0..done + 1 { are_walls(ruler, lines[at], lines[at].shape.size, edges) }
 
-    if walls_of(ruler, line) != edges {
+    if walls_of(ruler, line, lines.get(done + 2)) != edges {
       fail line.refusal("the walls aren't where they are on the line above")
     }
   }
@@ -108,7 +108,7 @@ spec fn are_walls(ruler: Ruler, line: Line, end: Int, edges: [Int]) -> Bool {
 }
 
 // Returns the edges that have a wall.
-fn walls_of(ruler: Ruler, line: Line) -> List<Int> {
+fn walls_of(ruler: Ruler, line: Line, below: read Line?) -> List<Int> {
   claim if succeeds { are_walls(ruler, line, line.shape.size, result) }
 
   var walls = List<Int>()
@@ -118,7 +118,7 @@ fn walls_of(ruler: Ruler, line: Line) -> List<Int> {
 
     if is_wall(ruler, line, column) {
       walls.push(ruler.measure(line, column))
-    } else if may_be_wall(ruler, line, column) {
+    } else if may_be_wall(ruler, line, column) and not is_unequal_sign(line, below, column) {
       fail line.refusal("column {column + 1} may be a wall, and a wall between boxes has to be `|`")
     } else if byte != ' ' and not (ruler.origin < column < ruler.column_of(ruler.bits)) {
       fail line.refusal("the text in column {column + 1} is outside the boxes")
@@ -148,6 +148,12 @@ fn may_be_wall(ruler: Ruler, line: Line, column: Int) -> Bool {
   if not is_mark or ruler.edge_at(column) is none { return false }
   line.shape[column] != ':'
     or not is_range_colon(line.text_in(0, column), line.text_in(column + 1, line.shape.size))
+}
+
+// Whether `!=` starts in this column, written across or downward.
+fn is_unequal_sign(line: Line, below: read Line?, column: Int) -> Bool {
+  line.has_at(column, "!")
+    and (line.has_at(column + 1, "=") or (below is some(next) and next.has_at(column, "=")))
 }
 
 // A border with no corners would pass for a line of labels, and make one row of two.
