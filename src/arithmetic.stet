@@ -15,6 +15,7 @@ pub type EarlierFields {
   most_tokens: Size = 0,
 
   with_joiner: Set<Size> = Set(),  // The fields that have `and` or `or` as a word of their names.
+  varying: Set<Size> = Set(),      // The fields that have no fixed width.
 }
 
 const word_breaks = ascii_set(" _-/")
@@ -30,6 +31,9 @@ pub fn EarlierFields.add(edit self, name: Str, position: Size) {
     _ = @with_joiner.add(position)
   }
 }
+
+pub fn EarlierFields.mark_varying(edit self, position: Size) { _ = @varying.add(position) }
+pub fn EarlierFields.is_fixed(self, position: Size) -> Bool { not @varying.has(position) }
 
 // Finds the field whose name takes the most tokens from `start` on, and how many it takes. A number
 // by itself is never a name.

@@ -1,6 +1,7 @@
 // Turns a drawing into a layout, by reading each label and holding it to what's drawn.
 import big { Integer }
 import ./arithmetic { EarlierFields }
+import ./condition { Condition, Test }
 import ./continuation { may_continue }
 import ./drawing { Drawing, Span }
 import ./label { BadLabel, Label }
@@ -25,6 +26,13 @@ spec fn agrees(width: Width, label: Label, span: Span) -> Bool {
   }
 }
 
+// Whether a field has each condition that's in its label, and none that isn't.
+spec fn is_condition_of(condition: Condition?, label: Label) -> Bool {
+  some(own) = condition else return label.conditions.size == 0
+  label.conditions.has(own)
+    and every written in label.conditions { written.alternatives == own.alternatives }
+}
+
 // The names of these spans' fields, as the label of the next one sees them.
 spec fn names_in(spans: [Span]) -> EarlierFields? {
   span = spans.last() else return EarlierFields()
@@ -33,23 +41,27 @@ spec fn names_in(spans: [Span]) -> EarlierFields? {
 }
 
 fn with_name(take earlier: EarlierFields, span: Span, position: Size) -> EarlierFields {
-  earlier.add(Label.read_all(span.labels, earlier).name, position)
+  label = Label.read_all(span.labels, earlier)
+  earlier.add(label.name, position)
+  if width_of(label, span) is not :fixed(_) { earlier.mark_varying(position) }
   earlier
 }
 
-spec fn is_read_from(width: Width, spans: [Span], at: Int) -> Bool {
+spec fn is_read_from(width: Width, condition: Condition?, spans: [Span], at: Int) -> Bool {
   spans.get(at) is some(span)
     and names_in(spans[..at]) is some(earlier)
     and Label.read_all(span.labels, earlier) returns label
     and agrees(width, label, span)
+    and is_condition_of(condition, label)
 }
 
 pub fn read(drawing: Drawing) -> Layout {
-  // There's one field for each span, in order, and of the width that it's drawn and labeled with.
+  // There's one field for each span, in order, of the width that it's drawn and labeled with, and
+  // with its label's condition.
   claim if succeeds {
     drawing.spans() returns spans
       and result.fields.size == spans.size
-      and every at, field in result.fields { is_read_from(field.width, spans, at) }
+      and every at, field in result.fields { is_read_from(field.width, field.condition, spans, at) }
   }
 
   spans = drawing.spans()
@@ -58,13 +70,16 @@ pub fn read(drawing: Drawing) -> Layout {
     invariant fields.size == at and identical(names_in(spans[..at]), some(earlier))
 
     // Each field so far came from the span at its own position.
-    invariant every done, field in fields { is_read_from(field.width, spans, done) }
+    invariant every done, field in fields {
+      is_read_from(field.width, field.condition, spans, done)
+    }
 
     field = field_of(span, earlier, fields, is_last: at == spans.size - 1) catch e {
       fail Refusal { line: span.line, message: e.message }
     }
 
     earlier.add(field.name, fields.size)
+    if field.width is not :fixed(_) { earlier.mark_varying(fields.size) }
     fields.push(field)
   }
 
@@ -76,7 +91,10 @@ fn field_of(span: Span, earlier: EarlierFields, before: [Field], is_last: Bool) 
   claim if succeeds {
     Label.read_all(span.labels, earlier) returns label
       and result.name == label.name
+      and width_of(label, span) returns width
+      and result.width == width
       and agrees(result.width, label, span)
+      and is_condition_of(result.condition, label)
   }
 
   label = Label.read_all(span.labels, earlier)
@@ -94,7 +112,10 @@ fn field_of(span: Span, earlier: EarlierFields, before: [Field], is_last: Bool) 
   }
 
   if label.is_conditional and width is not :rest {
-    fail label.fault("is only there in some messages, and the drawing can't say which")
+    fail label.fault(
+      "is only there in some messages, and the drawing can't say which: replace that note with a "
+        + "condition on earlier fixed fields, such as `(if K)` or `(if Len = 126)`"
+    )
   }
 
   if width is :computed(formula) {
@@ -104,8 +125,7 @@ fn field_of(span: Span, earlier: EarlierFields, before: [Field], is_last: Bool) 
         fail label.fault("takes its length from `{source.name}`, which has no fixed width")
       }
 
-      // They may be the halves of one number.
-      if before.get(term.field - 1) is some(other) and key_of(other.name) == key_of(source.name) {
+      if may_be_half(before, term.field) {
         fail label.fault(
           "takes its length from `{source.name}`, and two fields in a row have that name"
         )
@@ -113,7 +133,38 @@ fn field_of(span: Span, earlier: EarlierFields, before: [Field], is_last: Bool) 
     }
   }
 
-  Field { name: label.name, width }
+  Field { name: label.name, width, condition: condition_of(label, before) }
+}
+
+// Two fields in a row that have the same name may be the halves of one number.
+fn may_be_half(fields: [Field], position: Size) -> Bool {
+  fields.get(position - 1) is some(other) and key_of(other.name) == key_of(fields[position].name)
+}
+
+fn condition_of(label: Label, before: [Field]) -> Condition? {
+  claim if succeeds { is_condition_of(result, label) }
+
+  condition = try label.conditions.first()
+  if label.conditions.any(other => other.alternatives != condition.alternatives) {
+    fail label.fault("has two different conditions")
+  }
+
+  for test in condition.tests() { check_test(test, label, before) }
+  condition
+}
+
+fn check_test(test: Test, label: Label, before: [Field]) {
+  source = before[test.field]
+  if may_be_half(before, test.field) {
+    fail label.fault("tests `{source.name}`, and two fields in a row have that name")
+  }
+
+  :fixed(bits) = source.width else panic("a condition only tests fixed fields")
+  if test.number.magnitude.bit_length() > bits {
+    fail label.fault(
+      "tests for {test.number}, which is too large for `{source.name}`, with its {bits.with_noun("bit", "bits")}"
+    )
+  }
 }
 
 fn width_of(label: Label, span: Span) -> Width {

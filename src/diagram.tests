@@ -14,6 +14,8 @@ fn summary(layout: Layout) -> Text {
 
 const ruled = "+-+-+-+-+-+-+-+-+"
 
+const unsure = "is only there in some messages, and the drawing can't say which: replace that note with a condition on earlier fixed fields, such as `(if K)` or `(if Len = 126)`"
+
 test "rows follow one another, and the last may be short" {
   expect fields([
     ruled,
@@ -146,8 +148,7 @@ test "a label that doesn't give one width is refused" {
     == "line 3: `V` is labeled with a fixed width and a variable one"
   expect fields([ruled, "|N| V (N bits)  |", "| |  (N bytes)  |", ruled])
     == "line 3: `V` has two different lengths"
-  expect fields([ruled, "|N| V (if N = 1)|", ruled])
-    == "line 3: `V` is only there in some messages, and the drawing can't say which"
+  expect fields([ruled, "|N| V (if any)  |", ruled]) == "line 3: `V` {unsure}"
 }
 
 test "a soft wall says that a box's length varies" {
@@ -231,8 +232,7 @@ test "what one row says about a field holds for all of it" {
   expect fields([ruled, first, ruled, "~    (cont.)    ~", ruled]) == "A: rest"
   expect fields([ruled, first, "+               ~", "|               |", ruled]) == "A: rest"
   expect fields([ruled, "| A (variable)  |", ruled, more, ruled]) == "A: rest"
-  expect fields([ruled, "| A (optional)  |", ruled, more, ruled])
-    == "line 3: `A` is only there in some messages, and the drawing can't say which"
+  expect fields([ruled, "| A (optional)  |", ruled, more, ruled]) == "line 3: `A` {unsure}"
   expect fields([ruled, "|    A (12)     |", ruled, "| (cont)~", ruled, "|       B       |", ruled])
     == "line 3: `A` stops short of its row's end, so the rest of the row belongs to no field"
 }

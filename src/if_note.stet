@@ -27,6 +27,7 @@ pub fn read_condition(note: Str, earlier: EarlierFields) -> Condition? {
 // Returns the test that starts at this token, and the position after it.
 fn test_at(tokens: [Token], start: Size, earlier: EarlierFields) -> (Test, Size)? {
   (field, size) = try earlier.tested_name_at(tokens, start)
+  if not earlier.is_fixed(field) { return none }
   (sign, number_at) = run_at(tokens, start + size, token => token.is_among(sign_marks))
   if sign.is_empty() {
     return (Test { field, comparison: :unequal, number: Integer.from_int(0) }, number_at)

@@ -1,12 +1,14 @@
-// What the text in a box says: the field's name, and anything about its width.
+// What the text in a box says: the field's name, and anything about its width or when it's there.
 import big { Integer }
 import ./arithmetic { EarlierFields, read_formula }
 import ./bit_range { is_range, range_widths, without_last_range }
 import ./bits { Bits }
 import ./caveat { adjusts_length, hedges_size, is_open_ended, may_be_left_out }
+import ./condition { Condition }
 import ./continuation { is_unclear_mark, without_continued }
 import ./dots { has_ellipsis, has_range, without_ellipses }
 import ./formula { Formula }
+import ./if_note { read_condition }
 import ./names { key_of }
 import ./reckoning { Reckoning }
 import ./remark {
@@ -20,9 +22,10 @@ pub data Label {
   name: Text = "",
   widths: List<Integer> = [],  // Every fixed width that's written, in bits.
   formulas: List<Formula> = [],  // Every width that depends on earlier fields.
+  conditions: List<Condition> = [],  // Every condition that's written.
   is_variable: Bool = false,  // It says "(variable)", or has "..." in it.
   may_vary: Bool = false,  // It has something such as "[0..7]", which may or may not be its sizes.
-  is_conditional: Bool = false,  // It says "(optional)" or "(if ...)".
+  is_conditional: Bool = false,  // It says "(optional)" or "(if any)", and not just when.
   is_hedged: Bool = false,  // It has a remark such as "max" or "repeated".
   is_adjusted: Bool = false,  // It has a remark such as "padded to 4".
 }
@@ -37,6 +40,7 @@ pub fn Label.fault(self, complaint: Str) -> BadLabel {
 spec fn Label.keeps(self, part: Label) -> Bool {
   (every width in part.widths { @widths.has(width) })
     and (every formula in part.formulas { @formulas.has(formula) })
+    and (every condition in part.conditions { @conditions.has(condition) })
     and (@is_variable or not part.is_variable)
     and (@may_vary or not part.may_vary)
     and (@is_conditional or not part.is_conditional)
@@ -58,7 +62,7 @@ const separators = ascii_set(" ,:;=-")
 
 // Reads the labels of one field. Those on its later rows may repeat its name, or leave it out.
 pub fn Label.read_all(texts: [Text], earlier: EarlierFields) -> Label {
-  // No row's width or length is dropped, and neither is a mark that casts doubt on it.
+  // No row's width, length or condition is dropped, and neither is a mark that casts doubt on it.
   claim if succeeds {
     every text in texts {
       Label.read(text, earlier) returns part and result.keeps(part)
@@ -81,6 +85,7 @@ pub fn Label.read_all(texts: [Text], earlier: EarlierFields) -> Label {
 
     whole.widths.extend(part.widths)
     whole.formulas.extend(part.formulas)
+    whole.conditions.extend(part.conditions)
     if part.is_variable { whole.is_variable = true }
     if part.may_vary { whole.may_vary = true }
     if part.is_conditional { whole.is_conditional = true }
@@ -143,7 +148,11 @@ fn Label.read(text: Str, earlier: EarlierFields) -> Label {
   label.widths.append(range_widths(outside, EarlierFields()))
   for note in notes {
     label.widths.append(range_widths("({note})", earlier))
-    for clause in note.split(',') { label.read_note(clause.trim(), earlier) }
+    clauses = note.split(',').list()
+    for at, clause in clauses {
+      goes_on = clauses.get(at + 1) is some(next) and starts_with_joiner(next)
+      label.read_note(clause.trim(), earlier, goes_on)
+    }
   }
 
   // A remark may also follow the last note, as in "Value (Length bytes) + padding".
@@ -161,6 +170,10 @@ fn Label.read(text: Str, earlier: EarlierFields) -> Label {
   label
 }
 
+fn starts_with_joiner(clause: Str) -> Bool {
+  tokens_of(clause.trim_start().first_bytes(4)) is [first, ..] and first.is_joiner()
+}
+
 fn Label.read_caveats(edit self, remark: [Token]) {
   if is_open_ended(remark) { @may_vary = true }
   if hedges_size(remark) { @is_hedged = true }
@@ -170,14 +183,17 @@ fn Label.read_caveats(edit self, remark: [Token]) {
 fn tidy(name: Str) -> Text { name.trim_chars(separators).words().list().join(" ") }
 
 // Separates what's in parentheses from the rest. Square brackets are the same if they end with a
-// unit or may give a size, and otherwise they're part of the name, as in "Source [1]".
+// unit, may give a size or have a condition, and otherwise they're part of the name, as in "Source
+// [1]".
 fn split_notes(text: Str, earlier: EarlierFields) -> (Text, List<Text>) {
   var outside = "", notes = List<Text>(), at = 0
   while text.bytes[at..].find_where(byte => byte is '(' | '[') is some(distance) {
     open = at + distance
     close = closing_bracket(text, open)
     inside = text[open + 1..close]
-    if text[open] == '(' or is_about_size(tokens_of(inside), earlier) {
+    if text[open] == '('
+        or is_about_size(tokens_of(inside), earlier)
+        or has_condition(inside, earlier) {
       outside.add("{text[at..open]} ")
       notes.push(inside)
     } else {
@@ -196,6 +212,10 @@ fn is_about_size(tokens: [Token], earlier: EarlierFields) -> Bool {
     or aside_of(tokens) is some(:condition | :variable)
 }
 
+fn has_condition(note: Str, earlier: EarlierFields) -> Bool {
+  note.split(',').any(clause => read_condition(clause.trim(), earlier) is not none)
+}
+
 fn closing_bracket(text: Str, open: Size) -> Size {
   var depth = 0
   for at in open..text.size {
@@ -207,16 +227,22 @@ fn closing_bracket(text: Str, open: Size) -> Size {
   fail BadLabel { message: "the label `{text}` has a bracket that isn't closed" }
 }
 
-fn Label.read_note(edit self, note: Str, earlier: EarlierFields) {
-  // A note that's suspected of giving a size is never passed over as a remark.
+// A note that `goes_on` after a comma, as "if K, or S" does, isn't all of a condition.
+fn Label.read_note(edit self, note: Str, earlier: EarlierFields, goes_on: Bool) {
+  // A note that's suspected of giving a size is never passed over as a remark. It may turn out to
+  // be a condition, as "if Octets = 4" is after a field called Octets.
   claim if succeeds and hints_at_size(tokens_of(note), earlier) {
     @widths.size + @formulas.size > old @widths.size + old @formulas.size
+      or (read_condition(note, earlier) is some(condition) and @conditions.has(condition))
   }
 
   tokens = tokens_of(note)
   if is_choice_of_widths(tokens) { fail BadLabel { message: "`{note}` isn't one exact width" } }
   if width_alone(tokens) is some(bits) { return @widths.push(bits) }
   if length_in(tokens, earlier) is some(length) { return @read_length(note, length, earlier) }
+  if not goes_on and read_condition(note, earlier) is some(condition) {
+    return @conditions.push(condition)
+  }
 
   if is_unclear_mark(tokens) {
     fail @fault("has the note `{note}`: write just `(cont.)`, in each box after a field's first")

@@ -1,0 +1,82 @@
+// Where a condition may be written, and which ones are refused.
+import ./diagram
+import ./document
+import ./sketch { draw_bytes }
+
+// Describes the last field of a drawing, or says why it's refused.
+fn last_field(drawing: Str) -> Text {
+  layout = diagram.read(document.drawings(drawing)[0]) catch e {
+    return "line {e.line}: {e.message}"
+  }
+
+  field = layout.fields[layout.fields.size - 1]
+  condition = field.condition.map(own => " if {own.text}") else ""
+  "{field.name}: {field.width.written(layout.names())}{condition}"
+}
+
+// The first of these rows is on line 11. Each is drawn as 8 bits.
+fn after_header(labels: [Text]) -> Text {
+  header: List<Text> = ["K", "Octets", "V (K bits)", "Len[7:0]"]
+  last_field(draw_bytes(header + labels))
+}
+
+test "a condition is a note, or a part of one" {
+  label = each(
+    "Key (if K)",
+    "Key(If   K )",
+    "Key [if K]",
+    "(if K) Key",
+    "Key (8 bits, if K)",
+    "Key [8 bits, if K]",
+    "Key (if K, 8, big-endian)",
+    "Key: 8 (if K)",
+    "Key (if K) (if k != 0x0)",
+  )
+  expect after_header([label]) == "Key: 8 if K"
+}
+
+test "any field may have a condition" {
+  expect after_header(["Pad (Octets bytes) (if K)"]) == "Pad: 8*Octets if K"
+  expect after_header([each("Data ... (if K)", "Data (variable, optional, if K)")])
+    == "Data: rest if K"
+  expect after_header(["(if K)"]) == "Unnamed: 8 if K"
+  expect after_header(["K (if K)", "Pad", "Key (if K)"]) == "Key: 8 if K"
+}
+
+test "a tested field's name gives no size" {
+  expect after_header(["Key (if Octets  =  4)"]) == "Key: 8 if Octets = 4"
+  expect after_header(["Key (if Len[7:0])", "(cont.)"]) == "Key: 16 if Len[7:0]"
+}
+
+test "a condition on any of a field's rows holds for all of it" {
+  expect after_header(["Key (if K)", "(cont.)"]) == "Key: 16 if K"
+  expect after_header(["Key", each("(cont.) (if K)", "Key (cont., if K)")]) == "Key: 16 if K"
+  expect after_header(["Key (if K>10)", "(cont.) (if k > 0xa)"]) == "Key: 16 if K>10"
+  expect after_header(["Key (if K)", "(cont.) (if {each("Octets", "K = 1", "K or Octets")})"])
+    == "line 11: `Key` has two different conditions"
+}
+
+test "a number is refused just when the tested field can't hold it" {
+  sign = each("=", "!=", "<", ">=")
+  expect after_header(["Key (if K {sign} 0x00ff)"]) == "Key: 8 if K {sign} 0x00ff"
+  expect after_header([each("Key", "Key ..."), "(cont.) (if Octets or K {sign} 256)"])
+    == "line 11: `Key` tests for 256, which is too large for `K`, with its 8 bits"
+}
+
+test "any other note is refused, unless its field takes the rest" {
+  note = each("optional", "if any", "if K is set", "if V", "if Key", "if K, or K = 1", "when K")
+  expect after_header(["Key ({note})"]).starts_with("line 11: `Key` is only there in some messages")
+  expect after_header(["Key (if K) ({note})"]).contains("such as `(if K)`")
+  expect after_header(["Key ... ({note})"]) == "Key: rest"
+}
+
+test "a test doesn't look at just the second half of its field" {
+  expect after_header(["Id (high)", "Id (low)", "Key (if Id = 1)"])
+    == "line 15: `Key` tests `Id`, and two fields in a row have that name"
+}
+
+test "a condition excuses nothing in how a box is drawn" {
+  expect after_header(["Key (16 bits, if K)"])
+    == "line 11: `Key` is labeled as 16 bits wide, but drawn as 8"
+  expect after_header(["Data ... (if K)", "Key (if K = 0)"]).contains("isn't last")
+}
