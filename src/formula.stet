@@ -78,9 +78,9 @@ pub fn Formula.evaluate(self, values: [Bits]) -> Integer {
   total
 }
 
-// Writes it out, given the names of all the fields.
-pub fn Formula.written(self, names: [Text]) -> Text {
-  var text = ""
+// Writes it out, given the names of all the fields. It's added to any terms that are in `start`.
+pub fn Formula.written(self, names: [Text], start: Str = "") -> Text {
+  var text = "{start}"
   for term in @terms {
     size = term.factor.abs()
     name = names[term.field]

@@ -51,21 +51,30 @@ pub fn Field.is_present(self, earlier: [Bits]) -> Bool {
 
 pub fn Layout.names(self) -> List<Text> { @fields.map(field => field.name) }
 
-// A table of each field's offset and width. Those that vary are shown as formulas.
+// A table of each field's offset and width. Those that vary are shown as formulas, where a field
+// that may be absent counts as `size(Name)`.
 pub fn Layout.report(self) -> Text {
   names = @names()
   var rows: List<List<Text>> = [["Offset", "Width", "Field"]]
-  var offset = Formula.of_number(Integer.from_int(0)), ending = ""
+  var offset = Formula.of_number(Integer.from_int(0)), sizes = List<Text>(), ending = ""
   for field in @fields {
-    rows.push([offset.written(names), field.width.written(names), field.name])
+    note = field.condition.map(condition => " (if {condition.text})") else ""
+    rows.push([
+      offset.written(names, sizes.join(" + ")),
+      field.width.written(names),
+      "{field.name}{note}",
+    ])
+
     match field.width {
+      :fixed(_) | :computed(_) if field.condition is not none => sizes.push("size({field.name})")
       :fixed(bits) => offset.add(Formula.of_number(Integer.from_int(bits)))
       :computed(formula) => offset.add(formula)
       :rest => ending = ", and then {field.name}"
     }
   }
 
-  unicode.format_table(rows, [:right, :right]) + "Total: {offset.written(names)} bits{ending}\n"
+  total = offset.written(names, sizes.join(" + "))
+  unicode.format_table(rows, [:right, :right]) + "Total: {total} bits{ending}\n"
 }
 
 pub fn Width.written(self, names: [Text]) -> Text {

@@ -4,9 +4,10 @@ import ./sketch { Paper, draw, name_of }
 
 const udp: Str = embed "../examples/udp.txt"
 const ipv4: Str = embed "../examples/ipv4.txt"
+const gre: Str = embed "../examples/gre.txt"
 
 fn with_tool(scene: fn()) {
-  scenarios.run(main, autostart: false, files: [("udp", udp), ("ipv4", ipv4)], scene)
+  scenarios.run(main, autostart: false, files: [("udp", udp), ("ipv4", ipv4), ("gre", gre)], scene)
 }
 
 fn prints(lines: [Str]) -> CommandResult { CommandResult { stdout: lines.join("\n") + "\n" } }
@@ -258,6 +259,128 @@ test "a name may have 300 characters, and no more" with scenarios {
     write_file("d", stacked([header, start + ["b".repeat(57), "(a remark)"]]))
     expect run_command("layout d")
       == stops(3, "d:6: the name that starts `{"a".repeat(20)}` has more than 300 characters")
+  })
+}
+
+test "layout counts a field that may be absent by its size" with scenarios {
+  with_tool(() => {
+    expect run_command("layout gre") == prints([
+      "                                                                Offset  Width  Field",
+      "                                                                     0      1  C",
+      "                                                                     1      1  R",
+      "                                                                     2      1  K",
+      "                                                                     3      1  S",
+      "                                                                     4      9  Reserved",
+      "                                                                    13      3  Ver",
+      "                                                                    16     16  Protocol Type",
+      "                                                                    32     16  Checksum (if C or R)",
+      "                                                   size(Checksum) + 32     16  Offset (if C or R)",
+      "                                    size(Checksum) + size(Offset) + 32     32  Key (if K)",
+      "                        size(Checksum) + size(Offset) + size(Key) + 32     32  Sequence Number (if S)",
+      "size(Checksum) + size(Offset) + size(Key) + size(Sequence Number) + 32   rest  Payload",
+      "Total: size(Checksum) + size(Offset) + size(Key) + size(Sequence Number) + 32 bits, and then Payload",
+    ])
+
+    write_file("d", stacked([
+      ["{"K".pad_end(31)}|Len"],
+      ["Value (4 - Len bytes)"],
+      ["Pad (Len bytes, if K  >  0x1)"],
+      ["Pad (if K)"],
+      ["Tail (Len - 8 bytes)"],
+      ["Data ... (if K=0)"],
+    ]))
+    expect run_command("layout d") == prints([
+      "                              Offset        Width  Field",
+      "                                   0           16  K",
+      "                                  16           16  Len",
+      "                                  32  -8*Len + 32  Value",
+      "                         -8*Len + 64        8*Len  Pad (if K > 0x1)",
+      "              size(Pad) - 8*Len + 64           32  Pad 2 (if K)",
+      "size(Pad) + size(Pad 2) - 8*Len + 64   8*Len - 64  Tail",
+      "             size(Pad) + size(Pad 2)         rest  Data (if K=0)",
+      "Total: size(Pad) + size(Pad 2) bits, and then Data",
+    ])
+    expect run_command("list d") == prints(["1 (line 2): K, Len, Value, Pad, Pad 2, Tail, Data"])
+  })
+}
+
+test "GRE has the fields that its flags say" with scenarios {
+  with_tool(() => {
+    expect run_command("decode gre 3000 0800 0000002a 00000007 4500") == prints([
+      "C = 0",
+      "R = 0",
+      "K = 1",
+      "S = 1",
+      "Reserved = 0",
+      "Ver = 0",
+      "Protocol Type = 2048",
+      "Key = 42",
+      "Sequence Number = 7",
+      "Payload = 0x4500",
+    ])
+
+    values = "c=0 r=0 s=0 reserved=0 ver=0 protocol_type=0x0800 payload=0x4500"
+    expect run_command("build gre {values} k=1 key=42") == prints(["200008000000002a4500"])
+    expect run_command("build gre {values} k=1") == stops(1, "there's no value for `Key`")
+    expect run_command("build gre {values} k=0 key=42")
+      == stops(1, "`Key` can't have a value, since it's only there if K")
+  })
+}
+
+test "WebSocket has a longer length only if Len says so" with scenarios {
+  with_tool(() => {
+    write_file("d", stacked([
+      ["F| RSV | Opcode|M|     Len     |      Len16 (if Len==126)"],
+      ["Len64 (64 bits)", "+{" ".repeat(63)}+", "(if Len = 0x7f)"],
+      ["Masking Key (if M)"],
+      ["Payload (variable)"],
+    ]))
+    expect run_command("decode d '81 85 37 fa 21 3d 7f 9f 4d 51 58'") == prints([
+      "F = 1",
+      "RSV = 0",
+      "Opcode = 1",
+      "M = 1",
+      "Len = 5",
+      "Masking Key = 939139389",
+      "Payload = 0x7f9f4d5158",
+    ])
+    expect run_command("decode d 817f 0000000000000001 aa").stdout.lines()[4..]
+      == ["Len = 127", "Len64 = 1", "Payload = 0xaa"]
+  })
+}
+
+test "an absent field fails every test, and counts as 0 in a length" with scenarios {
+  with_tool(() => {
+    write_file("d", stacked([
+      ["O|T|    Ver    |  Size (if O)  |          Kind (if T)"],
+      ["   Reserved (if Kind != 5)     |            Reserved"],
+      ["Tag (if Ver >= 2 or O and T)"],
+      ["Pad (Size bytes)"],
+      ["Extra (Ver - 3 bytes) (if Ver > 2)"],
+    ]))
+    expect run_command("decode d 02 0009 00000001")
+      == prints(["O = 0", "T = 0", "Ver = 2", "Reserved 2 = 9", "Tag = 1", "Pad = 0x"])
+    expect run_command("build d o=1 t=1 ver=1 kind=4 reserved=7 reserved_2=9 tag=1 pad=0xaabb")
+      == prints(["c10200040007000900000001aabb"])
+  })
+}
+
+test "a length that's tested has to be given" with scenarios {
+  with_tool(() => {
+    write_file("d", stacked([
+      ["Ver| T |  TKL  |      Code     |           Message ID"],
+      ["Token (TKL bytes, if TKL > 0)"],
+    ]))
+    expect run_command("build d ver=1 t=0 code=1 message_id=7 token=0xbeef")
+      == stops(1, "there's no value for `TKL`, which a condition tests")
+  })
+}
+
+test "a test's number has to fit its field" with scenarios {
+  with_tool(() => {
+    write_file("d", stacked([["  Type |  Length"], ["Extension (if Type = 16)"]]))
+    expect run_command("layout d")
+      == stops(3, "d:6: `Extension` tests for 16, which is too large for `Type`, with its 4 bits")
   })
 }
 
