@@ -89,10 +89,29 @@ fn values_for(layout: Layout, assignments: Str) -> List<Bits> {
   }
 
   var draft = read_values(layout, assignments.lines())
+  spec given = draft
   draft.mark_absent(layout)
   draft.fill_lengths(layout)
   draft.check_complete(layout)
+
+  // No length that was worked out is tested, so the same fields are present as before.
+  prove every at, field in layout.fields {
+    field.is_there(draft.values[..at]) == field.is_there(given.values[..at])
+  } by {
+    same_presence(layout, at, draft.values, given.values)
+  }
+
   draft.values
+}
+
+proof fn same_presence(layout: Layout, at: Int, left: [Bits], right: [Bits]) {
+  require 0 <= at < layout.fields.size
+  require left.size == layout.fields.size and right.size == layout.fields.size
+  require every other in 0..left.size {
+    if is_tested(layout, other) { left[other] == right[other] }
+  }
+
+  claim layout.fields[at].is_there(left[..at]) == layout.fields[at].is_there(right[..at])
 }
 
 // Whether it has the value from each of these lines, and no others.
@@ -106,6 +125,8 @@ spec fn Draft.is_from(self, layout: Layout, lines: [Str]) -> Bool {
     and every at, field in layout.fields {
       if @is_known[at] {
         any line in lines { assigns(line, field, @values[at]) }
+      } else {
+        @values[at].size == 0
       }
     }
 }
@@ -156,12 +177,38 @@ fn Draft.set(edit self, field: Size, take bits: Bits) {
   @is_known[field] = true
 }
 
+// Whether the field at this position was given if it's present and tested, and wasn't if it's
+// absent, and is now known in either case.
+spec fn Draft.settles(self, given: Draft, layout: Layout, at: Int) -> Bool {
+  layout.fields.get(at) is some(field)
+    and at < given.values.size
+    and given.is_known.get(at) is some(is_given)
+    and @is_known.get(at) is some(is_known)
+    and if field.is_there(given.values[..at]) {
+      is_known == is_given and (is_given or not is_tested(layout, at))
+    } else {
+      is_known and not is_given
+    }
+}
+
 // Takes each absent field's empty value as known. That goes by the values that were given, so a
 // present field that's tested has to be one of them.
 fn Draft.mark_absent(edit self, layout: Layout) {
+  proved require @values.size == layout.fields.size and @is_known.size == layout.fields.size
+  claim @values == old @values and @is_known.size == layout.fields.size
+  claim if succeeds {
+    every at in 0..layout.fields.size { @settles(old self, layout, at) }
+  }
+
   tested = tested_fields(layout)
   var missing = List<Text>()
   for at, field in layout.fields {
+    invariant @is_known.size == layout.fields.size
+    invariant every later in at..layout.fields.size { @is_known[later] == (old @is_known)[later] }
+    invariant if missing.size == 0 {
+      every done in 0..at { @settles(old self, layout, done) }
+    }
+
     if field.is_present(@values[..at]) {
       if tested.has(at) and not @is_known[at] { missing.push("`{field.name}`") }
     } else if missing.is_empty() {  // Otherwise it may only seem to be absent.
@@ -178,6 +225,8 @@ fn Draft.mark_absent(edit self, layout: Layout) {
 }
 
 fn tested_fields(layout: Layout) -> Set<Size> {
+  claim every position: Size { result.has(position) == is_tested(layout, position) }
+
   var tested = Set<Size>()
   for field in layout.fields {
     some(condition) = field.condition else continue

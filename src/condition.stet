@@ -9,6 +9,7 @@ pub data Test { field: Size, comparison: Comparison, number: Integer }
 
 // It's true if all the tests of any one alternative are. Its text is what was written after `if`.
 pub data Condition { text: Text, alternatives: List<List<Test>> }
+  where every tests in alternatives { tests.size > 0 }
 
 pub fn Condition.tests(self) -> List<Test> { @alternatives.flat_map(tests => tests) }
 
