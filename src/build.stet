@@ -203,8 +203,6 @@ fn Draft.mark_absent(edit self, layout: Layout) {
   tested = tested_fields(layout)
   var missing = List<Text>()
   for at, field in layout.fields {
-    invariant @is_known.size == layout.fields.size
-    invariant every later in at..layout.fields.size { @is_known[later] == (old @is_known)[later] }
     invariant if missing.size == 0 {
       every done in 0..at { @settles(old self, layout, done) }
     }
