@@ -22,17 +22,17 @@ const word_breaks = ascii_set(" _-/")
 
 pub fn EarlierFields.new() -> EarlierFields { EarlierFields { positions: Map() } }
 
-pub fn EarlierFields.add(edit self, name: Str, position: Size) {
+pub fn EarlierFields.add(edit self, name: Str, position: Size, is_fixed: Bool = true) {
   key = spelling(name)
   @longest_name = max(@longest_name, key.size)
   @most_tokens = max(@most_tokens, name.size)
   @positions[key] = position
+  if not is_fixed { _ = @varying.add(position) }
   if name.lower_ascii().split_in(word_breaks).any(word => joiners.has(word)) {
     _ = @with_joiner.add(position)
   }
 }
 
-pub fn EarlierFields.mark_varying(edit self, position: Size) { _ = @varying.add(position) }
 pub fn EarlierFields.is_fixed(self, position: Size) -> Bool { not @varying.has(position) }
 
 // Finds the field whose name takes the most tokens from `start` on, and how many it takes. A number

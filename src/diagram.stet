@@ -42,8 +42,7 @@ spec fn names_in(spans: [Span]) -> EarlierFields? {
 
 fn with_name(take earlier: EarlierFields, span: Span, position: Size) -> EarlierFields {
   label = Label.read_all(span.labels, earlier)
-  earlier.add(label.name, position)
-  if width_of(label, span) is not :fixed(_) { earlier.mark_varying(position) }
+  earlier.add(label.name, position, is_fixed: width_of(label, span) is :fixed(_))
   earlier
 }
 
@@ -78,8 +77,7 @@ pub fn read(drawing: Drawing) -> Layout {
       fail Refusal { line: span.line, message: e.message }
     }
 
-    earlier.add(field.name, fields.size)
-    if field.width is not :fixed(_) { earlier.mark_varying(fields.size) }
+    earlier.add(field.name, fields.size, is_fixed: field.width is :fixed(_))
     fields.push(field)
   }
 
