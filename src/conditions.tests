@@ -1,4 +1,5 @@
 // Where a condition may be written, and which ones are refused.
+import ./decode { decode }
 import ./diagram
 import ./document
 import ./sketch { draw_bytes }
@@ -61,6 +62,15 @@ test "a number is refused just when the tested field can't hold it" {
   expect after_header(["Key (if K {sign} 0x00ff)"]) == "Key: 8 if K {sign} 0x00ff"
   expect after_header([each("Key", "Key ..."), "(cont.) (if Octets or K {sign} 256)"])
     == "line 11: `Key` tests for 256, which is too large for `K`, with its 8 bits"
+}
+
+test "a test is exact however wide its field is" {
+  top = "0x{"f".repeat(18)}"
+  wide: List<Text> = ["Id"] + List.filled(8, "(cont.)")
+  layout = diagram.read(document.drawings(draw_bytes(wide + ["Key (if Id = {top})"]))[0])
+  expect decode(layout, "{top}07", false) == "Id = {top}\nKey = 7\n"
+  expect decode(layout, "0x{"f".repeat(17)}e", false) == "Id = 0x{"f".repeat(17)}e\n"
+  expect after_header(wide + ["Key (if Id < 0x1{"0".repeat(18)})"]).contains("too large for `Id`")
 }
 
 test "any other note is refused, unless its field takes the rest" {

@@ -45,3 +45,14 @@ round_trip
   echo '|                       )                       |'; echo "$border"
 } > diagram
 test "$("$PROGRAM" layout diagram | tail -n 1)" = 'Total: 48 bits'
+
+# 50,000 fields, each there only if the one before it isn't zero. A zero halfway ends the message.
+{
+  echo "$ruler"; echo "$border"; printf '| %-46s|\n%s\n' F0 "$border"
+  awk -v border="$border" 'BEGIN {
+    for (n = 1; n < 50000; n++) printf "| %-46s|\n%s\n", "F" n " (if F" (n - 1) ")", border
+  }'
+} > diagram
+{ repeat 25000 a1b2c3; echo 000000; } > sample
+round_trip
+test "$(tail -n 1 values)" = 'F25000 = 0'
