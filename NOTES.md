@@ -105,7 +105,8 @@ Conditions:
 - A test's field is found as a length's is, so a repeated name means the latest, and is refused right
   after another of the same name. `and` or `or` is part of a name that's drawn with that word, but
   `P or T` tests P and T even if there's a field called Port.
-- `(if K, or S)` isn't a condition, since the comma would cut off part of it.
+- `(if K, or S)` isn't a condition, since the comma would cut off part of it. Nor is
+  `(if cont)`, which is a mark that the box is continued. `(if Cont)` tests a flag of that name.
 - A condition on any of a field's rows holds for the whole field, and two different ones are refused.
   They're the same if they have the same tests in the same order, however those are spelled, so `K`
   is `k != 0x0`. `layout` prints the first.
