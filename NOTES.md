@@ -1,11 +1,13 @@
 # Notes
 
 ## Open questions about the spec
-- **Should `Data ... (if V)` be refused if V isn't a fixed field?** A test has to name a fixed one,
-  so it's taken for a note such as `(if any)`, which a field that takes the rest may have. That field
-  is then always present, as it is if the name is misspelled.
-- **Should `Key (optional, if K)` be accepted?** It's refused, since `optional` is one of the other
-  notes, and may mean that Key can be missing even if K is set.
+- **Should a test take a negative number, as in `(if Step = -1)`?** Only `build` was asked to take a
+  `-`, so that still isn't a condition. It's refused, or passed over if its field takes the rest.
+  `(if Step < 0)` works.
+- **Should `(if Step = 0xff)` be refused if Step is a signed byte?** It is, since Step can't hold 255
+  and the test would never be true. `layout` accepted it before fields could be signed.
+- **Is `Step [signed, 8 bits]` signed?** It is, since those square brackets are read as parentheses
+  are. In `Step [signed]` and `Step [8 bits, signed]` they're part of the name, and mark nothing.
 
 ## Rules that must always hold
 1. Every bit belongs to exactly one field, which in a sample is one that's present. None is skipped or
@@ -14,11 +16,13 @@
    that's drawn.
 3. Building a message and decoding it gives back the same values, and no others but lengths that were
    worked out.
-4. A value that's too large for its field is refused, and never truncated.
+4. A value that its field can't hold is refused, and never truncated or wrapped around.
 5. A present field whose length is given by an earlier field has exactly that length.
 6. A drawing that can't be measured exactly is refused with the line at fault, and never guessed at.
 7. Whether a tall box is refused never depends on how tall the other rows are.
 8. In every message that's built or decoded, a field is present exactly when its condition is true.
+9. A field decodes as negative exactly when it's signed and its first bit is set.
+10. Signs change nothing for a diagram that has no signed field.
 
 ## Other rules
 Drawings:
@@ -63,7 +67,7 @@ Labels:
 - Two decimal numbers with a colon between them, alone in square brackets or parentheses, are a range
   of bits, in either order and with both ends included. It's a width of the whole field, even inside
   a note, as in `Low (Addr[15:0])`. But in a note that names an earlier field, as `(Len[7:0] bytes)`
-  does, the range in that name is the earlier field's. `(15:0, signed)` is only a remark.
+  does, the range in that name is the earlier field's. `(15:0, signed)` gives no width.
 - `(high 16)`, `(width: 16)` and `(bits 0-15)` are widths too. `(bit 7)` is only a position.
 - A type of 8, 16, 24, 32, 64 or 128 bits, such as `(u16)` or `uint32_t count`, is a width. An array
   of them, such as `u8[4]`, is refused.
@@ -90,7 +94,8 @@ Labels:
 - Repeated names are numbered, as in `Reserved 2`, and a blank box is called `Unnamed`.
 - A width that isn't exact, such as `(16/64)`, `(0-40 bytes)`, `(4 bytes max)` or `(32) x 4`, is
   refused. So is a field marked `(optional)`, `(unless ...)`, `(may be absent)` or with an `(if ...)`
-  that isn't a condition, unless it takes the rest. The refusal shows how to write a condition.
+  that isn't a condition, unless it takes the rest. That goes for `(optional, if K)` too. The refusal
+  shows how to write a condition.
 - A name such as `Variable-length Data`, or a remark such as `(null-terminated)` or `(repeated)`, is
   treated as a range is.
 - A size is refused beside a remark such as `max` or `repeated`. A length is also refused beside one
@@ -98,6 +103,20 @@ Labels:
 - A length may add and subtract earlier fixed fields, and multiply them by numbers, in up to 1,000
   levels of parentheses. A repeated name means the latest such field, and is refused if that comes
   right after another of the same name. The size that a variable field is drawn at doesn't matter.
+
+Signed fields:
+- A fixed field is signed if a note, or a part of one between commas, is `signed` alone, or gives a
+  width and has that word, in any case. So is one with a type that gives its width and starts with
+  `i` or `s`, such as `(i16)` or `INT16`. Nothing else counts, and `unsigned` undoes nothing.
+- A mark on any row holds for the whole field, so a later box may have just `(cont.) (signed)`. A
+  mark is only a field's name if it has no other.
+- `(signed)` is a mark even after a field called Signed. On a field that has a length or takes the
+  rest it's a remark, and is refused wherever another would be.
+- A signed field's bits are a number in two's complement, and that number is what a length or a test
+  uses. `build` may work out a negative one, as for `(Extra + 4 bytes)`.
+- A signed byte holds -128 to 127 in every base, so `build` refuses `236` and `0xec` for it.
+- A negative number is `-` and then its magnitude, in the field's usual form. `-0` is 0. Any other
+  field refuses a `-`.
 
 Conditions:
 - A condition is a note, or a part of one between commas, that's `if` and then tests. It may be in
@@ -111,7 +130,7 @@ Conditions:
   They're the same if they have the same tests in the same order, however those are spelled, so `K`
   is `k != 0x0`. `layout` prints the first.
 - A number that the tested field can't hold is refused, whatever the sign. So a field of 4 bits can't
-  be tested with `< 16`.
+  be tested with `< 16`, or with `< 8` if it's signed.
 - A box is drawn, and checked, as it is when present. Only the last field may take the rest, even
   with a condition.
 - `layout` counts a conditional field in later offsets and the total only as `size(Key)`. Those terms
