@@ -70,6 +70,40 @@ pub fn of_number(value: Nat, width: Size) -> Bits? {
   bits
 }
 
+// In two's complement, the first bit counts against the number.
+pub spec fn integer(bits: [Bool], is_signed: Bool) -> Int {
+  if is_signed and bits.first() == true { number(bits) - power(2, bits.size) } else { number(bits) }
+}
+
+// Whether a number is in the range of a field of this width.
+pub spec fn fits(value: Int, width: Int, is_signed: Bool) -> Bool {
+  limit = power(2, width)
+  if is_signed { -limit <= 2 * value < limit } else { 0 <= value < limit }
+}
+
+pub fn to_integer(bits: [Bool], is_signed: Bool) -> Integer {
+  claim result.value() == integer(bits, is_signed)
+
+  unsigned = to_number(bits)
+  if is_signed and bits.first() == true { unsigned.sub(power_of_two(bits.size)) } else { unsigned }
+}
+
+pub fn of_integer(value: Integer, width: Size, is_signed: Bool) -> Bits? {
+  // A number is refused just when it's out of range, and otherwise it's kept whole, with its sign.
+  claim (result is not none) == fits(value.value(), width, is_signed)
+  claim if result is some(bits) {
+    bits.size == width and integer(bits, is_signed) == value.value()
+  }
+
+  unsigned = if value.negative { value.add(power_of_two(width)) } else { value }
+  if unsigned.negative { return none }
+  bits = try of_number(unsigned.magnitude, width)
+  reads_as_negative = is_signed and bits.first() == true
+  if reads_as_negative == value.negative { bits } else { none }
+}
+
+fn power_of_two(exponent: Size) -> Integer { Integer.from_int(1).shl(exponent) }
+
 // Whether the text is these bits in hexadecimal, in either case.
 pub spec fn spells(hex: [u8], bits: [Bool]) -> Bool {
   bits.size == 4 * hex.size and every at in 0..hex.size {

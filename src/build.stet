@@ -45,7 +45,7 @@ spec fn assigns(line: Str, field: Field, bits: [Bool]) -> Bool {
     and key_of(name) returns _
     and key_of(field.name) returns _
     and key_of(name) == key_of(field.name)
-    and value.denotes(text, field.width, bits)
+    and value.denotes(text, field, bits)
 }
 
 // Whether some field's length depends on the one at this position.
@@ -280,7 +280,7 @@ fn Draft.fill_lengths(edit self, layout: Layout) {
       }
 
       :fixed(width) = source.width else panic("a length comes from a fixed field")
-      @set(unknown.field, value.fitted(source.name, length, width))
+      @set(unknown.field, value.fitted(source.name, length.to_integer(), width, source.is_signed))
       has_progress = true
     }
   }

@@ -12,8 +12,8 @@ pub spec fn listing(fields: [Field], values: [Bits], prefers_hex: Bool) -> [u8]?
   before = try listing(fields[..at], values, prefers_hex)
   bits = try values.get(at)
   if not field.is_there(values[..at]) { return before }
-  if value.written(field.width, bits, prefers_hex) returns text {
-    if value.denotes(text, field.width, bits) { return before + field.name + " = " + text + "\n" }
+  if value.written(field, bits, prefers_hex) returns text {
+    if value.denotes(text, field, bits) { return before + field.name + " = " + text + "\n" }
   }
 
   none
@@ -62,7 +62,7 @@ pub fn decode(layout: Layout, hex: Str, prefers_hex: Bool) -> Text {
     invariant listing(layout.fields[..at], values, prefers_hex) == some(lines.bytes)
 
     if not field.is_present(values[..at]) { continue }
-    lines.add("{field.name} = {value.written(field.width, values[at], prefers_hex)}\n")
+    lines.add("{field.name} = {value.written(field, values[at], prefers_hex)}\n")
   }
 
   lines

@@ -13,8 +13,9 @@ pub type Width =
   | rest  // Whatever is left of the message.
 
 // A field whose condition is false is absent. Its value is then empty, so it takes no bits and
-// counts as 0 in a formula.
-pub data Field { name: Text, width: Width, condition: Condition? = none }
+// counts as 0 in a formula. A signed field's bits are a number in two's complement.
+pub data Field { name: Text, width: Width, is_signed: Bool = false, condition: Condition? = none }
+  where not is_signed or width is :fixed(_)
 
 pub data Layout { fields: List<Field> }
   where every at in 0..fields.size { fields[at].width.is_known_at(at, fields.size) },

@@ -1,11 +1,11 @@
 // How a field's value is written.
-import big { Nat, power }
+import big { Integer, Nat }
 import system
 import ./bits {
-  Bits, binary_value, from_binary, from_hex, hex_value, number, number_fits, of_number,
-  padding_is_ignored, same_number_same_bits, spells, spells_in_binary, to_binary, to_hex, to_number,
+  Bits, binary_value, fits, from_binary, from_hex, hex_value, integer, number, of_integer,
+  of_number, padding_is_ignored, spells, spells_in_binary, to_binary, to_hex, to_integer, to_number,
 }
-import ./layout { Field, Width }
+import ./layout { Field }
 import ./sample { BadMessage }
 
 // A wider field is usually an address or a key, which means nothing in decimal.
@@ -27,9 +27,17 @@ pub spec fn number_in(text: [u8]) -> Int? {
   value_of_digits(digits, radix)
 }
 
-// Whether the text stands for exactly these bits, in a field of this width.
-pub spec fn denotes(text: [u8], width: Width, bits: [Bool]) -> Bool {
-  if width is :fixed(size) { return bits.size == size and number_in(text) == number(bits) }
+// Only a signed field's number may have a `-`.
+spec fn integer_in(text: [u8], is_signed: Bool) -> Int? {
+  if is_signed and text is ['-', ..] { -(try number_in(text[1..])) } else { number_in(text) }
+}
+
+// Whether the text stands for exactly these bits, in this field.
+pub spec fn denotes(text: [u8], field: Field, bits: [Bool]) -> Bool {
+  if field.width is :fixed(size) {
+    return bits.size == size and integer_in(text, field.is_signed) == integer(bits, field.is_signed)
+  }
+
   match radix_of(text) {
     16 => spells(text[2..], bits)
     2 => spells_in_binary(text[2..], bits)
@@ -38,14 +46,26 @@ pub spec fn denotes(text: [u8], width: Width, bits: [Bool]) -> Bool {
 }
 
 // A fixed field is a number. A variable one has a digit for every bit or four, to show its length.
-pub fn written(width: Width, bits: [Bool], prefers_hex: Bool) -> Text {
-  claim if width is not :fixed(_) or (width == :fixed(bits.size) and bits.size > 0) {
-    denotes(result, width, bits)
+pub fn written(field: Field, bits: [Bool], prefers_hex: Bool) -> Text {
+  claim if field.width is not :fixed(_) or (field.width == :fixed(bits.size) and bits.size > 0) {
+    denotes(result, field, bits)
   }
 
-  if width is not :fixed(_) {
+  // A value is negative exactly when its field is signed and its first bit is set.
+  claim (result.get(0) == '-') == (field.is_signed and bits.first() == true)
+
+  if field.width is not :fixed(_) {
     return if bits.size % 4 == 0 { "0x{to_hex(bits)}" } else { "0b{to_binary(bits)}" }
   }
+
+  if not (field.is_signed and bits[0]) { return written_number(bits, prefers_hex) }
+  magnitude = of_number(to_integer(bits, is_signed: true).magnitude, bits.size)
+    else panic("a magnitude has no more bits than its field")
+  "-{written_number(magnitude, prefers_hex)}"
+}
+
+fn written_number(bits: [Bool], prefers_hex: Bool) -> Text {
+  claim if bits.size > 0 { number_in(result) == number(bits) }
 
   if bits.size <= max_decimal_bits and not prefers_hex { return to_number(bits).decimal() }
   zeros = List.filled(bits.size.round_up(4) - bits.size, false)
@@ -58,11 +78,11 @@ pub fn written(width: Width, bits: [Bool], prefers_hex: Bool) -> Text {
 
 pub fn read(field: Field, text: Str) -> Bits {
   // The field gets exactly the value that's written, so one that's too large is refused.
-  claim if succeeds { denotes(text, field.width, result) }
+  claim if succeeds { denotes(text, field, result) }
 
   // No value that the field can hold is refused, and no text stands for two values.
   claim every bits: [Bool] {
-    if denotes(text, field.width, bits) { succeeds and result == bits }
+    if denotes(text, field, bits) { succeeds and result == bits }
   }
 
   :fixed(width) = field.width else {
@@ -71,35 +91,49 @@ pub fn read(field: Field, text: Str) -> Bits {
     }
   }
 
-  value = read_number(text) else fail BadMessage {
-    message: "`{field.name}` needs a number such as 12, 0xc or 0b1100, and not `{text}`",
+  value = read_integer(text, field.is_signed) else {
+    examples = if field.is_signed { "12, -12, 0xc or -0b1100" } else { "12, 0xc or 0b1100" }
+    fail BadMessage {
+      message: "`{field.name}` needs a number such as {examples}, and not `{text}`",
+    }
   }
 
-  prove every bits: [Bool] { number(bits) < power(2, bits.size) } by { number_fits(bits) }
-  stored = fitted(field.name, value, width)
-  prove every bits: [Bool] {
-    if bits.size == width and number(bits) == number(stored) { bits == stored }
-  } by {
-    same_number_same_bits(bits, stored)
-  }
-
-  stored
+  fitted(field.name, value, width, field.is_signed)
 }
 
 // What `decode` prints for a value, `build` reads as the same bits.
 pub proof fn value_reads_back(field: Field, bits: [Bool], prefers_hex: Bool) {
   require if field.width is :fixed(size) { size == bits.size and size > 0 }
-  claim read(field, written(field.width, bits, prefers_hex)) == bits
+  claim read(field, written(field, bits, prefers_hex)) == bits
 }
 
-pub fn fitted(name: Str, value: Nat, width: Size) -> Bits {
-  // A value is refused just when it's too large for the field, and otherwise it's kept whole.
-  claim succeeds == (value.value() < power(2, width))
-  claim if succeeds { result.size == width and number(result) == value.value() }
-
-  of_number(value, width) else fail BadMessage {
-    message: "{value} is too large for `{name}`, which has {width.with_noun("bit", "bits")}",
+pub fn fitted(name: Str, value: Integer, width: Size, is_signed: Bool) -> Bits {
+  // A value is refused just when the field can't hold it, and otherwise it's kept whole.
+  claim succeeds == fits(value.value(), width, is_signed)
+  claim if succeeds {
+    result.size == width and integer(result, is_signed) == value.value()
   }
+
+  of_integer(value, width, is_signed) else {
+    excess = if value.negative { "small" } else { "large" }
+    fail BadMessage {
+      message: "{value} is too {excess} for `{name}`, which has {room(width, is_signed)}",
+    }
+  }
+}
+
+// Such as "8 bits" or "8 signed bits".
+pub fn room(width: Size, is_signed: Bool) -> Text {
+  kind = if is_signed { "signed " } else { "" }
+  width.with_noun("{kind}bit", "{kind}bits")
+}
+
+fn read_integer(text: Str, is_signed: Bool) -> Integer? {
+  if is_signed and text.strip_prefix("-") is some(magnitude) {
+    return (try read_number(magnitude)).to_integer().neg()
+  }
+
+  (try read_number(text)).to_integer()
 }
 
 pub fn read_number(text: Str) -> Nat? {
