@@ -16,24 +16,33 @@ pub type EarlierFields {
 
   with_joiner: Set<Size> = Set(),  // The fields that have `and` or `or` as a word of their names.
   varying: Set<Size> = Set(),      // The fields that have no fixed width.
+  signed: Set<Size> = Set(),
 }
 
 const word_breaks = ascii_set(" _-/")
 
 pub fn EarlierFields.new() -> EarlierFields { EarlierFields { positions: Map() } }
 
-pub fn EarlierFields.add(edit self, name: Str, position: Size, is_fixed: Bool = true) {
+pub fn EarlierFields.add(
+  edit self,
+  name: Str,
+  position: Size,
+  is_fixed: Bool = true,
+  is_signed: Bool = false,
+) {
   key = spelling(name)
   @longest_name = max(@longest_name, key.size)
   @most_tokens = max(@most_tokens, name.size)
   @positions[key] = position
   if not is_fixed { _ = @varying.add(position) }
+  if is_signed { _ = @signed.add(position) }
   if name.lower_ascii().split_in(word_breaks).any(word => joiners.has(word)) {
     _ = @with_joiner.add(position)
   }
 }
 
 pub fn EarlierFields.is_fixed(self, position: Size) -> Bool { not @varying.has(position) }
+pub fn EarlierFields.is_signed(self, position: Size) -> Bool { @signed.has(position) }
 
 // Finds the field whose name takes the most tokens from `start` on, and how many it takes. A number
 // by itself is never a name.
@@ -167,7 +176,7 @@ fn Parser.operand(edit self) -> Formula {
   token = @next()
   if @earlier.name_at(@tokens, @at) is some((field, size)) {
     @at += size
-    return Formula.of_field(field)
+    return Formula.of_field(field, @earlier.is_signed(field))
   }
 
   if not token.is_number() {

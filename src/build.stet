@@ -1,5 +1,5 @@
 // From named values to a hexadecimal sample.
-import big { Integer, Nat }
+import big { Integer }
 import ./bits { Bits }
 import ./decode { decode, listing }
 import ./layout { Field, Layout }
@@ -275,28 +275,32 @@ fn Draft.fill_lengths(edit self, layout: Layout) {
 
       shortfall = Integer.from_int(@values[at].size).sub(formula.evaluate(@values))
       source = layout.fields[unknown.field]
-      length = exact_quotient(shortfall, unknown.factor) else fail BadMessage {
+      length = exact_quotient(shortfall, unknown.factor, source.is_signed) else fail BadMessage {
         message: "`{field.name}` has {@values[at].size} bits, and no `{source.name}` gives that length",
       }
 
       :fixed(width) = source.width else panic("a length comes from a fixed field")
-      @set(unknown.field, value.fitted(source.name, length.to_integer(), width, source.is_signed))
+      @set(unknown.field, value.fitted(source.name, length, width, source.is_signed))
       has_progress = true
     }
   }
 }
 
-// Returns none unless it's whole and isn't negative.
-fn exact_quotient(dividend: Integer, divisor: Integer) -> Nat? {
+// Returns none unless it's whole. It may only be negative if it's for a signed field.
+fn exact_quotient(dividend: Integer, divisor: Integer, is_signed: Bool) -> Integer? {
   proved require divisor.value() != 0
   claim if result is some(quotient) {
-    quotient.value() * divisor.value() == dividend.value()
+    quotient.value() * divisor.value() == dividend.value() and (is_signed or quotient.value() >= 0)
   } else {
-    every quotient: Nat { quotient.value() * divisor.value() != dividend.value() }
+    every quotient: Integer {
+      if is_signed or quotient.value() >= 0 {
+        quotient.value() * divisor.value() != dividend.value()
+      }
+    }
   }
 
   division = dividend.div_rem_floor(divisor) else panic("a term's factor isn't 0")
-  prove every quotient: Nat {
+  prove every quotient: Integer {
     if quotient.value() * divisor.value() == dividend.value() {
       quotient.value() == division.quotient.value() and division.remainder.value() == 0
     }
@@ -304,8 +308,8 @@ fn exact_quotient(dividend: Integer, divisor: Integer) -> Nat? {
     small_multiple_is_zero(quotient.value() - division.quotient.value(), divisor.value())
   }
 
-  if division.remainder.is_zero() and division.quotient.sign() >= 0 {
-    division.quotient.magnitude
+  if division.remainder.is_zero() and (is_signed or division.quotient.sign() >= 0) {
+    division.quotient
   } else {
     none
   }

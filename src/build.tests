@@ -37,3 +37,29 @@ test "a field that's tested is never worked out" {
   expect built("f=1 data=0x tail=0xc") == "there's no value for `M`, which a condition tests"
   expect built("m=4 data=0x tail=0xc") == "there's no value for `F`, which a condition tests"
 }
+
+// Data has 4*N + 16 bits.
+fn with_signed_length() -> Layout {
+  var length = Formula.of_field(0, is_signed: true).times(Integer.from_int(4))
+  length.add(Formula.of_number(Integer.from_int(16)))
+  Layout {
+    fields: [
+      Field { name: "N", width: :fixed(4), is_signed: true },
+      Field { name: "Data", width: :computed(length) },
+    ],
+  }
+}
+
+test "a signed length may be negative, and is worked out within its range" {
+  layout = with_signed_length()
+  expect build(layout, each("n=-1\ndata=0xabc", "data=0xabc")) == "fabc\n"
+  expect decode(layout, "fabc", false) == "N = -1\nData = 0xabc\n"
+  expect build(layout, "data=0x{"a".repeat(11)}") == "7{"a".repeat(11)}\n"
+  expect build(layout, "data=0x{"a".repeat(12)}") fails BadMessage {
+    message: "8 is too large for `N`, which has 4 signed bits",
+  }
+
+  expect decode(layout, "b", false) fails BadMessage {
+    message: "`Data` has a negative length, since 4*N + 16 is -4",
+  }
+}

@@ -1,11 +1,11 @@
 // What earlier fields have to hold for a field to be present, such as `Ver >= 2 or O and T`.
 import big { Integer }
-import ./bits { Bits, number, to_number }
+import ./bits { Bits, integer, to_integer }
 
 pub type Comparison = equal | unequal | less | at_most | greater | at_least
 
 // Compares the field at this position with a number. A name alone is `!= 0`.
-pub data Test { field: Size, comparison: Comparison, number: Integer }
+pub data Test { field: Size, is_signed: Bool = false, comparison: Comparison, number: Integer }
 
 // It's true if all the tests of any one alternative are. Its text is what was written after `if`.
 pub data Condition { text: Text, alternatives: List<List<Test>> }
@@ -22,13 +22,14 @@ pub spec fn Condition.is_true(self, values: [Bits]) -> Bool {
 // A tested field is fixed, so its value is empty just when it's absent.
 spec fn Test.is_true(self, values: [Bits]) -> Bool {
   bits = values.get(@field) else return false
+  value = integer(bits, @is_signed)
   bits.size > 0 and match @comparison {
-    :equal => number(bits) == @number.value()
-    :unequal => number(bits) != @number.value()
-    :less => number(bits) < @number.value()
-    :at_most => number(bits) <= @number.value()
-    :greater => number(bits) > @number.value()
-    :at_least => number(bits) >= @number.value()
+    :equal => value == @number.value()
+    :unequal => value != @number.value()
+    :less => value < @number.value()
+    :at_most => value <= @number.value()
+    :greater => value > @number.value()
+    :at_least => value >= @number.value()
   }
 }
 
@@ -44,7 +45,7 @@ fn Test.evaluate(self, values: [Bits]) -> Bool {
 
   bits = values[@field]
   if bits.is_empty() { return false }
-  order = to_number(bits).compare(@number)
+  order = to_integer(bits, @is_signed).compare(@number)
   match @comparison {
     :equal => order == 0
     :unequal => order != 0

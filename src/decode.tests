@@ -25,3 +25,17 @@ test "an absent field has no line, and doesn't ask for whole bytes" {
     message: "the message has 4 bits, which isn't a whole number of bytes",
   }
 }
+
+test "a test sees a signed field's number, and not its bits" {
+  test = Test { field: 0, is_signed: true, comparison: :less, number: Integer.from_int(2) }
+  condition = Condition { text: "N < 2", alternatives: [[test]] }
+  layout = Layout {
+    fields: [
+      Field { name: "N", width: :fixed(4), is_signed: true },
+      Field { name: "A", width: :fixed(4), condition },
+    ],
+  }
+
+  expect decode(layout, "f5", false) == "N = -1\nA = 5\n"
+  expect decode(layout, "7", false) == "N = 7\n"
+}

@@ -1,10 +1,10 @@
 // A number of bits that may depend on fields' values, such as `32*IHL - 160`. Its arithmetic is
 // exact, however large a field is.
 import big { Integer }
-import ./bits { Bits, number, to_number }
+import ./bits { Bits, integer, to_integer }
 
 // The value of the field at this position, times a factor.
-pub data Term { field: Size, factor: Integer }
+pub data Term { field: Size, is_signed: Bool, factor: Integer }
 
 // The sum of the terms and the constant. No field has two terms, and no factor is 0.
 pub type Formula { pub readonly terms: List<Term>, pub readonly constant: Integer }
@@ -12,8 +12,9 @@ pub type Formula { pub readonly terms: List<Term>, pub readonly constant: Intege
 
 pub fn Formula.of_number(take constant: Integer) -> Formula { Formula { terms: [], constant } }
 
-pub fn Formula.of_field(field: Size) -> Formula {
-  Formula { terms: [Term { field, factor: Integer.from_int(1) }], constant: Integer.from_int(0) }
+pub fn Formula.of_field(field: Size, is_signed: Bool = false) -> Formula {
+  term = Term { field, is_signed, factor: Integer.from_int(1) }
+  Formula { terms: [term], constant: Integer.from_int(0) }
 }
 
 pub fn Formula.is_constant(self) -> Bool { @terms.is_empty() }
@@ -32,7 +33,8 @@ pub fn Formula.add(edit self, other: Formula) {
           + other.terms[..done].sum(added => added.value(values))
     }
 
-    if @terms.find_where(own => own.field == term.field) is some(at) {
+    alike = @terms.find_where(own => own.field == term.field and own.is_signed == term.is_signed)
+    if alike is some(at) {
       @terms[at].factor = @terms[at].factor.add(term.factor)
       if @terms[at].factor.is_zero() { _ = @terms.remove(at) }
     } else {
@@ -63,7 +65,7 @@ pub spec fn Formula.value(self, values: [Bits]) -> Int {
 }
 
 spec fn Term.value(self, values: [Bits]) -> Int {
-  if @field < values.size { @factor.value() * number(values[@field]) } else { 0 }
+  if @field < values.size { @factor.value() * integer(values[@field], @is_signed) } else { 0 }
 }
 
 // `values` has the bits of each field, at least as far as the last one that the formula names.
@@ -72,7 +74,7 @@ pub fn Formula.evaluate(self, values: [Bits]) -> Integer {
 
   var total = @constant
   for term in @terms {
-    total = total.add(term.factor.mul(to_number(values[term.field])))
+    total = total.add(term.factor.mul(to_integer(values[term.field], term.is_signed)))
   }
 
   total

@@ -28,15 +28,16 @@ pub fn read_condition(note: Str, earlier: EarlierFields) -> Condition? {
 fn test_at(tokens: [Token], start: Size, earlier: EarlierFields) -> (Test, Size)? {
   (field, size) = try earlier.tested_name_at(tokens, start)
   if not earlier.is_fixed(field) { return none }
+  is_signed = earlier.is_signed(field)
   (sign, number_at) = run_at(tokens, start + size, token => token.is_among(sign_marks))
   if sign.is_empty() {
-    return (Test { field, comparison: :unequal, number: Integer.from_int(0) }, number_at)
+    return (Test { field, is_signed, comparison: :unequal, number: Integer.from_int(0) }, number_at)
   }
 
   // "0x7f" is two tokens.
   (digits, end) = run_at(tokens, number_at, _ => true)
   number = try read_number(digits)
-  (Test { field, comparison: try comparison_of(sign), number: number.to_integer() }, end)
+  (Test { field, is_signed, comparison: try comparison_of(sign), number: number.to_integer() }, end)
 }
 
 const sign_marks: List<Str> = ["=", "!", "<", ">"]

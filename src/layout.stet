@@ -20,7 +20,8 @@ pub data Field { name: Text, width: Width, is_signed: Bool = false, condition: C
 pub data Layout { fields: List<Field> }
   where every at in 0..fields.size { fields[at].width.is_known_at(at, fields.size) },
     every field in fields { field.width is not :fixed(0) },
-    every at in 0..fields.size { fields[at].tests_only(fields[..at]) }
+    every at in 0..fields.size { fields[at].tests_only(fields[..at]) },
+    every at in 0..fields.size { fields[at].width.keeps_signs(fields[..at]) }
 
 // Whether a reader that has come to the field at this position can tell how wide it is.
 fn Width.is_known_at(self, position: Int, field_count: Int) -> Bool {
@@ -31,11 +32,20 @@ fn Width.is_known_at(self, position: Int, field_count: Int) -> Bool {
   }
 }
 
-// Whether each field that its condition tests is among these, and is fixed.
+// Whether a length takes each of these fields as signed just if it is.
+fn Width.keeps_signs(self, earlier: [Field]) -> Bool {
+  :computed(formula) = self else return true
+  formula.terms.all(term => earlier.get(term.field)?.is_signed == term.is_signed)
+}
+
+// Whether each field that its condition tests is among these, is fixed, and is taken as signed just
+// if it is.
 fn Field.tests_only(self, earlier: [Field]) -> Bool {
   some(condition) = @condition else return true
   condition.alternatives.all(tests => tests.all(test => {
-    test.field < earlier.size and earlier[test.field].width is :fixed(_)
+    test.field < earlier.size
+      and earlier[test.field].width is :fixed(_)
+      and earlier[test.field].is_signed == test.is_signed
   }))
 }
 

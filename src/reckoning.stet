@@ -1,7 +1,7 @@
 // What a length's arithmetic comes to, worked out as a person would with the fields' values at
 // hand. It's only for claims, and shares nothing with a Formula.
 import ./arithmetic { EarlierFields }
-import ./bits { Bits, number }
+import ./bits { Bits, integer }
 import ./tokens { Token }
 
 pub data Reckoning { tokens: [Token], earlier: EarlierFields, values: [Bits] }
@@ -56,7 +56,8 @@ pub spec fn Reckoning.operand(self, at: Int) -> Reading? {
   }
 
   if @earlier.name_at(@tokens, at) is some((field, size)) {
-    return Reading { value: number(@values.get(field) else []), end: at + size }
+    value = integer(@values.get(field) else [], @earlier.is_signed(field))
+    return Reading { value, end: at + size }
   }
 
   if token.text.get(0) is not some('0'..='9') { return none }
