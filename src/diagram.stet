@@ -8,6 +8,7 @@ import ./label { BadLabel, Label }
 import ./layout { Field, Layout, Width }
 import ./names { key_of, made_distinct }
 import ./refusal { Refusal }
+import ./value { room }
 
 // Whether a width is the one that a field's label and its drawing give it.
 spec fn agrees(width: Width, label: Label, span: Span) -> Bool {
@@ -42,25 +43,35 @@ spec fn names_in(spans: [Span]) -> EarlierFields? {
 
 fn with_name(take earlier: EarlierFields, span: Span, position: Size) -> EarlierFields {
   label = Label.read_all(span.labels, earlier)
-  earlier.add(label.name, position, is_fixed: width_of(label, span) is :fixed(_))
+  is_fixed = width_of(label, span) is :fixed(_)
+  earlier.add(label.name, position, is_fixed, is_signed: is_fixed and label.is_signed)
   earlier
 }
 
-spec fn is_read_from(width: Width, condition: Condition?, spans: [Span], at: Int) -> Bool {
+spec fn is_read_from(
+  width: Width,
+  is_signed: Bool,
+  condition: Condition?,
+  spans: [Span],
+  at: Int,
+) -> Bool {
   spans.get(at) is some(span)
     and names_in(spans[..at]) is some(earlier)
     and Label.read_all(span.labels, earlier) returns label
     and agrees(width, label, span)
+    and is_signed == (label.is_signed and width is :fixed(_))
     and is_condition_of(condition, label)
 }
 
 pub fn read(drawing: Drawing) -> Layout {
   // There's one field for each span, in order, of the width that it's drawn and labeled with, and
-  // with its label's condition.
+  // with its label's condition. It's signed just if it's fixed and its label has a mark.
   claim if succeeds {
     drawing.spans() returns spans
       and result.fields.size == spans.size
-      and every at, field in result.fields { is_read_from(field.width, field.condition, spans, at) }
+      and every at, field in result.fields {
+        is_read_from(field.width, field.is_signed, field.condition, spans, at)
+      }
   }
 
   spans = drawing.spans()
@@ -70,14 +81,19 @@ pub fn read(drawing: Drawing) -> Layout {
 
     // Each field so far came from the span at its own position.
     invariant every done, field in fields {
-      is_read_from(field.width, field.condition, spans, done)
+      is_read_from(field.width, field.is_signed, field.condition, spans, done)
     }
 
     field = field_of(span, earlier, fields, is_last: at == spans.size - 1) catch e {
       fail Refusal { line: span.line, message: e.message }
     }
 
-    earlier.add(field.name, fields.size, is_fixed: field.width is :fixed(_))
+    earlier.add(
+      field.name,
+      fields.size,
+      is_fixed: field.width is :fixed(_),
+      is_signed: field.is_signed,
+    )
     fields.push(field)
   }
 
@@ -92,6 +108,7 @@ fn field_of(span: Span, earlier: EarlierFields, before: [Field], is_last: Bool) 
       and width_of(label, span) returns width
       and result.width == width
       and agrees(result.width, label, span)
+      and result.is_signed == (label.is_signed and width is :fixed(_))
       and is_condition_of(result.condition, label)
   }
 
@@ -131,7 +148,8 @@ fn field_of(span: Span, earlier: EarlierFields, before: [Field], is_last: Bool) 
     }
   }
 
-  Field { name: label.name, width, condition: condition_of(label, before) }
+  is_signed = label.is_signed and width is :fixed(_)
+  Field { name: label.name, width, is_signed, condition: condition_of(label, before) }
 }
 
 // Two fields in a row that have the same name may be the halves of one number.
@@ -158,9 +176,10 @@ fn check_test(test: Test, label: Label, before: [Field]) {
   }
 
   :fixed(bits) = source.width else panic("a condition only tests fixed fields")
-  if test.number.magnitude.bit_length() > bits {
+  sign_bits = if source.is_signed { 1 } else { 0 }
+  if test.number.magnitude.bit_length() + sign_bits > bits {
     fail label.fault(
-      "tests for {test.number}, which is too large for `{source.name}`, with its {bits.with_noun("bit", "bits")}"
+      "tests for {test.number}, which is too large for `{source.name}`, with its {room(bits, source.is_signed)}"
     )
   }
 }

@@ -13,19 +13,21 @@ import ./sketch { Paper, draw_bytes, name_of }
 type DrawnBits = Int where 1 <= it <= 200
 
 // `@` stands for the name, and `#` for the number of units.
-table Note  | text: Str            | unit: Int {
-  bare      | "@ (#)"              | 1
-  in_bits   | "@ (# bits)"         | 1
-  in_octets | "@ (# octets)"       | 8
-  square    | "@ [# bytes]"        | 8
-  leading   | "#-bit @"            | 1
-  remarked  | "@ (signed, # bits)" | 1
+table Note  | text: Str              | unit: Int | is_signed: Bool {
+  bare      | "@ (#)"                | 1         | false
+  in_bits   | "@ (# bits)"           | 1         | false
+  in_octets | "@ (# octets)"         | 8         | false
+  square    | "@ [# bytes]"          | 8         | false
+  leading   | "#-bit @"              | 1         | false
+  remarked  | "@ (unsigned, # bits)" | 1         | false
+  marked    | "@ (signed, # bits)"   | 1         | true
+  in_width  | "@ (#-bit signed)"     | 1         | true
 }
 
 type Kind =
   | unlabeled
   | labeled(Note)
-  | counted(Count)  // Its length comes from the latest fixed field of up to 4 bits.
+  | counted(Count)  // Its length comes from the latest field of up to 4 bits that's 0 or more.
 
 // `@` stands for the name of the field that gives the length.
 table Count | text: Str            | factor: Int | extra: Int {
@@ -42,7 +44,23 @@ data Plan { bits: DrawnBits, kind: Kind, joint: Joint, seed: u32 }
 type Plans = List<Plan> where it.size <= 24
 
 // A field as the model has it. Its value is a string of 0s and 1s.
-data Modeled { drawn: Drawn, digits: Text, is_fixed: Bool }
+data Modeled { drawn: Drawn, digits: Text, is_fixed: Bool, is_signed: Bool }
+
+fn Modeled.is_negative(self) -> Bool { @is_signed and @digits.starts_with("1") }
+
+// Its sign, and the digits of its magnitude. Negating flips every digit before the last 1.
+fn Modeled.sign_and_digits(self) -> (Text, Text) {
+  if not @is_negative() { return ("", @digits) }
+  last_one = @digits.find_last('1') else panic("it starts with one")
+  flipped = @digits.bytes[..last_one].map(digit => if digit == '1' { "0" } else { "1" }).join("")
+  ("-", "{flipped}{@digits[last_one..]}")
+}
+
+// Its line in binary, with any `extra` digits in front.
+fn Modeled.in_binary(self, extra: Str = "") -> Text {
+  (sign, digits) = @sign_and_digits()
+  "{@drawn.name}={sign}0b{extra}{digits}\n"
+}
 
 fn labeled(note: Note, name: Str, count: Int) -> Text {
   note.text.replace("@", name).replace("#", "{count}")
@@ -68,15 +86,17 @@ fn add_field(edit fields: List<Modeled>, plan: Plan) {
 
   var size = drawn.bits
   if plan.kind is :counted(count) {
-    source = fields.last_where(field => field.is_fixed and field.digits.size <= 4)
-      else panic("the first field is short")
+    source = fields.last_where(
+      field => field.is_fixed and field.digits.size <= 4 and not field.is_negative()
+    ) else panic("the first field is short")
     drawn.label = "{name} ({count.text.replace("@", source.drawn.name)})"
     size =
       count.factor * Int(source.digits.parse_digits(2) else panic("they're binary")) + count.extra
   }
 
   digits = Int(plan.seed).to_radix(2, 32).repeat(size / 32 + 1)[..size]
-  fields.push(Modeled { drawn, digits, is_fixed: plan.kind is not :counted(_) })
+  is_signed = plan.kind is :labeled(note) and note.is_signed
+  fields.push(Modeled { drawn, digits, is_fixed: plan.kind is not :counted(_), is_signed })
 }
 
 fn hex_of(digits: Str) -> Text {
@@ -86,16 +106,17 @@ fn hex_of(digits: Str) -> Text {
 }
 
 fn Modeled.line(self, prefers_hex: Bool) -> Text {
-  size = @digits.size
+  (sign, digits) = @sign_and_digits()
+  size = digits.size
   value = if not @is_fixed {
-    if size % 4 == 0 { "0x{hex_of(@digits)}" } else { "0b{@digits}" }
+    if size % 4 == 0 { "0x{hex_of(digits)}" } else { "0b{digits}" }
   } else if size > 64 or prefers_hex {
-    "0x{hex_of(@digits.pad_start(size.round_up(4), '0'))}"
+    "0x{hex_of(digits.pad_start(size.round_up(4), '0'))}"
   } else {
-    "{Nat.parse_radix(@digits, 2, system.no_limit) else panic("they're binary")}"
+    "{Nat.parse_radix(digits, 2, system.no_limit) else panic("they're binary")}"
   }
 
-  "{@drawn.name} = {value}\n"
+  "{@drawn.name} = {sign}{value}\n"
 }
 
 test "a labeled drawing is read, built and decoded as a plain model says" (
@@ -114,7 +135,7 @@ test "a labeled drawing is read, built and decoded as a plain model says" (
     expect build(layout, lines) == "{hex}\n"
   }
 
-  in_binary = fields.map(field => "{field.drawn.name}=0b{field.digits}\n").reversed().join("")
+  in_binary = fields.map(field => field.in_binary()).reversed().join("")
   expect build(layout, in_binary) == "{hex}\n"
 
   // Each length can be left out, and is worked out again.
@@ -128,8 +149,8 @@ test "a labeled drawing is read, built and decoded as a plain model says" (
 
   // One more bit in any value is refused.
   for field in fields {
-    start = "{field.drawn.name}=0b"
-    expect build(layout, in_binary.replace(start, "{start}1")) fails BadMessage { .. }
+    longer = in_binary.replace(field.in_binary(), field.in_binary(extra: "1"))
+    expect build(layout, longer) fails BadMessage { .. }
   }
 }
 

@@ -1,4 +1,4 @@
-// What the text in a box says: the field's name, and anything about its width or when it's there.
+// What the text in a box says: the field's name, and any width, sign or condition.
 import big { Integer }
 import ./arithmetic { EarlierFields, read_formula }
 import ./bit_range { is_range, range_widths, without_last_range }
@@ -16,13 +16,14 @@ import ./remark {
   says_variable,
 }
 import ./tokens { Token, tokens_of }
-import ./units { is_word_unit, type_bits, unit_bits, width_at }
+import ./units { is_signed_type, is_word_unit, type_bits, unit_bits, width_at }
 
 pub data Label {
   name: Text = "",
   widths: List<Integer> = [],  // Every fixed width that's written, in bits.
   formulas: List<Formula> = [],  // Every width that depends on earlier fields.
   conditions: List<Condition> = [],  // Every condition that's written.
+  is_signed: Bool = false,  // It has a mark such as "(signed)", "(16-bit signed)" or "i16".
   is_variable: Bool = false,  // It says "(variable)", or has "..." in it.
   may_vary: Bool = false,  // It has something such as "[0..7]", which may or may not be its sizes.
   is_conditional: Bool = false,  // It says "(optional)" or "(if any)", and not just when.
@@ -69,6 +70,12 @@ pub fn Label.read_all(texts: [Text], earlier: EarlierFields) -> Label {
     }
   }
 
+  // A mark on any row holds for the whole field, and nothing else makes it signed.
+  claim if succeeds {
+    result.is_signed
+      == any text in texts { Label.read(text, earlier) returns part and part.is_signed }
+  }
+
   // No name is accepted that would be slow to look for in later notes.
   claim if succeeds { result.name.char_count() <= 300 }
 
@@ -86,6 +93,7 @@ pub fn Label.read_all(texts: [Text], earlier: EarlierFields) -> Label {
     whole.widths.extend(part.widths)
     whole.formulas.extend(part.formulas)
     whole.conditions.extend(part.conditions)
+    if part.is_signed { whole.is_signed = true }
     if part.is_variable { whole.is_variable = true }
     if part.may_vary { whole.may_vary = true }
     if part.is_conditional { whole.is_conditional = true }
@@ -151,7 +159,7 @@ fn Label.read(text: Str, earlier: EarlierFields) -> Label {
     clauses = note.split(',').list()
     for at, clause in clauses {
       goes_on = clauses.get(at + 1) is some(next) and starts_with_joiner(next)
-      label.read_note(clause.trim(), earlier, goes_on)
+      label.read_clause(clause.trim(), earlier, goes_on)
     }
   }
 
@@ -225,6 +233,17 @@ fn closing_bracket(text: Str, open: Size) -> Size {
   }
 
   fail BadLabel { message: "the label `{text}` has a bracket that isn't closed" }
+}
+
+// Reads a note, or a part of one between commas, which may also be a mark of being signed.
+fn Label.read_clause(edit self, clause: Str, earlier: EarlierFields, goes_on: Bool) {
+  widths_before = @widths.size
+  @read_note(clause, earlier, goes_on)
+  is_width = @widths.size > widths_before or not range_widths(clause, earlier).is_empty()
+  if clause.equals_no_case_ascii("signed")
+      or (is_width and tokens_of(clause).any(token => token.is_among(["signed"]))) {
+    @is_signed = true
+  }
 }
 
 // A note that `goes_on` after a comma, as "if K, or S" does, isn't all of a condition.
@@ -414,13 +433,16 @@ fn is_choice_of_widths(tokens: [Token]) -> Bool {
 }
 
 // Records each width such as "16 bits" or "2-byte", and returns the text without them. A type such
-// as "u16" is recorded too, but stays in the text.
+// as "u16" is recorded too, with its sign, but stays in the text.
 fn Label.take_widths(edit self, text: Str) -> Text {
   tokens = tokens_of(text)
   var rest = "", copied = 0
   for at, token in tokens {
     is_counted_in = tokens.get(at - 1) is some(word) and word.is_among(["in", "of"])
-    if type_bits(token) is some(bits) and not is_counted_in { @widths.push(Integer.from_int(bits)) }
+    if type_bits(token) is some(bits) and not is_counted_in {
+      @widths.push(Integer.from_int(bits))
+      if is_signed_type(token) { @is_signed = true }
+    }
 
     some((bits, size)) = width_at(tokens[at..]) else continue
     is_word = tokens.get(at + size) is some(next) and is_word_unit(next)

@@ -5,9 +5,15 @@ import ./sketch { Paper, draw, name_of }
 const udp: Str = embed "../examples/udp.txt"
 const ipv4: Str = embed "../examples/ipv4.txt"
 const gre: Str = embed "../examples/gre.txt"
+const ntp: Str = embed "../examples/ntp.txt"
 
 fn with_tool(scene: fn()) {
-  scenarios.run(main, autostart: false, files: [("udp", udp), ("ipv4", ipv4), ("gre", gre)], scene)
+  scenarios.run(
+    main,
+    autostart: false,
+    files: [("udp", udp), ("ipv4", ipv4), ("gre", gre), ("ntp", ntp)],
+    scene,
+  )
 }
 
 fn prints(lines: [Str]) -> CommandResult { CommandResult { stdout: lines.join("\n") + "\n" } }
@@ -381,6 +387,67 @@ test "a test's number has to fit its field" with scenarios {
     write_file("d", stacked([["  Type |  Length"], ["Extension (if Type = 16)"]]))
     expect run_command("layout d")
       == stops(3, "d:6: `Extension` tests for 16, which is too large for `Type`, with its 4 bits")
+  })
+}
+
+test "NTP's Precision is negative" with scenarios {
+  with_tool(() => {
+    expect run_command("decode ntp 240206ec")
+      == prints(["LI = 0", "VN = 4", "Mode = 4", "Stratum = 2", "Poll = 6", "Precision = -20"])
+
+    build = "build ntp li=0 vn=4 mode=4 poll=6"
+    expect run_command("{build} stratum=2 precision=-20") == prints(["240206ec"])
+    expect run_command("{build} stratum=2 precision=236")
+      == stops(1, "236 is too large for `Precision`, which has 8 signed bits")
+    expect run_command("{build} stratum=-2 precision=-20")
+      == stops(1, "`Stratum` needs a number such as 12, 0xc or 0b1100, and not `-2`")
+
+    write_file("plain", ntp.replace("(signed)", "        "))
+    for command in ["layout", "list"] {
+      expect run_command("{command} ntp") == run_command("{command} plain")
+    }
+  })
+}
+
+test "a negative number in hexadecimal is padded to its field's width" with scenarios {
+  with_tool(() => {
+    write_file("d", stacked([[" Fraction Lost |         Packets Lost (24 bits, Signed)"]]))
+    expect run_command("decode d --hex 80fffffe")
+      == prints(["Fraction Lost = 0x80", "Packets Lost = -0x000002"])
+  })
+}
+
+test "only a fixed field with a mark is signed" with scenarios {
+  with_tool(() => {
+    rows = stacked([
+      ["           Left (i16)          |     Right (16-bit signed)"],
+      ["          int16_t tilt         |        Count (unsigned)"],
+      ["          Signed Data          |   Tag (signed by the sender)"],
+    ])
+    write_file("d", "{rows}~{"Blob (variable) (signed)".pad_end(63)}~\n{"+-".repeat(32)}+\n")
+    expect run_command("decode d fffe ff00 ffff ffff 8000 fffe ff") == prints([
+      "Left = -2",
+      "Right = -256",
+      "int16_t tilt = -1",
+      "Count = 65535",
+      "Signed Data = 32768",
+      "Tag = 65534",
+      "Blob = 0xff",
+    ])
+  })
+}
+
+test "a signed field may have any width, and its value any base" with scenarios {
+  with_tool(() => {
+    open = "+{" ".repeat(63)}+"
+    write_file("d", stacked([
+      ["Drift", open, "", open, "(signed)"],
+      ["     Step (signed)     |     Trim (signed)     | Gain (signed)"],
+    ]))
+    expect run_command("decode d ffffffffffffffffffffff00 f9c06480")
+      == prints(["Drift = -0x000000000000000000000100", "Step = -100", "Trim = 100", "Gain = -128"])
+    expect run_command("build d drift=-1 step=-0x14 trim=-0b11 gain=-0")
+      == prints(["fffffffffffffffffffffffffecffd00"])
   })
 }
 

@@ -27,5 +27,9 @@ pub fn type_bits(token: Token) -> Int? {
   if bits is 8 | 16 | 24 | 32 | 64 | 128 { bits } else { none }
 }
 
+pub fn is_signed_type(token: Token) -> Bool {
+  type_bits(token) is not none and token.text[0].lower_ascii() is 'i' | 's'
+}
+
 // In "32-bit words", the number is the size of a word and not of the field.
 pub fn is_word_unit(token: Token) -> Bool { token.is_among(["words", "units", "blocks"]) }

@@ -1,0 +1,89 @@
+// Which labels make a field signed.
+import ./decode { decode }
+import ./diagram
+import ./document
+import ./sketch { draw_bytes }
+
+// Decodes a sample by a drawing with a row of 8 bits for each label, or says why it's refused.
+fn decoded(labels: [Text], hex: Str) -> Text {
+  layout = diagram.read(document.drawings(draw_bytes(labels))[0]) catch e {
+    return "line {e.line}: {e.message}"
+  }
+
+  decode(layout, hex, false).lines().join(", ")
+}
+
+test "the word alone, or in a width, is a mark" {
+  note = each(
+    "signed",
+    " SIGNED ",
+    "8 bits, Signed",
+    "signed, big-endian",
+    "7:0, signed",
+    "8-bit signed",
+    "Signed 8-bit integer",
+    "signed 1 byte",
+    "signed 8",
+    "8 signed",
+    "Low[7:0] signed",
+  )
+  expect decoded([each("Step ({note})", "({note}) Step", "Step (a remark) ({note})")], "ec")
+    == "Step = -20"
+}
+
+test "a type is a mark if it gives the width and starts with i or s" {
+  signed = each("i8", "s8", "int8", "int8_t", "INT8", "SInt8", "s8be")
+  unsigned = each("u8", "uint8_t", "UINT8", "f8", "le8", "I8", "S8", "i7", "in i8", "of s8")
+  expect decoded(["A ({signed})", "{signed} b", "C ({unsigned})", "{unsigned} d"], "ecececec")
+    == "A = -20, {signed} b = -20, C = 236, {unsigned} d = 236"
+}
+
+test "nothing else is a mark" {
+  label = each(
+    "Step (unsigned)",
+    "Step (8-bit unsigned)",
+    "Step (signed by the sender)",
+    "Step (8 bits, signed by the sender)",
+    "Step (8) (signed integer)",
+    "Step (not signed)",
+    "Step (see RFC 5905; signed)",
+    "Step [signed]",
+    "Step [8 bits, signed]",
+    "Signed Step",
+    "signed",
+    "8-bit signed Step",
+    "Step, signed (8 bits)",
+  )
+  expect decoded([label], "ec").ends_with(" = 236")
+}
+
+test "square brackets that are read as parentheses may have a mark" {
+  expect decoded(["Step [signed, 8 bits]"], "ec") == "Step = -20"
+}
+
+test "a mark stays a remark on a field that isn't fixed" {
+  expect decoded(["N", "A (N bytes, signed)", "B ... (signed)"], "01ecff")
+    == "N = 1, A = 0xec, B = 0xff"
+}
+
+test "a mark excuses no wrong width" {
+  expect decoded(["Step ({each("16-bit signed", "signed, 16", "i16")})"], "ec")
+    == "line 3: `Step` is labeled as 16 bits wide, but drawn as 8"
+}
+
+test "a mark on any row holds for the whole field, and for no other" {
+  expect decoded(["A (signed)", "(cont.)", "B"], "fffeff") == "A = -2, B = 255"
+  expect decoded(["B", "A", "A (cont.) (signed)"], "ff00ff") == "B = 255, A = 255"
+  expect decoded(["A", "A (cont., i16)"], "ff00") == "A = -256"
+}
+
+test "a test's number has to be one that its signed field can hold" {
+  expect decoded(["A (signed)", "B (if A = 127)"], "7f01") == "A = 127, B = 1"
+  expect decoded(["A (signed)", "B (if A {each("=", "<")} 0x80)"], "80")
+    == "line 5: `B` tests for 128, which is too large for `A`, with its 8 signed bits"
+}
+
+test "a test still has no negative number" {
+  expect decoded(["A (signed)", "B (if A < 0)"], "ff01") == "A = -1, B = 1"
+  expect decoded(["A (signed)", "B (if A = -1)"], "ff01").starts_with("line 5: `B`")
+}
