@@ -118,6 +118,7 @@ fn field_of(span: Span, earlier: EarlierFields, before: [Field], is_last: Bool) 
   }
 
   width = width_of(label, span)
+  if width is not :fixed(_) and label.fault_as_remark is some(fault) { fail fault }
   if width is :rest and not is_last {
     fail label.fault("varies in length and isn't last, so it needs a note such as `(Length bytes)`")
   }

@@ -29,6 +29,10 @@ pub data Label {
   is_conditional: Bool = false,  // It says "(optional)" or "(if any)", and not just when.
   is_hedged: Bool = false,  // It has a remark such as "max" or "repeated".
   is_adjusted: Bool = false,  // It has a remark such as "padded to 4".
+  is_named_by_note: Bool = false,  // Nothing outside its notes names it.
+
+  // Why it's refused if its field isn't fixed, which makes its mark a remark like any other.
+  fault_as_remark: BadLabel? = none,
 }
 
 pub data BadLabel { message: Text }
@@ -79,17 +83,23 @@ pub fn Label.read_all(texts: [Text], earlier: EarlierFields) -> Label {
   // No name is accepted that would be slow to look for in later notes.
   claim if succeeds { result.name.char_count() <= 300 }
 
-  var whole = Label {}
+  var whole = Label {}, is_named = false
   for text in texts {
     part = Label.read(text, earlier)
     if whole.name.is_empty() { whole.name = part.name }
 
-    // A box with only "(15:0)" in it is called that for want of a name.
+    // A box with only "(15:0)" or "(signed)" in it is called that for want of a name.
+    is_only_mark = part.is_signed and part.is_named_by_note
     has_name = not (part.name.is_empty() or is_range("({part.name})"))
+    whole.fault_as_remark = whole.fault_as_remark else part.fault_as_remark
     if has_name and key_of(part.name) != key_of(whole.name) {
-      fail whole.fault("is continued under another name, `{part.name}`")
+      fault = whole.fault("is continued under another name, `{part.name}`")
+      if is_named and not is_only_mark { fail fault }
+      whole.fault_as_remark = whole.fault_as_remark else fault
+      if not is_only_mark { whole.name = part.name }
     }
 
+    if not (part.name.is_empty() or is_only_mark) { is_named = true }
     whole.widths.extend(part.widths)
     whole.formulas.extend(part.formulas)
     whole.conditions.extend(part.conditions)
@@ -151,6 +161,8 @@ fn Label.read(text: Str, earlier: EarlierFields) -> Label {
     label.widths.push(count.number())
     label.name = tidy(label.name[..colon.start])
   }
+
+  label.is_named_by_note = label.name.is_empty()
 
   // A name's own range counts, even if an earlier field has the same name.
   label.widths.append(range_widths(outside, EarlierFields()))
@@ -237,13 +249,18 @@ fn closing_bracket(text: Str, open: Size) -> Size {
 
 // Reads a note, or a part of one between commas, which may also be a mark of being signed.
 fn Label.read_clause(edit self, clause: Str, earlier: EarlierFields, goes_on: Bool) {
+  if clause.equals_no_case_ascii("signed") {
+    @is_signed = true
+
+    // After a field called Signed, it looks like a length with no unit.
+    @read_note(clause, earlier, goes_on) catch fault { @fault_as_remark = fault }
+    return
+  }
+
   widths_before = @widths.size
   @read_note(clause, earlier, goes_on)
   is_width = @widths.size > widths_before or not range_widths(clause, earlier).is_empty()
-  if clause.equals_no_case_ascii("signed")
-      or (is_width and tokens_of(clause).any(token => token.is_among(["signed"]))) {
-    @is_signed = true
-  }
+  if is_width and tokens_of(clause).any(token => token.is_among(["signed"])) { @is_signed = true }
 }
 
 // A note that `goes_on` after a comma, as "if K, or S" does, isn't all of a condition.

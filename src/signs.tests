@@ -77,6 +77,40 @@ test "a mark on any row holds for the whole field, and for no other" {
   expect decoded(["A", "A (cont., i16)"], "ff00") == "A = -256"
 }
 
+test "a box with only a mark in it doesn't rename its field" {
+  mark = each("signed", "16-bit signed", "i16", "big-endian, Signed")
+  expect decoded(["A", each("(cont.) ({mark})", "(cont., {mark})")], "ff00") == "A = -256"
+  expect decoded(["({mark})", "A (cont.)"], "ff00") == "A = -256"
+}
+
+test "a mark is the name of a field that has no other" {
+  expect decoded(["(signed)", "(cont.) (i16)"], "ff00") == "signed = -256"
+  expect decoded(["", "(cont.) (i16)"], "ff00") == "i16 = -256"
+}
+
+test "a mark excuses no other name" {
+  refusal = "line 3: `A` is continued under another name, `B`"
+  expect decoded(["A", "B (cont.) (signed)"], "0000") == refusal
+  expect decoded(["A (signed)", "(cont.) (B)"], "0000") == refusal
+  expect decoded(["(signed)", "A (cont.)", "B (cont.)"], "000000") == refusal
+  expect decoded(["A", "(cont.) (signed)", "B (cont.)"], "000000") == refusal
+}
+
+test "an earlier field called Signed doesn't change what's a mark" {
+  expect decoded(["Signed", "A ({each("signed", "8-bit signed", "signed 8 bits")})"], "ffff")
+    == "Signed = 255, A = -1"
+  expect decoded(["Signed", "A (8 bits, if Signed)"], "ffff") == "Signed = 255, A = 255"
+}
+
+test "on a field that isn't fixed, a mark is refused wherever a remark is" {
+  remark = each("signed", "other")
+  varying = each("A ...", "A (N bytes)")
+  expect decoded(["N", varying, "(cont.) ({remark})"], "00")
+    == "line 5: `A` is continued under another name, `{remark}`"
+  expect decoded(["N", remark, "{varying} ({remark})"], "0000")
+    == "line 7: the length `{remark}` has to say whether it's in bits or bytes"
+}
+
 test "a test's number has to be one that its signed field can hold" {
   expect decoded(["A (signed)", "B (if A = 127)"], "7f01") == "A = 127, B = 1"
   expect decoded(["A (signed)", "B (if A {each("=", "<")} 0x80)"], "80")
