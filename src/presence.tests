@@ -1,4 +1,5 @@
-// Generated drawings with conditions, against a plain model that goes by the ticket's words.
+// Generated drawings with conditions and signs, against a plain model that goes by the tickets'
+// words.
 import ./build { build }
 import ./decode { decode }
 import ./diagram
@@ -9,7 +10,7 @@ import ./sketch { Paper, name_of }
 
 // Each says whether it's true of a value that's below the number, equal to it and above it.
 table Sign | text: Str | truths: Str {
-  alone    | ""        | "-nY"
+  alone    | ""        | "YnY"
   single   | "="       | "nYn"
   double   | " =="     | "nYn"
   unequal  | "!="      | "YnY"
@@ -25,14 +26,16 @@ data Check { is_after_or: Bool, source: u8, sign: Sign, number: u8, is_hex: Bool
 type Checks = List<Check> where it.size <= 4
 type DrawnBits = Int where 1 <= it <= 5
 
-// With a `length`, a field has 2 bits less than the value of the earlier field that it picks.
-data Plan { bits: DrawnBits, length: u8?, checks: Checks, joint: Joint, seed: u32 }
+// With a `length`, a field has 2 bits less than the value of the earlier field that it picks, or 6
+// more if that one is signed.
+data Plan { bits: DrawnBits, is_signed: Bool, length: u8?, checks: Checks, joint: Joint, seed: u32 }
 
 type Plans = List<Plan> where it.size <= 12
 
 data Modeled {
   drawn: Drawn,
   is_fixed: Bool,
+  is_signed: Bool,
   digits: Text?,  // Its value in 0s and 1s, or none if it's absent.
   is_tested: Bool = false,
   is_measured: Bool = false,  // It gives the length of a field that's present.
@@ -40,7 +43,11 @@ data Modeled {
 
 data Model { fields: List<Modeled> = [], has_negative_length: Bool = false }
 
-fn Modeled.value(self) -> Int? { Int(try (try @digits).parse_digits(2)) }
+fn Modeled.value(self) -> Int? {
+  digits = try @digits
+  unsigned = Int(try digits.parse_digits(2))
+  if @is_signed and digits.starts_with("1") { unsigned - (1 << digits.size) } else { unsigned }
+}
 
 fn Model.pick(self, choice: u8) -> Size {
   fixed = List.filled_by(@fields.size, at => at).filter(at => @fields[at].is_fixed)
@@ -63,7 +70,8 @@ fn Model.condition(edit self, checks: [Check]) -> (Text, Bool) {
 
     edit source = @fields[@pick(check.source)]
     source.is_tested = true
-    number = if check.sign is :alone { 0 } else { Int(check.number) % (1 << source.drawn.bits) }
+    limit = 1 << (source.drawn.bits - if source.is_signed { 1 } else { 0 })
+    number = if check.sign is :alone { 0 } else { Int(check.number) % limit }
     text.add("{source.drawn.name}{check.sign.text}")
     if check.sign is not :alone {
       text.add(if check.is_hex { "0x{number.hex(1)}" } else { "{number}" })
@@ -80,21 +88,24 @@ fn Model.add(edit self, plan: Plan, takes_rest: Bool = false) {
   name = name_of(@fields.size)
   (note, is_present) = @condition(plan.checks)
   var label = "{name}{note}", size = Int(plan.bits)
+  if plan.is_signed { label.add(" (signed)") }
   if takes_rest {
     label.add(" (variable)")
     size = 4 * Int(plan.seed % 4)
   } else if plan.length is some(choice) {
     edit source = @fields[@pick(choice)]
-    label.add(" ({source.drawn.name}-2 bits)")
-    size = (source.value() else 0) - 2
+    label.add(" ({source.drawn.name}{if source.is_signed { "+6" } else { "-2" }} bits)")
+    size = (source.value() else 0) + if source.is_signed { 6 } else { -2 }
     if is_present { source.is_measured = true }
     if is_present and size < 0 { @has_negative_length = true }
   }
 
   digits = Int(plan.seed).to_radix(2, 32).last_bytes(max(size, 0))
+  is_fixed = plan.length is none and not takes_rest
   @fields.push(Modeled {
     drawn: Drawn { name, label, bits: plan.bits, joint: plan.joint },
-    is_fixed: plan.length is none and not takes_rest,
+    is_fixed,
+    is_signed: is_fixed and plan.is_signed,
     digits: if is_present { "{digits}" } else { none },
   })
 }
@@ -102,7 +113,7 @@ fn Model.add(edit self, plan: Plan, takes_rest: Bool = false) {
 fn Model.digits(self) -> Text { @fields.filter_map(field => field.digits).join("") }
 
 fn plain(bits: DrawnBits, seed: u32) -> Plan {
-  Plan { bits, length: none, checks: [], joint: :continued, seed }
+  Plan { bits, is_signed: false, length: none, checks: [], joint: :continued, seed }
 }
 
 fn hex_of(digits: Str) -> Text {

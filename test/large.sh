@@ -25,6 +25,11 @@ inside=$(repeat 47 ' ')
 round_trip
 test "$("$PROGRAM" layout diagram | tail -n 1)" = 'Total: 480000 bits'
 
+# The same field, with a mark on its last row.
+{ echo "$ruler"; echo "$border"; repeat 19999 "|$inside|\n+$inside+\n"; printf '|%-47s|\n' '(signed)'; echo "$border"; } > diagram
+round_trip
+test "$(cut -c 1-24 values)" = 'signed = -0x5e4d3c5e4d3c'
+
 # A value of 4 MiB.
 cat > diagram <<END
 $ruler
