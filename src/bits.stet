@@ -43,7 +43,7 @@ pub proof fn padding_is_ignored(zeros: [Bool], bits: [Bool]) {
 }
 
 // A number has only one spelling in a given width.
-pub proof fn same_number_same_bits(left: [Bool], right: [Bool]) {
+proof fn same_number_same_bits(left: [Bool], right: [Bool]) {
   claim if left.size == right.size and number(left) == number(right) { left == right }
 
   if left.size > 0 and right.size > 0 {
@@ -51,7 +51,7 @@ pub proof fn same_number_same_bits(left: [Bool], right: [Bool]) {
   }
 }
 
-pub proof fn number_fits(bits: [Bool]) { claim number(bits) < power(2, bits.size) }
+proof fn number_fits(bits: [Bool]) { claim number(bits) < power(2, bits.size) }
 
 // Returns none if the number needs more than `width` bits.
 pub fn of_number(value: Nat, width: Size) -> Bits? {
@@ -81,6 +81,31 @@ pub spec fn fits(value: Int, width: Int, is_signed: Bool) -> Bool {
   if is_signed { -limit <= 2 * value < limit } else { 0 <= value < limit }
 }
 
+// The first bit is worth half of the numbers that the bits can spell.
+proof fn first_bit_is_half(bits: [Bool]) {
+  claim (bits.first() == true) == (2 * number(bits) >= power(2, bits.size))
+
+  if bits.size > 1 { first_bit_is_half(bits[..bits.size - 1]) }
+}
+
+pub proof fn integer_fits(bits: [Bool], is_signed: Bool) {
+  claim fits(integer(bits, is_signed), bits.size, is_signed)
+  claim (integer(bits, is_signed) < 0) == (is_signed and bits.first() == true)
+
+  number_fits(bits)
+  first_bit_is_half(bits)
+}
+
+pub proof fn same_integer_same_bits(left: [Bool], right: [Bool], is_signed: Bool) {
+  claim if left.size == right.size and integer(left, is_signed) == integer(right, is_signed) {
+    left == right
+  }
+
+  number_fits(left)
+  number_fits(right)
+  same_number_same_bits(left, right)
+}
+
 pub fn to_integer(bits: [Bool], is_signed: Bool) -> Integer {
   claim result.value() == integer(bits, is_signed)
 
@@ -95,14 +120,20 @@ pub fn of_integer(value: Integer, width: Size, is_signed: Bool) -> Bits? {
     bits.size == width and integer(bits, is_signed) == value.value()
   }
 
-  unsigned = if value.negative { value.add(power_of_two(width)) } else { value }
-  if unsigned.negative { return none }
+  is_negative = value.sign() < 0
+  unsigned = if is_negative { value.add(power_of_two(width)) } else { value }
+  if unsigned.sign() < 0 { return none }
   bits = try of_number(unsigned.magnitude, width)
+  proof first_bit_is_half(bits)
   reads_as_negative = is_signed and bits.first() == true
-  if reads_as_negative == value.negative { bits } else { none }
+  if reads_as_negative == is_negative { bits } else { none }
 }
 
-fn power_of_two(exponent: Size) -> Integer { Integer.from_int(1).shl(exponent) }
+fn power_of_two(exponent: Size) -> Integer {
+  claim result.value() == power(2, exponent)
+
+  Integer.from_int(1).shl(exponent)
+}
 
 // Whether the text is these bits in hexadecimal, in either case.
 pub spec fn spells(hex: [u8], bits: [Bool]) -> Bool {

@@ -2,8 +2,9 @@
 import big { Integer, Nat }
 import system
 import ./bits {
-  Bits, binary_value, fits, from_binary, from_hex, hex_value, integer, number, of_integer,
-  of_number, padding_is_ignored, spells, spells_in_binary, to_binary, to_hex, to_integer, to_number,
+  Bits, binary_value, fits, from_binary, from_hex, hex_value, integer, integer_fits, number,
+  of_integer, of_number, padding_is_ignored, same_integer_same_bits, spells, spells_in_binary,
+  to_binary, to_hex, to_integer, to_number,
 }
 import ./layout { Field }
 import ./sample { BadMessage }
@@ -58,10 +59,14 @@ pub fn written(field: Field, bits: [Bool], prefers_hex: Bool) -> Text {
     return if bits.size % 4 == 0 { "0x{to_hex(bits)}" } else { "0b{to_binary(bits)}" }
   }
 
-  if not (field.is_signed and bits[0]) { return written_number(bits, prefers_hex) }
+  if not (field.is_signed and bits.first() == true) { return written_number(bits, prefers_hex) }
+  proof integer_fits(bits, true)
   magnitude = of_number(to_integer(bits, is_signed: true).magnitude, bits.size)
     else panic("a magnitude has no more bits than its field")
-  "-{written_number(magnitude, prefers_hex)}"
+  digits = written_number(magnitude, prefers_hex)
+  text = "-{digits}"
+  prove text.bytes[1..] == digits.bytes
+  text
 }
 
 fn written_number(bits: [Bool], prefers_hex: Bool) -> Text {
@@ -98,13 +103,28 @@ pub fn read(field: Field, text: Str) -> Bits {
     }
   }
 
-  fitted(field.name, value, width, field.is_signed)
+  prove every bits: [Bool] {
+    fits(integer(bits, field.is_signed), bits.size, field.is_signed)
+  } by {
+    integer_fits(bits, field.is_signed)
+  }
+
+  stored = fitted(field.name, value, width, field.is_signed)
+  prove every bits: [Bool] {
+    if bits.size == width and integer(bits, field.is_signed) == value.value() { bits == stored }
+  } by {
+    same_integer_same_bits(bits, stored, field.is_signed)
+  }
+
+  stored
 }
 
 // What `decode` prints for a value, `build` reads as the same bits.
 pub proof fn value_reads_back(field: Field, bits: [Bool], prefers_hex: Bool) {
   require if field.width is :fixed(size) { size == bits.size and size > 0 }
   claim read(field, written(field, bits, prefers_hex)) == bits
+
+  prove denotes(written(field, bits, prefers_hex), field, bits)
 }
 
 pub fn fitted(name: Str, value: Integer, width: Size, is_signed: Bool) -> Bits {
@@ -129,6 +149,12 @@ pub fn room(width: Size, is_signed: Bool) -> Text {
 }
 
 fn read_integer(text: Str, is_signed: Bool) -> Integer? {
+  claim if result is some(value) {
+    integer_in(text, is_signed) == value.value()
+  } else {
+    integer_in(text, is_signed) is none
+  }
+
   if is_signed and text.strip_prefix("-") is some(magnitude) {
     return (try read_number(magnitude)).to_integer().neg()
   }
