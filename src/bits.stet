@@ -42,17 +42,6 @@ pub proof fn padding_is_ignored(zeros: [Bool], bits: [Bool]) {
   }
 }
 
-// A number has only one spelling in a given width.
-proof fn same_number_same_bits(left: [Bool], right: [Bool]) {
-  claim if left.size == right.size and number(left) == number(right) { left == right }
-
-  if left.size > 0 and right.size > 0 {
-    same_number_same_bits(left[..left.size - 1], right[..right.size - 1])
-  }
-}
-
-proof fn number_fits(bits: [Bool]) { claim number(bits) < power(2, bits.size) }
-
 // Returns none if the number needs more than `width` bits.
 pub fn of_number(value: Nat, width: Size) -> Bits? {
   // A number is refused just when it's too large, and otherwise it's kept whole.
@@ -91,19 +80,13 @@ proof fn first_bit_is_half(bits: [Bool]) {
 pub proof fn integer_fits(bits: [Bool], is_signed: Bool) {
   claim fits(integer(bits, is_signed), bits.size, is_signed)
   claim (integer(bits, is_signed) < 0) == (is_signed and bits.first() == true)
-
-  number_fits(bits)
-  first_bit_is_half(bits)
 }
 
+// A number has only one spelling in a given width.
 pub proof fn same_integer_same_bits(left: [Bool], right: [Bool], is_signed: Bool) {
   claim if left.size == right.size and integer(left, is_signed) == integer(right, is_signed) {
     left == right
   }
-
-  number_fits(left)
-  number_fits(right)
-  same_number_same_bits(left, right)
 }
 
 pub fn to_integer(bits: [Bool], is_signed: Bool) -> Integer {

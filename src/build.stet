@@ -300,6 +300,8 @@ fn exact_quotient(dividend: Integer, divisor: Integer, is_signed: Bool) -> Integ
   }
 
   division = dividend.div_rem_floor(divisor) else panic("a term's factor isn't 0")
+
+  // Any exact quotient is the one that the division found.
   prove every quotient: Integer {
     if quotient.value() * divisor.value() == dividend.value() {
       quotient.value() == division.quotient.value() and division.remainder.value() == 0

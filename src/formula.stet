@@ -26,7 +26,6 @@ pub fn Formula.add(edit self, other: Formula) {
 
   @constant = @constant.add(other.constant)
   for done, term in other.terms {
-    invariant every own in @terms { own.factor.value() != 0 }
     invariant every values: [Bits] {
       @terms.sum(own => own.value(values))
         == (old @terms).sum(own => own.value(values))

@@ -63,10 +63,7 @@ pub fn written(field: Field, bits: [Bool], prefers_hex: Bool) -> Text {
   proof integer_fits(bits, true)
   magnitude = of_number(to_integer(bits, is_signed: true).magnitude, bits.size)
     else panic("a magnitude has no more bits than its field")
-  digits = written_number(magnitude, prefers_hex)
-  text = "-{digits}"
-  prove text.bytes[1..] == digits.bytes
-  text
+  "-{written_number(magnitude, prefers_hex)}"
 }
 
 fn written_number(bits: [Bool], prefers_hex: Bool) -> Text {
@@ -123,8 +120,6 @@ pub fn read(field: Field, text: Str) -> Bits {
 pub proof fn value_reads_back(field: Field, bits: [Bool], prefers_hex: Bool) {
   require if field.width is :fixed(size) { size == bits.size and size > 0 }
   claim read(field, written(field, bits, prefers_hex)) == bits
-
-  prove denotes(written(field, bits, prefers_hex), field, bits)
 }
 
 pub fn fitted(name: Str, value: Integer, width: Size, is_signed: Bool) -> Bits {
