@@ -214,6 +214,11 @@ fn split_notes(text: Str, earlier: EarlierFields) -> (Text, List<Text>) {
     if text[open] == '('
         or is_about_size(tokens_of(inside), earlier)
         or has_condition(inside, earlier) {
+      // "[signed]" is never a mark. It's only a note after a field called Signed, as "[Length]" is.
+      if text[open] == '[' and is_signed_alone(inside) {
+        check_has_no_length(inside.trim(), tokens_of(inside), earlier)
+      }
+
       outside.add("{text[at..open]} ")
       notes.push(inside)
     } else {
@@ -247,9 +252,11 @@ fn closing_bracket(text: Str, open: Size) -> Size {
   fail BadLabel { message: "the label `{text}` has a bracket that isn't closed" }
 }
 
+fn is_signed_alone(note: Str) -> Bool { note.trim().equals_no_case_ascii("signed") }
+
 // Reads a note, or a part of one between commas, which may also be a mark of being signed.
 fn Label.read_clause(edit self, clause: Str, earlier: EarlierFields, goes_on: Bool) {
-  if clause.equals_no_case_ascii("signed") {
+  if is_signed_alone(clause) {
     @is_signed = true
 
     // After a field called Signed, it looks like a length with no unit.

@@ -100,6 +100,8 @@ test "an earlier field called Signed doesn't change what's a mark" {
   expect decoded(["Signed", "A ({each("signed", "8-bit signed", "signed 8 bits")})"], "ffff")
     == "Signed = 255, A = -1"
   expect decoded(["Signed", "A (8 bits, if Signed)"], "ffff") == "Signed = 255, A = 255"
+  expect decoded(["Signed", "A [signed]"], "ffff")
+    == "line 5: the length `signed` has to say whether it's in bits or bytes"
 }
 
 test "on a field that isn't fixed, a mark is refused wherever a remark is" {
