@@ -109,7 +109,7 @@ Signed fields:
   width and has that word, in any case. So is one with a type that gives its width and starts with
   `i` or `s`, such as `(i16)` or `INT16`. Nothing else counts, and `unsigned` undoes nothing.
 - A mark on any row holds for the whole field, so a later box may have just `(cont.) (signed)`. A
-  mark is only a field's name if it has no other.
+  box that has a mark, and no name outside its notes, only names a field that has no other name.
 - `(signed)` is a mark even after a field called Signed. On a field that has a length or takes the
   rest it's a remark, and is refused wherever another would be.
 - A signed field's bits are a number in two's complement, and that number is what a length or a test
