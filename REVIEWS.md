@@ -83,3 +83,111 @@ README.md or NOTES.md allows each of these. Each was tried, and may give a wrong
 - **Rows may be lost or gained.** Rows with their own top border are left out after a blank line,
   and an unrelated table that starts the next page is added to the diagram.
 - **Some dumps' offsets are decoded as data,** as in `0010  00 35` and `0000  0035 0400`.
+
+## 2027-01-07, of 05f86d6 (a second look at the same code)
+Looked where the review above didn't, and left its three bugs alone. Tried about 200 cases by hand:
+ranges of values, arithmetic outside a note, lines between rows, diagrams among Markdown and other
+drawings, and the command line with links, pipes and closed or full streams. A sample of 30 MB, a
+value of 2 million digits and a file of 30,000 diagrams each took under a second.
+
+Two separate models found no wrong answer. Of 5,100 drawings with open borders, missing walls,
+vertical names and page breaks, 4,960 were laid out, decoded and built rightly. The other 140 were
+refused, each at a field that runs off its row with no wall. For 2,400 layouts with lengths and
+conditions, the offsets and total that `layout` printed were right, as was each length that `build`
+worked out.
+
+### Bugs, worst first
+**1. A range of values that ends in a signed number makes a fixed field take the rest.**
+
+     0 1 2 3 4 5 6 7 8 9 0 1 2 3 4 5
+    +-+-+-+-+-+-+-+-+-+-+-+-+-+-+-+-+
+    |             Sensor            |
+    +-+-+-+-+-+-+-+-+-+-+-+-+-+-+-+-+
+    |    Temp (signed, -40..+85)    |
+    +-+-+-+-+-+-+-+-+-+-+-+-+-+-+-+-+
+
+- Input: `decode FILE 0001 ffec`, and `build FILE sensor=1 temp=0x123456`.
+- Right: exit 3, as for `(signed, -40..85)`, or else `Temp = -20` and a refusal of the large value.
+  NOTES.md says that dots between two numbers are a range and not an ellipsis.
+- Did: exits 0 with `Temp = 0xffec`, and builds `0001123456`, with 24 bits in a box of 16.
+  `temp=0x14` builds `000114`, which is a byte short, and `temp=-20` is refused.
+- `(-128..-1)`, `[-90..+90]`, `(0b00..0b11)`, `(00h..FFh)`, `(1s..60s)` and `(0%..100%)` take the
+  rest too. A width doesn't help: `(i16, -40..+85)` is refused as both fixed and variable, though
+  `(i16, -40..85)` works.
+
+**2. Arithmetic beside a size's note is dropped.**
+
+     0 1 2 3 4 5 6 7 8 9 0 1 2 3 4 5
+    +-+-+-+-+-+-+-+-+-+-+-+-+-+-+-+-+
+    |              Len              |
+    +-+-+-+-+-+-+-+-+-+-+-+-+-+-+-+-+
+    ~     Data, 4 x (Len bytes)     ~
+    +-+-+-+-+-+-+-+-+-+-+-+-+-+-+-+-+
+    ~              Tail             ~
+    +-+-+-+-+-+-+-+-+-+-+-+-+-+-+-+-+
+
+- Input: `decode FILE 0001 aabbccdd ee`.
+- Right: exit 3, as for `Data (Len bytes) x 4`, or else `Data = 0xaabbccdd` and `Tail = 0xee`.
+  NOTES.md says that a field has exactly its given length, and refuses `(32) x 4` and a length
+  beside `minus 2`.
+- Did: exits 0 with `Data, 4 x = 0xaa` and `Tail = 0xbbccddee`.
+- `Data 4 * (Len bytes)`, `Data (Len bytes) x4` and `Data (Len bytes) / 2` also get just Len bytes.
+  `Data, Len x (16 bits)`, `Data (16 bits) x4` and `Data (16 bits, x4)` get one item of 16 bits.
+- `Data (Len bytes) + 4` is refused, but with `(if Len)` or `[1]` after it, it gets Len bytes.
+
+**3. Some dotted, dashed and titled lines merge the rows beside them.**
+
+     0 1 2 3 4 5 6 7 8 9 0 1 2 3 4 5
+    +-+-+-+-+-+-+-+-+-+-+-+-+-+-+-+-+
+    |              Type             |
+    +........... options ...........+
+    |             Value             |
+    +-+-+-+-+-+-+-+-+-+-+-+-+-+-+-+-+
+
+- Input: `decode FILE 0001 0002`.
+- Right: exit 3, as for that line with no title, or drawn with `~`. NOTES.md refuses a dashed or
+  dotted border, and a line that's ruled across a row with no `+`, such as `|-- body --|`.
+- Did: exits 0 with the one field `Type options Value = 0x00010002`, which takes any length.
+- With one of these lines instead, `layout` exits 0 with one field of 16 bits, so a row is lost:
+
+      |------------  body  -----------|
+      |-  -  -  -  -  -  -  -  -  -  -|
+      |  ---------------------------  |
+
+**4. A good diagram is refused because of what comes later in its document.**
+
+     0 1 2 3 4 5 6 7 8 9 0 1 2 3 4 5
+    +-+-+-+-+-+-+-+-+-+-+-+-+-+-+-+-+
+    |      Type     |      Len      |
+    +-+-+-+-+-+-+-+-+-+-+-+-+-+-+-+-+
+
+    The client sends it first.
+
+    Client      Server
+    |           |
+    +---------->|
+
+- Input: `layout FILE`.
+- Right: Type and Len, of 8 bits each. SPEC.md is for diagrams in protocol documents, and the chart
+  is no part of this one. NOTES.md refuses text that's followed by a row with no top border, but no
+  reader would take the chart for a row.
+- Did: exits 3 at the sentence, saying that its text is outside the boxes. It does so with 80
+  lines of prose before the chart too, and nothing points to the chart. A tree drawn with `|` and
+  `+--` has the same effect.
+- A diagram is also refused, with "the last row has no border below it", if it's fenced by `~~~` or
+  `....`, or followed by a blank line and a Markdown table, at its own indent.
+
+### More gaps, for the owner to decide
+README.md or NOTES.md allows each of these. Each was tried, and may give a wrong answer with exit 0.
+- **A remark may change a length unnoticed.** `(Len bytes, pad to 4)`, `(Len bytes, with padding)`
+  and `(Len bytes, includes header)` are just Len bytes, though `padded` and `including` are refused.
+- **A remark may be taken for a length.** After a field called Reserved, `Pad (reserved bits)` has
+  as many bits as that field's value, which is usually none.
+- **A condition may test another field than it seems to.** With flags `S` and, further on, `s`,
+  `Key (if S)` tests `s`. `layout` prints `(if S)`, though it lists the tested field as `s 2`.
+- **A full-width comma hides a note.** `（Len bytes，if Len）` gives neither a length nor a condition,
+  though full-width brackets are read.
+- **A variable field may be read as fixed,** as `Data (*)`, `Data (n)`, `Data[]` and QUIC's
+  `Length (i)` are in a box with solid walls. `Power (VAR)` takes the rest.
+- **Rows are lost after a page break that isn't in an RFC's form,** if the new page draws the border
+  again. A footer of `Page 7` does it, and so does a header with a blank line in it.
