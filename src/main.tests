@@ -530,3 +530,38 @@ test "any drawing is read, built and decoded as a plain model says" (
     expect run_command("decode drawn {hex}") == CommandResult { stdout: values.join("\n") + "\n" }
   })
 }
+
+// Draws these lines under a ruler of 16 bits. A label gets a row of its own, and a line that starts
+// with a wall or a corner is drawn as it is, with no border above or below it but at the ends.
+fn narrow(lines: [Str]) -> Text {
+  ruled = "{"+-".repeat(16)}+\n"
+  var text = " 0 1 2 3 4 5 6 7 8 9 0 1 2 3 4 5\n{ruled}"
+  for at, line in lines {
+    if at > 0 and not is_drawn(line) and not is_drawn(lines[at - 1]) { text.add(ruled) }
+    text.add(if is_drawn(line) { "{line}\n" } else { "|{line.pad_end(31)}|\n" })
+  }
+
+  text + ruled
+}
+
+fn is_drawn(line: Str) -> Bool { line.get(0) is some('|' | '+') }
+
+fn is_refused_at(line: Int, result: CommandResult) -> Bool {
+  result.exit_code == 3
+    and result.stdout.is_empty()
+    and result.stderr.starts_with("bitfields: d:{line}: ")
+}
+
+test "a range of values doesn't make a field take the rest" with scenarios {
+  with_tool(() => {
+    for range in [
+      "(signed, -40..+85)", "(-128..-1)", "[-90..+90]", "(00h..FFh)", "(1s..60s)", "(0%..100%)",
+    ] {
+      write_file("d", narrow(["Sensor", "Temp {range}"]))
+      expect is_refused_at(5, run_command("build d sensor=1 temp=0x123456"))
+    }
+
+    write_file("d", narrow(["Temp (i16, -40..+85)"]))
+    expect run_command("decode d ffec") == prints(["Temp = -20"])
+  })
+}
