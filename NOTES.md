@@ -86,7 +86,8 @@ Labels:
 - A width in a name that ends a larger amount, as in `Key 2 x 32 bits`, is refused.
 - Dots between two numbers, as in `Addr[7..0]`, are a range and not an ellipsis, and a name shows it
   as `7-0`. It may be of bits, values or sizes, so its field is refused unless it has a width, a
-  length or another mark of being variable.
+  length or another mark of being variable. Either number may have a sign, a base or a unit, as in
+  `-40..+85`, `00h..FFh` and `1s..60s`.
 - A label never fixes a value. `V=2` is only a name.
 - `(cont'd)`, `[cont.]`, `(ctd.)`, `(continuation)` and `, continued` are the same as `(cont.)`.
   Outside brackets a mark has to be in lower case, so `Is Continued` is a name. `Key Continued` is

@@ -1,4 +1,5 @@
 // Tells an ellipsis, which says that a field goes on, from the dots in a range such as "7..0".
+import ./line { has_letter_or_digit }
 import ./tokens { Token, tokens_of }
 
 pub fn has_ellipsis(text: Str) -> Bool { has_dots(with_dashed_ranges(text)) }
@@ -21,7 +22,7 @@ fn with_dashed_ranges(text: Str) -> Text {
   for at in 1..tokens.size {
     from = tokens[at - 1].end
     to = tokens[at].start
-    if ends_with_number(tokens[..at]) and has_dots(text[from..to]) and tokens[at].is_number() {
+    if has_dots(text[from..to]) and are_ends(tokens[..at], tokens[at..]) {
       dashed.add("{text[copied..from]}-")
       copied = to
     }
@@ -30,10 +31,46 @@ fn with_dashed_ranges(text: Str) -> Text {
   dashed + text[copied..]
 }
 
-fn ends_with_number(tokens: [Token]) -> Bool {
-  match tokens {
-    [.., last] if last.is_number() => true
-    [.., zero, digits] => zero.text == "0" and digits.text[0] is 'x' | 'X'
-    else => false
+// Whether the dots between these tokens have a value on each side.
+fn are_ends(before: [Token], after: [Token]) -> Bool {
+  start = after.first_items(3).find_where(token => not is_prefix(token)) else return false
+  high = after[start..]
+  is_value = high[0].is_number()
+    or is_hex_with_suffix(high[0])
+    or (high[0].text.size > 1 and high[0].text.bytes.all(byte => byte is 'A'..='F'))  // "00..FF"
+  if not is_value { return false }
+
+  // A unit that stands apart has to be at both ends, as in "10 ms..2.5 s".
+  ends_with_value(before)
+    or (before is [.., number, unit]
+      and number.is_number()
+      and is_unit(unit)
+      and high.first_items(3).first_where(token => not token.is_number()) is some(other)
+      and is_unit(other))
+}
+
+fn is_prefix(token: Token) -> Bool { token.is_dash() or token.is_among(["+", "$"]) }
+
+// Such as "7", "0x1f", "FFh", "100%" or "9m/s".
+fn ends_with_value(tokens: [Token]) -> Bool {
+  word = tokens.last_items(4)
+  for at, token in reverse word {
+    if token.is_number() or is_hex_with_suffix(token) { return true }
+    is_attached = word.get(at - 1) is some(previous) and previous.end == token.start
+    if not (is_attached and (is_unit(token) or token.text == "/")) { return false }
   }
+
+  false
+}
+
+// "1st ... 9th" is a list of items.
+fn is_unit(token: Token) -> Bool {
+  token.text == "%"
+    or (has_letter_or_digit(token.text) and not token.is_among(["st", "nd", "rd", "th"]))
+}
+
+fn is_hex_with_suffix(token: Token) -> Bool {
+  word = token.text.lower_ascii()
+  digits = word.strip_suffix("h") else return false
+  word is not "h" | "each" and digits.bytes.all(byte => byte.to_digit(16) is not none)
 }
