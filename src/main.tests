@@ -565,3 +565,21 @@ test "a range of values doesn't make a field take the rest" with scenarios {
     expect run_command("decode d ffec") == prints(["Temp = -20"])
   })
 }
+
+test "a width is checked if it has words before its unit, or a semicolon after it" with scenarios {
+  with_tool(() => {
+    for note in [
+      "8 signed bits",
+      "24 least significant bits",
+      "8 low-order bits",
+      "3 unsigned bytes",
+      "8; MBZ",
+    ] {
+      write_file("d", narrow(["A ({note})"]))
+      expect is_refused_at(3, run_command("layout d"))
+    }
+
+    write_file("d", narrow(["A (16 signed bits)", "B (2 signed bytes)", "C (16; MBZ)"]))
+    expect run_command("decode d ec01 ec01 ec01") == prints(["A = -5119", "B = -5119", "C = 60417"])
+  })
+}
