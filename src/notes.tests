@@ -435,3 +435,56 @@ test "a field isn't fixed if a remark says in other words that it varies" {
 }
 
 expect width_with(each("Value (n entries)", "Value (two entries)")) == "refused"
+
+const qualifiers: List<Str> = [
+  "signed", "Unsigned", "high", "low-order", "upper", "least significant", "most-significant",
+  "first", "last", "low signed",
+]
+
+test "a width is accepted just when it's the one that's drawn, whatever describes its bits" {
+  setting = each("Value (#)", "Value [#]", "Value (MBZ, #)", "Value (# of it)", "Value: #", "#")
+  for words in qualifiers {
+    for (count, unit, bits) in [
+      (1, "bit", 1),
+      (8, "bits", 8),
+      (9, "bits", 9),
+      (1, "byte", 8),
+      (8, "octets", 64),
+    ] {
+      for width in ["{count} {words} {unit}", "{words} {count} {unit}", "{count} {unit} {words}"] {
+        label = setting.replace("#", width)
+        expect (label, width_with(label)) == (label, if bits == 8 { "8" } else { "refused" })
+      }
+    }
+  }
+}
+
+test "a bare number is accepted just when it's the width that's drawn, beside any remark" {
+  setting = each("Value (#; %)", "Value (%; #)", "Value (%; #; %)", "Value (#;%, %)")
+  for remark in ["MBZ", "see RFC 791", "0 = off", "network order"] {
+    for form in ["#", "high #"] {
+      for bits in [1, 7, 8, 16] {
+        label = setting.replace("#", form.replace("#", "{bits}")).replace("%", remark)
+        expect (label, width_with(label)) == (label, if bits == 8 { "8" } else { "refused" })
+      }
+    }
+  }
+}
+
+test "a semicolon doesn't hide a length, or a doubt about a size" {
+  note = each("Count; MBZ", "Count entries; MBZ", "MBZ; Count entries", "8 bits; max", "8; each")
+  expect width_with("Value ({note})") == "refused"
+}
+
+test "the same words and marks may give no width" {
+  label = each(
+    "Channel 2 Low Byte",
+    "Timer 2 high bits",
+    "Timer 2 high bits (8)",
+    "Value (0 = off; 1 = on)",
+    "Value (8 bits; 100 Hz)",
+    "Value (8 bits; 0..100)",
+    "Value (8 bits; max 200)",
+  )
+  expect width_with(label) == "8"
+}

@@ -25,6 +25,9 @@ test "the word alone, or in a width, is a mark" {
     "signed 1 byte",
     "signed 8",
     "8 signed",
+    "8 signed bits",
+    "1 Signed byte",
+    "8; MBZ; signed",
     "Low[7:0] signed",
   )
   expect decoded([each("Step ({note})", "({note}) Step", "Step (a remark) ({note})")], "ec")
@@ -47,6 +50,7 @@ test "nothing else is a mark" {
     "Step (8) (signed integer)",
     "Step (not signed)",
     "Step (see RFC 5905; signed)",
+    "Step (8; signed by the sender)",
     "Step [signed]",
     "Step [8 bits, signed]",
     "Signed Step",
@@ -97,8 +101,10 @@ test "a mark excuses no other name" {
 }
 
 test "an earlier field called Signed doesn't change what's a mark" {
-  expect decoded(["Signed", "A ({each("signed", "8-bit signed", "signed 8 bits")})"], "ffff")
-    == "Signed = 255, A = -1"
+  expect decoded(
+    ["Signed", "A ({each("signed", "8-bit signed", "signed 8 bits", "8 signed bits")})"],
+    "ffff",
+  ) == "Signed = 255, A = -1"
   expect decoded(["Signed", "A (8 bits, if Signed)"], "ffff") == "Signed = 255, A = 255"
   expect decoded(["Signed", "A [signed]"], "ffff")
     == "line 5: the length `signed` has to say whether it's in bits or bytes"
