@@ -68,7 +68,9 @@ Labels:
   of bits, in either order and with both ends included. It's a width of the whole field, even inside
   a note, as in `Low (Addr[15:0])`. But in a note that names an earlier field, as `(Len[7:0] bytes)`
   does, the range in that name is the earlier field's. `(15:0, signed)` gives no width.
-- `(high 16)`, `(width: 16)` and `(bits 0-15)` are widths too. `(bit 7)` is only a position.
+- `(high 16)`, `(width: 16)`, `(bits 0-15)` and `(16 low-order bits)` are widths too. `(bit 7)` is
+  only a position. A number alone between semicolons is a width, as in `(16; MBZ)`, and a remark
+  such as `max` counts there as it does between commas.
 - A type of 8, 16, 24, 32, 64 or 128 bits, such as `(u16)` or `uint32_t count`, is a width. An array
   of them, such as `u8[4]`, is refused.
 - A name with any other amount and unit, such as `Key, two bytes` or `Key 16b`, is refused unless its
@@ -108,7 +110,8 @@ Labels:
 Signed fields:
 - A fixed field is signed if a note, or a part of one between commas, is `signed` alone, or gives a
   width and has that word, in any case. So is one with a type that gives its width and starts with
-  `i` or `s`, such as `(i16)` or `INT16`. Nothing else counts, and `unsigned` undoes nothing.
+  `i` or `s`, such as `(i16)` or `INT16`, and one labeled as `(16; MBZ; signed)` is. Nothing else
+  counts, and `unsigned` undoes nothing.
 - A mark on any row holds for the whole field, so a later box may have just `(cont.) (signed)`. A
   box that has a mark, and no name outside its notes, only names a field that has no other name.
 - `(signed)` is a mark even after a field called Signed. On a field that has a length or takes the

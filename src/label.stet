@@ -16,7 +16,7 @@ import ./remark {
   says_variable,
 }
 import ./tokens { Token, tokens_of }
-import ./units { is_signed_type, is_word_unit, type_bits, unit_bits, width_at }
+import ./units { is_signed_type, is_word_unit, qualifiers, type_bits, unit_bits, width_at }
 
 pub data Label {
   name: Text = "",
@@ -55,12 +55,6 @@ spec fn Label.keeps(self, part: Label) -> Bool {
 
 // Each word of a note is tried as the start of an earlier name, so long names make that slow.
 const max_name_chars = 300
-
-// Words that may come with a width and don't change it, as in "(high 32 bits)".
-const qualifiers: List<Str> = [
-  "high", "low", "order", "upper", "lower", "most", "least", "significant", "first", "last",
-  "signed", "unsigned", "-",
-]
 
 // Punctuation that only separates a name from its width, as in "Length: 8 bits".
 const separators = ascii_set(" ,:;=-")
@@ -268,6 +262,29 @@ fn Label.read_clause(edit self, clause: Str, earlier: EarlierFields, goes_on: Bo
   @read_note(clause, earlier, goes_on)
   is_width = @widths.size > widths_before or not range_widths(clause, earlier).is_empty()
   if is_width and tokens_of(clause).any(token => token.is_among(["signed"])) { @is_signed = true }
+  if clause.has(';') and width_alone(tokens_of(clause)) is none { @read_parts(clause, earlier) }
+}
+
+// Reads what a remark says of its field's size between semicolons, as in "8; MBZ".
+fn Label.read_parts(edit self, clause: Str, earlier: EarlierFields) {
+  parts = clause.split(';').list()
+  is_signed = parts.any(part => is_signed_alone(part))
+  for part in parts.filter(part => not is_signed_alone(part)) {
+    tokens = tokens_of(part)
+    @read_caveats(tokens)
+    if width_alone(tokens) is some(bits) {
+      @widths.push(bits)
+      if is_signed { @is_signed = true }
+    } else if hints_at_size(tokens, earlier) and not hints_at_size(tokens, EarlierFields()) {
+      fail @unclear_size(clause)  // It's an earlier field's name that makes it look like one.
+    }
+  }
+}
+
+fn Label.unclear_size(self, note: Str) -> BadLabel {
+  @fault(
+    "has the note `{note}`, which may give a size: write it as `(16 bits)` or `(Length bytes)`"
+  )
 }
 
 // A note that `goes_on` after a comma, as "if K, or S" does, isn't all of a condition.
@@ -294,9 +311,7 @@ fn Label.read_note(edit self, note: Str, earlier: EarlierFields, goes_on: Bool) 
   check_has_no_length(note, tokens, earlier)
   aside = aside_of(tokens)
   if hints_at_size(tokens, earlier) or (aside is not none and has_width(tokens)) {
-    fail @fault(
-      "has the note `{note}`, which may give a size: write it as `(16 bits)` or `(Length bytes)`"
-    )
+    fail @unclear_size(note)
   }
 
   match aside {
@@ -457,7 +472,7 @@ fn is_choice_of_widths(tokens: [Token]) -> Bool {
 }
 
 // Records each width such as "16 bits" or "2-byte", and returns the text without them. A type such
-// as "u16" is recorded too, with its sign, but stays in the text.
+// as "u16" is recorded too, with its sign, but stays in the text. So does "8 low bits".
 fn Label.take_widths(edit self, text: Str) -> Text {
   tokens = tokens_of(text)
   var rest = "", copied = 0
@@ -469,6 +484,8 @@ fn Label.take_widths(edit self, text: Str) -> Text {
     }
 
     some((bits, size)) = width_at(tokens[at..]) else continue
+    is_described = size > 2 and not tokens[at + 1].is_dash()
+    if is_described and numbers_name(tokens, at) { continue }
     is_word = tokens.get(at + size) is some(next) and is_word_unit(next)
     is_counted = is_word and tokens.get(at - 1) is some(count) and count.is_number()
     if is_counted or ends_larger_amount(tokens[..at + 1]) {
@@ -483,11 +500,20 @@ fn Label.take_widths(edit self, text: Str) -> Text {
     }
 
     @widths.push(bits)
+    if is_described { continue }
     rest.add(text[copied..token.start])
     copied = tokens[at + size - 1].end
   }
 
   rest + text[copied..]
+}
+
+// Whether this number belongs to the name before it, as in "Timer 2 high bits".
+fn numbers_name(tokens: [Token], at: Size) -> Bool {
+  previous = tokens.get(at - 1) else return false
+  is_set_off = previous.is_among([",", ":", ";", "="])
+    or (previous.is_among(qualifiers) and previous.end < tokens[at].start)
+  not (is_set_off or tokens[at + 1].is_among(["signed", "unsigned"]))
 }
 
 // Whether the last number is only the end of an amount, such as "2 x 4", "N*4", "0-4" or "1.5".

@@ -2,10 +2,22 @@
 import big { Integer }
 import ./tokens { Token }
 
-// If the tokens start with a width, returns it in bits, and how many tokens it takes.
+// Words that may come with a width and don't change it, as in "(high 32 bits)".
+pub const qualifiers: List<Str> = [
+  "high", "low", "order", "upper", "lower", "most", "least", "significant", "first", "last",
+  "signed", "unsigned", "-",
+]
+
+// If the tokens start with a width, such as "16-bit" or "8 low-order bits", returns it in bits, and
+// how many tokens it takes.
 pub fn width_at(tokens: [Token]) -> (Integer, Int)? {
   if not (try tokens.first()).is_number() { return none }
-  unit_at = if (try tokens.get(1)).is_dash() { 2 } else { 1 }
+  unit_at = if (try tokens.get(1)).is_dash() {
+    2
+  } else {
+    1 + try tokens[1..].find_where(token => not token.is_among(qualifiers))
+  }
+
   bits = try unit_bits(try tokens.get(unit_at))
   (tokens[0].number().mul_int(bits), unit_at + 1)
 }
