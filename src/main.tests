@@ -583,3 +583,18 @@ test "a width is checked if it has words before its unit, or a semicolon after i
     expect run_command("decode d ec01 ec01 ec01") == prints(["A = -5119", "B = -5119", "C = 60417"])
   })
 }
+
+test "a count of typed items isn't read as one item" with scenarios {
+  with_tool(() => {
+    for note in [
+      "Count u16 entries", "Count u16", "array of Count u16", "4 u16 entries", "two i16 samples",
+    ] {
+      write_file("d", narrow(["Count", "Items ({note})", "Data ..."]))
+      expect is_refused_at(5, run_command("decode d 0002 0001 0002 abcd"))
+    }
+
+    write_file("d", narrow(["Count", "Items (Count 16-bit words)", "Data ..."]))
+    expect run_command("decode d 0002 0001 0002 abcd")
+      == prints(["Count = 2", "Items = 0x00010002", "Data = 0xabcd"])
+  })
+}
