@@ -488,3 +488,55 @@ test "the same words and marks may give no width" {
   )
   expect width_with(label) == "8"
 }
+
+// `#` stands for the amount, and `%` for the type.
+const item_counts: List<Str> = [
+  "# %",
+  "# % entries",
+  "# signed %",
+  "# big-endian % samples",
+  "# raw % values",
+  "array of # %",
+  "up to # %",
+  "holds # % values",
+  "see below; # %",
+  "%; # entries",
+]
+
+test "a count of typed items is never read as one item" {
+  wording = each(item_counts)
+  for setting in ["Value (#)", "Value [#]", "Value (MBZ, #)", "Value, #", "Value: #"] {
+    for count in ["2", "16", "two", "n", "Count", "length", "Octets", "Count - 1", "2 x 4"] {
+      for item in ["u8", "i8", "uint8_t"] {
+        label = setting.replace("#", wording.replace("#", count).replace("%", item))
+        expect (label, width_with(label)) == (label, "refused")
+      }
+    }
+  }
+}
+
+expect width_with(each("Value [u8; 4]", "Value [u8; Count]", "Value (0..4 u8 entries)"))
+  == "refused"
+
+test "a number or an earlier name beside a type needn't count it" {
+  label = each(
+    "Value (one u8)",
+    "Value (1 u8 entry)",
+    "Value (last u8)",
+    "Value (8-bit u8 flags)",
+    "Value (IEEE 754 f8)",
+    "Value (IEEE-754 f8 degrees)",
+    "Value (4.4 i8 degrees)",
+    "Value (two's complement i8)",
+    "Value (version 2 u8)",
+    "Value (100 ms u8 ticks)",
+    "Value (u8 flags)",
+    "Value (u8 Count)",
+    "Value (u8; 0 = off)",
+    "Count u8",
+    "Count: u8",
+    "Header Length u8",
+    "Sensor 2 u8",
+  )
+  expect width_with(label) == "8"
+}
