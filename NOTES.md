@@ -72,7 +72,8 @@ Labels:
   only a position. A number alone between semicolons is a width, as in `(16; MBZ)`, and a remark
   such as `max` counts there as it does between commas.
 - A type of 8, 16, 24, 32, 64 or 128 bits, such as `(u16)` or `uint32_t count`, is a width. An array
-  of them, such as `u8[4]`, is refused.
+  of them, such as `u8[4]`, is refused. So is a count of them other than one, such as `(Count u16)`
+  or `(4 u16 entries)`.
 - A name with any other amount and unit, such as `Key, two bytes` or `Key 16b`, is refused unless its
   size is labeled.
 - Full-width brackets and digits, as in `（１６）`, are read and printed as ASCII ones.

@@ -9,6 +9,7 @@ import ./continuation { is_unclear_mark, without_continued }
 import ./dots { has_ellipsis, has_range, without_ellipses }
 import ./formula { Formula }
 import ./if_note { read_condition }
+import ./items { counts_items }
 import ./names { key_of }
 import ./reckoning { Reckoning }
 import ./remark {
@@ -126,8 +127,12 @@ fn Label.check_caveats(self) {
 fn Label.check_name(self, earlier: EarlierFields) {
   name = tokens_of(@name)
 
-  // The X in "Axis 1 X[7:0]" multiplies nothing.
-  if @has_size() and (multiplies(without_last_range(name), earlier) or is_array(name)) {
+  // The X in "Axis 1 X[7:0]" multiplies nothing, and "Count u16" is a second field called Count.
+  is_namesake = earlier.name_at(name, 0) is some((_, size)) and size == name.size - 1
+  is_repeated = multiplies(without_last_range(name), earlier)
+    or is_array(name)
+    or (counts_items(name, earlier) and not is_namesake)
+  if @has_size() and is_repeated {
     fail @fault("may be repeated, so its whole size has to be in one note")
   }
 

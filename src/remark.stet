@@ -1,6 +1,7 @@
 // Tells a remark, such as "in 32-bit words" or "see RFC 791", from a note that may give a size. It
 // only has to suspect one, since a note that it suspects is either understood or refused.
 import ./arithmetic { EarlierFields }
+import ./items { counts_items }
 import ./tokens { Token }
 import ./units { is_word_unit, type_bits, unit_bits, width_at }
 
@@ -46,7 +47,8 @@ pub fn hints_at_size(tokens: [Token], earlier: EarlierFields) -> Bool {
     if not before.is_among(["of"]) and unit_bits(before) is none { return true }
   }
 
-  if is_array(tokens) or (counts_something(tokens) and not parts.has(:width)) { return true }
+  if is_array(tokens) or counts_items(tokens, earlier) { return true }
+  if counts_something(tokens) and not parts.has(:width) { return true }
 
   // Such as "Count entries".
   if parts is [:field, :prose] and tokens is [.., noun] and may_be_plural(noun) { return true }
@@ -56,13 +58,20 @@ pub fn hints_at_size(tokens: [Token], earlier: EarlierFields) -> Bool {
     or parts.split_where(part => part is :prose).any(phrase => is_size(phrase))
 }
 
+// If a number or an earlier field's name starts at this token, returns how many tokens it takes.
+pub fn count_at(tokens: [Token], at: Size, earlier: EarlierFields) -> Size? {
+  if earlier.name_at(tokens, at) is some((_, size)) { return size }
+  token = try tokens.get(at)
+  if token.is_number() or token.is_among(numerals) or token.is_among(["n"]) { 1 } else { none }
+}
+
 // Whether it has a type with a count, such as "u8[4]".
 pub fn is_array(tokens: [Token]) -> Bool {
   tokens.find_where(token => type_bits(token) is not none) is some(at)
     and tokens[at..].any(token => token.text == "[")
 }
 
-const time_units: List<Str> = ["s", "ms", "us", "ns", "sec", "second", "seconds", "minutes"]
+pub const time_units: List<Str> = ["s", "ms", "us", "ns", "sec", "second", "seconds", "minutes"]
 
 // Whether it's a number and a word, such as "2 Oktette", which may be a unit that we don't know. In
 // "2nd" or "0x01" they're one word.
@@ -74,7 +83,7 @@ fn counts_something(tokens: [Token]) -> Bool {
   is_count and is_word and not noun.is_among(time_units)
 }
 
-fn may_be_plural(word: Token) -> Bool {
+pub fn may_be_plural(word: Token) -> Bool {
   text = word.text.lower_ascii()
   not text.is_ascii()
     or (text.ends_with("s") and not text.ends_with("ss") and not text.ends_with("us"))
