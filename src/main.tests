@@ -598,3 +598,20 @@ test "a count of typed items isn't read as one item" with scenarios {
       == prints(["Count = 2", "Items = 0x00010002", "Data = 0xabcd"])
   })
 }
+
+test "arithmetic beside a size isn't dropped" with scenarios {
+  with_tool(() => {
+    for label in [
+      "Data, 4 x (Len bytes)",
+      "Data (Len bytes) x4",
+      "Data (Len bytes) / 2",
+      "Data, Len x (16 bits)",
+      "Len x (16 bits)",
+      "Data (16 bits, x4)",
+      "Data (Len bytes) + 4 (if Len)",
+    ] {
+      write_file("d", narrow(["Len", label, "Tail ..."]))
+      expect is_refused_at(5, run_command("decode d 0001 aabbccdd ee"))
+    }
+  })
+}
