@@ -104,6 +104,10 @@ Labels:
   treated as a range is.
 - A size is refused beside a remark such as `max` or `repeated`. A length is also refused beside one
   such as `padded to 4`, `minus 2` or `including header`, even if the remark changes nothing.
+- A size is refused if `x`, `*`, `×`, `+`, `-` or `/` joins it to a number, an earlier field or
+  another size, anywhere in its label: `4 x (Len bytes)`, `(16 bits, x4)` or `(16 bits) + 4 (if K)`.
+  A length is also refused beside `mod 4`, `<< 2` and the like, which a fixed width takes to be about
+  its value.
 - A length may add and subtract earlier fixed fields, and multiply them by numbers, in up to 1,000
   levels of parentheses. A repeated name means the latest such field, and is refused if that comes
   right after another of the same name. The size that a variable field is drawn at doesn't matter.

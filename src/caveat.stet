@@ -10,7 +10,7 @@ const repeats: List<Str> = ["repeated", "repeats", "repeating", "or more"]
 const bounds: List<Str> = ["min", "minimum", "max", "maximum", "at least", "at most", "or less"]
 
 const adjustments: List<Str> = [
-  "padded", "aligned", "rounded", "including", "incl", "excluding", "excl",
+  "padded", "aligned", "rounded", "including", "incl", "excluding", "excl", "multiplied", "divided",
 ]
 
 // Whether the field may not have the size that's drawn, as with "null-terminated".

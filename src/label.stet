@@ -11,6 +11,7 @@ import ./formula { Formula }
 import ./if_note { read_condition }
 import ./items { counts_items }
 import ./names { key_of }
+import ./operators { Reach, reach_after, reach_before }
 import ./reckoning { Reckoning }
 import ./remark {
   has_amount, has_length, has_width, hints_at_size, is_array, is_hedged, measures, multiplies,
@@ -30,6 +31,7 @@ pub data Label {
   is_conditional: Bool = false,  // It says "(optional)" or "(if any)", and not just when.
   is_hedged: Bool = false,  // It has a remark such as "max" or "repeated".
   is_adjusted: Bool = false,  // It has a remark such as "padded to 4".
+  is_operand: Bool = false,  // It has arithmetic such as "x4" beside where a size may be.
   is_named_by_note: Bool = false,  // Nothing outside its notes names it.
 
   // Why it's refused if its field isn't fixed, which makes its mark a remark like any other.
@@ -52,6 +54,7 @@ spec fn Label.keeps(self, part: Label) -> Bool {
     and (@is_conditional or not part.is_conditional)
     and (@is_hedged or not part.is_hedged)
     and (@is_adjusted or not part.is_adjusted)
+    and (@is_operand or not part.is_operand)
 }
 
 // Each word of a note is tried as the start of an earlier name, so long names make that slow.
@@ -104,6 +107,7 @@ pub fn Label.read_all(texts: [Text], earlier: EarlierFields) -> Label {
     if part.is_conditional { whole.is_conditional = true }
     if part.is_hedged { whole.is_hedged = true }
     if part.is_adjusted { whole.is_adjusted = true }
+    if part.is_operand { whole.is_operand = true }
   }
 
   whole.check_name(earlier)
@@ -116,6 +120,10 @@ fn Label.has_size(self) -> Bool { not (@widths.is_empty() and @formulas.is_empty
 fn Label.check_caveats(self) {
   if @is_hedged and @has_size() {
     fail @fault("has a remark that says that its size isn't exact")
+  }
+
+  if @is_operand and @has_size() {
+    fail @fault("has arithmetic beside its size, which has to be all in one note")
   }
 
   if @is_adjusted and not @formulas.is_empty() {
@@ -148,13 +156,13 @@ fn Label.check_name(self, earlier: EarlierFields) {
 fn Label.read(text: Str, earlier: EarlierFields) -> Label {
   claim if succeeds { result.name.char_count() <= max_name_chars }
 
-  (outside, notes) = split_notes(without_continued(text) else text, earlier)
+  (outside, brackets) = split_notes(without_continued(text) else text, earlier)
   var label = Label {
     is_variable: has_ellipsis(outside),
     may_vary: has_range(outside) or says_variable(tokens_of(outside)),
   }
 
-  name = label.take_widths(without_ellipses(outside))
+  name = label.take_widths(without_ellipses(outside), earlier, is_name: true)
   label.name = tidy(name)
   if tokens_of(label.name) is [.., colon, count] and colon.text == ":" and count.is_number() {
     label.widths.push(count.number())
@@ -165,18 +173,11 @@ fn Label.read(text: Str, earlier: EarlierFields) -> Label {
 
   // A name's own range counts, even if an earlier field has the same name.
   label.widths.append(range_widths(outside, EarlierFields()))
-  for note in notes {
-    label.widths.append(range_widths("({note})", earlier))
-    clauses = note.split(',').list()
-    for at, clause in clauses {
-      goes_on = clauses.get(at + 1) is some(next) and starts_with_joiner(next)
-      label.read_clause(clause.trim(), earlier, goes_on)
-    }
-  }
+  label.read_brackets(brackets, earlier)
 
   // A remark may also follow the last note, as in "Value (Length bytes) + padding".
   if text.bytes.find_last_where(byte => byte is ')' | ']') is some(close) {
-    label.read_caveats(tokens_of(text[close + 1..].trim_prefix(",")))
+    label.read_caveats(tokens_of(text[close + 1..].trim_prefix(",")), earlier)
   }
 
   if label.name.char_count() > max_name_chars {
@@ -189,37 +190,88 @@ fn Label.read(text: Str, earlier: EarlierFields) -> Label {
   label
 }
 
+// Reads the notes, and what's said of a size by the text on either side of them.
+fn Label.read_brackets(edit self, brackets: [Bracket], earlier: EarlierFields) {
+  var lead = "", is_named = false, is_past_size = false
+  for bracket in brackets {
+    if is_past_size {
+      // Text that comes between two notes is the name, if there's none before them.
+      between = tokens_of(bracket.before.trim_prefix(","))
+      if is_named { @read_caveats(between, earlier) } else { @doubt(reach_after(between, earlier)) }
+    }
+
+    if not bracket.before.is_blank() {
+      lead = bracket.before
+      is_named = true
+    }
+
+    if has_width(tokens_of(bracket.before)) { is_past_size = true }
+    sizes_before = @widths.size + @formulas.size
+    if bracket.is_note {
+      @read_clauses(bracket.inside, earlier)
+    } else if is_past_size {
+      @doubt(reach_after(tokens_of(bracket.inside), earlier))
+    }
+
+    if @widths.size + @formulas.size > sizes_before or is_range("[{bracket.inside}]") {
+      // The x in "Axis 2 x[7:0]" is what the range is of.
+      if bracket.is_note or lead.ends_with(" ") { @doubt(reach_before(lead, earlier)) }
+      lead = ""
+      is_past_size = true
+    }
+  }
+}
+
+fn Label.read_clauses(edit self, note: Str, earlier: EarlierFields) {
+  @widths.append(range_widths("({note})", earlier))
+  clauses = note.split(',').list()
+  for at, clause in clauses {
+    goes_on = clauses.get(at + 1) is some(next) and starts_with_joiner(next)
+    @read_clause(clause.trim(), earlier, goes_on)
+  }
+}
+
 fn starts_with_joiner(clause: Str) -> Bool {
   tokens_of(clause.trim_start().first_bytes(4)) is [first, ..] and first.is_joiner()
 }
 
-fn Label.read_caveats(edit self, remark: [Token]) {
+fn Label.read_caveats(edit self, remark: [Token], earlier: EarlierFields) {
   if is_open_ended(remark) { @may_vary = true }
   if hedges_size(remark) { @is_hedged = true }
   if adjusts_length(remark) { @is_adjusted = true }
+  @doubt(reach_after(remark, earlier))
+}
+
+fn Label.doubt(edit self, reach: Reach?) {
+  if reach is some(:lengths) { @is_adjusted = true }
+  if reach is some(:all_sizes) { @is_operand = true }
 }
 
 fn tidy(name: Str) -> Text { name.trim_chars(separators).words().list().join(" ") }
 
+// What's in a pair of brackets, and the text between them and the pair before.
+data Bracket { before: Text, inside: Text, is_note: Bool }
+
 // Separates what's in parentheses from the rest. Square brackets are the same if they end with a
 // unit, may give a size or have a condition, and otherwise they're part of the name, as in "Source
 // [1]".
-fn split_notes(text: Str, earlier: EarlierFields) -> (Text, List<Text>) {
-  var outside = "", notes = List<Text>(), at = 0
+fn split_notes(text: Str, earlier: EarlierFields) -> (Text, List<Bracket>) {
+  var outside = "", brackets = List<Bracket>(), at = 0
   while text.bytes[at..].find_where(byte => byte is '(' | '[') is some(distance) {
     open = at + distance
     close = closing_bracket(text, open)
     inside = text[open + 1..close]
-    if text[open] == '('
-        or is_about_size(tokens_of(inside), earlier)
-        or has_condition(inside, earlier) {
+    is_note = text[open] == '('
+      or is_about_size(tokens_of(inside), earlier)
+      or has_condition(inside, earlier)
+    brackets.push(Bracket { before: text[at..open], inside, is_note })
+    if is_note {
       // "[signed]" is never a mark. It's only a note after a field called Signed, as "[Length]" is.
       if text[open] == '[' and is_signed_alone(inside) {
         check_has_no_length(inside.trim(), tokens_of(inside), earlier)
       }
 
       outside.add("{text[at..open]} ")
-      notes.push(inside)
     } else {
       outside.add(text[at..close + 1])
     }
@@ -227,7 +279,7 @@ fn split_notes(text: Str, earlier: EarlierFields) -> (Text, List<Text>) {
     at = close + 1
   }
 
-  (outside + text[at..], notes)
+  (outside + text[at..], brackets)
 }
 
 fn is_about_size(tokens: [Token], earlier: EarlierFields) -> Bool {
@@ -276,7 +328,7 @@ fn Label.read_parts(edit self, clause: Str, earlier: EarlierFields) {
   is_signed = parts.any(part => is_signed_alone(part))
   for part in parts.filter(part => not is_signed_alone(part)) {
     tokens = tokens_of(part)
-    @read_caveats(tokens)
+    @read_caveats(tokens, earlier)
     if width_alone(tokens) is some(bits) {
       @widths.push(bits)
       if is_signed { @is_signed = true }
@@ -326,8 +378,8 @@ fn Label.read_note(edit self, note: Str, earlier: EarlierFields, goes_on: Bool) 
     none => {
       if has_ellipsis(note) { @is_variable = true }
       if has_range(note) { @may_vary = true }
-      @read_caveats(tokens)
-      remark = @take_widths(without_ellipses(note))
+      @read_caveats(tokens, earlier)
+      remark = @take_widths(without_ellipses(note), earlier, is_name: false)
       if @name.is_empty() { @name = tidy(remark) }
     }
   }
@@ -478,14 +530,16 @@ fn is_choice_of_widths(tokens: [Token]) -> Bool {
 
 // Records each width such as "16 bits" or "2-byte", and returns the text without them. A type such
 // as "u16" is recorded too, with its sign, but stays in the text. So does "8 low bits".
-fn Label.take_widths(edit self, text: Str) -> Text {
+fn Label.take_widths(edit self, text: Str, earlier: EarlierFields, is_name: Bool) -> Text {
   tokens = tokens_of(text)
-  var rest = "", copied = 0
+  var rest = "", copied = 0, last_width_end = 0
   for at, token in tokens {
     is_counted_in = tokens.get(at - 1) is some(word) and word.is_among(["in", "of"])
     if type_bits(token) is some(bits) and not is_counted_in {
       @widths.push(Integer.from_int(bits))
       if is_signed_type(token) { @is_signed = true }
+      @read_beside(text[last_width_end..token.start], tokens[at + 1..], earlier, is_name)
+      last_width_end = token.end
     }
 
     some((bits, size)) = width_at(tokens[at..]) else continue
@@ -505,12 +559,28 @@ fn Label.take_widths(edit self, text: Str) -> Text {
     }
 
     @widths.push(bits)
+    @read_beside(text[last_width_end..token.start], tokens[at + size..], earlier, is_name)
+    last_width_end = tokens[at + size - 1].end
     if is_described { continue }
     rest.add(text[copied..token.start])
     copied = tokens[at + size - 1].end
   }
 
   rest + text[copied..]
+}
+
+// Reads what's on either side of a width that has no brackets of its own. One that starts a label
+// comes before the name, as in "u16 x2".
+fn Label.read_beside(
+  edit self,
+  before: Str,
+  after: [Token],
+  earlier: EarlierFields,
+  is_name: Bool,
+) {
+  @doubt(reach_before(before, earlier))
+  is_first = is_name and tokens_of(before).all(word => word.is_among(qualifiers))
+  if not is_first { @doubt(reach_after(after, earlier)) }
 }
 
 // Whether this number belongs to the name before it, as in "Timer 2 high bits".

@@ -29,7 +29,7 @@ const vague_units: List<Str> = [
   "kib", "long", "wide",
 ]
 
-const signs: List<Str> = ["+", "/", "%", "^", "&", "÷", "plus", "minus", "mod", "div"]
+pub const signs: List<Str> = ["+", "/", "%", "^", "&", "÷", "plus", "minus", "mod", "div"]
 
 pub const measures: List<Str> = ["length", "len", "size", "width"]
 
