@@ -615,3 +615,17 @@ test "arithmetic beside a size isn't dropped" with scenarios {
     }
   })
 }
+
+test "a dotted, dashed or titled line doesn't merge two rows" with scenarios {
+  with_tool(() => {
+    for divider in [
+      "+........... options ...........+",
+      "|------------  body  -----------|",
+      "|-  -  -  -  -  -  -  -  -  -  -|",
+      "|  ---------------------------  |",
+    ] {
+      write_file("d", narrow(["Type", divider, "Value"]))
+      expect is_refused_at(4, run_command("layout d"))
+    }
+  })
+}
