@@ -118,3 +118,79 @@ test "`==` in an open border is a ruled line, unless it's the sign of a test" {
   border = each("+== body ==     +", "+   == 2nd      +", "+ if A === 1    +", "+ if A ==       +")
   expect widths(["|       A       |", border, "|       B       |"]) is none
 }
+
+// Gives the widths of the fields under a ruler of 16 bits, or none if the fourth line is refused.
+fn wide_widths(lines: [Text]) -> Text? {
+  top = "{"+-".repeat(16)}+"
+  text = " 0 1 2 3 4 5 6 7 8 9 0 1 2 3 4 5\n{top}\n{lines.join("\n")}\n{top}"
+  layout = diagram.read(document.drawings(text)[0]) catch e {
+    expect (lines, e.line) == (lines, 4)
+    return none
+  }
+
+  layout.fields.map(field => field.width.written([])).join(" ")
+}
+
+// The first `size` columns of a line in this stroke.
+fn stroked(stroke: Str, size: Int) -> Text {
+  marks = stroke.char_list()
+  List.filled_by(size, at => "{marks[at % marks.size]}").join("")
+}
+
+table Stroke | text: Str {
+  dashes     | "-"
+  equals     | "="
+  lows       | "_"
+  dots       | "."
+  waves      | "~"
+  stars      | "*"
+  drawn      | "─"
+  middle     | "·"
+  dashed     | "- "
+  sparse     | "-  "
+  long       | "---  "
+  dotted     | ". "
+  scattered  | ".  "
+  mixed      | "-."
+}
+
+test "no row is lost to a line, however it's spaced, indented or titled" {
+  stroke = each(Stroke.all).text
+  end = each("|", "+", ":")
+  for title in ["", "body", " body ", "  body  ", " [2] "] {
+    for (left, right) in [(0, 0), (1, 1), (2, 2), (3, 0), (0, 3)] {
+      size = 31 - left - right - title.size
+      for before in [0, 3, size / 2, size] {
+        line = "{stroked(stroke, before)}{title}{stroked(stroke, size - before)}"
+        divider = "{end}{" ".repeat(left)}{line}{" ".repeat(right)}{end}"
+        rows = ["|{"Type".pad_end(31)}|", divider, "|{"Value".pad_end(31)}|"]
+        if wide_widths(rows) is some(seen) { expect (divider, seen) == (divider, "16 16") }
+      }
+    }
+  }
+}
+
+test "no row is lost to a sparse line that has walls in it" {
+  divider = each("|-  -  -|-  -  -|", "|  ---  |  ---  |", "|-  -  -|  -  - |", "| ----  |       |")
+  expect widths(["|   A   |   B   |", divider, "|   C   |   D   |"]) is none
+}
+
+test "an ellipsis, an arrow, a shading or a short mark divides nothing" {
+  (inside, width) = each(
+    ("             ....              ", "rest"),
+    ("          . . . . . .          ", "rest"),
+    ("...                         ...", "rest"),
+    ("...          more           ...", "rest"),
+    ("        .... more ....         ", "rest"),
+    ("<------------ more ----------->", "16"),
+    ("////////////  more  ///////////", "16"),
+    ("         --- more ---          ", "16"),
+    ("             ----              ", "16"),
+    ("~                             ~", "16"),
+  )
+  rows = ["|{"Data".pad_end(31)}|", "|{inside}|", "|{"(MBZ)".pad_end(31)}|"]
+  expect wide_widths(rows) == width
+  if width == "rest" {
+    expect wide_widths([rows[0], "+{inside}+", rows[2]]) == width
+  }
+}
