@@ -37,8 +37,9 @@ Drawings:
   `Key` above `Key` gives `Key` and `Key 2`.
 - Columns are counted as a terminal shows them, with a tab stop every 8.
 - Text beside the boxes is refused, and so is a border that's dashed, dotted or only partly open.
-  So is a line that's ruled across a row with no `+`, such as `|-------|` or `|-- body --|`. One
-  mark in each box, as in `|-|-|-|`, is part of the names that are written downward.
+  So is a line that's ruled across a row with no `+`, such as `|-------|` or `|-- body --|`, however
+  it's spaced, and even if it stops short of the walls. One mark in each box, as in `|-|-|-|`, is
+  part of the names that are written downward.
 - A wall between boxes is `|`. A stroke such as `│` is refused. Between two bits, so is a `!`, or a
   `:` or `~` with a space on each side. Other marks are part of the label, as in `Data + Padding`,
   and so are `!=` and the colon of a range that's all on one line, as in `Addr[15 : 0]`.
