@@ -629,3 +629,18 @@ test "a dotted, dashed or titled line doesn't merge two rows" with scenarios {
     }
   })
 }
+
+test "a test may have a negative number" with scenarios {
+  with_tool(() => {
+    write_file("d", narrow(["Step (signed)", "Data ... (if Step > -1)"]))
+    expect run_command("decode d ffff") == prints(["Step = -1"])
+    expect run_command("decode d 0000 2a") == prints(["Step = 0", "Data = 0x2a"])
+
+    write_file("d", narrow(["Step (signed)", "Key (if Step = -1)", "Data ... (if Step > -1)"]))
+    expect run_command("decode d ffff 002a") == prints(["Step = -1", "Key = 42"])
+    expect run_command("build d step=-1 key=42") == prints(["ffff002a"])
+
+    write_file("d", narrow(["Step", "Data ... (if Step > -1)"]))
+    expect is_refused_at(5, run_command("layout d"))
+  })
+}
