@@ -110,6 +110,8 @@ test "`!=` is never taken for a wall" {
 test "`==` in an open border is a ruled line, unless it's the sign of a test" {
   rows = each(
     ["|   Data ...    |", "+  (if A == 1)  +", "|               |"],
+    ["|   Data ...    |", "+ (if A == -1)  +", "|               |"],
+    ["| Data ... (if A|", "+      ==       +", "|     -1)       |"],
     ["| Data ... (if A|", "+==1 or B == 0x2+", "|       )       |"],
     ["| Data ... (if A|", "+      ==       +", "|      1)       |"],
   )

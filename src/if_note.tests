@@ -64,7 +64,9 @@ test "any other note is no condition" {
     "if P = T",
     "if 1 = P",
     "if P = 1 or 2",
-    "if P = -1",
+    "if P = - 1",
+    "if P = --1",
+    "if P = -",
     "if P = 1.5",
     "if P = 0x",
     "if P = 0 x1",

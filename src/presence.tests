@@ -70,11 +70,13 @@ fn Model.condition(edit self, checks: [Check]) -> (Text, Bool) {
 
     edit source = @fields[@pick(check.source)]
     source.is_tested = true
-    limit = 1 << (source.drawn.bits - if source.is_signed { 1 } else { 0 })
-    number = if check.sign is :alone { 0 } else { Int(check.number) % limit }
+    span = 1 << source.drawn.bits
+    lowest = if source.is_signed { -span / 2 } else { 0 }
+    number = if check.sign is :alone { 0 } else { lowest + Int(check.number) % span }
     text.add("{source.drawn.name}{check.sign.text}")
     if check.sign is not :alone {
-      text.add(if check.is_hex { "0x{number.hex(1)}" } else { "{number}" })
+      if number < 0 { text.add("-") }
+      text.add(if check.is_hex { "0x{number.abs().hex(1)}" } else { "{number.abs()}" })
     }
 
     passes = source.value() is some(value) and check.sign.truths[(value - number).sign() + 1] == 'Y'

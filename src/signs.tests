@@ -125,7 +125,37 @@ test "a test's number has to be one that its signed field can hold" {
     == "line 5: `B` tests for 128, which is too large for `A`, with its 8 signed bits"
 }
 
-test "a test still has no negative number" {
+test "a test takes just the numbers that build takes for its field" {
+  (source, low, high) = each(("A (signed)", -128, 127), ("A", 0, 255))
+  tested = each("B (if A = #)", "B ... (if A!=#)", "B (8, if A < 1 or A >= #)")
+  for number in [-256, -129, -128, -127, -1, 0, 1, 127, 128, 255, 256] {
+    sign = if number < 0 { "-" } else { "" }
+    for digits in ["{number.abs()}", "0x{number.abs().hex(1)}", "0b{number.abs().to_radix(2, 1)}"] {
+      label = tested.replace("#", "{sign}{digits}")
+      expect (label, tested_number([source, label]))
+        == (label, if low <= number <= high { number } else { none })
+    }
+  }
+
+  expect tested_number([source, tested.replace("#", "-0")]) == if low < 0 { 0 } else { none }
+  expect tested_number([source, tested.replace("#", "−1")]) == if low < 0 { -1 } else { none }
+}
+
+// The number in the last test of the second field's condition, or none if that field is refused.
+fn tested_number(labels: [Text]) -> Int? {
+  layout = diagram.read(document.drawings(draw_bytes(labels))[0]) catch e {
+    expect e.line == 5
+    return none
+  }
+
+  expect layout.fields[1].condition is not none
+  "{try (try layout.fields[1].condition).tests().last().map(test => test.number)}".to_int()
+}
+
+test "a refusal says why a field can't hold a negative number" {
   expect decoded(["A (signed)", "B (if A < 0)"], "ff01") == "A = -1, B = 1"
-  expect decoded(["A (signed)", "B (if A = -1)"], "ff01").starts_with("line 5: `B`")
+  expect decoded(["A (signed)", "B (if A > -129)"], "")
+    == "line 5: `B` tests for -129, which is too small for `A`, with its 8 signed bits"
+  expect decoded(["A", "B (if A > -1)"], "")
+    == "line 5: `B` tests `A` with a `-`, and `A` isn't signed"
 }
