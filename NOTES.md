@@ -1,13 +1,7 @@
 # Notes
 
 ## Open questions about the spec
-- **Should a test take a negative number, as in `(if Step = -1)`?** Only `build` was asked to take a
-  `-`, so that still isn't a condition. It's refused, or passed over if its field takes the rest.
-  `(if Step < 0)` works.
-- **Should `(if Step = 0xff)` be refused if Step is a signed byte?** It is, since Step can't hold 255
-  and the test would never be true. `layout` accepted it before fields could be signed.
-- **Is `Step [signed, 8 bits]` signed?** It is, since those square brackets are read as parentheses
-  are. In `Step [signed]` and `Step [8 bits, signed]` they're part of the name, and mark nothing.
+None.
 
 ## Rules that must always hold
 1. Every bit belongs to exactly one field, which in a sample is one that's present. None is skipped or
@@ -118,6 +112,8 @@ Signed fields:
   width and has that word, in any case. So is one with a type that gives its width and starts with
   `i` or `s`, such as `(i16)` or `INT16`, and one labeled as `(16; MBZ; signed)` is. Nothing else
   counts, and `unsigned` undoes nothing.
+- Square brackets that are read as parentheses may have a mark, as in `Step [signed, 8 bits]`. In
+  `Step [signed]` and `Step [8 bits, signed]` they're part of the name, and mark nothing.
 - A mark on any row holds for the whole field, so a later box may have just `(cont.) (signed)`. A
   box that has a mark, and no name outside its notes, only names a field that has no other name.
 - `(signed)` is a mark even after a field called Signed. On a field that has a length or takes the
@@ -140,7 +136,9 @@ Conditions:
   They're the same if they have the same tests in the same order, however those are spelled, so `K`
   is `k != 0x0`. `layout` prints the first.
 - A number that the tested field can't hold is refused, whatever the sign. So a field of 4 bits can't
-  be tested with `< 16`, or with `< 8` if it's signed.
+  be tested with `< 16`, or with `< 8` or `> -9` if it's signed, and a signed byte can't with `= 0xff`.
+- A test's number is written as for `build`, so an unsigned field refuses any `-`, even `-0`. A dash
+  or a typeset minus may stand for the `-`.
 - A box is drawn, and checked, as it is when present. Only the last field may take the rest, even
   with a condition.
 - `layout` counts a conditional field in later offsets and the total only as `size(Key)`. Those terms

@@ -60,7 +60,11 @@ fn is_opening(line: Line, from: Int, to: Int, above: Row, below: Row) -> Bool {
 fn has_tests(text: Str, above: Str, below: Str) -> Bool {
   parts = text.split_text("==")
   tokens_of("{above} {parts[0]}").any(token => token.is_among(["if"]) or token.is_joiner())
-    and parts[1..].all(part => (part.trim_start().get(0) else below.get(0)) is some('0'..='9'))
+    and parts[1..].all(part => starts_with_number(if part.is_blank() { below } else { part }))
+}
+
+fn starts_with_number(text: Str) -> Bool {
+  text.trim_start().trim_prefix("-").get(0) is some('0'..='9')
 }
 
 fn check_ends(ruler: Ruler, line: Line, beside: [Row]) {

@@ -177,10 +177,18 @@ fn check_test(test: Test, label: Label, before: [Field]) {
   }
 
   :fixed(bits) = source.width else panic("a condition only tests fixed fields")
+  if test.has_stray_minus {
+    fail label.fault("tests `{source.name}` with a `-`, and `{source.name}` isn't signed")
+  }
+
+  // In two's complement, -128 takes as many bits as 127.
+  is_negative = test.number.sign() < 0
+  largest = if is_negative { test.number.add_int(1) } else { test.number }
   sign_bits = if source.is_signed { 1 } else { 0 }
-  if test.number.magnitude.bit_length() + sign_bits > bits {
+  if largest.magnitude.bit_length() + sign_bits > bits {
+    excess = if is_negative { "small" } else { "large" }
     fail label.fault(
-      "tests for {test.number}, which is too large for `{source.name}`, with its {room(bits, source.is_signed)}"
+      "tests for {test.number}, which is too {excess} for `{source.name}`, with its {room(bits, source.is_signed)}"
     )
   }
 }

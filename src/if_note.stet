@@ -3,7 +3,7 @@ import big { Integer }
 import ./arithmetic { EarlierFields }
 import ./condition { Comparison, Condition, Test }
 import ./tokens { Token, tokens_of }
-import ./value { read_number }
+import ./value { read_integer }
 
 // Returns none for any other note, such as "if any" or "if K is set".
 pub fn read_condition(note: Str, earlier: EarlierFields) -> Condition? {
@@ -34,10 +34,19 @@ fn test_at(tokens: [Token], start: Size, earlier: EarlierFields) -> (Test, Size)
     return (Test { field, is_signed, comparison: :unequal, number: Integer.from_int(0) }, number_at)
   }
 
-  // "0x7f" is two tokens.
-  (digits, end) = run_at(tokens, number_at, _ => true)
-  number = try read_number(digits)
-  (Test { field, is_signed, comparison: try comparison_of(sign), number: number.to_integer() }, end)
+  // "0x7f" is two tokens, and any dash may stand for a `-`.
+  (written, end) = run_at(tokens, number_at, _ => true)
+  first = try tokens.get(number_at)
+  digits = if first.is_dash() { "-{written[first.text.size..]}" } else { written }
+  test = Test {
+    field,
+    is_signed,
+    comparison: try comparison_of(sign),
+    number: try read_integer(digits, is_signed: true),
+    has_stray_minus: first.is_dash() and not is_signed,
+  }
+
+  (test, end)
 }
 
 const sign_marks: List<Str> = ["=", "!", "<", ">"]

@@ -634,7 +634,7 @@ test "a test may have a negative number" with scenarios {
   with_tool(() => {
     write_file("d", narrow(["Step (signed)", "Data ... (if Step > -1)"]))
     expect run_command("decode d ffff") == prints(["Step = -1"])
-    expect run_command("decode d 0000 2a") == prints(["Step = 0", "Data = 0x2a"])
+    expect run_command("decode d 00002a") == prints(["Step = 0", "Data = 0x2a"])
 
     write_file("d", narrow(["Step (signed)", "Key (if Step = -1)", "Data ... (if Step > -1)"]))
     expect run_command("decode d ffff 002a") == prints(["Step = -1", "Key = 42"])

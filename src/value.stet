@@ -29,7 +29,7 @@ pub spec fn number_in(text: [u8]) -> Int? {
 }
 
 // Only a signed field's number may have a `-`.
-spec fn integer_in(text: [u8], is_signed: Bool) -> Int? {
+pub spec fn integer_in(text: [u8], is_signed: Bool) -> Int? {
   if is_signed and text is ['-', ..] { -(try number_in(text[1..])) } else { number_in(text) }
 }
 
@@ -143,7 +143,7 @@ pub fn room(width: Size, is_signed: Bool) -> Text {
   width.with_noun("{kind}bit", "{kind}bits")
 }
 
-fn read_integer(text: Str, is_signed: Bool) -> Integer? {
+pub fn read_integer(text: Str, is_signed: Bool) -> Integer? {
   claim if result is some(value) {
     integer_in(text, is_signed) == value.value()
   } else {
@@ -157,7 +157,7 @@ fn read_integer(text: Str, is_signed: Bool) -> Integer? {
   (try read_number(text)).to_integer()
 }
 
-pub fn read_number(text: Str) -> Nat? {
+fn read_number(text: Str) -> Nat? {
   claim if result is some(value) {
     number_in(text) == value.value()
   } else {
