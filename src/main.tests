@@ -644,3 +644,18 @@ test "a test may have a negative number" with scenarios {
     expect is_refused_at(5, run_command("layout d"))
   })
 }
+
+test "a condition that isn't written as one isn't dropped" with scenarios {
+  with_tool(() => {
+    flags = "K|S|          Reserved"
+    for label in ["Key (16 bits; if K)", "Key, if K", "Key (iff K)", "Key (if K, S = 1)"] {
+      write_file("d", narrow([flags, label]))
+      refusal = run_command("decode d 0000 002a")
+      expect is_refused_at(5, refusal) and refusal.stderr.contains("such as `(if K)`")
+    }
+
+    write_file("d", narrow([flags, "IF Index", "Key (if K, MBZ)"]))
+    expect run_command("decode d 0000 002a")
+      == prints(["K = 0", "S = 0", "Reserved = 0", "IF Index = 42"])
+  })
+}
