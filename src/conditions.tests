@@ -90,3 +90,88 @@ test "a condition excuses nothing in how a box is drawn" {
     == "line 11: `Key` is labeled as 16 bits wide, but drawn as 8"
   expect after_header(["Data ... (if K)", "Key (if K = 0)"]).contains("isn't last")
 }
+
+// `#` stands for the word and its test.
+const loose_settings: List<Str> = [
+  "Key (#)",
+  "Key [#]",
+  "Key (8 bits; #)",
+  "Key [8 bits; #]",
+  "Key (8; #)",
+  "Key (Octets bytes; #)",
+  "Key (MBZ; #; 8)",
+  "Key (u8 #)",
+  "Key (8 bits - #)",
+  "Key (absent #)",
+  "Key (sent only #)",
+  "Key #",
+  "Key, #",
+  "Key, # (8)",
+  "Key - #",
+  "Key: 8 bits, #",
+  "Key (8) #",
+  "Key (8) # (signed)",
+  "Key (Octets bytes), #",
+]
+
+test "a field that's said to depend on a test is never always present" {
+  setting = each(loose_settings)
+  for word in ["if", "iff", "when", "unless", "only if"] {
+    for check in ["K", "K = 1", "not K", "K > 1 or Octets"] {
+      label = setting.replace("#", "{word} {check}")
+      outcome = after_header([label])
+      if outcome != "Key: 8 if {check}" {
+        expect (label, outcome.starts_with("line 11: ") and outcome.contains("such as `(if K)`"))
+          == (label, true)
+      }
+    }
+  }
+}
+
+test "no part of a condition is dropped" {
+  setting = each(
+    "Key (if K, #)",
+    "Key (#, if K)",
+    "Key (if K, 8, #)",
+    "Key (if K) (#)",
+    "Key (if K), #",
+    "Key (if K) # (8)",
+  )
+  for check in ["S = 1", "S!=0", "S > 1", "S = -1", "S is set", "not S", "and S", "or S = 1"] {
+    label = setting.replace("#", check)
+    outcome = after_header(["S (signed)", label])
+    expect (label, outcome.starts_with("line 13: ") and outcome.contains("such as `(if K)`"))
+      == (label, true)
+  }
+}
+
+test "a field that takes the rest may have any of those" {
+  expect after_header([
+    each("Data ... (variable; if K)", "Data ... (iff K)", "Data ... (iff K = -1)"),
+  ]) == "Data: rest"
+  expect after_header(["Data ... (if K, K = {each("1", "-1")})"]) == "Data: rest if K"
+  expect after_header(["Data ..., if K"]) == "Data , if K: rest"
+}
+
+test "the same words may be part of a name" {
+  name = each(
+    "IF K",
+    "If K",
+    "Input IF K",
+    "Input If K",
+    "Port: IF K",
+    "What-if K",
+    "IFF Code",
+    "Key IF",
+  )
+  expect after_header([each("{name}", "(8) {name}", "{name} (8)")]) == "{name}: 8"
+  expect after_header([each("if K", "if K (8)")]) == "if K: 8"
+}
+
+test "the same words may say what a value is" {
+  note =
+    each("zero if K", "8 bits; MBZ if K = 0", "valid only if K", "0 when absent", "K = 1", "IFF")
+  expect after_header(["Key ({note})"]) == "Key: 8"
+  remark = each("MBZ", "see K", "K specific", "default = 1", "K is above")
+  expect after_header(["Key (if K, {remark})"]) == "Key: 8 if K"
+}
