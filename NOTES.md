@@ -132,6 +132,10 @@ Conditions:
   `P or T` tests P and T even if there's a field called Port.
 - `(if K, or S)` isn't a condition, since the comma would cut off part of it. Nor is
   `(if cont)`, which is a mark that the box is continued. `(if Cont)` tests a flag of that name.
+- A field is refused, unless it takes the rest, if `if`, `iff`, `when` or `unless` starts a clause
+  that isn't a condition, as in `(16 bits; if K)`, `(absent if K)`, `Key, if any` and `Key if K`.
+  So is one with a test beside its condition, as in `(if K, S = 1)` and `(if K) or S`. If it takes
+  the rest, those words are passed over, so `(if K, S = 1)` only tests K.
 - A condition on any of a field's rows holds for the whole field, and two different ones are refused.
   They're the same if they have the same tests in the same order, however those are spelled, so `K`
   is `k != 0x0`. `layout` prints the first.

@@ -101,9 +101,10 @@ const loose_settings: List<Str> = [
   "Key (Octets bytes; #)",
   "Key (MBZ; #; 8)",
   "Key (u8 #)",
+  "Key (8-bit #)",
   "Key (8 bits - #)",
   "Key (absent #)",
-  "Key (sent only #)",
+  "Key (sent #)",
   "Key #",
   "Key, #",
   "Key, # (8)",

@@ -127,13 +127,7 @@ fn field_of(span: Span, earlier: EarlierFields, before: [Field], is_last: Bool) 
     fail label.fault("stops short of its row's end, so the rest of the row belongs to no field")
   }
 
-  if label.is_conditional and width is not :rest {
-    fail label.fault(
-      "is only there in some messages, and the drawing can't say which: replace that note with a "
-        + "condition on earlier fixed fields, such as `(if K)` or `(if Len = 126)`"
-    )
-  }
-
+  if label.is_conditional and width is not :rest { fail label.unclear_condition() }
   if width is :computed(formula) {
     for term in formula.terms {
       source = before[term.field]

@@ -49,7 +49,7 @@ fn test_at(tokens: [Token], start: Size, earlier: EarlierFields) -> (Test, Size)
   (test, end)
 }
 
-const sign_marks: List<Str> = ["=", "!", "<", ">"]
+pub const sign_marks: List<Str> = ["=", "!", "<", ">"]
 
 table comparison_of(sign: Str) -> Comparison? {
   "=" or "==" => :equal

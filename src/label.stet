@@ -10,6 +10,7 @@ import ./dots { has_ellipsis, has_range, without_ellipses }
 import ./formula { Formula }
 import ./if_note { read_condition }
 import ./items { counts_items }
+import ./loose_if { is_loose_test, name_has_if, remark_has_if }
 import ./names { key_of }
 import ./operators { Reach, reach_after, reach_before }
 import ./reckoning { Reckoning }
@@ -29,6 +30,7 @@ pub data Label {
   is_variable: Bool = false,  // It says "(variable)", or has "..." in it.
   may_vary: Bool = false,  // It has something such as "[0..7]", which may or may not be its sizes.
   is_conditional: Bool = false,  // It says "(optional)" or "(if any)", and not just when.
+  has_loose_test: Bool = false,  // It has a remark such as "S = 1".
   is_hedged: Bool = false,  // It has a remark such as "max" or "repeated".
   is_adjusted: Bool = false,  // It has a remark such as "padded to 4".
   is_operand: Bool = false,  // It has arithmetic such as "x4" beside where a size may be.
@@ -43,6 +45,13 @@ pub data BadLabel { message: Text }
 pub fn Label.fault(self, complaint: Str) -> BadLabel {
   subject = if @name.is_empty() { "a box with no name" } else { "`{@name}`" }
   BadLabel { message: "{subject} {complaint}" }
+}
+
+pub fn Label.unclear_condition(self) -> BadLabel {
+  @fault(
+    "is only there in some messages, and the drawing can't say which: replace that note with a "
+      + "condition on earlier fixed fields, such as `(if K)` or `(if Len = 126)`"
+  )
 }
 
 spec fn Label.keeps(self, part: Label) -> Bool {
@@ -105,11 +114,13 @@ pub fn Label.read_all(texts: [Text], earlier: EarlierFields) -> Label {
     if part.is_variable { whole.is_variable = true }
     if part.may_vary { whole.may_vary = true }
     if part.is_conditional { whole.is_conditional = true }
+    if part.has_loose_test { whole.has_loose_test = true }
     if part.is_hedged { whole.is_hedged = true }
     if part.is_adjusted { whole.is_adjusted = true }
     if part.is_operand { whole.is_operand = true }
   }
 
+  if whole.has_loose_test and not whole.conditions.is_empty() { whole.is_conditional = true }
   whole.check_name(earlier)
   whole.check_caveats()
   whole
@@ -157,9 +168,11 @@ fn Label.read(text: Str, earlier: EarlierFields) -> Label {
   claim if succeeds { result.name.char_count() <= max_name_chars }
 
   (outside, brackets) = split_notes(without_continued(text) else text, earlier)
+  words = tokens_of(outside)
   var label = Label {
     is_variable: has_ellipsis(outside),
-    may_vary: has_range(outside) or says_variable(tokens_of(outside)),
+    may_vary: has_range(outside) or says_variable(words),
+    is_conditional: name_has_if(words, earlier),
   }
 
   name = label.take_widths(without_ellipses(outside), earlier, is_name: true)
@@ -193,10 +206,11 @@ fn Label.read(text: Str, earlier: EarlierFields) -> Label {
 // Reads the notes, and what's said of a size by the text on either side of them.
 fn Label.read_brackets(edit self, brackets: [Bracket], earlier: EarlierFields) {
   var lead = "", is_named = false, is_past_size = false
-  for bracket in brackets {
+  for at, bracket in brackets {
+    between = tokens_of(bracket.before.trim_prefix(","))
+    if at > 0 { @read_doubts_of_presence(between, earlier) }
     if is_past_size {
       // Text that comes between two notes is the name, if there's none before them.
-      between = tokens_of(bracket.before.trim_prefix(","))
       if is_named { @read_caveats(between, earlier) } else { @doubt(reach_after(between, earlier)) }
     }
 
@@ -205,7 +219,7 @@ fn Label.read_brackets(edit self, brackets: [Bracket], earlier: EarlierFields) {
       is_named = true
     }
 
-    if has_width(tokens_of(bracket.before)) { is_past_size = true }
+    if has_width(between) { is_past_size = true }
     sizes_before = @widths.size + @formulas.size
     if bracket.is_note {
       @read_clauses(bracket.inside, earlier)
@@ -227,7 +241,9 @@ fn Label.read_clauses(edit self, note: Str, earlier: EarlierFields) {
   clauses = note.split(',').list()
   for at, clause in clauses {
     goes_on = clauses.get(at + 1) is some(next) and starts_with_joiner(next)
-    @read_clause(clause.trim(), earlier, goes_on)
+    @read_clause(clause.trim(), earlier, goes_on) catch fault {
+      fail if remark_has_if(tokens_of(clause), earlier) { @unclear_condition() } else { fault }
+    }
   }
 }
 
@@ -240,6 +256,12 @@ fn Label.read_caveats(edit self, remark: [Token], earlier: EarlierFields) {
   if hedges_size(remark) { @is_hedged = true }
   if adjusts_length(remark) { @is_adjusted = true }
   @doubt(reach_after(remark, earlier))
+  @read_doubts_of_presence(remark, earlier)
+}
+
+fn Label.read_doubts_of_presence(edit self, remark: [Token], earlier: EarlierFields) {
+  if remark_has_if(remark, earlier) { @is_conditional = true }
+  if is_loose_test(remark, earlier) { @has_loose_test = true }
 }
 
 fn Label.doubt(edit self, reach: Reach?) {

@@ -191,6 +191,9 @@ fn part_at(tokens: [Token], at: Size, before: Part, earlier: EarlierFields) -> (
 
   if tokens[at].text == "x" and is_beside_count(tokens, at, earlier) { return (:times, 1) }
 
+  // The dash in "Step = -1" subtracts nothing.
+  if tokens[at].is_dash() and tokens.get(at - 1)?.text == "=" { return (:prose, 1) }
+
   // "n bytes" is an amount, but "N bit" is a flag.
   if tokens[at..] is [letter, noun, ..] and letter.is_among(["n"]) and may_be_plural(noun) {
     return (:number, 1)
