@@ -659,3 +659,12 @@ test "a condition that isn't written as one isn't dropped" with scenarios {
       == prints(["K = 0", "S = 0", "Reserved = 0", "IF Index = 42"])
   })
 }
+
+test "a field that's said not to be signed isn't decoded as signed" with scenarios {
+  with_tool(() => {
+    for label in ["A (16 bits not signed)", "A (16-bit non-signed)", "unsigned int16 a"] {
+      write_file("d", narrow([label]))
+      expect is_refused_at(3, run_command("decode d ec01"))
+    }
+  })
+}
