@@ -159,3 +159,51 @@ test "a refusal says why a field can't hold a negative number" {
   expect decoded(["A", "B (if A > -1)"], "")
     == "line 5: `B` tests `A` with a `-`, and `A` isn't signed"
 }
+
+const denials: List<Str> = [
+  "unsigned",
+  "UNSIGNED",
+  "not signed",
+  "Not Signed",
+  "non-signed",
+  "non\u{2011}signed",
+  "nonsigned",
+]
+
+// `@` stands for a mark, and `#` for words that deny it.
+test "a label that says both signed and unsigned is refused" {
+  rows = each(
+    "A (@, #)",
+    "A (#) (@)",
+    "A (@, # value)",
+    "# A (@)",
+    "A (@) #",
+    "A [#] (@)",
+    "A (@)|A (cont.) (#)",
+    "A (#)|(cont.) (@)",
+  )
+  for mark in ["signed", "16-bit signed", "i16", "16 signed bits"] {
+    for denial in denials {
+      var labels = rows.replace("@", mark).replace("#", denial).split('|').map(label => "{label}")
+      if labels.size == 1 { labels.push("(cont.)") }
+      expect (labels, decoded(labels, "ec01").starts_with("line 3: ")) == (labels, true)
+    }
+  }
+}
+
+test "a width that denies a sign never gives one" {
+  label = "A ({each("8 bits #", "8-bit #", "# 8 bits", "8 # bits", "8 bits; #", "i8 #").replace("#", each(denials))})"
+  outcome = decoded([label], "ec")
+  expect outcome == "A = 236" or outcome.starts_with("line 3: ")
+}
+
+test "a denial changes nothing for a field that wouldn't be signed" {
+  denial = each(denials)
+  expect decoded(["A (8 bits, {denial})"], "ec") == "A = 236"
+  expect decoded(["N", "A (N bytes, signed, {denial})"], "01ec") == "N = 1, A = 0xec"
+  expect decoded(["A ... (signed or {denial}) (signed)"], "ec") == "A = 0xec"
+}
+
+test "a condition may test a field called Unsigned" {
+  expect decoded(["Unsigned", "A (signed, if Unsigned = 0)"], "00ec") == "Unsigned = 0, A = -20"
+}
