@@ -111,7 +111,9 @@ Signed fields:
 - A fixed field is signed if a note, or a part of one between commas, is `signed` alone, or gives a
   width and has that word, in any case. So is one with a type that gives its width and starts with
   `i` or `s`, such as `(i16)` or `INT16`, and one labeled as `(16; MBZ; signed)` is. Nothing else
-  counts, and `unsigned` undoes nothing.
+  counts.
+- A field that would be signed is refused if any of its labels says `unsigned`, `not signed` or
+  `non-signed`, even in its name. A condition that tests a field called Unsigned doesn't count.
 - Square brackets that are read as parentheses may have a mark, as in `Step [signed, 8 bits]`. In
   `Step [signed]` and `Step [8 bits, signed]` they're part of the name, and mark nothing.
 - A mark on any row holds for the whole field, so a later box may have just `(cont.) (signed)`. A

@@ -60,12 +60,14 @@ spec fn is_read_from(
     and Label.read_all(span.labels, earlier) returns label
     and agrees(width, label, span)
     and is_signed == (label.is_signed and width is :fixed(_))
+    and not (is_signed and label.is_unsigned)
     and is_condition_of(condition, label)
 }
 
 pub fn read(drawing: Drawing) -> Layout {
   // There's one field for each span, in order, of the width that it's drawn and labeled with, and
-  // with its label's condition. It's signed just if it's fixed and its label has a mark.
+  // with its label's condition. It's signed just if it's fixed and its label has a mark, and
+  // never if its label denies that.
   claim if succeeds {
     drawing.spans() returns spans
       and result.fields.size == spans.size
@@ -109,6 +111,7 @@ fn field_of(span: Span, earlier: EarlierFields, before: [Field], is_last: Bool) 
       and result.width == width
       and agrees(result.width, label, span)
       and result.is_signed == (label.is_signed and width is :fixed(_))
+      and not (result.is_signed and label.is_unsigned)
       and is_condition_of(result.condition, label)
   }
 
@@ -144,6 +147,7 @@ fn field_of(span: Span, earlier: EarlierFields, before: [Field], is_last: Bool) 
   }
 
   is_signed = label.is_signed and width is :fixed(_)
+  if is_signed and label.is_unsigned { fail label.fault("is labeled as both signed and unsigned") }
   Field { name: label.name, width, is_signed, condition: condition_of(label, before) }
 }
 

@@ -3,7 +3,7 @@ import big { Integer }
 import ./arithmetic { EarlierFields, read_formula }
 import ./bit_range { is_range, range_widths, without_last_range }
 import ./bits { Bits }
-import ./caveat { adjusts_length, hedges_size, is_open_ended, may_be_left_out }
+import ./caveat { adjusts_length, denies_sign, hedges_size, is_open_ended, may_be_left_out }
 import ./condition { Condition }
 import ./continuation { is_unclear_mark, without_continued }
 import ./dots { has_ellipsis, has_range, without_ellipses }
@@ -27,6 +27,7 @@ pub data Label {
   formulas: List<Formula> = [],  // Every width that depends on earlier fields.
   conditions: List<Condition> = [],  // Every condition that's written.
   is_signed: Bool = false,  // It has a mark such as "(signed)", "(16-bit signed)" or "i16".
+  is_unsigned: Bool = false,  // It says "unsigned" or "not signed".
   is_variable: Bool = false,  // It says "(variable)", or has "..." in it.
   may_vary: Bool = false,  // It has something such as "[0..7]", which may or may not be its sizes.
   is_conditional: Bool = false,  // It says "(optional)" or "(if any)", and not just when.
@@ -58,6 +59,7 @@ spec fn Label.keeps(self, part: Label) -> Bool {
   (every width in part.widths { @widths.has(width) })
     and (every formula in part.formulas { @formulas.has(formula) })
     and (every condition in part.conditions { @conditions.has(condition) })
+    and (@is_unsigned or not part.is_unsigned)
     and (@is_variable or not part.is_variable)
     and (@may_vary or not part.may_vary)
     and (@is_conditional or not part.is_conditional)
@@ -111,6 +113,7 @@ pub fn Label.read_all(texts: [Text], earlier: EarlierFields) -> Label {
     whole.formulas.extend(part.formulas)
     whole.conditions.extend(part.conditions)
     if part.is_signed { whole.is_signed = true }
+    if part.is_unsigned { whole.is_unsigned = true }
     if part.is_variable { whole.is_variable = true }
     if part.may_vary { whole.may_vary = true }
     if part.is_conditional { whole.is_conditional = true }
@@ -170,6 +173,7 @@ fn Label.read(text: Str, earlier: EarlierFields) -> Label {
   (outside, brackets) = split_notes(without_continued(text) else text, earlier)
   words = tokens_of(outside)
   var label = Label {
+    is_unsigned: denies_sign(words),
     is_variable: has_ellipsis(outside),
     may_vary: has_range(outside) or says_variable(words),
     is_conditional: name_has_if(words, earlier),
@@ -337,11 +341,15 @@ fn Label.read_clause(edit self, clause: Str, earlier: EarlierFields, goes_on: Bo
     return
   }
 
+  tokens = tokens_of(clause)
   widths_before = @widths.size
   @read_note(clause, earlier, goes_on)
+
+  // A condition may test a field called Unsigned.
+  if denies_sign(tokens) and read_condition(clause, earlier) is none { @is_unsigned = true }
   is_width = @widths.size > widths_before or not range_widths(clause, earlier).is_empty()
-  if is_width and tokens_of(clause).any(token => token.is_among(["signed"])) { @is_signed = true }
-  if clause.has(';') and width_alone(tokens_of(clause)) is none { @read_parts(clause, earlier) }
+  if is_width and tokens.any(token => token.is_among(["signed"])) { @is_signed = true }
+  if clause.has(';') and width_alone(tokens) is none { @read_parts(clause, earlier) }
 }
 
 // Reads what a remark says of its field's size between semicolons, as in "8; MBZ".
