@@ -668,3 +668,10 @@ test "a field that's said not to be signed isn't decoded as signed" with scenari
     }
   })
 }
+
+test "square brackets are a note whichever part has the width" with scenarios {
+  with_tool(() => {
+    write_file("d", narrow(["Step [16 bits, signed]"]))
+    expect run_command("decode d fffe") == prints(["Step = -2"])
+  })
+}
