@@ -52,7 +52,6 @@ test "nothing else is a mark" {
     "Step (see RFC 5905; signed)",
     "Step (8; signed by the sender)",
     "Step [signed]",
-    "Step [8 bits, signed]",
     "Signed Step",
     "signed",
     "8-bit signed Step",
@@ -63,6 +62,22 @@ test "nothing else is a mark" {
 
 test "square brackets that are read as parentheses may have a mark" {
   expect decoded(["Step [signed, 8 bits]"], "ec") == "Step = -20"
+}
+
+test "square brackets with a width in them are read as parentheses are, in any order" {
+  width =
+    each("8 bits", "1 byte", "8-bit", "8-bit signed", "low 8 bits", "8 signed bits", "16 bits")
+  for remark in ["signed", "MBZ", "signed, big-endian", "unsigned", "max", "if N"] {
+    for note in [
+      "{width}, {remark}",
+      "{remark}, {width}",
+      "MBZ, {width}, {remark}",
+      "{width}; {remark}",
+    ] {
+      square = decoded(["N", "Step [{note}]"], "01ec")
+      expect (note, square) == (note, decoded(["N", "Step ({note})"], "01ec"))
+    }
+  }
 }
 
 test "a mark stays a remark on a field that isn't fixed" {
