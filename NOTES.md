@@ -55,8 +55,9 @@ Labels:
 - A name of more than 300 characters is refused. They're Unicode code points, and its notes and the
   number given to a repeat don't count. A note has no limit, unless it's all there is for a name.
 - A number alone in parentheses is always a width in bits, so `Reserved (0)` is refused. One in
-  square brackets is part of the name, as in `Source [1]`. Square brackets that end with a unit or
-  may give a size are read as parentheses are, so `Data[Length]` is refused for having no unit.
+  square brackets is part of the name, as in `Source [1]`. Square brackets are read as parentheses
+  are if they end with a unit, have a part that starts with a width, or may give a size. So
+  `Data[Length]` is refused for having no unit.
 - A number with no unit or parentheses is only a width in `Name:16`. In `Key [16]`, `Key <16>` and
   `Reserved 2` it's part of the name, and isn't checked.
 - Two decimal numbers with a colon between them, alone in square brackets or parentheses, are a range
@@ -114,8 +115,8 @@ Signed fields:
   counts.
 - A field that would be signed is refused if any of its labels says `unsigned`, `not signed` or
   `non-signed`, even in its name. A condition that tests a field called Unsigned doesn't count.
-- Square brackets that are read as parentheses may have a mark, as in `Step [signed, 8 bits]`. In
-  `Step [signed]` and `Step [8 bits, signed]` they're part of the name, and mark nothing.
+- Square brackets that are read as parentheses may have a mark, as in `Step [signed, 8 bits]` and
+  `Step [8 bits, signed]`. In `Step [signed]` they're part of the name, and mark nothing.
 - A mark on any row holds for the whole field, so a later box may have just `(cont.) (signed)`. A
   box that has a mark, and no name outside its notes, only names a field that has no other name.
 - `(signed)` is a mark even after a field called Signed. On a field that has a length or takes the

@@ -279,8 +279,8 @@ fn tidy(name: Str) -> Text { name.trim_chars(separators).words().list().join(" "
 data Bracket { before: Text, inside: Text, is_note: Bool }
 
 // Separates what's in parentheses from the rest. Square brackets are the same if they end with a
-// unit, may give a size or have a condition, and otherwise they're part of the name, as in "Source
-// [1]".
+// unit, may give a size, or have a part that's a width or a condition. Otherwise they're part of
+// the name, as in "Source [1]".
 fn split_notes(text: Str, earlier: EarlierFields) -> (Text, List<Bracket>) {
   var outside = "", brackets = List<Bracket>(), at = 0
   while text.bytes[at..].find_where(byte => byte is '(' | '[') is some(distance) {
@@ -289,6 +289,7 @@ fn split_notes(text: Str, earlier: EarlierFields) -> (Text, List<Bracket>) {
     inside = text[open + 1..close]
     is_note = text[open] == '('
       or is_about_size(tokens_of(inside), earlier)
+      or inside.split_in(clause_ends).any(part => is_width(tokens_of(part)))
       or has_condition(inside, earlier)
     brackets.push(Bracket { before: text[at..open], inside, is_note })
     if is_note {
@@ -312,6 +313,15 @@ fn is_about_size(tokens: [Token], earlier: EarlierFields) -> Bool {
   (tokens.last() is some(last) and unit_bits(last) is not none)
     or hints_at_size(tokens, earlier)
     or aside_of(tokens) is some(:condition | :variable)
+}
+
+const clause_ends = ascii_set(",;")
+
+// Such as "16 bits", "low 16 bits" or "16-bit signed", but not "16-bit words".
+fn is_width(tokens: [Token]) -> Bool {
+  start = tokens.find_where(token => not token.is_among(qualifiers)) else return false
+  (_, size) = width_at(tokens[start..]) else return false
+  not (tokens.get(start + size) is some(next) and is_word_unit(next))
 }
 
 fn has_condition(note: Str, earlier: EarlierFields) -> Bool {
@@ -347,8 +357,8 @@ fn Label.read_clause(edit self, clause: Str, earlier: EarlierFields, goes_on: Bo
 
   // A condition may test a field called Unsigned.
   if denies_sign(tokens) and read_condition(clause, earlier) is none { @is_unsigned = true }
-  is_width = @widths.size > widths_before or not range_widths(clause, earlier).is_empty()
-  if is_width and tokens.any(token => token.is_among(["signed"])) { @is_signed = true }
+  gives_width = @widths.size > widths_before or not range_widths(clause, earlier).is_empty()
+  if gives_width and tokens.any(token => token.is_among(["signed"])) { @is_signed = true }
   if clause.has(';') and width_alone(tokens) is none { @read_parts(clause, earlier) }
 }
 
