@@ -675,3 +675,10 @@ test "square brackets are a note whichever part has the width" with scenarios {
     expect run_command("decode d fffe") == prints(["Step = -2"])
   })
 }
+
+test "a name that's repeated below an open border counts once" with scenarios {
+  with_tool(() => {
+    write_file("d", narrow(["Nonce [32 bits]", "+{" ".repeat(31)}+", "Nonce"]))
+    expect run_command("decode d 00010002") == prints(["Nonce = 65538"])
+  })
+}
