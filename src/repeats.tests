@@ -1,0 +1,73 @@
+// The text in a box of several rows is one label, and a name that's repeated in it counts once.
+import ./diagram
+import ./document
+
+// Describes a box of two rows of 8 bits, which has this text in each and in the border between.
+fn described(texts: [Text; 3]) -> Text {
+  ruled = "+{"-".repeat(47)}+"
+  lines = [
+    List.filled_by(8, bit => "{bit}".pad_start(6)).join(""),
+    "{ruled}\n|{"Len".pad_end(47)}|\n{ruled}",
+    "| {texts[0].pad_end(46)}|\n+ {texts[1].pad_end(46)}+\n| {texts[2].pad_end(46)}|\n{ruled}",
+  ]
+  layout = diagram.read(document.drawings(lines.join("\n"))[0]) catch e { return e.message }
+  field = layout.fields[1]
+  condition = field.condition.map(own => " if {own.text}") else ""
+  "{field.name}: {field.width.written(layout.names())}{if field.is_signed { " signed" } else { "" }}{condition}"
+}
+
+// `@` stands for the name.
+const labels: List<Str> = [
+  "@",
+  "@ (16 bits)",
+  "@ [16 bits]",
+  "@ [2 bytes, signed]",
+  "@: 16 bits",
+  "@, 2 octets",
+  "@:16",
+  "16-bit @",
+  "(16) @",
+  "[16 bits] @",
+  "@ [Len bytes]",
+  "@ [Len bytes, opaque]",
+  "@ [signed, if Len]",
+  "@ ...",
+  "@ [8 bits]",
+]
+
+test "a field is the same whether or not its name is repeated" {
+  name = each("Nonce", "Session Id", "Source [1]", "Max", "Padded Data")
+  label = each(labels).replace("@", name)
+  alone = described([label, "", ""])
+  for texts in [
+    [label, "", name],
+    [label, name, ""],
+    [label, name, name],
+    [name, "", label],
+    [label, "", label],
+    ["", label, name],
+  ] {
+    expect (texts, described(texts)) == (texts, alone)
+  }
+}
+
+test "a name may be repeated in another case, or on two lines" {
+  expect described(["Session Id [16 bits]", "", "SESSION ID"]) == "Session Id: 16"
+  expect described(["Session Id [16 bits]", "Session", "Id"]) == "Session Id: 16"
+  expect described(["Session", "Id [16 bits]", "Session Id"]) == "Session Id: 16"
+  expect described(["Nonce [16", "bits]", "Nonce"]) == "Nonce: 16"
+}
+
+test "anything but the whole name is more of the label" {
+  expect described(["Client Nonce [16 bits]", "", "Nonce"]) == "Client Nonce Nonce: 16"
+  expect described(["Key Id [16 bits]", "", "Key"]) == "Key Id Key: 16"
+  expect described(["Key [16 bits]", "", "Key Id"]) == "Key Key Id: 16"
+  expect described(["Source [1]", "", "Source"]) == "Source [1] Source: 16"
+  expect described(["Bye Bye", "", "[16 bits]"]) == "Bye Bye: 16"
+  expect described(["Key [16 bits] (the", "Key", "itself)"]) == "Key: 16"
+}
+
+test "a repeat hides no wrong width" {
+  expect described(["Key [16 bits]", "", each("Key [8 bits]", "Key:8", "8-bit Key")])
+    == "`Key` is labeled as 8 bits wide, but drawn as 16"
+}
