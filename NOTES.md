@@ -91,6 +91,8 @@ Labels:
 - `(cont'd)`, `[cont.]`, `(ctd.)`, `(continuation)` and `, continued` are the same as `(cont.)`.
   Outside brackets a mark has to be in lower case, so `Is Continued` is a name. `Key Continued` is
   refused right after a field called Key. A note such as `(continues)` or `(cont. below)` is refused.
+- The text in a box with open borders is one label. If a later row or border repeats all of the name
+  so far, in any case and with any notes, that counts once. A part of the name is more of it.
 - Repeated names are numbered, as in `Reserved 2`, and a blank box is called `Unnamed`.
 - A width that isn't exact, such as `(16/64)`, `(0-40 bytes)`, `(4 bytes max)` or `(32) x 4`, is
   refused. So is a field marked `(optional)`, `(unless ...)`, `(may be absent)` or with an `(if ...)`

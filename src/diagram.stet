@@ -8,6 +8,7 @@ import ./label { BadLabel, Label }
 import ./layout { Field, Layout, Width }
 import ./names { key_of, made_distinct }
 import ./refusal { Refusal }
+import ./repeats { labels_in }
 import ./value { room }
 
 // Whether a width is the one that a field's label and its drawing give it.
@@ -41,8 +42,12 @@ spec fn names_in(spans: [Span]) -> EarlierFields? {
   if with_name(earlier, span, spans.size - 1) returns more { more } else { none }
 }
 
+fn label_of(span: Span, earlier: EarlierFields) -> Label {
+  Label.read_all(span.labels.flat_map(text => labels_in(text, earlier)), earlier)
+}
+
 fn with_name(take earlier: EarlierFields, span: Span, position: Size) -> EarlierFields {
-  label = Label.read_all(span.labels, earlier)
+  label = label_of(span, earlier)
   is_fixed = width_of(label, span) is :fixed(_)
   earlier.add(label.name, position, is_fixed, is_signed: is_fixed and label.is_signed)
   earlier
@@ -57,7 +62,7 @@ spec fn is_read_from(
 ) -> Bool {
   spans.get(at) is some(span)
     and names_in(spans[..at]) is some(earlier)
-    and Label.read_all(span.labels, earlier) returns label
+    and label_of(span, earlier) returns label
     and agrees(width, label, span)
     and is_signed == (label.is_signed and width is :fixed(_))
     and not (is_signed and label.is_unsigned)
@@ -105,7 +110,7 @@ pub fn read(drawing: Drawing) -> Layout {
 
 fn field_of(span: Span, earlier: EarlierFields, before: [Field], is_last: Bool) -> Field {
   claim if succeeds {
-    Label.read_all(span.labels, earlier) returns label
+    label_of(span, earlier) returns label
       and result.name == label.name
       and width_of(label, span) returns width
       and result.width == width
@@ -115,7 +120,7 @@ fn field_of(span: Span, earlier: EarlierFields, before: [Field], is_last: Bool) 
       and is_condition_of(result.condition, label)
   }
 
-  label = Label.read_all(span.labels, earlier)
+  label = label_of(span, earlier)
   if before.last() is some(previous) and may_continue(label.name, previous.name) {
     fail label.fault("may be more of `{previous.name}`: mark it with `(cont.)`, or rename it")
   }

@@ -10,7 +10,7 @@ import ./ruler { Ruler }
 pub data Drawing { ruler: Line, body: List<Line> } where body.size > 0
 
 // A field as it's drawn, before its labels are read. If it takes several rows, it may have a label
-// on each.
+// on each. A label that goes on through an open border has a line for each row or border.
 pub data Span {
   line: Int,
   bits: Size,
@@ -201,22 +201,9 @@ fn add_part(edit spans: List<Span>, take part: Span, link: Link) {
   }
 }
 
-// The text in a box of several rows is one label, unless it starts again with the field's name.
 fn Span.add_text(edit self, text: Str) {
   if text.is_empty() { return }
-  edit last = @labels[@labels.size - 1]
-  if is_continued(text) or has_name(last, text.cut('(').0.trim()) {
-    @labels.push(text)
-  } else {
-    last.add(" {text}")
-  }
-}
-
-// Whether that's all that comes before the label's first `(`. It doesn't search the label for one,
-// since it's asked again for each line that's added.
-fn has_name(label: Str, name: Str) -> Bool {
-  rest = label.trim_start().strip_prefix(name) else return false
-  rest.trim_start().get(0) is none | some('(')
+  if is_continued(text) { @labels.push(text) } else { @labels[@labels.size - 1].add("\n{text}") }
 }
 
 fn bands_of(ruler: Ruler, body: [Line]) -> List<Band> {

@@ -69,7 +69,7 @@ spec fn Label.keeps(self, part: Label) -> Bool {
 }
 
 // Each word of a note is tried as the start of an earlier name, so long names make that slow.
-const max_name_chars = 300
+pub const max_name_chars = 300
 
 // Punctuation that only separates a name from its width, as in "Length: 8 bits".
 const separators = ascii_set(" ,:;=-")
@@ -167,7 +167,7 @@ fn Label.check_name(self, earlier: EarlierFields) {
   }
 }
 
-fn Label.read(text: Str, earlier: EarlierFields) -> Label {
+pub fn Label.read(text: Str, earlier: EarlierFields) -> Label {
   claim if succeeds { result.name.char_count() <= max_name_chars }
 
   (outside, brackets) = split_notes(without_continued(text) else text, earlier)
