@@ -39,6 +39,8 @@ test "a range of values never says that its field varies" {
 
 expect width_with("Value ({each("00h..FFh", "00..FF", "1s..60s", "0%..100%")})") == "refused"
 
+expect width_with("Value (8 bits{each(",", ";", "")} {each("-40..+85", "-40…+85")})") == "8"
+
 test "dots that aren't between two values are an ellipsis" {
   label = each(
     "Value (1..n)",

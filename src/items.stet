@@ -29,11 +29,12 @@ pub fn counts_items(tokens: [Token], earlier: EarlierFields) -> Bool {
   false
 }
 
-// Whether a count between these is such as the one in "u16; 4" or "u16; 4 entries".
+// Whether a count between these is such as the one in "u16; 4", "u16; 4 entries" or "u16 per
+// Count".
 fn follows_type(before: [Token], after: [Token]) -> Bool {
   [.., item, mark] = before else return false
   type_bits(item) is not none
-    and mark.text == ";"
+    and mark.is_among([";", "per"])
     and (after.is_empty() or starts_with_plural(after))
 }
 

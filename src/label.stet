@@ -517,7 +517,11 @@ fn is_arithmetic(length: Length, earlier: EarlierFields) -> Bool {
 // work out. A width in one is found as it would be in a name.
 fn is_remark(length: Length) -> Bool {
   words = length.amount.filter(token => not token.is_among(qualifiers))
-  if length.after.any(token => token.is_among(["+", "*", "x", "×"])) { return false }
+  for at, token in length.after {
+    ends_range = token.text == "+" and at > 0 and length.after[at - 1].is_among([".", "…"])
+    if token.is_among(["+", "*", "x", "×"]) and not ends_range { return false }
+  }
+
   match words {
     [] => true
     [only] if only.is_number() => not length.is_in_words

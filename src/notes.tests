@@ -515,8 +515,9 @@ test "a count of typed items is never read as one item" {
   }
 }
 
-expect width_with(each("Value [u8; 4]", "Value [u8; Count]", "Value (0..4 u8 entries)"))
-  == "refused"
+expect width_with(
+  each("Value [u8; 4]", "Value (one u8 per Count)", "Value [u8; Count]", "Value (0..4 u8 entries)")
+) == "refused"
 
 test "a number or an earlier name beside a type needn't count it" {
   label = each(

@@ -102,6 +102,10 @@ fn is_break(token: Token) -> Bool { token.is_among([",", ":", ";", "="]) }
 
 // If the tokens end with a number or an earlier field's name, returns where that starts.
 fn last_count(tokens: [Token], earlier: EarlierFields) -> Size? {
+  if tokens is [.., zero, digits] and zero.text == "0" and digits.text[0] == 'x' {
+    return tokens.size - 2
+  }
+
   for at in 0..tokens.size {
     if count_at(tokens, at, earlier) == tokens.size - at { return at }
   }

@@ -42,7 +42,7 @@ test "a size is refused if an amount and an operator lead up to it" {
   size = each(sizes)
   ending = each(endings)
   for setting in ["Data, # %", "Data # %", "# % Data", "# %"] {
-    for amount in ["4", "two", "n", "Len"] {
+    for amount in ["4", "0x10", "two", "n", "Len"] {
       for sign in [" x", " *", "×", " +", " /", " times"] {
         label = setting.replace("%", size).replace("#", "{amount}{sign}") + ending
         expect (label, width_with(label)) == (label, "refused")
