@@ -109,24 +109,29 @@ pub fn Label.read_all(texts: [Text], earlier: EarlierFields) -> Label {
     }
 
     if not (part.name.is_empty() or is_only_mark) { is_named = true }
-    whole.widths.extend(part.widths)
-    whole.formulas.extend(part.formulas)
-    whole.conditions.extend(part.conditions)
-    if part.is_signed { whole.is_signed = true }
-    if part.is_unsigned { whole.is_unsigned = true }
-    if part.is_variable { whole.is_variable = true }
-    if part.may_vary { whole.may_vary = true }
-    if part.is_conditional { whole.is_conditional = true }
-    if part.has_loose_test { whole.has_loose_test = true }
-    if part.is_hedged { whole.is_hedged = true }
-    if part.is_adjusted { whole.is_adjusted = true }
-    if part.is_operand { whole.is_operand = true }
+    whole.add(part)
   }
 
   if whole.has_loose_test and not whole.conditions.is_empty() { whole.is_conditional = true }
   whole.check_name(earlier)
   whole.check_caveats()
   whole
+}
+
+// Adds what another of the field's rows says, apart from its name.
+fn Label.add(edit self, part: Label) {
+  @widths.extend(part.widths)
+  @formulas.extend(part.formulas)
+  @conditions.extend(part.conditions)
+  @is_signed = @is_signed or part.is_signed
+  @is_unsigned = @is_unsigned or part.is_unsigned
+  @is_variable = @is_variable or part.is_variable
+  @may_vary = @may_vary or part.may_vary
+  @is_conditional = @is_conditional or part.is_conditional
+  @has_loose_test = @has_loose_test or part.has_loose_test
+  @is_hedged = @is_hedged or part.is_hedged
+  @is_adjusted = @is_adjusted or part.is_adjusted
+  @is_operand = @is_operand or part.is_operand
 }
 
 fn Label.has_size(self) -> Bool { not (@widths.is_empty() and @formulas.is_empty()) }
