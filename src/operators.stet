@@ -57,7 +57,12 @@ fn reach_of_operation(operator: Token, operand: [Token], earlier: EarlierFields)
     return if is_whole or unit_bits(operand[size]) is not none { :lengths } else { none }
   }
 
-  // "+1 per step" starts with a signed number, and "/ 2 bytes" gives the size again.
+  // "/s" is a rate, "+1 per step" starts with a signed number, and "/ 2 bytes" gives the size
+  // again.
+  if operator.text == "/" and operator.end == first.start and not first.is_number() {
+    return :lengths
+  }
+
   is_sum = is_whole or (operator.end < first.start and width_at(operand) is none)
   if operator.is_among(plain_signs) and is_sum { :all_sizes } else { :lengths }
 }
@@ -81,8 +86,8 @@ pub fn reach_before(text: Str, earlier: EarlierFields) -> Reach? {
   }
 
   // An amount that stands apart isn't the end of a name, as the 2 in "Axis 2 X" is.
-  is_apart =
-    tokens.get(start - 1).map(previous => is_break(previous)) else tokens[start].is_number()
+  is_apart = tokens.get(start - 1).map(previous => is_break(previous))
+    else (tokens[start].is_number() and not operator.is_dash())
   if is_apart { return :all_sizes }
   if operator.is_dash() or (operator.is_among(times) and before.is_among(["0", "1"])) {
     return none

@@ -96,6 +96,8 @@ test "the same signs may be part of a name, or say what a value means" {
     "Data (8) - 0",
     "Data (8 bits) / 1 byte",
     "Data (8, x axis)",
+    "Data (8, /Pos)",
+    "3 - 8 bits",
     "Data (8, x86)",
     "Data (8, 0x10)",
     "Data (8, mod 256)",
