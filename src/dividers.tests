@@ -196,3 +196,8 @@ test "an ellipsis, an arrow, a shading or a short mark divides nothing" {
     expect wide_widths([rows[0], "+{inside}+", rows[2]]) == width
   }
 }
+
+test "a loose line inside a note's brackets is part of the note" {
+  expect widths(["|   A (see      |", "|  _ _ _ _ _    |", "|   too)        |"]) == "8"
+  expect widths(["|   A (see it)  |", "|  _ _ _ _ _    |", "|   B           |"]) is none
+}

@@ -64,10 +64,23 @@ pub fn Line.has_at(self, column: Int, set: AsciiSet) -> Bool {
 }
 
 // Counts the marks of a line that's ruled across the columns `from..to`, or across much of them.
-// Returns none if they have something else, such as part of a label.
-pub fn Line.rule_marks(self, from: Int, to: Int) -> Int? {
+// Returns none if they have something else, such as part of a label. Inside a note's brackets,
+// which hold the lines above and below together, only a tight line counts.
+pub fn Line.rule_marks(self, from: Int, to: Int, is_in_note: Bool = false) -> Int? {
   text = @text_in(from, to)
-  tight_rule_marks(text, to - from) else loose_rule_marks(text, to - from)
+  tight = tight_rule_marks(text, to - from)
+  if is_in_note { tight } else { tight else loose_rule_marks(text, to - from) }
+}
+
+// How many brackets are open after this text, if `depth` were before it.
+pub fn depth_after(text: Str, depth: Int) -> Int {
+  var open = depth
+  for byte in text.bytes {
+    if byte is '(' | '[' { open += 1 }
+    if byte is ')' | ']' and open > 0 { open -= 1 }
+  }
+
+  open
 }
 
 // A line in any stroke, if it reaches both walls and never has two spaces in a row.

@@ -1,6 +1,7 @@
 // The text in a box of several rows is one label, unless it starts again with the field's name.
 import ./arithmetic { EarlierFields }
 import ./label { Label, max_name_chars }
+import ./line { depth_after }
 import ./names { key_of }
 
 // The text of one row or open border, or of several if a note runs on through them. Its key is
@@ -35,10 +36,7 @@ fn whole_lines(text: Str) -> List<Text> {
   var lines = List<Text>(), depth = 0
   for line in text.split('\n') {
     if depth > 0 { lines[lines.size - 1].add(" {line}") } else { lines.push(line) }
-    for byte in line.bytes {
-      if byte is '(' | '[' { depth += 1 }
-      if byte is ')' | ']' and depth > 0 { depth -= 1 }
-    }
+    depth = depth_after(line, depth)
   }
 
   lines

@@ -2,7 +2,7 @@
 import unicode
 import ./bit_range { is_range_colon }
 import ./dots { has_ellipsis }
-import ./line { Line, ellipsis_marks }
+import ./line { Line, depth_after, ellipsis_marks }
 import ./refusal { Refusal }
 import ./ruler { Ruler }
 
@@ -158,8 +158,15 @@ fn is_unequal_sign(line: Line, below: read Line?, column: Int) -> Bool {
 
 // A border with no corners would pass for a line of labels, and make one row of two.
 fn check_undivided(ruler: Ruler, lines: [Line], edges: [Int]) {
+  var depths = List.filled(edges.size - 1, 0)  // Of the brackets in each box.
   for at in 1..lines.size - 1 {
-    if may_divide(ruler, lines[at], lines[at - 1], edges) {
+    for box, edit depth in depths {
+      above =
+        lines[at - 1].text_in(ruler.column_of(edges[box]) + 1, ruler.column_of(edges[box + 1]))
+      depth = depth_after(above, depth)
+    }
+
+    if may_divide(ruler, lines[at], lines[at - 1], edges, depths) {
       fail lines[at].refusal(
         "the line may be a border, and a border has to have `+` at its corners"
       )
@@ -169,12 +176,12 @@ fn check_undivided(ruler: Ruler, lines: [Line], edges: [Int]) {
 
 // Whether the line is ruled across a wide box, or across every box. One mark in each is no rule,
 // since names that are written downward may have hyphens.
-fn may_divide(ruler: Ruler, line: Line, above: Line, edges: [Int]) -> Bool {
+fn may_divide(ruler: Ruler, line: Line, above: Line, edges: [Int], depths: [Int]) -> Bool {
   var counts = List<Int>()
   for at in 1..edges.size {
     left = ruler.column_of(edges[at - 1]) + 1
     right = ruler.column_of(edges[at])
-    marks = line.rule_marks(left, right) else continue
+    marks = line.rule_marks(left, right, is_in_note: depths[at - 1] > 0) else continue
     is_hatched = line.text_in(left, right) == above.text_in(left, right)
     if not is_hatched { counts.push(marks) }
   }
