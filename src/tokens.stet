@@ -14,7 +14,11 @@ const symbols: List<Str> = dashes + ["×", "…"]
 // The words between a condition's tests.
 pub const joiners: List<Str> = ["and", "or"]
 
+const symbol_starts: List<u8> = symbols.map(symbol => symbol[0])
+
+// It's asked at every byte of a label, and few of them start a symbol.
 fn symbol_size(text: [u8]) -> Size? {
+  if not symbol_starts.has(text[0]) { return none }
   symbols.first_where(symbol => text.starts_with(symbol)).map(symbol => symbol.size)
 }
 

@@ -47,3 +47,16 @@ text=$(repeat 63 'ḁ')
 # The rows after a gap are gathered a border at a time, if there's text between them.
 { box Len; echo; repeat 128000 "text\n$(box Len | sed '$d')\n$border\n"; } |
   expect_layout 'text between rows' 3 'diagram:6: the text in column 1 is outside the boxes'
+
+# Each width in a note is checked for what's on either side of it.
+for word in 'u32' 'ab; u32;' 'if ab'; do
+  { box Len; box "Value (see $(repeat 64000 "$word ") too)"; } |
+    expect_layout "a note of '$word'" 0 'Total: 64 bits'
+done
+
+# So is each note, and each row of an open box is checked for a repeat of the name.
+box "$(repeat 64000 'ab ')$(repeat 64000 '(32) ')" |
+  expect_layout 'many notes after a long name' 3 'diagram:3: the name that starts'
+key=$(printf '%-63s' 'Key [variable]')
+{ box Key | sed '$d'; repeat 60000 "+$key+\n|$key|\n"; echo "$border"; } |
+  expect_layout 'a name on every row' 0 'Total: 0 bits, and then Key'
