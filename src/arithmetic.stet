@@ -49,6 +49,7 @@ pub fn EarlierFields.is_signed(self, position: Size) -> Bool { @signed.has(posit
 pub fn EarlierFields.name_at(self, tokens: [Token], start: Size) -> (Size, Size)? {
   claim if result is some((_, size)) { 0 < size <= tokens.size - start }
 
+  if @positions.is_empty() { return none }  // Spelling each word is slow.
   var name = "", found: (Size, Size)? = none
   for at in start..tokens.size {
     token = tokens[at]
