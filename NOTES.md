@@ -17,6 +17,8 @@ None.
 8. In every message that's built or decoded, a field is present exactly when its condition is true.
 9. A field decodes as negative exactly when it's signed and its first bit is set.
 10. Signs change nothing for a diagram that has no signed field.
+11. A size in a label is obeyed whole or refused. README.md says what isn't taken for one.
+12. No row is lost to a line that divides it from the next.
 
 ## Other rules
 Drawings:
@@ -145,7 +147,8 @@ Conditions:
   They're the same if they have the same tests in the same order, however those are spelled, so `K`
   is `k != 0x0`. `layout` prints the first.
 - A number that the tested field can't hold is refused, whatever the sign. So a field of 4 bits can't
-  be tested with `< 16`, or with `< 8` or `> -9` if it's signed, and a signed byte can't with `= 0xff`.
+  be tested with `< 16`, or with `< 8` or `> -9` if it's signed. Nor can a signed byte be tested
+  with `= 0xff`.
 - A test's number is written as for `build`, so an unsigned field refuses any `-`, even `-0`. A dash
   or a typeset minus may stand for the `-`.
 - A box is drawn, and checked, as it is when present. Only the last field may take the rest, even
