@@ -6,21 +6,21 @@ None.
 ## Rules that must always hold
 1. Every bit belongs to exactly one field, which in a sample is one that's present. None is skipped or
    counted twice.
-2. A diagram is refused if a width written in a label, a range of bits included, isn't the width
-   that's drawn.
+2. A size in a label is obeyed whole or refused. A width, a range of bits included, has to be the
+   width that's drawn, and a present field whose length is given by an earlier field has exactly that
+   length. README.md says what isn't taken for a size.
 3. Building a message and decoding it gives back the same values, and no others but lengths that were
    worked out.
 4. A value that its field can't hold is refused, and never truncated or wrapped around.
-5. A present field whose length is given by an earlier field has exactly that length.
-6. A drawing that can't be measured exactly is refused with the line at fault, and never guessed at.
-7. Whether a tall box is refused never depends on how tall the other rows are.
-8. In every message that's built or decoded, a field is present exactly when its condition is true.
-9. A field decodes as negative exactly when it's signed and its first bit is set.
-10. Signs change nothing for a diagram that has no signed field.
-11. A size in a label is obeyed whole or refused. README.md says what isn't taken for one.
-12. No row is lost to a line that divides it from the next.
+5. A drawing that can't be measured exactly is refused with the line at fault, and never guessed at.
+   So no row is lost to a line that divides it from the next.
+6. Whether a tall box is refused never depends on how tall the other rows are.
+7. In every message that's built or decoded, a field is present exactly when its condition is true.
+8. A field decodes as negative exactly when it's signed and its first bit is set.
 
 ## Other rules
+These are the ones that neither SPEC.md nor README.md gives.
+
 Drawings:
 - A ruler may count up or down, by last digits or byte by byte. A line of tens above it is ignored.
 - A ruler of fewer than 8 numbers, more than 4 columns apart, usually counts bytes, so it's refused.
@@ -29,8 +29,6 @@ Drawings:
   field. The last row may be short, and so may one that ends in a variable field with a soft wall.
 - Soft walls don't stand for rows that aren't drawn, so `~ Key (256 bits) ~` on one row of 32 is
   refused.
-- Boxes of the same name, with a closed border between them and no `(cont.)`, are two fields. So
-  `Key` above `Key` gives `Key` and `Key 2`.
 - Columns are counted as a terminal shows them, with a tab stop every 8.
 - Text beside the boxes is refused, and so is a border that's dashed, dotted or only partly open.
   So is a line that's ruled across a row with no `+`, such as `|-------|` or `|-- body --|`, however
@@ -54,8 +52,8 @@ Drawings:
 
 Labels:
 - What's in parentheses isn't part of a name, unless the box has nothing else in it.
-- A name of more than 300 characters is refused. They're Unicode code points, and its notes and the
-  number given to a repeat don't count. A note has no limit, unless it's all there is for a name.
+- The limit on a name counts Unicode code points, and not its notes or the number given to a repeat.
+  A note has no limit, unless it's all there is for a name.
 - A number alone in parentheses is always a width in bits, so `Reserved (0)` is refused. One in
   square brackets is part of the name, as in `Source [1]`. Square brackets are read as parentheses
   are if they end with a unit, have a part that starts with a width, or may give a size. So
@@ -88,20 +86,20 @@ Labels:
 - Dots between two numbers, as in `Addr[7..0]`, are a range and not an ellipsis, and a name shows it
   as `7-0`. It may be of bits, values or sizes, so its field is refused unless it has a width, a
   length or another mark of being variable. Either number may have a sign, a base or a unit, as in
-  `-40..+85`, `00h..FFh` and `1s..60s`.
+  `-40..+85`, `00h..FFh` and `1s..60s`. A name such as `Variable-length Data`, or a remark such as
+  `(null-terminated)` or `(repeated)`, is refused in the same way.
 - A label never fixes a value. `V=2` is only a name.
 - `(cont'd)`, `[cont.]`, `(ctd.)`, `(continuation)` and `, continued` are the same as `(cont.)`.
   Outside brackets a mark has to be in lower case, so `Is Continued` is a name. `Key Continued` is
   refused right after a field called Key. A note such as `(continues)` or `(cont. below)` is refused.
 - The text in a box with open borders is one label. If a later row or border repeats all of the name
   so far, in any case and with any notes, that counts once. A part of the name is more of it.
-- Repeated names are numbered, as in `Reserved 2`, and a blank box is called `Unnamed`.
+- Boxes of the same name that aren't joined are separate fields, so `Key` above `Key` gives `Key` and
+  `Key 2`. They're numbered by the drawing, whichever are present. A blank box is called `Unnamed`.
+- In a length or a test, a repeated name means the latest such field, and is refused if that comes
+  right after another of the same name.
 - A width that isn't exact, such as `(16/64)`, `(0-40 bytes)`, `(4 bytes max)` or `(32) x 4`, is
-  refused. So is a field marked `(optional)`, `(unless ...)`, `(may be absent)` or with an `(if ...)`
-  that isn't a condition, unless it takes the rest. That goes for `(optional, if K)` too. The refusal
-  shows how to write a condition.
-- A name such as `Variable-length Data`, or a remark such as `(null-terminated)` or `(repeated)`, is
-  treated as a range is.
+  refused.
 - A size is refused beside a remark such as `max` or `repeated`. A length is also refused beside one
   such as `padded to 4`, `minus 2` or `including header`, even if the remark changes nothing.
 - A size is refused if `x`, `*`, `×`, `+`, `-` or `/` joins it to a number, an earlier field or
@@ -109,63 +107,50 @@ Labels:
   A length is also refused beside `mod 4`, `<< 2` and the like, which a fixed width takes to be about
   its value.
 - A length may add and subtract earlier fixed fields, and multiply them by numbers, in up to 1,000
-  levels of parentheses. A repeated name means the latest such field, and is refused if that comes
-  right after another of the same name. The size that a variable field is drawn at doesn't matter.
+  levels of parentheses. The size that a variable field is drawn at doesn't matter.
 
 Signed fields:
-- A fixed field is signed if a note, or a part of one between commas, is `signed` alone, or gives a
-  width and has that word, in any case. So is one with a type that gives its width and starts with
-  `i` or `s`, such as `(i16)` or `INT16`, and one labeled as `(16; MBZ; signed)` is. Nothing else
-  counts.
+- A mark of being signed is a note, or a part of one between commas, that's `signed` alone or gives a
+  width and has that word, in any case. So is `(16; MBZ; signed)`, and a type that gives its field's
+  width and starts with `i` or `s`, such as `INT16`. Nothing else counts.
 - A field that would be signed is refused if any of its labels says `unsigned`, `not signed` or
   `non-signed`, even in its name. A condition that tests a field called Unsigned doesn't count.
-- Square brackets that are read as parentheses may have a mark, as in `Step [signed, 8 bits]` and
-  `Step [8 bits, signed]`. In `Step [signed]` they're part of the name, and mark nothing.
 - A mark on any row holds for the whole field, so a later box may have just `(cont.) (signed)`. A
   box that has a mark, and no name outside its notes, only names a field that has no other name.
 - `(signed)` is a mark even after a field called Signed. On a field that has a length or takes the
   rest it's a remark, and is refused wherever another would be.
-- A signed field's bits are a number in two's complement, and that number is what a length or a test
-  uses. `build` may work out a negative one, as for `(Extra + 4 bytes)`.
-- A signed byte holds -128 to 127 in every base, so `build` refuses `236` and `0xec` for it.
-- A negative number is `-` and then its magnitude, in the field's usual form. `-0` is 0. Any other
-  field refuses a `-`.
+- `build` may work out a negative value for a signed field, as for `(Extra + 4 bytes)`.
+- `-0` is 0 for a signed field. Any other field refuses it, as a value or in a test.
 
 Conditions:
 - A condition is a note, or a part of one between commas, that's `if` and then tests. It may be in
   square brackets, and `if`, `and` and `or` may be in any case. It's never a box's name.
-- A test's field is found as a length's is, so a repeated name means the latest, and is refused right
-  after another of the same name. `and` or `or` is part of a name that's drawn with that word, but
-  `P or T` tests P and T even if there's a field called Port.
+- `and` or `or` is part of a name that's drawn with that word, but `P or T` tests P and T even if
+  there's a field called Port.
 - `(if K, or S)` isn't a condition, since the comma would cut off part of it. Nor is
   `(if cont)`, which is a mark that the box is continued. `(if Cont)` tests a flag of that name.
-- A field is refused, unless it takes the rest, if `if`, `iff`, `when` or `unless` starts a clause
-  that isn't a condition, as in `(16 bits; if K)`, `(absent if K)`, `Key, if any` and `Key if K`.
-  So is one with a test beside its condition, as in `(if K, S = 1)` and `(if K) or S`. If it takes
-  the rest, those words are passed over, so `(if K, S = 1)` only tests K.
+- A field that may be absent, but has no condition that says just when, is refused with advice on how
+  to write one. That's one marked `(optional)` or `(may be absent)`, even as `(optional, if K)`. It's
+  also one where `if`, `iff`, `when` or `unless` starts a clause that isn't a condition, as in
+  `(16 bits; if K)`, `(absent if K)`, `Key, if any` and `Key if K`, and one with a test beside its
+  condition, as in `(if K, S = 1)` and `(if K) or S`. If the field takes the rest, those words are
+  passed over, so `(if K, S = 1)` only tests K.
 - A condition on any of a field's rows holds for the whole field, and two different ones are refused.
   They're the same if they have the same tests in the same order, however those are spelled, so `K`
   is `k != 0x0`. `layout` prints the first.
-- A number that the tested field can't hold is refused, whatever the sign. So a field of 4 bits can't
-  be tested with `< 16`, or with `< 8` or `> -9` if it's signed. Nor can a signed byte be tested
-  with `= 0xff`.
-- A test's number is written as for `build`, so an unsigned field refuses any `-`, even `-0`. A dash
-  or a typeset minus may stand for the `-`.
+- A test's number has to fit its field whatever the comparison, so a field of 4 bits can't be tested
+  with `< 16`. A dash or a typeset minus may stand for its `-`.
 - A box is drawn, and checked, as it is when present. Only the last field may take the rest, even
   with a condition.
-- `layout` counts a conditional field in later offsets and the total only as `size(Key)`. Those terms
-  come first, in the order drawn. A field that takes the rest has none.
+- In `layout`, terms such as `size(Key)` come first, in the order drawn. A field that takes the rest
+  has none.
 
 Messages:
-- An absent field takes no bits, and its own length is ignored, even if negative. Every test of it is
-  false, and it counts as 0 in a length. Repeats are numbered by the drawing, whichever are present.
-- `build` refuses any value for an absent field, even `0x`. A present field that any condition tests
-  has to be given, even if it's a length or the condition would come out the same without it.
+- An absent field's own length is ignored, even if negative, and `build` refuses even `0x` for it.
 - A sample is exactly one message, so bits that are left over are refused, as is a negative length.
 - A message is never padded. It has to fill whole hexadecimal digits, and whole bytes if a field
   that's present takes the rest.
 - A sample may be in groups of whole bytes, with spaces, `:`, `,` or `-` between them, and `0x`
-  before each. A word whose only colon is at its end, such as `0010:`, is refused as a dump's offset.
-  So is a first group of four or more zeros with no `0x`, if the second has fewer digits, not
-  counting its `0x`. That goes for a real message too, such as `0000 35`.
+  before each. A real message that looks like a dump's offset, such as `0000 35` or `0000 0x35`, is
+  refused too.
 - `decode` prints a fixed field in decimal up to 64 bits, and in hexadecimal above that.
