@@ -2,7 +2,7 @@
 import ./decode { decode }
 import ./diagram
 import ./document
-import ./sketch { draw_bytes }
+import ./helpers/draw_rows { draw_bytes }
 
 // Describes the last field of a drawing, or says why it's refused.
 fn last_field(drawing: Str) -> Text {

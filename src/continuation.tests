@@ -1,7 +1,7 @@
 // However a box says that it's more of the field before it, it never becomes a field of its own.
 import ./diagram
 import ./document
-import ./sketch { draw_bytes }
+import ./helpers/draw_rows { draw_bytes }
 
 // Describes the fields of a byte called Key, and a byte with this label.
 fn after_key(label: Str) -> Text {

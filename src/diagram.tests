@@ -1,9 +1,9 @@
 import ./document
-import ./sketch
+import ./helpers/draw_rows { draw_bytes, ruled, ruler_of }
 
 // Lists the fields of a drawing under a ruler of eight bits, or says why it's refused.
 fn fields(lines: [Str]) -> Text {
-  drawings = document.drawings(" 0 1 2 3 4 5 6 7\n" + lines.join("\n"))
+  drawings = document.drawings("{ruler_of(8)}\n{lines.join("\n")}")
   layout = read(drawings[0]) catch e { return "line {e.line}: {e.message}" }
   summary(layout)
 }
@@ -11,8 +11,6 @@ fn fields(lines: [Str]) -> Text {
 fn summary(layout: Layout) -> Text {
   layout.fields.map(field => "{field.name}: {field.width.written(layout.names())}").join(", ")
 }
-
-const ruled = "+-+-+-+-+-+-+-+-+"
 
 const unsure = "is only there in some messages, and the drawing can't say which: replace that note with a condition on earlier fixed fields, such as `(if K)` or `(if Len = 126)`"
 
@@ -63,7 +61,7 @@ expect fields([ruled, "|R|R|   |   R   |", ruled]) == "R: 1, R 2: 1, Unnamed: 2,
 
 test "the number that's given to a repeat may take a name past its limit" {
   name = "a".repeat(300)
-  expect read(document.drawings(sketch.draw_bytes([name, name]))[0]).names() == [name, "{name} 2"]
+  expect read(document.drawings(draw_bytes([name, name]))[0]).names() == [name, "{name} 2"]
 }
 
 test "an open border joins the boxes above and below it" {

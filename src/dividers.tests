@@ -1,12 +1,11 @@
 // However the line between two rows is drawn, the rows are both read or the drawing is refused.
 import ./diagram
 import ./document
-
-const ruled = "+-+-+-+-+-+-+-+-+"
+import ./helpers/draw_rows { draw_lines }
 
 // Gives the widths of the fields, or none if the drawing is refused at its fourth line.
-fn widths(lines: [Str]) -> Text? {
-  drawing = document.drawings(" 0 1 2 3 4 5 6 7\n{ruled}\n{lines.join("\n")}\n{ruled}")[0]
+fn widths(lines: [Str], bits: Int = 8) -> Text? {
+  drawing = document.drawings(draw_lines(lines, bits))[0]
   layout = diagram.read(drawing) catch e {
     expect (lines, e.line) == (lines, 4)
     return none
@@ -121,18 +120,6 @@ test "`==` in an open border is a ruled line, unless it's the sign of a test" {
   expect widths(["|       A       |", border, "|       B       |"]) is none
 }
 
-// Gives the widths of the fields under a ruler of 16 bits, or none if the fourth line is refused.
-fn wide_widths(lines: [Text]) -> Text? {
-  top = "{"+-".repeat(16)}+"
-  text = " 0 1 2 3 4 5 6 7 8 9 0 1 2 3 4 5\n{top}\n{lines.join("\n")}\n{top}"
-  layout = diagram.read(document.drawings(text)[0]) catch e {
-    expect (lines, e.line) == (lines, 4)
-    return none
-  }
-
-  layout.fields.map(field => field.width.written([])).join(" ")
-}
-
 // The first `size` columns of a line in this stroke.
 fn stroked(stroke: Str, size: Int) -> Text {
   marks = stroke.char_list()
@@ -166,7 +153,7 @@ test "no row is lost to a line, however it's spaced, indented or titled" {
         line = "{stroked(stroke, before)}{title}{stroked(stroke, size - before)}"
         divider = "{end}{" ".repeat(left)}{line}{" ".repeat(right)}{end}"
         rows = ["|{"Type".pad_end(31)}|", divider, "|{"Value".pad_end(31)}|"]
-        if wide_widths(rows) is some(seen) { expect (divider, seen) == (divider, "16 16") }
+        if widths(rows, bits: 16) is some(seen) { expect (divider, seen) == (divider, "16 16") }
       }
     }
   }
@@ -191,9 +178,9 @@ test "an ellipsis, an arrow, a shading or a short mark divides nothing" {
     ("~                             ~", "16"),
   )
   rows = ["|{"Data".pad_end(31)}|", "|{inside}|", "|{"(MBZ)".pad_end(31)}|"]
-  expect wide_widths(rows) == width
+  expect widths(rows, bits: 16) == width
   if width == "rest" {
-    expect wide_widths([rows[0], "+{inside}+", rows[2]]) == width
+    expect widths([rows[0], "+{inside}+", rows[2]], bits: 16) == width
   }
 }
 

@@ -1,11 +1,12 @@
+import ./helpers/draw_rows { ruled }
+
 // The numbers of the lines in each drawing's body.
 fn bodies(lines: [Str]) -> List<List<Int>> {
   drawings(lines.join("\n")).map(drawing => drawing.body.map(line => line.number))
 }
 
-const numbers = " 0 1 2 3"
-const ruled = "+-+-+-+-+"
-const boxes = "| A | B |"
+const numbers = " 0 1 2 3 4 5 6 7"
+const boxes = "|   A   |   B   |"
 
 test "prose, captions and tables with no ruler are left out" {
   expect bodies(["1 2", "text", ruled, boxes, ruled]) == []
@@ -29,7 +30,7 @@ test "a blank line doesn't cut off the rows below it" {
 }
 
 test "a row after a gap is kept even if it's out of line, so that it's refused and not lost" {
-  expect bodies([numbers, ruled, boxes, ruled, "", "  A | B |", ruled]) == [[2, 3, 4, 6, 7]]
+  expect bodies([numbers, ruled, boxes, ruled, "", "    A   |   B   |", ruled]) == [[2, 3, 4, 6, 7]]
 }
 
 test "a diagram goes on after a page break" {

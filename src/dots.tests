@@ -1,7 +1,7 @@
 // Dots between two values are a range however those are written, and other dots are an ellipsis.
 import ./diagram
 import ./document
-import ./sketch { draw_bytes }
+import ./helpers/draw_rows { draw_bytes }
 
 // Gives the width of a field that's drawn as 8 bits.
 fn width_with(label: Str) -> Text {

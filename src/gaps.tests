@@ -1,8 +1,7 @@
 // Whatever comes between two lines of a drawing, it keeps all of its fields or is refused.
 import ./diagram
 import ./document
-
-const ruled = "+-+-+-+-+-+-+-+-+"
+import ./helpers/draw_rows { ruled }
 
 const start: List<Str> = [" 0 1 2 3 4 5 6 7", ruled, "|       N       |", ruled]
 

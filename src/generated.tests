@@ -5,10 +5,11 @@ import ./build { build }
 import ./decode { decode }
 import ./diagram
 import ./document
-import ./labeled { Drawn, Joint, draw_labeled }
+import ./helpers/draw_labels { Drawn, Joint, draw_labeled }
+import ./helpers/draw_rows { draw_bytes }
+import ./helpers/draw_widths { Paper, name_of }
 import ./refusal { Refusal }
 import ./sample { BadMessage }
-import ./sketch { Paper, draw_bytes, name_of }
 
 type DrawnBits = Int where 1 <= it <= 200
 

@@ -1,8 +1,7 @@
 // Whether a box may stand for several rows depends on its own lines, and on no other row's.
 import ./diagram
 import ./document
-
-const ruled = "+-+-+-+-+-+-+-+-+"
+import ./helpers/draw_rows { ruled, ruler_of }
 
 // The width is the field's whenever its label is believed.
 table Labeling | text: Str        | width: Str | settles_height: Bool {
@@ -21,7 +20,7 @@ fn full_row(texts: [Text]) -> Text { texts.map(text => "|{text.pad_end(15)}|\n")
 
 // Gives the width of the field at this position, or the line that's refused and why.
 fn outcome(rows: Str, position: Int) -> Text {
-  drawing = document.drawings(" 0 1 2 3 4 5 6 7\n{ruled}\n{rows}")[0]
+  drawing = document.drawings("{ruler_of(8)}\n{ruled}\n{rows}")[0]
   layout = diagram.read(drawing) catch e { return "{e.line}: {e.message}" }
   layout.fields[position].width.written(layout.names())
 }

@@ -4,8 +4,8 @@ import ./build { build }
 import ./decode { decode }
 import ./diagram
 import ./document
+import ./helpers/draw_rows { draw_bytes }
 import ./sample { BadMessage }
-import ./sketch { draw_bytes }
 
 // Most of these have words that mean something else in a note.
 table Source | label: Str        | typed: Str {

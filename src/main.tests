@@ -1,6 +1,7 @@
 // These tests run the real main on a simulated machine.
 import server/scenarios { CommandResult, run_command, start_command, write_file }
-import ./sketch { Paper, draw, name_of }
+import ./helpers/draw_rows { border_of, draw_rows }
+import ./helpers/draw_widths { Paper, draw_widths, name_of }
 
 const udp: Str = embed "../examples/udp.txt"
 const ipv4: Str = embed "../examples/ipv4.txt"
@@ -93,7 +94,7 @@ test "the offset in a hex dump isn't decoded as part of the message" with scenar
 
 test "an offset with no colon isn't decoded as part of the message" with scenarios {
   with_tool(() => {
-    write_file("datagram", "{udp}|{"Data ...".pad_end(63)}|\n{"+-".repeat(32)}+\n")
+    write_file("datagram", "{udp}|{"Data ...".pad_end(63)}|\n{border_of(32)}\n")
     dump = """
       0000   00 35 04 00 00 1c ff ff 12 34 01 00 00 01 00 00
       0010   00 00 00 00 01 61 00 00 01 00 01 00
@@ -207,30 +208,19 @@ test "a message is never padded to fill its digits" with scenarios {
   })
 }
 
-// Draws these rows under a ruler of 32 bits. A line gets walls at its ends, unless it's a border.
-fn stacked(rows: [List<Text>]) -> Text {
-  var text = udp.lines()[2..5].join("\n") + "\n"
-  for row in rows {
-    for line in row {
-      text.add(if line.starts_with("+") { "{line}\n" } else { "|{line.pad_end(63)}|\n" })
-    }
-
-    text.add("{"+-".repeat(32)}+\n")
-  }
-
-  text
-}
-
 test "a tall box is refused even if no row is shorter" with scenarios {
   with_tool(() => {
-    write_file("d", stacked([["", "Source Address", "", ""], ["", "Destination Address", "", ""]]))
+    write_file("d", draw_rows(32, [
+      ["", "Source Address", "", ""],
+      ["", "Destination Address", "", ""],
+    ]))
     expect run_command("layout d") == stops(
       3,
       "d:4: `Source Address` may be one row or several: mark its rows with `+`, or label its width",
     )
 
     stamp = ["", "+{"Stamp".pad_end(63)}+", ""]
-    write_file("d", stacked([
+    write_file("d", draw_rows(32, [
       ["", "Key (32 bits)", "", ""],
       stamp,
       ["", "Data (variable)", "", ""],
@@ -243,12 +233,15 @@ test "a tall box is refused even if no row is shorter" with scenarios {
 test "a range of bits has to be the width that's drawn" with scenarios {
   with_tool(() => {
     for (label, name) in [("Addr[15:0]", "Addr[15:0]"), ("Addr (15:0)", "Addr")] {
-      write_file("d", stacked([["{"Type".pad_end(31)}|Code"], ["{label.pad_end(15)}|Rest"]]))
+      write_file("d", draw_rows(32, [["{"Type".pad_end(31)}|Code"], ["{label.pad_end(15)}|Rest"]]))
       expect run_command("layout d")
         == stops(3, "d:6: `{name}` is labeled as 16 bits wide, but drawn as 8")
     }
 
-    write_file("d", stacked([["   Addr[15:8]  |   Addr[7:0]   |  Count (0:15)"], ["Source [1]"]]))
+    write_file("d", draw_rows(32, [
+      ["   Addr[15:8]  |   Addr[7:0]   |  Count (0:15)"],
+      ["Source [1]"],
+    ]))
     expect run_command("decode d 1234000500000006")
       == prints(["Addr[15:8] = 18", "Addr[7:0] = 52", "Count = 5", "Source [1] = 6"])
   })
@@ -258,11 +251,11 @@ test "a name may have 300 characters, and no more" with scenarios {
   with_tool(() => {
     header: List<Text> = ["{"Type".pad_end(31)}|Code"]
     start = List.filled(4, "a".repeat(60))
-    write_file("d", stacked([header, start + ["b".repeat(56), "(a remark)"]]))
+    write_file("d", draw_rows(32, [header, start + ["b".repeat(56), "(a remark)"]]))
     expect run_command("decode d 0001000200000003")
       == prints(["Type = 1", "Code = 2", "{start.join(" ")} {"b".repeat(56)} = 3"])
 
-    write_file("d", stacked([header, start + ["b".repeat(57), "(a remark)"]]))
+    write_file("d", draw_rows(32, [header, start + ["b".repeat(57), "(a remark)"]]))
     expect run_command("layout d")
       == stops(3, "d:6: the name that starts `{"a".repeat(20)}` has more than 300 characters")
   })
@@ -287,7 +280,7 @@ test "layout counts a field that may be absent by its size" with scenarios {
       "Total: size(Checksum) + size(Offset) + size(Key) + size(Sequence Number) + 32 bits, and then Payload",
     ])
 
-    write_file("d", stacked([
+    write_file("d", draw_rows(32, [
       ["{"K".pad_end(31)}|Len"],
       ["Value (4 - Len bytes)"],
       ["Pad (Len bytes, if K  >  0x1)"],
@@ -335,7 +328,7 @@ test "GRE has the fields that its flags say" with scenarios {
 
 test "WebSocket has a longer length only if Len says so" with scenarios {
   with_tool(() => {
-    write_file("d", stacked([
+    write_file("d", draw_rows(32, [
       ["F| RSV | Opcode|M|     Len     |      Len16 (if Len==126)"],
       ["Len64 (64 bits)", "+{" ".repeat(63)}+", "(if Len = 0x7f)"],
       ["Masking Key (if M)"],
@@ -357,7 +350,7 @@ test "WebSocket has a longer length only if Len says so" with scenarios {
 
 test "an absent field fails every test, and counts as 0 in a length" with scenarios {
   with_tool(() => {
-    write_file("d", stacked([
+    write_file("d", draw_rows(32, [
       ["O|T|    Ver    |  Size (if O)  |          Kind (if T)"],
       ["   Reserved (if Kind != 5)     |            Reserved"],
       ["Tag (if Ver >= 2 or O and T)"],
@@ -373,7 +366,7 @@ test "an absent field fails every test, and counts as 0 in a length" with scenar
 
 test "a length that's tested has to be given" with scenarios {
   with_tool(() => {
-    write_file("d", stacked([
+    write_file("d", draw_rows(32, [
       ["Ver| T |  TKL  |      Code     |           Message ID"],
       ["Token (TKL bytes, if TKL > 0)"],
     ]))
@@ -384,7 +377,7 @@ test "a length that's tested has to be given" with scenarios {
 
 test "a test's number has to fit its field" with scenarios {
   with_tool(() => {
-    write_file("d", stacked([["  Type |  Length"], ["Extension (if Type = 16)"]]))
+    write_file("d", draw_rows(32, [["  Type |  Length"], ["Extension (if Type = 16)"]]))
     expect run_command("layout d")
       == stops(3, "d:6: `Extension` tests for 16, which is too large for `Type`, with its 4 bits")
   })
@@ -411,7 +404,7 @@ test "NTP's Precision is negative" with scenarios {
 
 test "a negative number in hexadecimal is padded to its field's width" with scenarios {
   with_tool(() => {
-    write_file("d", stacked([[" Fraction Lost |         Packets Lost (24 bits, Signed)"]]))
+    write_file("d", draw_rows(32, [[" Fraction Lost |         Packets Lost (24 bits, Signed)"]]))
     expect run_command("decode d --hex 80fffffe")
       == prints(["Fraction Lost = 0x80", "Packets Lost = -0x000002"])
   })
@@ -419,12 +412,12 @@ test "a negative number in hexadecimal is padded to its field's width" with scen
 
 test "only a fixed field with a mark is signed" with scenarios {
   with_tool(() => {
-    rows = stacked([
+    rows = draw_rows(32, [
       ["           Left (i16)          |     Right (16-bit signed)"],
       ["          int16_t tilt         |        Count (unsigned)"],
       ["          Signed Data          |   Tag (signed by the sender)"],
     ])
-    write_file("d", "{rows}~{"Blob (variable) (signed)".pad_end(63)}~\n{"+-".repeat(32)}+\n")
+    write_file("d", "{rows}~{"Blob (variable) (signed)".pad_end(63)}~\n{border_of(32)}\n")
     expect run_command("decode d fffe ff00 ffff ffff 8000 fffe ff") == prints([
       "Left = -2",
       "Right = -256",
@@ -440,7 +433,7 @@ test "only a fixed field with a mark is signed" with scenarios {
 test "a signed field may have any width, and its value any base" with scenarios {
   with_tool(() => {
     open = "+{" ".repeat(63)}+"
-    write_file("d", stacked([
+    write_file("d", draw_rows(32, [
       ["Drift", open, "", open, "(signed)"],
       ["     Step (signed)     |     Trim (signed)     | Gain (signed)"],
     ]))
@@ -522,7 +515,7 @@ test "any drawing is read, built and decoded as a plain model says" (
   hex = nibbles.map(nibble => Int(nibble).hex(1)).join("") + tail_hex
 
   with_tool(() => {
-    write_file("drawn", draw(paper, fields.map(field => field.0), "Tail(AA bytes)"))
+    write_file("drawn", draw_widths(paper, fields.map(field => field.0), "Tail(AA bytes)"))
     printed = run_command("layout drawn").stdout.lines().map(line => line.words().list().join(" "))
     expect printed == ["Offset Width Field"] + table + ["Total: 8*AA + {digits.size} bits"]
     expect run_command("build drawn", input: values.join("\n")) == prints([hex])
@@ -530,21 +523,6 @@ test "any drawing is read, built and decoded as a plain model says" (
     expect run_command("decode drawn {hex}") == CommandResult { stdout: values.join("\n") + "\n" }
   })
 }
-
-// Draws these lines under a ruler of 16 bits. A label gets a row of its own, and a line that starts
-// with a wall or a corner is drawn as it is, with no border above or below it but at the ends.
-fn narrow(lines: [Str]) -> Text {
-  ruled = "{"+-".repeat(16)}+\n"
-  var text = " 0 1 2 3 4 5 6 7 8 9 0 1 2 3 4 5\n{ruled}"
-  for at, line in lines {
-    if at > 0 and not is_drawn(line) and not is_drawn(lines[at - 1]) { text.add(ruled) }
-    text.add(if is_drawn(line) { "{line}\n" } else { "|{line.pad_end(31)}|\n" })
-  }
-
-  text + ruled
-}
-
-fn is_drawn(line: Str) -> Bool { line.get(0) is some('|' | '+') }
 
 fn is_refused_at(line: Int, result: CommandResult) -> Bool {
   result.exit_code == 3
@@ -557,11 +535,11 @@ test "a range of values doesn't make a field take the rest" with scenarios {
     for range in [
       "(signed, -40..+85)", "(-128..-1)", "[-90..+90]", "(00h..FFh)", "(1s..60s)", "(0%..100%)",
     ] {
-      write_file("d", narrow(["Sensor", "Temp {range}"]))
+      write_file("d", draw_rows(16, [["Sensor"], ["Temp {range}"]]))
       expect is_refused_at(5, run_command("build d sensor=1 temp=0x123456"))
     }
 
-    write_file("d", narrow(["Temp (i16, -40..+85)"]))
+    write_file("d", draw_rows(16, [["Temp (i16, -40..+85)"]]))
     expect run_command("decode d ffec") == prints(["Temp = -20"])
   })
 }
@@ -575,11 +553,15 @@ test "a width is checked if it has words before its unit, or a semicolon after i
       "3 unsigned bytes",
       "8; MBZ",
     ] {
-      write_file("d", narrow(["A ({note})"]))
+      write_file("d", draw_rows(16, [["A ({note})"]]))
       expect is_refused_at(3, run_command("layout d"))
     }
 
-    write_file("d", narrow(["A (16 signed bits)", "B (2 signed bytes)", "C (16; MBZ)"]))
+    write_file("d", draw_rows(16, [
+      ["A (16 signed bits)"],
+      ["B (2 signed bytes)"],
+      ["C (16; MBZ)"],
+    ]))
     expect run_command("decode d ec01 ec01 ec01") == prints(["A = -5119", "B = -5119", "C = 60417"])
   })
 }
@@ -589,11 +571,11 @@ test "a count of typed items isn't read as one item" with scenarios {
     for note in [
       "Count u16 entries", "Count u16", "array of Count u16", "4 u16 entries", "two i16 samples",
     ] {
-      write_file("d", narrow(["Count", "Items ({note})", "Data ..."]))
+      write_file("d", draw_rows(16, [["Count"], ["Items ({note})"], ["Data ..."]]))
       expect is_refused_at(5, run_command("decode d 0002 0001 0002 abcd"))
     }
 
-    write_file("d", narrow(["Count", "Items (Count 16-bit words)", "Data ..."]))
+    write_file("d", draw_rows(16, [["Count"], ["Items (Count 16-bit words)"], ["Data ..."]]))
     expect run_command("decode d 0002 0001 0002 abcd")
       == prints(["Count = 2", "Items = 0x00010002", "Data = 0xabcd"])
   })
@@ -610,7 +592,7 @@ test "arithmetic beside a size isn't dropped" with scenarios {
       "Data (16 bits, x4)",
       "Data (Len bytes) + 4 (if Len)",
     ] {
-      write_file("d", narrow(["Len", label, "Tail ..."]))
+      write_file("d", draw_rows(16, [["Len"], [label], ["Tail ..."]]))
       expect is_refused_at(5, run_command("decode d 0001 aabbccdd ee"))
     }
   })
@@ -624,7 +606,7 @@ test "a dotted, dashed or titled line doesn't merge two rows" with scenarios {
       "|-  -  -  -  -  -  -  -  -  -  -|",
       "|  ---------------------------  |",
     ] {
-      write_file("d", narrow(["Type", divider, "Value"]))
+      write_file("d", draw_rows(16, [["Type", divider, "Value"]]))
       expect is_refused_at(4, run_command("layout d"))
     }
   })
@@ -632,15 +614,19 @@ test "a dotted, dashed or titled line doesn't merge two rows" with scenarios {
 
 test "a test may have a negative number" with scenarios {
   with_tool(() => {
-    write_file("d", narrow(["Step (signed)", "Data ... (if Step > -1)"]))
+    write_file("d", draw_rows(16, [["Step (signed)"], ["Data ... (if Step > -1)"]]))
     expect run_command("decode d ffff") == prints(["Step = -1"])
     expect run_command("decode d 00002a") == prints(["Step = 0", "Data = 0x2a"])
 
-    write_file("d", narrow(["Step (signed)", "Key (if Step = -1)", "Data ... (if Step > -1)"]))
+    write_file("d", draw_rows(16, [
+      ["Step (signed)"],
+      ["Key (if Step = -1)"],
+      ["Data ... (if Step > -1)"],
+    ]))
     expect run_command("decode d ffff 002a") == prints(["Step = -1", "Key = 42"])
     expect run_command("build d step=-1 key=42") == prints(["ffff002a"])
 
-    write_file("d", narrow(["Step", "Data ... (if Step > -1)"]))
+    write_file("d", draw_rows(16, [["Step"], ["Data ... (if Step > -1)"]]))
     expect is_refused_at(5, run_command("layout d"))
   })
 }
@@ -649,12 +635,12 @@ test "a condition that isn't written as one isn't dropped" with scenarios {
   with_tool(() => {
     flags = "K|S|          Reserved"
     for label in ["Key (16 bits; if K)", "Key, if K", "Key (iff K)", "Key (if K, S = 1)"] {
-      write_file("d", narrow([flags, label]))
+      write_file("d", draw_rows(16, [[flags], [label]]))
       refusal = run_command("decode d 0000 002a")
       expect is_refused_at(5, refusal) and refusal.stderr.contains("such as `(if K)`")
     }
 
-    write_file("d", narrow([flags, "IF Index", "Key (if K, MBZ)"]))
+    write_file("d", draw_rows(16, [[flags], ["IF Index"], ["Key (if K, MBZ)"]]))
     expect run_command("decode d 0000 002a")
       == prints(["K = 0", "S = 0", "Reserved = 0", "IF Index = 42"])
   })
@@ -663,7 +649,7 @@ test "a condition that isn't written as one isn't dropped" with scenarios {
 test "a field that's said not to be signed isn't decoded as signed" with scenarios {
   with_tool(() => {
     for label in ["A (16 bits not signed)", "A (16-bit non-signed)", "unsigned int16 a"] {
-      write_file("d", narrow([label]))
+      write_file("d", draw_rows(16, [[label]]))
       expect is_refused_at(3, run_command("decode d ec01"))
     }
   })
@@ -671,14 +657,14 @@ test "a field that's said not to be signed isn't decoded as signed" with scenari
 
 test "square brackets are a note whichever part has the width" with scenarios {
   with_tool(() => {
-    write_file("d", narrow(["Step [16 bits, signed]"]))
+    write_file("d", draw_rows(16, [["Step [16 bits, signed]"]]))
     expect run_command("decode d fffe") == prints(["Step = -2"])
   })
 }
 
 test "a name that's repeated below an open border counts once" with scenarios {
   with_tool(() => {
-    write_file("d", narrow(["Nonce [32 bits]", "+{" ".repeat(31)}+", "Nonce"]))
+    write_file("d", draw_rows(16, [["Nonce [32 bits]", "+{" ".repeat(31)}+", "Nonce"]]))
     expect run_command("decode d 00010002") == prints(["Nonce = 65538"])
   })
 }

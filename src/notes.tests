@@ -1,7 +1,7 @@
 // A note that gives a width or a length is either obeyed or refused, and never passed over.
 import ./diagram
 import ./document
-import ./sketch { draw_bytes }
+import ./helpers/draw_rows { draw_bytes }
 
 // Gives the width of a last field that's drawn as 8 bits, below fields called Count, Length, Last,
 // Octets and C.

@@ -1,7 +1,7 @@
 // A size with arithmetic beside it is refused, wherever the two are in the label.
 import ./diagram
 import ./document
-import ./sketch { draw_bytes }
+import ./helpers/draw_rows { draw_bytes }
 
 // Gives the width of a field that's drawn as 8 bits, below fields called Len, Pos and Pad.
 fn width_with(label: Str) -> Text {

@@ -4,9 +4,9 @@ import ./build { build }
 import ./decode { decode }
 import ./diagram
 import ./document
-import ./labeled { Drawn, Joint, draw_labeled }
+import ./helpers/draw_labels { Drawn, Joint, draw_labeled }
+import ./helpers/draw_widths { Paper, name_of }
 import ./sample { BadMessage }
-import ./sketch { Paper, name_of }
 
 // Each says whether it's true of a value that's below the number, equal to it and above it.
 table Sign | text: Str | truths: Str {

@@ -1,8 +1,9 @@
 // A range of bits is a width like any other.
 import ./diagram
 import ./document
-import ./labeled { Drawn, Joint, draw_labeled }
-import ./sketch { Paper, draw_bytes }
+import ./helpers/draw_labels { Drawn, Joint, draw_labeled }
+import ./helpers/draw_rows { draw_bytes, draw_lines }
+import ./helpers/draw_widths { Paper }
 
 // Gives the last field's name and width, or the line that's refused and why.
 fn last_field(text: Str) -> Text {
@@ -92,11 +93,7 @@ test "whatever else a label says, a range does what its width would" {
   expect if is_accepted { outcome.ends_with(" = 8") } else { outcome.starts_with("7: ") }
 }
 
-const ruled = "+-+-+-+-+-+-+-+-+"
-
-fn drawn(lines: [Str]) -> Text {
-  last_field(" 0 1 2 3 4 5 6 7\n{ruled}\n{lines.join("\n")}\n{ruled}")
-}
+fn drawn(lines: [Str]) -> Text { last_field(draw_lines(lines)) }
 
 test "a range fixes a box that's tall or has soft walls" {
   expect drawn(["|               |", "|   Key[7:0]    |"]) == "Key[7:0] = 8"

@@ -1,14 +1,15 @@
 // The text in a box of several rows is one label, and a name that's repeated in it counts once.
 import ./diagram
 import ./document
+import ./helpers/draw_rows { border_of, ruler_of }
 
 // Describes a box of two rows of 8 bits, which has this text in each and in the border between.
 fn described(texts: [Text; 3]) -> Text {
-  ruled = "+{"-".repeat(47)}+"
+  border = border_of(1, pitch: 48)
   lines = [
-    List.filled_by(8, bit => "{bit}".pad_start(6)).join(""),
-    "{ruled}\n|{"Len".pad_end(47)}|\n{ruled}",
-    "| {texts[0].pad_end(46)}|\n+ {texts[1].pad_end(46)}+\n| {texts[2].pad_end(46)}|\n{ruled}",
+    ruler_of(8, pitch: 6),
+    "{border}\n|{"Len".pad_end(47)}|\n{border}",
+    "| {texts[0].pad_end(46)}|\n+ {texts[1].pad_end(46)}+\n| {texts[2].pad_end(46)}|\n{border}",
   ]
   layout = diagram.read(document.drawings(lines.join("\n"))[0]) catch e { return e.message }
   field = layout.fields[1]

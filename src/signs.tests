@@ -2,7 +2,7 @@
 import ./decode { decode }
 import ./diagram
 import ./document
-import ./sketch { draw_bytes }
+import ./helpers/draw_rows { draw_bytes }
 
 // Decodes a sample by a drawing with a row of 8 bits for each label, or says why it's refused.
 fn decoded(labels: [Text], hex: Str) -> Text {

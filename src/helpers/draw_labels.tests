@@ -1,5 +1,6 @@
 // Draws a diagram whose fields have labels of any length. It uses none of the program.
-import ./sketch { Paper }
+import ./draw_rows { border_of, ruler_of }
+import ./draw_widths { Paper }
 
 // How a field goes on in the next row.
 pub type Joint = open_border | continued | no_walls
@@ -13,12 +14,10 @@ data Piece { from: Int, to: Int, text: Text, joint: Joint? }
 
 pub fn draw_labeled(paper: Paper, fields: [Drawn]) -> Picture {
   rows = rows_of(paper, fields)
-  var lines: List<Text> = [
-    List.filled_by(paper.row_bits, bit => "{bit % 10}".pad_start(paper.pitch)).join(""),
-  ]
+  var lines: List<Text> = [ruler_of(paper.row_bits, paper.pitch)]
   var first_lines = List<Int>()
   for at, row in rows {
-    var border = ruled(paper, if at == 0 { end_of(row) } else { paper.row_bits })
+    var border = border_of(if at == 0 { end_of(row) } else { paper.row_bits }, paper.pitch)
     if row[0].joint == :open_border {
       left = rows[at - 1][rows[at - 1].size - 1].from * paper.pitch + 1
       right = row[0].to * paper.pitch
@@ -34,13 +33,11 @@ pub fn draw_labeled(paper: Paper, fields: [Drawn]) -> Picture {
     lines.append(row_lines(paper, row, runs_off))
   }
 
-  lines.push(ruled(paper, end_of(rows[rows.size - 1])))
+  lines.push(border_of(end_of(rows[rows.size - 1]), paper.pitch))
   Picture { text: lines.join("\n"), first_lines }
 }
 
 fn end_of(row: [Piece]) -> Int { row[row.size - 1].to }
-
-fn ruled(paper: Paper, bits: Int) -> Text { "+" + "{"-".repeat(paper.pitch - 1)}+".repeat(bits) }
 
 fn rows_of(paper: Paper, fields: [Drawn]) -> List<List<Piece>> {
   var rows = List<List<Piece>>(), from = 0

@@ -1,5 +1,5 @@
 // Draws a diagram from a list of widths, for tests to read back. It uses none of the program.
-import unicode
+import ./draw_rows { border_of, ruler_of }
 
 pub table Paper | row_bits: Int | pitch: Int {
   bytes         | 8             | 2
@@ -12,13 +12,12 @@ pub table Paper | row_bits: Int | pitch: Int {
 pub fn name_of(field: Int) -> Text { "{Char(u8(65 + field / 26))}{Char(u8(65 + field % 26))}" }
 
 // The widths have to fill whole rows. Below them comes a row with `last_label` between soft walls.
-pub fn draw(paper: Paper, widths: [Int], last_label: Str) -> Text {
+pub fn draw_widths(paper: Paper, widths: [Int], last_label: Str) -> Text {
   // The field that each bit belongs to.
   var owners = List<Int>()
   for field, width in widths { owners.grow_by(width, field) }
 
-  var text = ""
-  for bit in 0..paper.row_bits { text.add("{bit % 10}".pad_start(paper.pitch)) }
+  var text = ruler_of(paper.row_bits, paper.pitch)
   for start in 0..owners.size by paper.row_bits {
     text.add("\n{border_above(paper, owners, start)}")
 
@@ -28,9 +27,9 @@ pub fn draw(paper: Paper, widths: [Int], last_label: Str) -> Text {
     for letter in 0..height { text.add("\n{row_line(paper, owners, start, letter)}") }
   }
 
-  ruled = border_above(paper, owners, 0)
+  border = border_of(paper.row_bits, paper.pitch)
   padded = last_label.pad_end(paper.row_bits * paper.pitch - 1)
-  "{text}\n{ruled}\n~{padded}~\n~{" ".repeat(padded.size)}~\n{ruled}\n"
+  "{text}\n{border}\n~{padded}~\n~{" ".repeat(padded.size)}~\n{border}\n"
 }
 
 // It's open wherever one field is both above it and below it.
@@ -68,15 +67,4 @@ fn runs_on(paper: Paper, owners: [Int], start: Int) -> Bool {
   owners.get(start - 1) is some(field)
     and owners.get(start) == field
     and owners.count(owner => owner == field) <= paper.row_bits
-}
-
-// Draws a row of eight bits for each label, at a scale that has room for the longest.
-pub fn draw_bytes(labels: [Text]) -> Text {
-  pitch = (labels.map(label => label.size).max() else 0) / 8 + 2
-  ruled = "+{"-".repeat(8 * pitch - 1)}+\n"
-  ruler = List.filled_by(8, bit => "{bit}".pad_start(pitch)).join("")
-  rows = labels.map(
-    label => "| {label}{" ".repeat(8 * pitch - 2 - unicode.display_width(label))}|\n{ruled}"
-  )
-  "{ruler}\n{ruled}{rows.join("")}"
 }
