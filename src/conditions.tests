@@ -1,19 +1,7 @@
 // Where a condition may be written, and which ones are refused.
 import ./decode { decode }
-import ./diagram
-import ./document
 import ./helpers/draw_rows { draw_bytes }
-
-// Describes the last field of a drawing, or says why it's refused.
-fn last_field(drawing: Str) -> Text {
-  layout = diagram.read(document.drawings(drawing)[0]) catch e {
-    return "line {e.line}: {e.message}"
-  }
-
-  field = layout.fields[layout.fields.size - 1]
-  condition = field.condition.map(own => " if {own.text}") else ""
-  "{field.name}: {field.width.written(layout.names())}{condition}"
-}
+import ./helpers/read_back { last_field, layout_of }
 
 // The first of these rows is on line 11. Each is drawn as 8 bits.
 fn after_header(labels: [Text]) -> Text {
@@ -67,7 +55,7 @@ test "a number is refused just when the tested field can't hold it" {
 test "a test is exact however wide its field is" {
   top = "0x{"f".repeat(18)}"
   wide: List<Text> = ["Id"] + List.filled(8, "(cont.)")
-  layout = diagram.read(document.drawings(draw_bytes(wide + ["Key (if Id = {top})"]))[0])
+  layout = layout_of(draw_bytes(wide + ["Key (if Id = {top})"]))
   expect decode(layout, "{top}07", false) == "Id = {top}\nKey = 7\n"
   expect decode(layout, "0x{"f".repeat(17)}e", false) == "Id = 0x{"f".repeat(17)}e\n"
   expect after_header(wide + ["Key (if Id < 0x1{"0".repeat(18)})"]).contains("too large for `Id`")

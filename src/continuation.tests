@@ -1,15 +1,10 @@
 // However a box says that it's more of the field before it, it never becomes a field of its own.
-import ./diagram
-import ./document
 import ./helpers/draw_rows { draw_bytes }
+import ./helpers/read_back { layout_of, summary }
 
 // Describes the fields of a byte called Key, and a byte with this label.
 fn after_key(label: Str) -> Text {
-  layout = diagram.read(document.drawings(draw_bytes(["Key", "{label}"]))[0]) catch _ {
-    return "refused"
-  }
-
-  layout.fields.map(field => "{field.name}: {field.width.written([])}").join(", ")
+  summary(layout_of(draw_bytes(["Key", "{label}"]))) catch _ { "refused" }
 }
 
 const marks: List<Str> = [
@@ -57,7 +52,7 @@ test "a note in either box that says that the field goes on joins them or is ref
   for ending in ["", " above", " below", " on next row", " from above", " here"] {
     label = "Key ({verb}{ending})"
     for labels in [[label, "Key"], ["Key", label]] {
-      layout = diagram.read(document.drawings(draw_bytes(labels))[0]) catch _ { continue }
+      layout = layout_of(draw_bytes(labels)) catch _ { continue }
       expect (labels, layout.names()) == (labels, ["Key"])
     }
   }

@@ -1,15 +1,10 @@
 import ./document
 import ./helpers/draw_rows { draw_bytes, ruled, ruler_of }
+import ./helpers/read_back { complaint, layout_of, summary }
 
 // Lists the fields of a drawing under a ruler of eight bits, or says why it's refused.
 fn fields(lines: [Str]) -> Text {
-  drawings = document.drawings("{ruler_of(8)}\n{lines.join("\n")}")
-  layout = read(drawings[0]) catch e { return "line {e.line}: {e.message}" }
-  summary(layout)
-}
-
-fn summary(layout: Layout) -> Text {
-  layout.fields.map(field => "{field.name}: {field.width.written(layout.names())}").join(", ")
+  summary(layout_of("{ruler_of(8)}\n{lines.join("\n")}")) catch e { complaint(e) }
 }
 
 const unsure = "is only there in some messages, and the drawing can't say which: replace that note with a condition on earlier fixed fields, such as `(if K)` or `(if Len = 126)`"
@@ -61,7 +56,7 @@ expect fields([ruled, "|R|R|   |   R   |", ruled]) == "R: 1, R 2: 1, Unnamed: 2,
 
 test "the number that's given to a repeat may take a name past its limit" {
   name = "a".repeat(300)
-  expect read(document.drawings(draw_bytes([name, name]))[0]).names() == [name, "{name} 2"]
+  expect layout_of(draw_bytes([name, name])).names() == [name, "{name} 2"]
 }
 
 test "an open border joins the boxes above and below it" {
@@ -403,7 +398,7 @@ test "a ruler that counts bytes isn't read as one of bits" {
     "|  Type  |  Code  |     Length      |",
     border,
   ]
-  expect read(document.drawings(lines.join("\n"))[0]) fails Refusal { line: 1, .. }
+  expect layout_of(lines.join("\n")) fails Refusal { line: 1, .. }
 }
 
 test "a length doesn't come from just the second half of its field" {

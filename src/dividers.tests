@@ -1,17 +1,15 @@
 // However the line between two rows is drawn, the rows are both read or the drawing is refused.
-import ./diagram
-import ./document
 import ./helpers/draw_rows { draw_lines }
+import ./helpers/read_back { layout_of, widths_in }
 
 // Gives the widths of the fields, or none if the drawing is refused at its fourth line.
 fn widths(lines: [Str], bits: Int = 8) -> Text? {
-  drawing = document.drawings(draw_lines(lines, bits))[0]
-  layout = diagram.read(drawing) catch e {
+  layout = layout_of(draw_lines(lines, bits)) catch e {
     expect (lines, e.line) == (lines, 4)
     return none
   }
 
-  layout.fields.map(field => field.width.written([])).join(" ")
+  widths_in(layout).join(" ")
 }
 
 // `@` stands for a letter.

@@ -1,13 +1,5 @@
 // Dots between two values are a range however those are written, and other dots are an ellipsis.
-import ./diagram
-import ./document
-import ./helpers/draw_rows { draw_bytes }
-
-// Gives the width of a field that's drawn as 8 bits.
-fn width_with(label: Str) -> Text {
-  layout = diagram.read(document.drawings(draw_bytes(["{label}"]))[0]) catch _ { return "refused" }
-  layout.fields[0].width.written([])
-}
+import ./helpers/read_back { width_after }
 
 const ends: List<(Str, Str)> = [
   ("1", "85"),
@@ -31,15 +23,15 @@ test "a range of values never says that its field varies" {
   for (low, high) in ends {
     for dots in ["..", "...", "…", " .. "] {
       label = setting.replace("#", "{low_sign}{low}{dots}{high_sign}{high}")
-      widths = ["", " (8)", " (variable)"].map(note => width_with(label + note))
+      widths = ["", " (8)", " (variable)"].map(note => width_after([], label + note))
       expect (label, widths.join(" ")) == (label, "refused 8 rest")
     }
   }
 }
 
-expect width_with("Value ({each("00h..FFh", "00..FF", "1s..60s", "0%..100%")})") == "refused"
+expect width_after([], "Value ({each("00h..FFh", "00..FF", "1s..60s", "0%..100%")})") == "refused"
 
-expect width_with("Value (8 bits{each(",", ";", "")} {each("-40..+85", "-40…+85")})") == "8"
+expect width_after([], "Value (8 bits{each(",", ";", "")} {each("-40..+85", "-40…+85")})") == "8"
 
 test "dots that aren't between two values are an ellipsis" {
   label = each(
@@ -56,5 +48,5 @@ test "dots that aren't between two values are an ellipsis" {
     "1st Item ... 9th Item",
     "Item 1 ... Item 9",
   )
-  expect width_with(label) == "rest"
+  expect width_after([], label) == "rest"
 }

@@ -1,7 +1,6 @@
 // Whatever comes between two lines of a drawing, it keeps all of its fields or is refused.
-import ./diagram
-import ./document
 import ./helpers/draw_rows { ruled }
+import ./helpers/read_back { layout_of }
 
 const start: List<Str> = [" 0 1 2 3 4 5 6 7", ruled, "|       N       |", ruled]
 
@@ -32,7 +31,7 @@ fn report(lines: [Str], spacing: Str, indent: Str) -> Text {
     .lines()
     .map(line => if line.starts_with("\u{c}") { "{line}" } else { indent + line })
     .join("\n")
-  (diagram.read(document.drawings(text)[0]).report()) catch _ { "refused" }
+  (layout_of(text).report()) catch _ { "refused" }
 }
 
 test "blank lines and page breaks change no layout" {

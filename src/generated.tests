@@ -3,11 +3,11 @@ import big { Nat }
 import system
 import ./build { build }
 import ./decode { decode }
-import ./diagram
-import ./document
+import ./helpers/digits { hex_of }
 import ./helpers/draw_labels { Drawn, Joint, draw_labeled }
 import ./helpers/draw_rows { draw_bytes }
 import ./helpers/draw_widths { Paper, name_of }
+import ./helpers/read_back { layout_of, refusal_of }
 import ./refusal { Refusal }
 import ./sample { BadMessage }
 
@@ -100,12 +100,6 @@ fn add_field(edit fields: List<Modeled>, plan: Plan) {
   fields.push(Modeled { drawn, digits, is_fixed: plan.kind is not :counted(_), is_signed })
 }
 
-fn hex_of(digits: Str) -> Text {
-  nibbles =
-    digits.bytes.chunks(4).map(nibble => nibble.parse_digits(2) else panic("they're binary"))
-  nibbles.map(nibble => Int(nibble).hex(1)).join("")
-}
-
 fn Modeled.line(self, prefers_hex: Bool) -> Text {
   (sign, digits) = @sign_and_digits()
   size = digits.size
@@ -126,7 +120,7 @@ test "a labeled drawing is read, built and decoded as a plain model says" (
 ) {
   fields = model(plans)
   picture = draw_labeled(paper, fields.map(field => field.drawn))
-  layout = diagram.read(document.drawings(picture.text)[0])
+  layout = layout_of(picture.text)
   expect layout.names() == fields.map(field => field.drawn.name)
 
   hex = hex_of(fields.map(field => field.digits).join(""))
@@ -198,11 +192,6 @@ test "a wall or a corner in the middle of a bit is refused at its own line" (
   }
 }
 
-fn refusal_of(text: Str) -> Refusal? {
-  _ = diagram.read(document.drawings(text)[0]) catch e { return e }
-  none
-}
-
 const scraps: List<Str> = [
   "A",
   "a",
@@ -235,7 +224,7 @@ const scraps: List<Str> = [
 
 test "whatever the labels are, build reads back what decode prints" (choices: [List<u8>; 3]) {
   labels = choices.map(label => label.first_items(8).map(at => scraps[at % scraps.size]).join(""))
-  layout = diagram.read(document.drawings(draw_bytes(labels))[0]) catch e {
+  layout = layout_of(draw_bytes(labels)) catch e {
     // The walls are in the right columns, though a lone `:` may be taken for another.
     expect e.line is 3 | 5 | 7
     expect e.message.contains("column") == e.message.contains("may be a wall")
@@ -252,6 +241,6 @@ test "whatever the labels are, build reads back what decode prints" (choices: [L
 }
 
 test "a byte-order mark isn't part of a name" {
-  layout = diagram.read(document.drawings(draw_bytes(["\u{feff}A"]))[0])
+  layout = layout_of(draw_bytes(["\u{feff}A"]))
   expect build(layout, decode(layout, "08", false)) == "08\n"
 }

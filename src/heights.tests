@@ -1,7 +1,6 @@
 // Whether a box may stand for several rows depends on its own lines, and on no other row's.
-import ./diagram
-import ./document
 import ./helpers/draw_rows { ruled, ruler_of }
+import ./helpers/read_back { complaint, layout_of, widths_in }
 
 // The width is the field's whenever its label is believed.
 table Labeling | text: Str        | width: Str | settles_height: Bool {
@@ -20,13 +19,12 @@ fn full_row(texts: [Text]) -> Text { texts.map(text => "|{text.pad_end(15)}|\n")
 
 // Gives the width of the field at this position, or the line that's refused and why.
 fn outcome(rows: Str, position: Int) -> Text {
-  drawing = document.drawings("{ruler_of(8)}\n{ruled}\n{rows}")[0]
-  layout = diagram.read(drawing) catch e { return "{e.line}: {e.message}" }
-  layout.fields[position].width.written(layout.names())
+  layout = layout_of("{ruler_of(8)}\n{ruled}\n{rows}") catch e { return complaint(e) }
+  widths_in(layout)[position]
 }
 
 fn in_doubt(line: Int) -> Text {
-  "{line}: `Key` may be one row or several: mark its rows with `+`, or label its width"
+  "line {line}: `Key` may be one row or several: mark its rows with `+`, or label its width"
 }
 
 test "a full-width box is refused just when it has a blank line, other lines and no size" {

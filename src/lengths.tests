@@ -2,9 +2,8 @@
 import big { Integer }
 import ./build { build }
 import ./decode { decode }
-import ./diagram
-import ./document
 import ./helpers/draw_rows { draw_bytes }
+import ./helpers/read_back { layout_of }
 import ./sample { BadMessage }
 
 // Most of these have words that mean something else in a note.
@@ -78,7 +77,7 @@ fn Amount.is_constant(self) -> Bool {
 fn check_length(amount: Amount, unit: Unit, style: Style, values: [Small]) {
   labels = Source.all.map(source => "{source.label}")
     + ["Value ({amount.written(style)} {unit.text})", "End"]
-  drawing = document.drawings(draw_bytes(labels))[0]
+  drawing = draw_bytes(labels)
   bits = amount.value(values).mul_int(unit.bits)
 
   // "(first bytes)" may be plain English, so it isn't arithmetic.
@@ -86,12 +85,12 @@ fn check_length(amount: Amount, unit: Unit, style: Style, values: [Small]) {
 
   // A constant is a width, which has to be the one that's drawn.
   if amount.is_constant() {
-    layout = diagram.read(drawing) catch _ { return }
+    layout = layout_of(drawing) catch _ { return }
     expect bits.to_int() == 8 and layout.fields[7].width == :fixed(8)
     return
   }
 
-  layout = diagram.read(drawing)
+  layout = layout_of(drawing)
   header = values.map(value => value.hex(2)).join("")
   if bits.negative {
     complaint = decode(layout, header, false) catch e { e.message }
@@ -136,7 +135,7 @@ test "a length in two boxes is used whole or refused, and never in part" {
   second = each("Size", "Size (low)", "Size (8)", "Size (of value)", "Size (cont.)")
   for amount in ["Size", "2 * Size", "Kind + Size"] {
     labels: List<Text> = ["Kind", first, second, "Value ({amount} bytes)"]
-    layout = diagram.read(document.drawings(draw_bytes(labels))[0]) catch _ { continue }
+    layout = layout_of(draw_bytes(labels)) catch _ { continue }
     expect (labels, layout.fields[1].width) == (labels, :fixed(16))
   }
 }

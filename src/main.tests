@@ -1,5 +1,6 @@
 // These tests run the real main on a simulated machine.
 import server/scenarios { CommandResult, run_command, start_command, write_file }
+import ./helpers/digits { hex_of }
 import ./helpers/draw_rows { border_of, draw_rows }
 import ./helpers/draw_widths { Paper, draw_widths, name_of }
 
@@ -510,9 +511,7 @@ test "any drawing is read, built and decoded as a plain model says" (
   tail_hex = bytes.map(byte => Int(byte).hex(2)).join("")
   table.push("{digits.size} 8*AA Tail")
   values.push("Tail = 0x{tail_hex}")
-  nibbles =
-    digits.bytes.chunks(4).map(nibble => nibble.parse_digits(2) else panic("they're binary"))
-  hex = nibbles.map(nibble => Int(nibble).hex(1)).join("") + tail_hex
+  hex = hex_of(digits) + tail_hex
 
   with_tool(() => {
     write_file("drawn", draw_widths(paper, fields.map(field => field.0), "Tail(AA bytes)"))

@@ -1,19 +1,9 @@
 // A note that gives a width or a length is either obeyed or refused, and never passed over.
-import ./diagram
-import ./document
-import ./helpers/draw_rows { draw_bytes }
+import ./helpers/read_back { width_after }
 
-// Gives the width of a last field that's drawn as 8 bits, below fields called Count, Length, Last,
-// Octets and C.
-fn width_with(label: Str) -> Text {
-  drawing = document.drawings(draw_bytes(["Count", "Length", "Last", "Octets", "C", "{label}"]))[0]
-  layout = diagram.read(drawing) catch e {
-    expect e.line == 13
-    return "refused"
-  }
+const earlier: List<Text> = ["Count", "Length", "Last", "Octets", "C"]
 
-  layout.fields[5].width.written(layout.names())
-}
+fn width_with(label: Str) -> Text { width_after(earlier, label) }
 
 // It's `factor` times the field, or just `factor` if there's no field.
 table Amount | text: Str    | factor: Int | field: Str {

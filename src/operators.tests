@@ -1,18 +1,9 @@
 // A size with arithmetic beside it is refused, wherever the two are in the label.
-import ./diagram
-import ./document
-import ./helpers/draw_rows { draw_bytes }
+import ./helpers/read_back { width_after }
 
-// Gives the width of a field that's drawn as 8 bits, below fields called Len, Pos and Pad.
-fn width_with(label: Str) -> Text {
-  drawing = document.drawings(draw_bytes(["Len", "Pos", "Pad", "{label}"]))[0]
-  layout = diagram.read(drawing) catch e {
-    expect (label, e.line) == (label, 9)
-    return "refused"
-  }
+const earlier: List<Text> = ["Len", "Pos", "Pad"]
 
-  layout.fields[3].width.written(layout.names())
-}
+fn width_with(label: Str) -> Text { width_after(earlier, label) }
 
 const sizes: List<Str> = [
   "(Len bytes)", "[Len bytes]", "(8 bits)", "(8)", "(u8)", "[7:0]", "8 bits", "u8",

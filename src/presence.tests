@@ -2,10 +2,10 @@
 // words.
 import ./build { build }
 import ./decode { decode }
-import ./diagram
-import ./document
+import ./helpers/digits { hex_of }
 import ./helpers/draw_labels { Drawn, Joint, draw_labeled }
 import ./helpers/draw_widths { Paper, name_of }
+import ./helpers/read_back { layout_of }
 import ./sample { BadMessage }
 
 // Each says whether it's true of a value that's below the number, equal to it and above it.
@@ -118,13 +118,6 @@ fn plain(bits: DrawnBits, seed: u32) -> Plan {
   Plan { bits, is_signed: false, length: none, checks: [], joint: :continued, seed }
 }
 
-fn hex_of(digits: Str) -> Text {
-  digits.bytes.chunks(4)
-    .filter_map(nibble => nibble.parse_digits(2))
-    .map(n => Int(n).hex(1))
-    .join("")
-}
-
 fn Modeled.line(self) -> Text {
   digits = @digits else return ""
   if @is_fixed and @value() is some(value) { return "{@drawn.name} = {value}\n" }
@@ -145,7 +138,7 @@ test "a drawing with conditions is read, built and decoded as a plain model says
 
   fields = model.fields
   picture = draw_labeled(paper, fields.map(field => field.drawn))
-  layout = diagram.read(document.drawings(picture.text)[0])
+  layout = layout_of(picture.text)
   hex = hex_of(model.digits())
   lines = fields.map(field => field.line()).join("")
   has_rest = rest is not none and fields[fields.size - 1].digits is not none

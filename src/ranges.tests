@@ -1,16 +1,8 @@
 // A range of bits is a width like any other.
-import ./diagram
-import ./document
 import ./helpers/draw_labels { Drawn, Joint, draw_labeled }
 import ./helpers/draw_rows { draw_bytes, draw_lines }
 import ./helpers/draw_widths { Paper }
-
-// Gives the last field's name and width, or the line that's refused and why.
-fn last_field(text: Str) -> Text {
-  layout = diagram.read(document.drawings(text)[0]) catch e { return "{e.line}: {e.message}" }
-  field = layout.fields[layout.fields.size - 1]
-  "{field.name} = {field.width.written(layout.names())}"
-}
+import ./helpers/read_back { last_field }
 
 // The box is drawn as 8 bits, on line 7.
 fn with_label(label: Str) -> Text { last_field(draw_bytes(["Pos", "Len[7:0]", "{label}"])) }
@@ -40,9 +32,9 @@ test "a range is accepted just when it has as many bits as are drawn" {
       name = setting.name.replace("#", range)
       expect with_label(setting.text.replace("#", range))
         == if bits == 8 {
-          "{name} = 8"
+          "{name}: 8"
         } else {
-          "7: `{name}` is labeled as {bits} bits wide, but drawn as 8"
+          "line 7: `{name}` is labeled as {bits} bits wide, but drawn as 8"
         }
     }
   }
@@ -72,9 +64,9 @@ test "a range is of the whole field, however its rows are joined" (
 
     expect last_field(picture.text)
       == if count == bits {
-        "B = {bits}"
+        "B: {bits}"
       } else {
-        "{picture.first_lines[1]}: `B` is labeled as {count} bits wide, but drawn as {bits}"
+        "line {picture.first_lines[1]}: `B` is labeled as {count} bits wide, but drawn as {bits}"
       }
   }
 }
@@ -88,42 +80,42 @@ const labels: List<Str> = [
 
 test "whatever else a label says, a range does what its width would" {
   label = each(labels)
-  is_accepted = with_label(label.replace("#", "(8)")).ends_with(" = 8")
+  is_accepted = with_label(label.replace("#", "(8)")).ends_with(": 8")
   outcome = with_label(label.replace("#", each("(7:0)", "[7:0]")))
-  expect if is_accepted { outcome.ends_with(" = 8") } else { outcome.starts_with("7: ") }
+  expect if is_accepted { outcome.ends_with(": 8") } else { outcome.starts_with("line 7: ") }
 }
 
 fn drawn(lines: [Str]) -> Text { last_field(draw_lines(lines)) }
 
 test "a range fixes a box that's tall or has soft walls" {
-  expect drawn(["|               |", "|   Key[7:0]    |"]) == "Key[7:0] = 8"
-  expect drawn(["~   Key[7:0]    ~"]) == "Key[7:0] = 8"
+  expect drawn(["|               |", "|   Key[7:0]    |"]) == "Key[7:0]: 8"
+  expect drawn(["~   Key[7:0]    ~"]) == "Key[7:0]: 8"
 }
 
 test "a range may be on a later row, with or without the name" {
   more = each("Key (cont.)", "(cont.)")
-  expect last_field(draw_bytes(["Key", "{more} (15:0)"])) == "Key = 16"
+  expect last_field(draw_bytes(["Key", "{more} (15:0)"])) == "Key: 16"
   expect last_field(draw_bytes(["Key", "{more} (7:0)"]))
-    == "3: `Key` is labeled as 8 bits wide, but drawn as 16"
+    == "line 3: `Key` is labeled as 8 bits wide, but drawn as 16"
 }
 
 test "a range's colon isn't a wall, in any column" {
   for indent in 0..7 {
-    expect drawn(["|{"{" ".repeat(indent)}A[7 : 0]".pad_end(15)}|"]) == "A[7 : 0] = 8"
+    expect drawn(["|{"{" ".repeat(indent)}A[7 : 0]".pad_end(15)}|"]) == "A[7 : 0]: 8"
   }
 
   expect drawn([each("|  A[7] : 0     |", "|  A[7  ~ 0]    |", "|  A[n  : 0]    |")])
-    == "3: column 9 may be a wall, and a wall between boxes has to be `|`"
+    == "line 3: column 9 may be a wall, and a wall between boxes has to be `|`"
 }
 
 test "the range in an earlier field's name is that field's" {
-  expect with_label("Data (Len[7:0] - 2 bytes)") == "Data = 8*Len[7:0] - 16"
-  expect with_label("Data ... (if Len[7:0] is set)") == "Data = rest"
-  expect last_field(draw_bytes(["Len[7:0]", "Len[7:0] ..."])).starts_with("5: ")
+  expect with_label("Data (Len[7:0] - 2 bytes)") == "Data: 8*Len[7:0] - 16"
+  expect with_label("Data ... (if Len[7:0] is set)") == "Data: rest"
+  expect last_field(draw_bytes(["Len[7:0]", "Len[7:0] ..."])).starts_with("line 5: ")
 }
 
 test "other numbers in brackets aren't a range" {
   name = each("Source [1]", "Key [16]", "Addr[n:0]", "Addr[0xf:0]", "Addr[3:2:1]", "Addr[at 15:0]")
-  expect with_label(name) == "{name} = 8"
-  expect with_label(each("Time (at 12:30)", "Time (12:30, UTC)")) == "Time = 8"
+  expect with_label(name) == "{name}: 8"
+  expect with_label(each("Time (at 12:30)", "Time (12:30, UTC)")) == "Time: 8"
 }

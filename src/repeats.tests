@@ -1,7 +1,6 @@
 // The text in a box of several rows is one label, and a name that's repeated in it counts once.
-import ./diagram
-import ./document
 import ./helpers/draw_rows { border_of, ruler_of }
+import ./helpers/read_back { last_field, layout_of }
 
 // Describes a box of two rows of 8 bits, which has this text in each and in the border between.
 fn described(texts: [Text; 3]) -> Text {
@@ -11,10 +10,9 @@ fn described(texts: [Text; 3]) -> Text {
     "{border}\n|{"Len".pad_end(47)}|\n{border}",
     "| {texts[0].pad_end(46)}|\n+ {texts[1].pad_end(46)}+\n| {texts[2].pad_end(46)}|\n{border}",
   ]
-  layout = diagram.read(document.drawings(lines.join("\n"))[0]) catch e { return e.message }
-  field = layout.fields[1]
-  condition = field.condition.map(own => " if {own.text}") else ""
-  "{field.name}: {field.width.written(layout.names())}{if field.is_signed { " signed" } else { "" }}{condition}"
+  text = lines.join("\n")
+  is_signed = layout_of(text).fields[1].is_signed catch e { return e.message }
+  "{last_field(text)}{if is_signed { " signed" } else { "" }}"
 }
 
 // `@` stands for the name.

@@ -1,15 +1,11 @@
 // Which labels make a field signed.
 import ./decode { decode }
-import ./diagram
-import ./document
 import ./helpers/draw_rows { draw_bytes }
+import ./helpers/read_back { complaint, layout_of }
 
 // Decodes a sample by a drawing with a row of 8 bits for each label, or says why it's refused.
 fn decoded(labels: [Text], hex: Str) -> Text {
-  layout = diagram.read(document.drawings(draw_bytes(labels))[0]) catch e {
-    return "line {e.line}: {e.message}"
-  }
-
+  layout = layout_of(draw_bytes(labels)) catch e { return complaint(e) }
   decode(layout, hex, false).lines().join(", ")
 }
 
@@ -158,7 +154,7 @@ test "a test takes just the numbers that build takes for its field" {
 
 // The number in the last test of the second field's condition, or none if that field is refused.
 fn tested_number(labels: [Text]) -> Int? {
-  layout = diagram.read(document.drawings(draw_bytes(labels))[0]) catch e {
+  layout = layout_of(draw_bytes(labels)) catch e {
     expect e.line == 5
     return none
   }

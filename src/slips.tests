@@ -1,6 +1,7 @@
 // Changes one character of a drawing, and checks what's read from it or which line is blamed.
 import ./diagram
 import ./document
+import ./helpers/read_back { layout_of, widths_in }
 import ./layout { Width }
 
 const drawing: List<Str> = [
@@ -100,6 +101,6 @@ test "after a slip of the pen, the fields are as drawn, or the line at fault is 
 }
 
 test "the drawing is accepted with no slip" {
-  layout = diagram.read(document.drawings(drawing.join("\n"))[0])
-  expect layout.fields.map(field => field.width.written([])) == ["1", "1", "10", "8", "8", "4", "4"]
+  layout = layout_of(drawing.join("\n"))
+  expect widths_in(layout) == ["1", "1", "10", "8", "8", "4", "4"]
 }
