@@ -24,6 +24,54 @@ fn stops(exit_code: u8, message: Str) -> CommandResult {
   CommandResult { exit_code, stderr: "bitfields: {message}\n" }
 }
 
+fn is_refused_at(line: Int, result: CommandResult) -> Bool {
+  result.exit_code == 3
+    and result.stdout.is_empty()
+    and result.stderr.starts_with("bitfields: d:{line}: ")
+}
+
+// ---- Files and the command line ----
+
+test "one of several diagrams has to be chosen" with scenarios {
+  with_tool(() => {
+    write_file("notes", udp.replace("   Length   ", " Length (8) ") + udp)
+    expect run_command("list notes") == prints([
+      "1 (line 4): refused at line 8: `Length` is labeled as 8 bits wide, but drawn as 16",
+      "2 (line 13): Source Port, Destination Port, Length, Checksum",
+    ])
+    expect run_command("layout notes --diagram 2") == run_command("layout udp")
+    expect run_command("-d 1 decode notes 00")
+      == stops(3, "notes:8: `Length` is labeled as 8 bits wide, but drawn as 16")
+
+    advice = stops(2, "notes has 2 diagrams: see them with `list`, and choose one with --diagram N")
+    expect run_command("layout notes") == advice
+    expect run_command("layout notes -d 3") == advice
+    expect run_command("layout notes -d 0").exit_code == 2
+  })
+}
+
+test "a file that can't be read, or has no good diagram" with scenarios {
+  with_tool(() => {
+    expect run_command("layout x") == stops(2, "\"x\": no such file or folder")
+    write_file("x", "Just prose.\n")
+    expect run_command("layout x")
+      == stops(3, "x: found no diagram, which is a line of bit numbers above a border")
+    write_file("x", udp.replace("Length             |", "Length            | "))
+    expect run_command("layout x")
+      == stops(3, "x:8: the `|` in column 32 is in the middle of a bit")
+  })
+}
+
+test "a reader that goes away ends the tool with 141" with scenarios {
+  with_tool(() => {
+    process = start_command("layout udp")
+    process.close_output()
+    expect process.wait_for_exit(1m) == 141
+  })
+}
+
+// ---- Layouts ----
+
 test "layout prints offsets and widths" with scenarios {
   with_tool(() => {
     expect run_command("layout udp") == prints([
@@ -47,6 +95,8 @@ test "offsets and widths that vary are formulas" with scenarios {
     ]
   })
 }
+
+// ---- Decoding ----
 
 test "decode prints each field's value" with scenarios {
   with_tool(() => {
@@ -86,6 +136,21 @@ test "decode follows the lengths in a sample" with scenarios {
   })
 }
 
+test "a sample that isn't exactly one message is refused" with scenarios {
+  with_tool(() => {
+    expect run_command("decode udp 003504000008ff")
+      == stops(1, "the sample ends too soon: `Checksum` has 8 of its 16 bits")
+    expect run_command("decode ipv4 {packet}00")
+      == stops(1, "the sample has 8 bits left after the last field")
+    expect run_command("decode ipv4 44{packet[2..]}")
+      == stops(1, "`Options` has a negative length, since 32*IHL - 160 is -32")
+    expect run_command("decode udp 00é5")
+      == stops(1, "the sample has `é`, which isn't a hexadecimal digit")
+    expect run_command("decode udp 0x1 0x2")
+      == stops(1, "a group of the sample's digits stops in the middle of a byte")
+  })
+}
+
 test "the offset in a hex dump isn't decoded as part of the message" with scenarios {
   with_tool(() => {
     expect run_command("decode udp", input: "0x0000:  0035 0400 0008\n")
@@ -113,26 +178,25 @@ test "an offset with no colon isn't decoded as part of the message" with scenari
   })
 }
 
-test "a sample that isn't exactly one message is refused" with scenarios {
-  with_tool(() => {
-    expect run_command("decode udp 003504000008ff")
-      == stops(1, "the sample ends too soon: `Checksum` has 8 of its 16 bits")
-    expect run_command("decode ipv4 {packet}00")
-      == stops(1, "the sample has 8 bits left after the last field")
-    expect run_command("decode ipv4 44{packet[2..]}")
-      == stops(1, "`Options` has a negative length, since 32*IHL - 160 is -32")
-    expect run_command("decode udp 00é5")
-      == stops(1, "the sample has `é`, which isn't a hexadecimal digit")
-    expect run_command("decode udp 0x1 0x2")
-      == stops(1, "a group of the sample's digits stops in the middle of a byte")
-  })
-}
+// ---- Building ----
 
 test "build takes values in any order, under loosely spelled names" with scenarios {
   with_tool(() => {
     expect run_command(
       "build udp checksum=0xffff 'Source Port = 53' destination-port=1024 LENGTH=8"
     ) == prints(["003504000008ffff"])
+  })
+}
+
+test "build needs one good value for each field" with scenarios {
+  with_tool(() => {
+    expect run_command("build udp length=8 checksum=0")
+      == stops(1, "there's no value for `Source Port`, `Destination Port`")
+    expect run_command("build udp length=8 Length=8") == stops(1, "`Length` is given twice")
+    expect run_command("build udp size=8") == stops(1, "the diagram has no field called `size`")
+    expect run_command("build udp 8") == stops(1, "expected NAME=VALUE, but got `8`")
+    expect run_command("build udp length=65536")
+      == stops(1, "65536 is too large for `Length`, which has 16 bits")
   })
 }
 
@@ -181,18 +245,6 @@ test "a length may need one that's only found from a later field" with scenarios
   })
 }
 
-test "build needs one good value for each field" with scenarios {
-  with_tool(() => {
-    expect run_command("build udp length=8 checksum=0")
-      == stops(1, "there's no value for `Source Port`, `Destination Port`")
-    expect run_command("build udp length=8 Length=8") == stops(1, "`Length` is given twice")
-    expect run_command("build udp size=8") == stops(1, "the diagram has no field called `size`")
-    expect run_command("build udp 8") == stops(1, "expected NAME=VALUE, but got `8`")
-    expect run_command("build udp length=65536")
-      == stops(1, "65536 is too large for `Length`, which has 16 bits")
-  })
-}
-
 test "a message is never padded to fill its digits" with scenarios {
   with_tool(() => {
     write_file("five", " 0 1 2 3 4\n+-+-+-+-+-+\n|   V=2   |\n+-+-+-+-+-+\n")
@@ -208,6 +260,8 @@ test "a message is never padded to fill its digits" with scenarios {
     expect run_command("decode open 123") == refusal
   })
 }
+
+// ---- Rows and borders ----
 
 test "a tall box is refused even if no row is shorter" with scenarios {
   with_tool(() => {
@@ -231,6 +285,45 @@ test "a tall box is refused even if no row is shorter" with scenarios {
   })
 }
 
+test "a dotted, dashed or titled line doesn't merge two rows" with scenarios {
+  with_tool(() => {
+    for divider in [
+      "+........... options ...........+",
+      "|------------  body  -----------|",
+      "|-  -  -  -  -  -  -  -  -  -  -|",
+      "|  ---------------------------  |",
+    ] {
+      write_file("d", draw_rows(16, [["Type", divider, "Value"]]))
+      expect is_refused_at(4, run_command("layout d"))
+    }
+  })
+}
+
+// ---- Names ----
+
+test "a name may have 300 characters, and no more" with scenarios {
+  with_tool(() => {
+    header: List<Text> = ["{"Type".pad_end(31)}|Code"]
+    start = List.filled(4, "a".repeat(60))
+    write_file("d", draw_rows(32, [header, start + ["b".repeat(56), "(a remark)"]]))
+    expect run_command("decode d 0001000200000003")
+      == prints(["Type = 1", "Code = 2", "{start.join(" ")} {"b".repeat(56)} = 3"])
+
+    write_file("d", draw_rows(32, [header, start + ["b".repeat(57), "(a remark)"]]))
+    expect run_command("layout d")
+      == stops(3, "d:6: the name that starts `{"a".repeat(20)}` has more than 300 characters")
+  })
+}
+
+test "a name that's repeated below an open border counts once" with scenarios {
+  with_tool(() => {
+    write_file("d", draw_rows(16, [["Nonce [32 bits]", "+{" ".repeat(31)}+", "Nonce"]]))
+    expect run_command("decode d 00010002") == prints(["Nonce = 65538"])
+  })
+}
+
+// ---- Widths and lengths in labels ----
+
 test "a range of bits has to be the width that's drawn" with scenarios {
   with_tool(() => {
     for (label, name) in [("Addr[15:0]", "Addr[15:0]"), ("Addr (15:0)", "Addr")] {
@@ -248,19 +341,82 @@ test "a range of bits has to be the width that's drawn" with scenarios {
   })
 }
 
-test "a name may have 300 characters, and no more" with scenarios {
+test "a range of values doesn't make a field take the rest" with scenarios {
   with_tool(() => {
-    header: List<Text> = ["{"Type".pad_end(31)}|Code"]
-    start = List.filled(4, "a".repeat(60))
-    write_file("d", draw_rows(32, [header, start + ["b".repeat(56), "(a remark)"]]))
-    expect run_command("decode d 0001000200000003")
-      == prints(["Type = 1", "Code = 2", "{start.join(" ")} {"b".repeat(56)} = 3"])
+    for range in [
+      "(signed, -40..+85)", "(-128..-1)", "[-90..+90]", "(00h..FFh)", "(1s..60s)", "(0%..100%)",
+    ] {
+      write_file("d", draw_rows(16, [["Sensor"], ["Temp {range}"]]))
+      expect is_refused_at(5, run_command("build d sensor=1 temp=0x123456"))
+    }
 
-    write_file("d", draw_rows(32, [header, start + ["b".repeat(57), "(a remark)"]]))
-    expect run_command("layout d")
-      == stops(3, "d:6: the name that starts `{"a".repeat(20)}` has more than 300 characters")
+    write_file("d", draw_rows(16, [["Temp (i16, -40..+85)"]]))
+    expect run_command("decode d ffec") == prints(["Temp = -20"])
   })
 }
+
+test "a width is checked if it has words before its unit, or a semicolon after it" with scenarios {
+  with_tool(() => {
+    for note in [
+      "8 signed bits",
+      "24 least significant bits",
+      "8 low-order bits",
+      "3 unsigned bytes",
+      "8; MBZ",
+    ] {
+      write_file("d", draw_rows(16, [["A ({note})"]]))
+      expect is_refused_at(3, run_command("layout d"))
+    }
+
+    write_file("d", draw_rows(16, [
+      ["A (16 signed bits)"],
+      ["B (2 signed bytes)"],
+      ["C (16; MBZ)"],
+    ]))
+    expect run_command("decode d ec01 ec01 ec01") == prints(["A = -5119", "B = -5119", "C = 60417"])
+  })
+}
+
+test "square brackets are a note whichever part has the width" with scenarios {
+  with_tool(() => {
+    write_file("d", draw_rows(16, [["Step [16 bits, signed]"]]))
+    expect run_command("decode d fffe") == prints(["Step = -2"])
+  })
+}
+
+test "a count of typed items isn't read as one item" with scenarios {
+  with_tool(() => {
+    for note in [
+      "Count u16 entries", "Count u16", "array of Count u16", "4 u16 entries", "two i16 samples",
+    ] {
+      write_file("d", draw_rows(16, [["Count"], ["Items ({note})"], ["Data ..."]]))
+      expect is_refused_at(5, run_command("decode d 0002 0001 0002 abcd"))
+    }
+
+    write_file("d", draw_rows(16, [["Count"], ["Items (Count 16-bit words)"], ["Data ..."]]))
+    expect run_command("decode d 0002 0001 0002 abcd")
+      == prints(["Count = 2", "Items = 0x00010002", "Data = 0xabcd"])
+  })
+}
+
+test "arithmetic beside a size isn't dropped" with scenarios {
+  with_tool(() => {
+    for label in [
+      "Data, 4 x (Len bytes)",
+      "Data (Len bytes) x4",
+      "Data (Len bytes) / 2",
+      "Data, Len x (16 bits)",
+      "Len x (16 bits)",
+      "Data (16 bits, x4)",
+      "Data (Len bytes) + 4 (if Len)",
+    ] {
+      write_file("d", draw_rows(16, [["Len"], [label], ["Tail ..."]]))
+      expect is_refused_at(5, run_command("decode d 0001 aabbccdd ee"))
+    }
+  })
+}
+
+// ---- Conditions ----
 
 test "layout counts a field that may be absent by its size" with scenarios {
   with_tool(() => {
@@ -384,6 +540,42 @@ test "a test's number has to fit its field" with scenarios {
   })
 }
 
+test "a test may have a negative number" with scenarios {
+  with_tool(() => {
+    write_file("d", draw_rows(16, [["Step (signed)"], ["Data ... (if Step > -1)"]]))
+    expect run_command("decode d ffff") == prints(["Step = -1"])
+    expect run_command("decode d 00002a") == prints(["Step = 0", "Data = 0x2a"])
+
+    write_file("d", draw_rows(16, [
+      ["Step (signed)"],
+      ["Key (if Step = -1)"],
+      ["Data ... (if Step > -1)"],
+    ]))
+    expect run_command("decode d ffff 002a") == prints(["Step = -1", "Key = 42"])
+    expect run_command("build d step=-1 key=42") == prints(["ffff002a"])
+
+    write_file("d", draw_rows(16, [["Step"], ["Data ... (if Step > -1)"]]))
+    expect is_refused_at(5, run_command("layout d"))
+  })
+}
+
+test "a condition that isn't written as one isn't dropped" with scenarios {
+  with_tool(() => {
+    flags = "K|S|          Reserved"
+    for label in ["Key (16 bits; if K)", "Key, if K", "Key (iff K)", "Key (if K, S = 1)"] {
+      write_file("d", draw_rows(16, [[flags], [label]]))
+      refusal = run_command("decode d 0000 002a")
+      expect is_refused_at(5, refusal) and refusal.stderr.contains("such as `(if K)`")
+    }
+
+    write_file("d", draw_rows(16, [[flags], ["IF Index"], ["Key (if K, MBZ)"]]))
+    expect run_command("decode d 0000 002a")
+      == prints(["K = 0", "S = 0", "Reserved = 0", "IF Index = 42"])
+  })
+}
+
+// ---- Signed fields ----
+
 test "NTP's Precision is negative" with scenarios {
   with_tool(() => {
     expect run_command("decode ntp 240206ec")
@@ -411,6 +603,20 @@ test "a negative number in hexadecimal is padded to its field's width" with scen
   })
 }
 
+test "a signed field may have any width, and its value any base" with scenarios {
+  with_tool(() => {
+    open = "+{" ".repeat(63)}+"
+    write_file("d", draw_rows(32, [
+      ["Drift", open, "", open, "(signed)"],
+      ["     Step (signed)     |     Trim (signed)     | Gain (signed)"],
+    ]))
+    expect run_command("decode d ffffffffffffffffffffff00 f9c06480")
+      == prints(["Drift = -0x000000000000000000000100", "Step = -100", "Trim = 100", "Gain = -128"])
+    expect run_command("build d drift=-1 step=-0x14 trim=-0b11 gain=-0")
+      == prints(["fffffffffffffffffffffffffecffd00"])
+  })
+}
+
 test "only a fixed field with a mark is signed" with scenarios {
   with_tool(() => {
     rows = draw_rows(32, [
@@ -431,57 +637,16 @@ test "only a fixed field with a mark is signed" with scenarios {
   })
 }
 
-test "a signed field may have any width, and its value any base" with scenarios {
+test "a field that's said not to be signed isn't decoded as signed" with scenarios {
   with_tool(() => {
-    open = "+{" ".repeat(63)}+"
-    write_file("d", draw_rows(32, [
-      ["Drift", open, "", open, "(signed)"],
-      ["     Step (signed)     |     Trim (signed)     | Gain (signed)"],
-    ]))
-    expect run_command("decode d ffffffffffffffffffffff00 f9c06480")
-      == prints(["Drift = -0x000000000000000000000100", "Step = -100", "Trim = 100", "Gain = -128"])
-    expect run_command("build d drift=-1 step=-0x14 trim=-0b11 gain=-0")
-      == prints(["fffffffffffffffffffffffffecffd00"])
+    for label in ["A (16 bits not signed)", "A (16-bit non-signed)", "unsigned int16 a"] {
+      write_file("d", draw_rows(16, [[label]]))
+      expect is_refused_at(3, run_command("decode d ec01"))
+    }
   })
 }
 
-test "one of several diagrams has to be chosen" with scenarios {
-  with_tool(() => {
-    write_file("notes", udp.replace("   Length   ", " Length (8) ") + udp)
-    expect run_command("list notes") == prints([
-      "1 (line 4): refused at line 8: `Length` is labeled as 8 bits wide, but drawn as 16",
-      "2 (line 13): Source Port, Destination Port, Length, Checksum",
-    ])
-    expect run_command("layout notes --diagram 2") == run_command("layout udp")
-    expect run_command("-d 1 decode notes 00")
-      == stops(3, "notes:8: `Length` is labeled as 8 bits wide, but drawn as 16")
-
-    advice = stops(2, "notes has 2 diagrams: see them with `list`, and choose one with --diagram N")
-    expect run_command("layout notes") == advice
-    expect run_command("layout notes -d 3") == advice
-    expect run_command("layout notes -d 0").exit_code == 2
-  })
-}
-
-test "a file that can't be read, or has no good diagram" with scenarios {
-  with_tool(() => {
-    expect run_command("layout x") == stops(2, "\"x\": no such file or folder")
-    write_file("x", "Just prose.\n")
-    expect run_command("layout x")
-      == stops(3, "x: found no diagram, which is a line of bit numbers above a border")
-    write_file("x", udp.replace("Length             |", "Length            | "))
-    expect run_command("layout x")
-      == stops(3, "x:8: the `|` in column 32 is in the middle of a bit")
-  })
-}
-
-test "a reader that goes away ends the tool with 141" with scenarios {
-  with_tool(() => {
-    process = start_command("layout udp")
-    process.close_output()
-    expect process.wait_for_exit(1m) == 141
-  })
-}
+// ---- Generated drawings ----
 
 type DrawnWidth = Int where 1 <= it <= 60
 
@@ -520,150 +685,5 @@ test "any drawing is read, built and decoded as a plain model says" (
     expect run_command("build drawn", input: values.join("\n")) == prints([hex])
     expect run_command("build drawn", input: values[1..].reversed().join("\n")) == prints([hex])
     expect run_command("decode drawn {hex}") == CommandResult { stdout: values.join("\n") + "\n" }
-  })
-}
-
-fn is_refused_at(line: Int, result: CommandResult) -> Bool {
-  result.exit_code == 3
-    and result.stdout.is_empty()
-    and result.stderr.starts_with("bitfields: d:{line}: ")
-}
-
-test "a range of values doesn't make a field take the rest" with scenarios {
-  with_tool(() => {
-    for range in [
-      "(signed, -40..+85)", "(-128..-1)", "[-90..+90]", "(00h..FFh)", "(1s..60s)", "(0%..100%)",
-    ] {
-      write_file("d", draw_rows(16, [["Sensor"], ["Temp {range}"]]))
-      expect is_refused_at(5, run_command("build d sensor=1 temp=0x123456"))
-    }
-
-    write_file("d", draw_rows(16, [["Temp (i16, -40..+85)"]]))
-    expect run_command("decode d ffec") == prints(["Temp = -20"])
-  })
-}
-
-test "a width is checked if it has words before its unit, or a semicolon after it" with scenarios {
-  with_tool(() => {
-    for note in [
-      "8 signed bits",
-      "24 least significant bits",
-      "8 low-order bits",
-      "3 unsigned bytes",
-      "8; MBZ",
-    ] {
-      write_file("d", draw_rows(16, [["A ({note})"]]))
-      expect is_refused_at(3, run_command("layout d"))
-    }
-
-    write_file("d", draw_rows(16, [
-      ["A (16 signed bits)"],
-      ["B (2 signed bytes)"],
-      ["C (16; MBZ)"],
-    ]))
-    expect run_command("decode d ec01 ec01 ec01") == prints(["A = -5119", "B = -5119", "C = 60417"])
-  })
-}
-
-test "a count of typed items isn't read as one item" with scenarios {
-  with_tool(() => {
-    for note in [
-      "Count u16 entries", "Count u16", "array of Count u16", "4 u16 entries", "two i16 samples",
-    ] {
-      write_file("d", draw_rows(16, [["Count"], ["Items ({note})"], ["Data ..."]]))
-      expect is_refused_at(5, run_command("decode d 0002 0001 0002 abcd"))
-    }
-
-    write_file("d", draw_rows(16, [["Count"], ["Items (Count 16-bit words)"], ["Data ..."]]))
-    expect run_command("decode d 0002 0001 0002 abcd")
-      == prints(["Count = 2", "Items = 0x00010002", "Data = 0xabcd"])
-  })
-}
-
-test "arithmetic beside a size isn't dropped" with scenarios {
-  with_tool(() => {
-    for label in [
-      "Data, 4 x (Len bytes)",
-      "Data (Len bytes) x4",
-      "Data (Len bytes) / 2",
-      "Data, Len x (16 bits)",
-      "Len x (16 bits)",
-      "Data (16 bits, x4)",
-      "Data (Len bytes) + 4 (if Len)",
-    ] {
-      write_file("d", draw_rows(16, [["Len"], [label], ["Tail ..."]]))
-      expect is_refused_at(5, run_command("decode d 0001 aabbccdd ee"))
-    }
-  })
-}
-
-test "a dotted, dashed or titled line doesn't merge two rows" with scenarios {
-  with_tool(() => {
-    for divider in [
-      "+........... options ...........+",
-      "|------------  body  -----------|",
-      "|-  -  -  -  -  -  -  -  -  -  -|",
-      "|  ---------------------------  |",
-    ] {
-      write_file("d", draw_rows(16, [["Type", divider, "Value"]]))
-      expect is_refused_at(4, run_command("layout d"))
-    }
-  })
-}
-
-test "a test may have a negative number" with scenarios {
-  with_tool(() => {
-    write_file("d", draw_rows(16, [["Step (signed)"], ["Data ... (if Step > -1)"]]))
-    expect run_command("decode d ffff") == prints(["Step = -1"])
-    expect run_command("decode d 00002a") == prints(["Step = 0", "Data = 0x2a"])
-
-    write_file("d", draw_rows(16, [
-      ["Step (signed)"],
-      ["Key (if Step = -1)"],
-      ["Data ... (if Step > -1)"],
-    ]))
-    expect run_command("decode d ffff 002a") == prints(["Step = -1", "Key = 42"])
-    expect run_command("build d step=-1 key=42") == prints(["ffff002a"])
-
-    write_file("d", draw_rows(16, [["Step"], ["Data ... (if Step > -1)"]]))
-    expect is_refused_at(5, run_command("layout d"))
-  })
-}
-
-test "a condition that isn't written as one isn't dropped" with scenarios {
-  with_tool(() => {
-    flags = "K|S|          Reserved"
-    for label in ["Key (16 bits; if K)", "Key, if K", "Key (iff K)", "Key (if K, S = 1)"] {
-      write_file("d", draw_rows(16, [[flags], [label]]))
-      refusal = run_command("decode d 0000 002a")
-      expect is_refused_at(5, refusal) and refusal.stderr.contains("such as `(if K)`")
-    }
-
-    write_file("d", draw_rows(16, [[flags], ["IF Index"], ["Key (if K, MBZ)"]]))
-    expect run_command("decode d 0000 002a")
-      == prints(["K = 0", "S = 0", "Reserved = 0", "IF Index = 42"])
-  })
-}
-
-test "a field that's said not to be signed isn't decoded as signed" with scenarios {
-  with_tool(() => {
-    for label in ["A (16 bits not signed)", "A (16-bit non-signed)", "unsigned int16 a"] {
-      write_file("d", draw_rows(16, [[label]]))
-      expect is_refused_at(3, run_command("decode d ec01"))
-    }
-  })
-}
-
-test "square brackets are a note whichever part has the width" with scenarios {
-  with_tool(() => {
-    write_file("d", draw_rows(16, [["Step [16 bits, signed]"]]))
-    expect run_command("decode d fffe") == prints(["Step = -2"])
-  })
-}
-
-test "a name that's repeated below an open border counts once" with scenarios {
-  with_tool(() => {
-    write_file("d", draw_rows(16, [["Nonce [32 bits]", "+{" ".repeat(31)}+", "Nonce"]]))
-    expect run_command("decode d 00010002") == prints(["Nonce = 65538"])
   })
 }
