@@ -1,7 +1,7 @@
 // These tests run the real main on a simulated machine.
 import server/scenarios { CommandResult, run_command, start_command, write_file }
 import ./helpers/digits { hex_of }
-import ./helpers/draw_rows { border_of, draw_rows }
+import ./helpers/draw_rows { border_of, draw_lines, draw_rows, ruler_of }
 import ./helpers/draw_widths { Paper, draw_widths, name_of }
 
 const udp: Str = embed "../examples/udp.txt"
@@ -47,6 +47,28 @@ test "one of several diagrams has to be chosen" with scenarios {
     expect run_command("layout notes") == advice
     expect run_command("layout notes -d 3") == advice
     expect run_command("layout notes -d 0").exit_code == 2
+  })
+}
+
+test "a diagram that crosses a page is read, though the one before it is refused" with scenarios {
+  request = draw_rows(16, [["      Type     | Code (4 bits)"]])
+  reply = draw_rows(16, [["A|S|", "C|Y|           Window", "K|N|"]])
+  page_break = "Author        Informational        [Page 3]\n\u{c}\nRFC 0000        Replies"
+  last_row = "|            Checksum           |\n{border_of(16)}\n"
+  with_tool(() => {
+    write_file("d", "A request.\n\n{request}\nIts reply.\n\n{reply}\n{page_break}\n\n{last_row}")
+    expect run_command("list d") == prints([
+      "1 (line 3): refused at line 5: `Code` is labeled as 4 bits wide, but drawn as 8",
+      "2 (line 10): ACK, SYN, Window, Checksum",
+    ])
+    expect run_command("layout d -d 2") == prints([
+      "Offset  Width  Field",
+      "     0      1  ACK",
+      "     1      1  SYN",
+      "     2     14  Window",
+      "    16     16  Checksum",
+      "Total: 32 bits",
+    ])
   })
 }
 
@@ -245,6 +267,21 @@ test "a length may need one that's only found from a later field" with scenarios
   })
 }
 
+test "build works out a length in words, and a total that includes it" with scenarios {
+  lines = [
+    "|  Ver  |  Head |     Total     |",
+    "+-+-+-+-+-+-+-+-+-+-+-+-+-+-+-+-+",
+    "~Options (Head - 1 16-bit words)~",
+    "+-+-+-+-+-+-+-+-+-+-+-+-+-+-+-+-+",
+    "~ Data (Total - Head * 2 bytes) ~",
+  ]
+  with_tool(() => {
+    write_file("d", draw_lines(lines, bits: 16))
+    expect run_command("build d", input: "data = 0x010203\n\nVER=4\nOptions = 0xaabb\n")
+      == prints(["4207aabb010203"])
+  })
+}
+
 test "a message is never padded to fill its digits" with scenarios {
   with_tool(() => {
     write_file("five", " 0 1 2 3 4\n+-+-+-+-+-+\n|   V=2   |\n+-+-+-+-+-+\n")
@@ -299,6 +336,15 @@ test "a dotted, dashed or titled line doesn't merge two rows" with scenarios {
   })
 }
 
+test "a ruler may count down, and an arrow doesn't divide a row" with scenarios {
+  rows = draw_rows(16, [["Addr"], ["Addr (cont.)"], ["Left", "             <---->", "Right"]])
+  with_tool(() => {
+    write_file("d", rows.replace(ruler_of(16), " 5 4 3 2 1 0 9 8 7 6 5 4 3 2 1 0"))
+    expect run_command("decode d --hex 12345678 9abc")
+      == prints(["Addr = 0x12345678", "Left <----> Right = 0x9abc"])
+  })
+}
+
 // ---- Names ----
 
 test "a name may have 300 characters, and no more" with scenarios {
@@ -319,6 +365,23 @@ test "a name that's repeated below an open border counts once" with scenarios {
   with_tool(() => {
     write_file("d", draw_rows(16, [["Nonce [32 bits]", "+{" ".repeat(31)}+", "Nonce"]]))
     expect run_command("decode d 00010002") == prints(["Nonce = 65538"])
+  })
+}
+
+test "a name or a remark may have a word such as `x`, `if` or `max`" with scenarios {
+  with_tool(() => {
+    write_file("d", draw_rows(16, [
+      ["K"],
+      ["Pos X (16)"],
+      ["Point x2 (16)"],
+      ["Flags* (16)"],
+      ["Seq (16 bits, mod 256)"],
+      ["Sum (zero if K)"],
+      ["16-bit Max Size"],
+    ]))
+    expect run_command("decode d 0000 0001 0002 0003 0004 0005 0006") == prints([
+      "K = 0", "Pos X = 1", "Point x2 = 2", "Flags* = 3", "Seq = 4", "Sum = 5", "Max Size = 6",
+    ])
   })
 }
 
@@ -537,6 +600,30 @@ test "a test's number has to fit its field" with scenarios {
     write_file("d", draw_rows(32, [["  Type |  Length"], ["Extension (if Type = 16)"]]))
     expect run_command("layout d")
       == stops(3, "d:6: `Extension` tests for 16, which is too large for `Type`, with its 4 bits")
+  })
+}
+
+test "a test's number may be at either end of its field's range, and no further" with scenarios {
+  header: List<Text> = [" Step (signed) |      Len"]
+  with_tool(() => {
+    write_file("d", draw_rows(16, [
+      header,
+      ["Low (if Step = -128)"],
+      ["High (if Step >= 127)"],
+      ["Full (if Len = 0xff)"],
+    ]))
+    expect run_command("decode d 80ff 0001 0003")
+      == prints(["Step = -128", "Len = 255", "Low = 1", "Full = 3"])
+
+    write_file("d", draw_rows(16, [header, ["Key (if Step > -129)"]]))
+    expect run_command("layout d") == stops(
+      3,
+      "d:5: `Key` tests for -129, which is too small for `Step`, with its 8 signed bits",
+    )
+
+    write_file("d", draw_rows(16, [header, ["Key (if Len > -0)"]]))
+    expect run_command("layout d")
+      == stops(3, "d:5: `Key` tests `Len` with a `-`, and `Len` isn't signed")
   })
 }
 
