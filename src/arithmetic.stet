@@ -5,6 +5,7 @@ import ./formula { Formula }
 import ./names { key_of }
 import ./reckoning { Reading, Reckoning }
 import ./tokens { Token, joiners }
+import ./vocabulary { times_marks }
 
 // The positions of the fields so far. If a name is repeated, it means the latest.
 pub type EarlierFields {
@@ -140,7 +141,7 @@ fn Parser.product(edit self) -> Formula {
   }
 
   var product = @operand()
-  while @accept(["*", "x", "×"]) {
+  while @accept(times_marks) {
     invariant identical(@tokens, old @tokens) and identical(@earlier, old @earlier)
     invariant every values: [Bits] {
       @reckoning(values).product(old @at)

@@ -1,5 +1,6 @@
 // Remarks that give no size themselves, but cast doubt on the one that's drawn or written.
 import ./tokens { Token }
+import ./vocabulary { plain_ifs }
 
 const open_ends: List<Str> = [
   "variable", "varlen", "varying", "arbitrary length", "arbitrary size", "any length", "any size",
@@ -7,7 +8,24 @@ const open_ends: List<Str> = [
 ]
 
 const repeats: List<Str> = ["repeated", "repeats", "repeating", "or more"]
-const bounds: List<Str> = ["min", "minimum", "max", "maximum", "at least", "at most", "or less"]
+
+// The words for a bound. Which of them count depends on where they stand.
+const limits: List<Str> = ["min", "minimum", "max", "maximum"]
+const limit_phrases: List<Str> = ["at least", "at most"]
+
+// As a whole remark, as in "(8 bits, max)". With more words, as in "(8 bits, max 200)", the bound
+// is on the value, so phrases that need a number after them aren't here.
+const bounds_alone: List<Str> = limits + limit_phrases + ["or less"]
+
+// On either side of a width, as in "up to 8 bits". Each is two tokens.
+const bounds_beside: List<Str> = limit_phrases + ["up to", "< =", "> ="]
+
+// Right before a width. The limits aren't here, since "Max 8 bits" is a field called Max.
+const hedges_before: List<Str> = ["<", ">", "≤", "≥", "~", "^", "than"]
+
+// Right after a width, as in "8 bits or more" and "8 bits/entry". With no comma between them, the
+// word is surely about the width, so it counts whatever follows.
+const hedges_after: List<Str> = limits + plain_ifs + ["optional", "or", "each", "per", "/"]
 
 const adjustments: List<Str> = [
   "padded", "aligned", "rounded", "including", "incl", "excluding", "excl", "multiplied", "divided",
@@ -18,15 +36,39 @@ pub fn is_open_ended(remark: [Token]) -> Bool {
   mentions(remark, open_ends) or mentions(remark, repeats)
 }
 
-// Whether a size beside it is only a bound, or is for each of several items. In "max 200", the
-// bound is on the value.
+// Whether a remark says that a size beside it is only a bound, or is for each of several items.
 pub fn hedges_size(remark: [Token]) -> Bool {
   [first, ..] = remark else return false
   is_citation = remark.any(token => token.text.bytes.any(byte => byte.is_digit()))  // "per RFC 791"
-  bounds.has(words_of(remark))
+  bounds_alone.has(words_of(remark))
     or first.is_among(["each"])
     or (first.is_among(["per"]) and not is_citation)
     or mentions(remark, repeats)
+}
+
+// Whether the words around the width in the tokens `start..end` say the same, or say that it's only
+// for some messages.
+pub fn hedges_width(tokens: [Token], start: Int, end: Int) -> Bool {
+  // In "16-bit Max Size", what follows is the name.
+  is_adjective = tokens[start + 1].is_dash() or tokens[start + 1].is_among(["bit"])
+  is_bracketed = tokens.get(end) is some(next) and next.text == ">"
+  (ends_with_hedge(tokens[..start]) and not is_bracketed)
+    or (starts_with_hedge(tokens[end..]) and not is_adjective)
+}
+
+fn ends_with_hedge(tokens: [Token]) -> Bool {
+  [.., last] = tokens else return false
+  last.is_among(hedges_before) or is_bound(tokens.last_items(2))
+}
+
+fn starts_with_hedge(tokens: [Token]) -> Bool {
+  [first, ..] = tokens else return false
+  first.is_among(hedges_after) or is_bound(tokens.first_items(2))
+}
+
+fn is_bound(pair: [Token]) -> Bool {
+  words = pair.map(token => token.text.lower_ascii()).join(" ")
+  bounds_beside.has(words)
 }
 
 // Whether a length beside it isn't all that the field takes, as with "padded to 4" or "minus 2".

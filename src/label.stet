@@ -3,7 +3,9 @@ import big { Integer }
 import ./arithmetic { EarlierFields, read_formula }
 import ./bit_range { is_range, range_widths, without_last_range }
 import ./bits { Bits }
-import ./caveat { adjusts_length, denies_sign, hedges_size, is_open_ended, may_be_left_out }
+import ./caveat {
+  adjusts_length, denies_sign, hedges_size, hedges_width, is_open_ended, may_be_left_out,
+}
 import ./condition { Condition }
 import ./continuation { is_unclear_mark, without_continued }
 import ./dots { has_ellipsis, has_range, without_ellipses }
@@ -15,11 +17,11 @@ import ./names { key_of }
 import ./operators { Reach, reach_after, reach_before }
 import ./reckoning { Reckoning }
 import ./remark {
-  has_amount, has_length, has_width, hints_at_size, is_array, is_hedged, measures, multiplies,
-  says_variable,
+  has_amount, has_length, has_width, hints_at_size, is_array, multiplies, says_variable,
 }
 import ./tokens { Token, tokens_of }
 import ./units { is_signed_type, is_word_unit, qualifiers, type_bits, unit_bits, width_at }
+import ./vocabulary { condition_openers, measures, times_marks, times_symbols, variations }
 
 pub data Label {
   name: Text = "",
@@ -433,13 +435,10 @@ fn Label.read_note(edit self, note: Str, earlier: EarlierFields, goes_on: Bool) 
 // A note that says when a field is there, that its length varies, or what its value means.
 type Aside = condition | variable | meaning
 
-const conditions: List<Str> = ["if", "when", "unless", "only", "optional", "conditional", "present"]
-const variations: List<Str> = ["var", "variable", "varies"]
-
 fn aside_of(tokens: [Token]) -> Aside? {
   if may_be_left_out(tokens) { return :condition }
   match tokens {
-    [word, ..] if word.is_among(conditions) or word.text == "opt" => :condition
+    [word, ..] if word.is_among(condition_openers) or word.text == "opt" => :condition
     [word, ..] if word.is_among(variations) => :variable
     [noun, .., word] if noun.is_among(measures) and word.is_among(variations) => :variable
     [word, noun, ..] if word.is_among(["in"]) and noun.is_among(["units", "multiples"]) => :meaning
@@ -523,8 +522,8 @@ fn is_arithmetic(length: Length, earlier: EarlierFields) -> Bool {
 fn is_remark(length: Length) -> Bool {
   words = length.amount.filter(token => not token.is_among(qualifiers))
   for at, token in length.after {
-    ends_range = token.text == "+" and at > 0 and length.after[at - 1].is_among([".", "…"])
-    if token.is_among(["+", "*", "x", "×"]) and not ends_range { return false }
+    ends_range = at > 0 and length.after[at - 1].is_among([".", "…"])
+    if (token.text == "+" and not ends_range) or token.is_among(times_marks) { return false }
   }
 
   match words {
@@ -603,7 +602,7 @@ fn Label.take_widths(edit self, text: Str, earlier: EarlierFields, is_name: Bool
     }
 
     if is_word { continue }
-    if is_hedged(tokens, at, at + size) {
+    if hedges_width(tokens, at, at + size) {
       fail BadLabel { message: "`{text.trim()}` isn't one exact width" }
     }
 
@@ -644,9 +643,10 @@ fn numbers_name(tokens: [Token], at: Size) -> Bool {
 // With spaces, the dash in "Reserved 2 - 16 bits" only separates.
 fn ends_larger_amount(tokens: [Token]) -> Bool {
   [.., before, sign, number] = tokens else return false
-  if sign.is_among(["*", "×", "+"]) { return true }
+  if sign.is_among(times_symbols) or sign.text == "+" { return true }
   is_tight = before.end == sign.start and sign.end == number.start
   before.is_number()
-    and (sign.is_among(["x", "/", "or", "to"])
+    and (sign.is_among(times_marks)
+      or sign.is_among(["/", "or", "to"])
       or (is_tight and (sign.is_dash() or sign.is_among([".", ","]))))
 }

@@ -4,8 +4,7 @@ import ./arithmetic { EarlierFields }
 import ./if_note { sign_marks }
 import ./tokens { Token }
 import ./units { type_bits, width_at }
-
-const if_words: List<Str> = ["if", "iff", "when", "unless"]
+import ./vocabulary { if_words, optional_words }
 
 // In "absent if K" the test is of whether the field is there, and in "zero if K" it isn't.
 const presence_words: List<Str> = ["present", "absent", "omitted", "included", "sent", "exists"]
@@ -26,9 +25,7 @@ pub fn name_has_if(name: [Token], earlier: EarlierFields) -> Bool {
     or has_if(name, earlier, (before, tests_field) => tests_field and not before.is_empty())
 }
 
-fn is_optional(tokens: [Token]) -> Bool {
-  tokens is [word] and word.text is "optional" | "conditional"
-}
+fn is_optional(tokens: [Token]) -> Bool { tokens is [word] and optional_words.has(word.text) }
 
 // Whether a word such as `if` starts a clause. It does after punctuation, and in lower case it also
 // does wherever `starts_clause` says, given what's before it and whether a field comes next.

@@ -1,15 +1,13 @@
 // Arithmetic that's written beside a size, and not in it, as in "4 x (Len bytes)".
 import ./arithmetic { EarlierFields }
-import ./remark { count_at, signs }
+import ./remark { count_at }
 import ./tokens { Token, tokens_of }
 import ./units { type_bits, unit_bits, width_at }
+import ./vocabulary { plain_signs, signs, times_words }
 
 // Beside a fixed width, some of it is likelier to be about the value, as in "mod 256", or to be
 // part of the name, as in "Point x2".
 pub type Reach = lengths | all_sizes
-
-const times: List<Str> = ["x", "*", "×", "times"]
-const plain_signs: List<Str> = ["+", "/", "÷", "plus", "minus", "div"]
 
 // These look like "x4".
 const product_names: List<Str> = ["x11", "x25", "x86", "x448", "x509", "x25519"]
@@ -32,14 +30,14 @@ pub fn reach_after(tokens: [Token], earlier: EarlierFields) -> Reach? {
 
   if is_end(rest[1..]) and first.is_among(["+", "×"]) { return :all_sizes }
   if first.is_among(["<", ">", "*"]) and rest.get(1)?.text == first.text { return :lengths }
-  if first.is_dash() or first.is_among(times) or first.is_among(signs) {
+  if first.is_dash() or first.is_among(times_words) or first.is_among(signs) {
     return reach_of_operation(first, rest[1..], earlier)
   }
 
   // Such as "4x". In "Pos x", the x is an axis.
   operator = try rest.get(try count_at(rest, 0, earlier))
   is_axis = operator.is_among(["x"]) and not first.is_number()
-  if operator.is_among(times) and not is_axis { :all_sizes } else { none }
+  if operator.is_among(times_words) and not is_axis { :all_sizes } else { none }
 }
 
 fn reach_of_operation(operator: Token, operand: [Token], earlier: EarlierFields) -> Reach? {
@@ -47,7 +45,7 @@ fn reach_of_operation(operator: Token, operand: [Token], earlier: EarlierFields)
   if operator.text == "+" and type_bits(first) is not none { return :all_sizes }
   size = try count_at(operand, 0, earlier)
   is_whole = is_end(operand[size..])
-  if operator.is_among(times) {
+  if operator.is_among(times_words) {
     return if operator.text == "X" and not first.is_number() { :lengths } else { :all_sizes }
   }
 
@@ -76,7 +74,7 @@ pub fn reach_before(text: Str, earlier: EarlierFields) -> Reach? {
   }
 
   if operator.text == "×" { return :all_sizes }
-  if not (operator.is_dash() or operator.is_among(times) or operator.is_among(plain_signs)) {
+  if not (operator.is_dash() or operator.is_among(times_words) or operator.is_among(plain_signs)) {
     return none
   }
 
@@ -89,7 +87,7 @@ pub fn reach_before(text: Str, earlier: EarlierFields) -> Reach? {
   is_apart = tokens.get(start - 1).map(previous => is_break(previous))
     else (tokens[start].is_number() and not operator.is_dash())
   if is_apart { return :all_sizes }
-  if operator.is_dash() or (operator.is_among(times) and before.is_among(["0", "1"])) {
+  if operator.is_dash() or (operator.is_among(times_words) and before.is_among(["0", "1"])) {
     return none
   }
 

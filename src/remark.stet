@@ -4,6 +4,7 @@ import ./arithmetic { EarlierFields }
 import ./items { counts_items }
 import ./tokens { Token }
 import ./units { is_word_unit, type_bits, unit_bits, width_at }
+import ./vocabulary { measures, plain_ifs, signs, times_words, variable_words }
 
 // The part that a word, or a few together, could play in a size.
 type Part =
@@ -28,10 +29,6 @@ const vague_units: List<Str> = [
   "word", "dword", "dwords", "qword", "qwords", "nibble", "nibbles", "chars", "characters", "kb",
   "kib", "long", "wide",
 ]
-
-pub const signs: List<Str> = ["+", "/", "%", "^", "&", "÷", "plus", "minus", "mod", "div"]
-
-pub const measures: List<Str> = ["length", "len", "size", "width"]
 
 // Whether it has a plain width, such as "16 bits", anywhere in it.
 pub fn has_width(tokens: [Token]) -> Bool { parts_of(tokens, EarlierFields()).has(:width) }
@@ -123,35 +120,6 @@ pub fn says_variable(name: [Token]) -> Bool {
     or (at == name.size - 1 and name.get(at - 1) is some(mark) and mark.is_among([",", ":", "-"]))
 }
 
-// Whether the width in the tokens `start..end` is only a bound, or is only for some messages or for
-// each of several items.
-pub fn is_hedged(tokens: [Token], start: Int, end: Int) -> Bool {
-  // In "16-bit Max Size", what follows is the name.
-  is_adjective = tokens[start + 1].is_dash() or tokens[start + 1].is_among(["bit"])
-  is_bracketed = tokens.get(end) is some(next) and next.text == ">"
-  (ends_with_hedge(tokens[..start]) and not is_bracketed)
-    or (starts_with_hedge(tokens[end..]) and not is_adjective)
-}
-
-fn ends_with_hedge(tokens: [Token]) -> Bool {
-  [.., last] = tokens else return false
-  last.is_among(["<", ">", "≤", "≥", "~", "^", "than"]) or is_bound(tokens.last_items(2))
-}
-
-const later_hedges: List<Str> = [
-  "or", "min", "minimum", "max", "maximum", "each", "per", "/", "optional", "if", "when",
-]
-
-fn starts_with_hedge(tokens: [Token]) -> Bool {
-  [first, ..] = tokens else return false
-  first.is_among(later_hedges) or is_bound(tokens.first_items(2))
-}
-
-fn is_bound(pair: [Token]) -> Bool {
-  words = pair.map(token => token.text.lower_ascii()).join(" ")
-  words is "at least" | "at most" | "up to" | "< =" | "> ="
-}
-
 fn is_size(phrase: [Part]) -> Bool {
   // The 1 in "in words - 1" only adjusts something else.
   var amounts = List<Size>()
@@ -200,7 +168,7 @@ fn part_at(tokens: [Token], at: Size, before: Part, earlier: EarlierFields) -> (
   }
 
   // In "if C bit is set", the bit is the field itself.
-  is_condition = tokens.first_items(3).any(token => token.is_among(["if", "when"]))
+  is_condition = tokens.first_items(3).any(token => token.is_among(plain_ifs))
   if is_condition and before is :field and tokens[at].is_among(["bit"]) { return (:prose, 1) }
   (part, 1)
 }
@@ -226,7 +194,7 @@ fn set_phrase(tokens: [Token]) -> (Part, Int)? {
     return (:unit, size + 2)
   }
 
-  if first.is_among(["var", "variable"]) {
+  if first.is_among(variable_words) {
     noun_at = if second.is_dash() or second.text == "." { 2 } else { 1 }
     if (try tokens.get(noun_at)).is_among(measures) { return (:measure, noun_at + 1) }
   }
@@ -247,10 +215,13 @@ fn part_of(token: Token, before: Part) -> Part {
   }
 
   if token.is_among(["b"]) and before is :number | :field { return :unit }
-  if token.is_among(measures) or token.is_among(["var", "variable"]) { return :measure }
+  if token.is_among(measures) or token.is_among(variable_words) { return :measure }
   if token.is_dash() or token.is_among(signs) { return :sign }
   if token.is_among(["per"]) and before is :width { return :sign }
-  if token.is_among(["*", "×", "times"]) { return :times }
-  if token.is_among(["x"]) and before is :number | :field { return :times }
+  if token.is_among(times_words) {
+    is_axis = token.is_among(["x"]) and before is not :number | :field
+    return if is_axis { :prose } else { :times }
+  }
+
   if token.is_among(["in", ":", ";", "=", ".", "…", "(", ")"]) { :link } else { :prose }
 }
