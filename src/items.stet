@@ -1,8 +1,8 @@
 // Tells a count of typed items, such as "Count u16 entries", from a type that's its field's width.
 import ./arithmetic { EarlierFields }
-import ./remark { count_at, may_be_plural, time_units }
+import ./counts { count_at, may_be_plural }
 import ./tokens { Token }
-import ./units { qualifiers, type_bits, width_at }
+import ./units { qualifiers, time_units, type_bits, width_at }
 
 // A number or a name that follows one of these doesn't belong to what comes before it.
 const lead_ins: List<Str> = [",", ":", ";", "of", "to", "or", "least", "most", "exactly"]
@@ -11,6 +11,12 @@ const adjectives: List<Str> = qualifiers + ["big", "little", "endian", "packed"]
 
 // There's room for "signed big-endian" between a count and its type.
 const most_adjectives = 4
+
+// Whether it has a type with a count, such as "u8[4]".
+pub fn is_array(tokens: [Token]) -> Bool {
+  tokens.find_where(token => type_bits(token) is not none) is some(at)
+    and tokens[at..].any(token => token.text == "[")
+}
 
 pub fn counts_items(tokens: [Token], earlier: EarlierFields) -> Bool {
   if not tokens.any(token => type_bits(token) is not none) { return false }

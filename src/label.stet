@@ -11,14 +11,12 @@ import ./continuation { is_unclear_mark, without_continued }
 import ./dots { has_ellipsis, has_range, without_ellipses }
 import ./formula { Formula }
 import ./if_note { read_condition }
-import ./items { counts_items }
+import ./items { counts_items, is_array }
 import ./loose_if { is_loose_test, name_has_if, remark_has_if }
 import ./names { key_of }
 import ./operators { Reach, reach_after, reach_before }
 import ./reckoning { Reckoning }
-import ./remark {
-  has_amount, has_length, has_width, hints_at_size, is_array, multiplies, says_variable,
-}
+import ./remark { has_amount, has_length, has_width, hints_at_size, multiplies, says_variable }
 import ./tokens { Token, tokens_of }
 import ./units { is_signed_type, is_word_unit, qualifiers, type_bits, unit_bits, width_at }
 import ./vocabulary { condition_openers, measures, times_marks, times_symbols, variations }

@@ -1,6 +1,6 @@
 // Arithmetic that's written beside a size, and not in it, as in "4 x (Len bytes)".
 import ./arithmetic { EarlierFields }
-import ./remark { count_at }
+import ./counts { count_at }
 import ./tokens { Token, tokens_of }
 import ./units { type_bits, unit_bits, width_at }
 import ./vocabulary { plain_signs, signs, times_words }

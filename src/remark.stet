@@ -1,9 +1,10 @@
 // Tells a remark, such as "in 32-bit words" or "see RFC 791", from a note that may give a size. It
 // only has to suspect one, since a note that it suspects is either understood or refused.
 import ./arithmetic { EarlierFields }
-import ./items { counts_items }
+import ./counts { may_be_plural, numerals }
+import ./items { counts_items, is_array }
 import ./tokens { Token }
-import ./units { is_word_unit, type_bits, unit_bits, width_at }
+import ./units { is_word_unit, time_units, unit_bits, width_at }
 import ./vocabulary { measures, plain_ifs, signs, times_words, variable_words }
 
 // The part that a word, or a few together, could play in a size.
@@ -18,11 +19,6 @@ type Part =
   | times
   | link  // Such as "in" or ":", which may come between the others.
   | prose
-
-const numerals: List<Str> = [
-  "one", "two", "three", "four", "five", "six", "seven", "eight", "nine", "ten", "eleven",
-  "twelve", "thirteen", "fourteen", "fifteen", "sixteen", "twenty", "thirty", "forty", "sixty",
-]
 
 // These say that a size is meant, but not how many bits it is.
 const vague_units: List<Str> = [
@@ -55,21 +51,6 @@ pub fn hints_at_size(tokens: [Token], earlier: EarlierFields) -> Bool {
     or parts.split_where(part => part is :prose).any(phrase => is_size(phrase))
 }
 
-// If a number or an earlier field's name starts at this token, returns how many tokens it takes.
-pub fn count_at(tokens: [Token], at: Size, earlier: EarlierFields) -> Size? {
-  if earlier.name_at(tokens, at) is some((_, size)) { return size }
-  token = try tokens.get(at)
-  if token.is_number() or token.is_among(numerals) or token.is_among(["n"]) { 1 } else { none }
-}
-
-// Whether it has a type with a count, such as "u8[4]".
-pub fn is_array(tokens: [Token]) -> Bool {
-  tokens.find_where(token => type_bits(token) is not none) is some(at)
-    and tokens[at..].any(token => token.text == "[")
-}
-
-pub const time_units: List<Str> = ["s", "ms", "us", "ns", "sec", "second", "seconds", "minutes"]
-
 // Whether it's a number and a word, such as "2 Oktette", which may be a unit that we don't know. In
 // "2nd" or "0x01" they're one word.
 fn counts_something(tokens: [Token]) -> Bool {
@@ -78,12 +59,6 @@ fn counts_something(tokens: [Token]) -> Bool {
   is_count = count.is_number()
     or ((count.is_among(numerals) or count.is_among(["n"])) and may_be_plural(noun))
   is_count and is_word and not noun.is_among(time_units)
-}
-
-pub fn may_be_plural(word: Token) -> Bool {
-  text = word.text.lower_ascii()
-  not text.is_ascii()
-    or (text.ends_with("s") and not text.ends_with("ss") and not text.ends_with("us"))
 }
 
 // Whether a name has a number and then a unit that aren't a plain width, as in "Value, two bytes".

@@ -27,6 +27,9 @@ pub fn unit_bits(token: Token) -> Int? {
   if token.is_among(["byte", "bytes", "octet", "octets"]) { 8 } else { none }
 }
 
+// A number of these is about a field's value, and not its size.
+pub const time_units: List<Str> = ["s", "ms", "us", "ns", "sec", "second", "seconds", "minutes"]
+
 const type_names: List<Str> = ["u", "i", "s", "f", "be", "le", "int", "uint", "sint", "float"]
 
 // The width of a type such as "u16", "u16be" or "uint32_t". "S8" is likelier to be a name.
