@@ -17,14 +17,14 @@ spec fn agrees(width: Width, label: Label, span: Span) -> Bool {
     :fixed(bits) => bits == span.bits
       and (every written in label.widths { written.value() == bits })
       and label.formulas.size == 0
-      and not (label.is_variable or label.is_conditional or span.stops_short)
-      and (label.widths.size > 0 or not (span.is_stretchy or span.is_tall or label.may_vary))
+      and not (label.has(:variable) or label.has(:unclear_condition) or span.stops_short)
+      and (label.widths.size > 0 or not (span.is_stretchy or span.is_tall or label.has(:may_vary)))
     :computed(formula) => label.formulas.size > 0
       and (every written in label.formulas { written == formula })
       and label.widths.size == 0
-      and not label.is_conditional
+      and not label.has(:unclear_condition)
     :rest =>
-      label.widths.size + label.formulas.size == 0 and (label.is_variable or span.is_stretchy)
+      label.widths.size + label.formulas.size == 0 and (label.has(:variable) or span.is_stretchy)
   }
 }
 
@@ -49,7 +49,7 @@ fn label_of(span: Span, earlier: EarlierFields) -> Label {
 fn with_name(take earlier: EarlierFields, span: Span, position: Size) -> EarlierFields {
   label = label_of(span, earlier)
   is_fixed = width_of(label, span) is :fixed(_)
-  earlier.add(label.name, position, is_fixed, is_signed: is_fixed and label.is_signed)
+  earlier.add(label.name, position, is_fixed, is_signed: is_fixed and label.has(:signed))
   earlier
 }
 
@@ -64,8 +64,8 @@ spec fn is_read_from(
     and names_in(spans[..at]) is some(earlier)
     and label_of(span, earlier) returns label
     and agrees(width, label, span)
-    and is_signed == (label.is_signed and width is :fixed(_))
-    and not (is_signed and label.is_unsigned)
+    and is_signed == (label.has(:signed) and width is :fixed(_))
+    and not (is_signed and label.has(:unsigned))
     and is_condition_of(condition, label)
 }
 
@@ -115,8 +115,8 @@ fn field_of(span: Span, earlier: EarlierFields, before: [Field], is_last: Bool) 
       and width_of(label, span) returns width
       and result.width == width
       and agrees(result.width, label, span)
-      and result.is_signed == (label.is_signed and width is :fixed(_))
-      and not (result.is_signed and label.is_unsigned)
+      and result.is_signed == (label.has(:signed) and width is :fixed(_))
+      and not (result.is_signed and label.has(:unsigned))
       and is_condition_of(result.condition, label)
   }
 
@@ -135,7 +135,7 @@ fn field_of(span: Span, earlier: EarlierFields, before: [Field], is_last: Bool) 
     fail label.fault("stops short of its row's end, so the rest of the row belongs to no field")
   }
 
-  if label.is_conditional and width is not :rest { fail label.unclear_condition() }
+  if label.has(:unclear_condition) and width is not :rest { fail label.unclear_condition() }
   if width is :computed(formula) {
     for term in formula.terms {
       source = before[term.field]
@@ -151,8 +151,11 @@ fn field_of(span: Span, earlier: EarlierFields, before: [Field], is_last: Bool) 
     }
   }
 
-  is_signed = label.is_signed and width is :fixed(_)
-  if is_signed and label.is_unsigned { fail label.fault("is labeled as both signed and unsigned") }
+  is_signed = label.has(:signed) and width is :fixed(_)
+  if is_signed and label.has(:unsigned) {
+    fail label.fault("is labeled as both signed and unsigned")
+  }
+
   Field { name: label.name, width, is_signed, condition: condition_of(label, before) }
 }
 
@@ -204,7 +207,7 @@ fn width_of(label: Label, span: Span) -> Width {
 
   // A fixed field is as wide as it's drawn, and a label that agrees with that is accepted.
   claim if succeeds and result is :fixed(bits) { bits == span.bits }
-  claim if label.widths.size > 0 and label.formulas.is_empty() and not label.is_variable {
+  claim if label.widths.size > 0 and label.formulas.is_empty() and not label.has(:variable) {
     succeeds == every written in label.widths { written.value() == span.bits }
   }
 
@@ -215,7 +218,7 @@ fn width_of(label: Label, span: Span) -> Width {
   }
 
   if not label.widths.is_empty() {
-    if label.is_variable or not label.formulas.is_empty() {
+    if label.has(:variable) or not label.formulas.is_empty() {
       fail label.fault("is labeled with a fixed width and a variable one")
     }
 
@@ -230,8 +233,8 @@ fn width_of(label: Label, span: Span) -> Width {
     return :computed(formula)
   }
 
-  if label.is_variable or span.is_stretchy { return :rest }
-  if label.may_vary {
+  if label.has(:variable) or span.is_stretchy { return :rest }
+  if label.has(:may_vary) {
     fail label.fault("may vary in length: label its width, or mark it `(variable)`")
   }
 

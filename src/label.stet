@@ -23,25 +23,31 @@ import ./vocabulary { condition_openers, measures, times_marks, times_symbols, v
 
 pub data Label {
   name: Text = "",
-  widths: List<Integer> = [],  // Every fixed width that's written, in bits.
-  formulas: List<Formula> = [],  // Every width that depends on earlier fields.
+  widths: List<Integer> = [],        // Every fixed width that's written, in bits.
+  formulas: List<Formula> = [],      // Every width that depends on earlier fields.
   conditions: List<Condition> = [],  // Every condition that's written.
-  is_signed: Bool = false,  // It has a mark such as "(signed)", "(16-bit signed)" or "i16".
-  is_unsigned: Bool = false,  // It says "unsigned" or "not signed".
-  is_variable: Bool = false,  // It says "(variable)", or has "..." in it.
-  may_vary: Bool = false,  // It has something such as "[0..7]", which may or may not be its sizes.
-  is_conditional: Bool = false,  // It says "(optional)" or "(if any)", and not just when.
-  has_loose_test: Bool = false,  // It has a remark such as "S = 1".
-  is_hedged: Bool = false,  // It has a remark such as "max" or "repeated".
-  is_adjusted: Bool = false,  // It has a remark such as "padded to 4".
-  is_operand: Bool = false,  // It has arithmetic such as "x4" beside where a size may be.
+  marks: Set<Mark> = Set(),
   is_named_by_note: Bool = false,  // Nothing outside its notes names it.
 
   // Why it's refused if its field isn't fixed, which makes its mark a remark like any other.
   fault_as_remark: BadLabel? = none,
 }
 
+// What else a label may say. A mark on any of a field's rows holds for the whole field.
+pub type Mark =
+  | signed             // Such as "(signed)", "(16-bit signed)" or "i16".
+  | unsigned           // Such as "unsigned" or "not signed".
+  | variable           // Such as "(variable)" or "...".
+  | may_vary           // Such as "[0..7]", which may or may not be its sizes.
+  | unclear_condition  // Such as "(optional)" or "(if any)", which don't say just when it's there.
+  | loose_test         // Such as "S = 1", which may be part of a condition beside it.
+  | hedged             // Such as "max" or "repeated".
+  | adjusted(Reach)    // Such as "padded to 4" or "x4", which change a size beside them.
+
 pub data BadLabel { message: Text }
+
+pub fn Label.has(self, mark: Mark) -> Bool { @marks.has(mark) }
+fn Label.mark(edit self, mark: Mark) { _ = @marks.add(mark) }
 
 pub fn Label.fault(self, complaint: Str) -> BadLabel {
   subject = if @name.is_empty() { "a box with no name" } else { "`{@name}`" }
@@ -59,13 +65,7 @@ spec fn Label.keeps(self, part: Label) -> Bool {
   (every width in part.widths { @widths.has(width) })
     and (every formula in part.formulas { @formulas.has(formula) })
     and (every condition in part.conditions { @conditions.has(condition) })
-    and (@is_unsigned or not part.is_unsigned)
-    and (@is_variable or not part.is_variable)
-    and (@may_vary or not part.may_vary)
-    and (@is_conditional or not part.is_conditional)
-    and (@is_hedged or not part.is_hedged)
-    and (@is_adjusted or not part.is_adjusted)
-    and (@is_operand or not part.is_operand)
+    and (every mark in part.marks { @marks.has(mark) })
 }
 
 // Each word of a note is tried as the start of an earlier name, so long names make that slow.
@@ -76,7 +76,7 @@ const separators = ascii_set(" ,:;=-")
 
 // Reads the labels of one field. Those on its later rows may repeat its name, or leave it out.
 pub fn Label.read_all(texts: [Text], earlier: EarlierFields) -> Label {
-  // No row's width, length or condition is dropped, and neither is a mark that casts doubt on it.
+  // No row's width, length or condition is dropped, and neither is any mark.
   claim if succeeds {
     every text in texts {
       Label.read(text, earlier) returns part and result.keeps(part)
@@ -85,8 +85,8 @@ pub fn Label.read_all(texts: [Text], earlier: EarlierFields) -> Label {
 
   // A mark on any row holds for the whole field, and nothing else makes it signed.
   claim if succeeds {
-    result.is_signed
-      == any text in texts { Label.read(text, earlier) returns part and part.is_signed }
+    result.has(:signed)
+      == any text in texts { Label.read(text, earlier) returns part and part.has(:signed) }
   }
 
   // No name is accepted that would be slow to look for in later notes.
@@ -98,7 +98,7 @@ pub fn Label.read_all(texts: [Text], earlier: EarlierFields) -> Label {
     if whole.name.is_empty() { whole.name = part.name }
 
     // A box with only "(15:0)" or "(signed)" in it is called that for want of a name.
-    is_only_mark = part.is_signed and part.is_named_by_note
+    is_only_mark = part.has(:signed) and part.is_named_by_note
     has_name = not (part.name.is_empty() or is_range("({part.name})"))
     whole.fault_as_remark = whole.fault_as_remark else part.fault_as_remark
     if has_name and key_of(part.name) != key_of(whole.name) {
@@ -112,7 +112,7 @@ pub fn Label.read_all(texts: [Text], earlier: EarlierFields) -> Label {
     whole.add(part)
   }
 
-  if whole.has_loose_test and not whole.conditions.is_empty() { whole.is_conditional = true }
+  if whole.has(:loose_test) and not whole.conditions.is_empty() { whole.mark(:unclear_condition) }
   whole.check_name(earlier)
   whole.check_caveats()
   whole
@@ -123,29 +123,21 @@ fn Label.add(edit self, part: Label) {
   @widths.extend(part.widths)
   @formulas.extend(part.formulas)
   @conditions.extend(part.conditions)
-  @is_signed = @is_signed or part.is_signed
-  @is_unsigned = @is_unsigned or part.is_unsigned
-  @is_variable = @is_variable or part.is_variable
-  @may_vary = @may_vary or part.may_vary
-  @is_conditional = @is_conditional or part.is_conditional
-  @has_loose_test = @has_loose_test or part.has_loose_test
-  @is_hedged = @is_hedged or part.is_hedged
-  @is_adjusted = @is_adjusted or part.is_adjusted
-  @is_operand = @is_operand or part.is_operand
+  @marks.add_all(part.marks)
 }
 
 fn Label.has_size(self) -> Bool { not (@widths.is_empty() and @formulas.is_empty()) }
 
 fn Label.check_caveats(self) {
-  if @is_hedged and @has_size() {
+  if @has(:hedged) and @has_size() {
     fail @fault("has a remark that says that its size isn't exact")
   }
 
-  if @is_operand and @has_size() {
+  if @has(:adjusted(:all_sizes)) and @has_size() {
     fail @fault("has arithmetic beside its size, which has to be all in one note")
   }
 
-  if @is_adjusted and not @formulas.is_empty() {
+  if @has(:adjusted(:lengths)) and not @formulas.is_empty() {
     fail @fault("has a remark that may change its length, which has to be all in one note")
   }
 }
@@ -177,12 +169,11 @@ pub fn Label.read(text: Str, earlier: EarlierFields) -> Label {
 
   (outside, brackets) = split_notes(without_continued(text) else text, earlier)
   words = tokens_of(outside)
-  var label = Label {
-    is_unsigned: denies_sign(words),
-    is_variable: has_ellipsis(outside),
-    may_vary: has_range(outside) or says_variable(words),
-    is_conditional: name_has_if(words, earlier),
-  }
+  var label = Label {}
+  if denies_sign(words) { label.mark(:unsigned) }
+  if has_ellipsis(outside) { label.mark(:variable) }
+  if has_range(outside) or says_variable(words) { label.mark(:may_vary) }
+  if name_has_if(words, earlier) { label.mark(:unclear_condition) }
 
   name = label.take_widths(without_ellipses(outside), earlier, is_name: true)
   label.name = tidy(name)
@@ -220,7 +211,11 @@ fn Label.read_brackets(edit self, brackets: [Bracket], earlier: EarlierFields) {
     if at > 0 { @read_doubts_of_presence(between, earlier) }
     if is_past_size {
       // Text that comes between two notes is the name, if there's none before them.
-      if is_named { @read_caveats(between, earlier) } else { @doubt(reach_after(between, earlier)) }
+      if is_named {
+        @read_caveats(between, earlier)
+      } else {
+        @mark_adjusted(reach_after(between, earlier))
+      }
     }
 
     if not bracket.before.is_blank() {
@@ -233,12 +228,12 @@ fn Label.read_brackets(edit self, brackets: [Bracket], earlier: EarlierFields) {
     if bracket.is_note {
       @read_clauses(bracket.inside, earlier)
     } else if is_past_size {
-      @doubt(reach_after(tokens_of(bracket.inside), earlier))
+      @mark_adjusted(reach_after(tokens_of(bracket.inside), earlier))
     }
 
     if @widths.size + @formulas.size > sizes_before or is_range("[{bracket.inside}]") {
       // The x in "Axis 2 x[7:0]" is what the range is of.
-      if bracket.is_note or lead.ends_with(" ") { @doubt(reach_before(lead, earlier)) }
+      if bracket.is_note or lead.ends_with(" ") { @mark_adjusted(reach_before(lead, earlier)) }
       lead = ""
       is_past_size = true
     }
@@ -261,21 +256,20 @@ fn starts_with_joiner(clause: Str) -> Bool {
 }
 
 fn Label.read_caveats(edit self, remark: [Token], earlier: EarlierFields) {
-  if is_open_ended(remark) { @may_vary = true }
-  if hedges_size(remark) { @is_hedged = true }
-  if adjusts_length(remark) { @is_adjusted = true }
-  @doubt(reach_after(remark, earlier))
+  if is_open_ended(remark) { @mark(:may_vary) }
+  if hedges_size(remark) { @mark(:hedged) }
+  if adjusts_length(remark) { @mark(:adjusted(:lengths)) }
+  @mark_adjusted(reach_after(remark, earlier))
   @read_doubts_of_presence(remark, earlier)
 }
 
 fn Label.read_doubts_of_presence(edit self, remark: [Token], earlier: EarlierFields) {
-  if remark_has_if(remark, earlier) { @is_conditional = true }
-  if is_loose_test(remark, earlier) { @has_loose_test = true }
+  if remark_has_if(remark, earlier) { @mark(:unclear_condition) }
+  if is_loose_test(remark, earlier) { @mark(:loose_test) }
 }
 
-fn Label.doubt(edit self, reach: Reach?) {
-  if reach is some(:lengths) { @is_adjusted = true }
-  if reach is some(:all_sizes) { @is_operand = true }
+fn Label.mark_adjusted(edit self, reach: Reach?) {
+  if reach is some(sizes) { @mark(:adjusted(sizes)) }
 }
 
 fn tidy(name: Str) -> Text { name.trim_chars(separators).words().list().join(" ") }
@@ -349,7 +343,7 @@ fn is_signed_alone(note: Str) -> Bool { note.trim().equals_no_case_ascii("signed
 // Reads a note, or a part of one between commas, which may also be a mark of being signed.
 fn Label.read_clause(edit self, clause: Str, earlier: EarlierFields, goes_on: Bool) {
   if is_signed_alone(clause) {
-    @is_signed = true
+    @mark(:signed)
 
     // After a field called Signed, it looks like a length with no unit.
     @read_note(clause, earlier, goes_on) catch fault { @fault_as_remark = fault }
@@ -361,9 +355,9 @@ fn Label.read_clause(edit self, clause: Str, earlier: EarlierFields, goes_on: Bo
   @read_note(clause, earlier, goes_on)
 
   // A condition may test a field called Unsigned.
-  if denies_sign(tokens) and read_condition(clause, earlier) is none { @is_unsigned = true }
+  if denies_sign(tokens) and read_condition(clause, earlier) is none { @mark(:unsigned) }
   gives_width = @widths.size > widths_before or not range_widths(clause, earlier).is_empty()
-  if gives_width and tokens.any(token => token.is_among(["signed"])) { @is_signed = true }
+  if gives_width and tokens.any(token => token.is_among(["signed"])) { @mark(:signed) }
   if clause.has(';') and width_alone(tokens) is none { @read_parts(clause, earlier) }
 }
 
@@ -376,7 +370,7 @@ fn Label.read_parts(edit self, clause: Str, earlier: EarlierFields) {
     @read_caveats(tokens, earlier)
     if width_alone(tokens) is some(bits) {
       @widths.push(bits)
-      if is_signed { @is_signed = true }
+      if is_signed { @mark(:signed) }
     } else if hints_at_size(tokens, earlier) and not hints_at_size(tokens, EarlierFields()) {
       fail @unclear_size(clause)  // It's an earlier field's name that makes it look like one.
     }
@@ -417,12 +411,12 @@ fn Label.read_note(edit self, note: Str, earlier: EarlierFields, goes_on: Bool) 
   }
 
   match aside {
-    some(:condition) => @is_conditional = true
-    some(:variable) => @is_variable = true
+    some(:condition) => @mark(:unclear_condition)
+    some(:variable) => @mark(:variable)
     some(:meaning) => {}
     none => {
-      if has_ellipsis(note) { @is_variable = true }
-      if has_range(note) { @may_vary = true }
+      if has_ellipsis(note) { @mark(:variable) }
+      if has_range(note) { @mark(:may_vary) }
       @read_caveats(tokens, earlier)
       remark = @take_widths(without_ellipses(note), earlier, is_name: false)
       if @name.is_empty() { @name = tidy(remark) }
@@ -583,7 +577,7 @@ fn Label.take_widths(edit self, text: Str, earlier: EarlierFields, is_name: Bool
     is_counted_in = tokens.get(at - 1) is some(word) and word.is_among(["in", "of"])
     if type_bits(token) is some(bits) and not is_counted_in {
       @widths.push(Integer.from_int(bits))
-      if is_signed_type(token) { @is_signed = true }
+      if is_signed_type(token) { @mark(:signed) }
       @read_beside(text[last_width_end..token.start], tokens[at + 1..], earlier, is_name)
       last_width_end = token.end
     }
@@ -624,9 +618,9 @@ fn Label.read_beside(
   earlier: EarlierFields,
   is_name: Bool,
 ) {
-  @doubt(reach_before(before, earlier))
+  @mark_adjusted(reach_before(before, earlier))
   is_first = is_name and tokens_of(before).all(word => word.is_among(qualifiers))
-  if not is_first { @doubt(reach_after(after, earlier)) }
+  if not is_first { @mark_adjusted(reach_after(after, earlier)) }
 }
 
 // Whether this number belongs to the name before it, as in "Timer 2 high bits".

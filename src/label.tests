@@ -6,7 +6,7 @@ fn described(text: Str) -> Text {
   earlier.add("Length", 0)
   label = Label.read(text, earlier) catch e { return e.message }
   widths = label.widths.map(bits => "{bits}") + label.formulas.map(bits => bits.written(["Length"]))
-  "{label.name} [{widths.join(", ")}]{if label.is_variable { " variable" } else { "" }}"
+  "{label.name} [{widths.join(", ")}]{if label.has(:variable) { " variable" } else { "" }}"
 }
 
 test "the ways to write a width" {
