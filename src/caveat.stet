@@ -82,19 +82,6 @@ pub fn adjusts_length(remark: [Token]) -> Bool {
 
 pub fn may_be_left_out(remark: [Token]) -> Bool { mentions(remark, ["be absent", "be omitted"]) }
 
-const denials: List<Str> = ["not", "non", "un"]
-
-// Whether it says "unsigned", "not signed" or "non-signed".
-pub fn denies_sign(remark: [Token]) -> Bool {
-  words = remark.filter(token => not token.is_dash())
-  for at, word in words {
-    if word.is_among(["unsigned", "nonsigned"]) { return true }
-    if word.is_among(["signed"]) and at > 0 and words[at - 1].is_among(denials) { return true }
-  }
-
-  false
-}
-
 fn mentions(remark: [Token], phrases: [Str]) -> Bool {
   padded = " {words_of(remark)} "
   phrases.any(phrase => padded.contains(" {phrase} "))

@@ -4,7 +4,7 @@ import ./arithmetic { EarlierFields }
 import ./condition { Condition, Test }
 import ./continuation { may_continue }
 import ./drawing { Drawing, Span }
-import ./label { BadLabel, Label }
+import ./label { Label }
 import ./layout { Field, Layout, Width }
 import ./names { key_of, made_distinct }
 import ./refusal { Refusal }

@@ -1,25 +1,28 @@
 // What the text in a box says: the field's name, and any width, sign or condition.
 import big { Integer }
 import ./arithmetic { EarlierFields, read_formula }
+import ./aside { aside_of }
 import ./bit_range { is_range, range_widths, without_last_range }
 import ./bits { Bits }
-import ./caveat {
-  adjusts_length, denies_sign, hedges_size, hedges_width, is_open_ended, may_be_left_out,
-}
+import ./brackets { Bracket, split_notes }
+import ./caveat { adjusts_length, hedges_size, hedges_width, is_open_ended }
 import ./condition { Condition }
 import ./continuation { is_unclear_mark, without_continued }
 import ./dots { has_ellipsis, has_range, without_ellipses }
 import ./formula { Formula }
 import ./if_note { read_condition }
 import ./items { counts_items, is_array }
+import ./length { Length, check_has_no_length, length_in }
 import ./loose_if { is_loose_test, name_has_if, remark_has_if }
 import ./names { key_of }
 import ./operators { Reach, reach_after, reach_before }
 import ./reckoning { Reckoning }
+import ./refusal { BadLabel }
 import ./remark { has_amount, has_length, has_width, hints_at_size, multiplies, says_variable }
+import ./sign { denies_sign, is_signed_alone }
 import ./tokens { Token, tokens_of }
-import ./units { is_signed_type, is_word_unit, qualifiers, type_bits, unit_bits, width_at }
-import ./vocabulary { condition_openers, measures, times_marks, times_symbols, variations }
+import ./units { is_signed_type, is_word_unit, qualifiers, type_bits, width_at }
+import ./widths { ends_larger_amount, is_choice_of_widths, numbers_name, width_alone }
 
 pub data Label {
   name: Text = "",
@@ -43,8 +46,6 @@ pub type Mark =
   | loose_test         // Such as "S = 1", which may be part of a condition beside it.
   | hedged             // Such as "max" or "repeated".
   | adjusted(Reach)    // Such as "padded to 4" or "x4", which change a size beside them.
-
-pub data BadLabel { message: Text }
 
 pub fn Label.has(self, mark: Mark) -> Bool { @marks.has(mark) }
 fn Label.mark(edit self, mark: Mark) { _ = @marks.add(mark) }
@@ -274,72 +275,6 @@ fn Label.mark_adjusted(edit self, reach: Reach?) {
 
 fn tidy(name: Str) -> Text { name.trim_chars(separators).words().list().join(" ") }
 
-// What's in a pair of brackets, and the text between them and the pair before.
-data Bracket { before: Text, inside: Text, is_note: Bool }
-
-// Separates what's in parentheses from the rest. Square brackets are the same if they end with a
-// unit, may give a size, or have a part that's a width or a condition. Otherwise they're part of
-// the name, as in "Source [1]".
-fn split_notes(text: Str, earlier: EarlierFields) -> (Text, List<Bracket>) {
-  var outside = "", brackets = List<Bracket>(), at = 0
-  while text.bytes[at..].find_where(byte => byte is '(' | '[') is some(distance) {
-    open = at + distance
-    close = closing_bracket(text, open)
-    inside = text[open + 1..close]
-    is_note = text[open] == '('
-      or is_about_size(tokens_of(inside), earlier)
-      or inside.split_in(clause_ends).any(part => is_width(tokens_of(part)))
-      or has_condition(inside, earlier)
-    brackets.push(Bracket { before: text[at..open], inside, is_note })
-    if is_note {
-      // "[signed]" is never a mark. It's only a note after a field called Signed, as "[Length]" is.
-      if text[open] == '[' and is_signed_alone(inside) {
-        check_has_no_length(inside.trim(), tokens_of(inside), earlier)
-      }
-
-      outside.add("{text[at..open]} ")
-    } else {
-      outside.add(text[at..close + 1])
-    }
-
-    at = close + 1
-  }
-
-  (outside + text[at..], brackets)
-}
-
-fn is_about_size(tokens: [Token], earlier: EarlierFields) -> Bool {
-  (tokens.last() is some(last) and unit_bits(last) is not none)
-    or hints_at_size(tokens, earlier)
-    or aside_of(tokens) is some(:condition | :variable)
-}
-
-const clause_ends = ascii_set(",;")
-
-// Such as "16 bits", "low 16 bits" or "16-bit signed", but not "16-bit words".
-fn is_width(tokens: [Token]) -> Bool {
-  start = tokens.find_where(token => not token.is_among(qualifiers)) else return false
-  (_, size) = width_at(tokens[start..]) else return false
-  not (tokens.get(start + size) is some(next) and is_word_unit(next))
-}
-
-fn has_condition(note: Str, earlier: EarlierFields) -> Bool {
-  note.split(',').any(clause => read_condition(clause.trim(), earlier) is not none)
-}
-
-fn closing_bracket(text: Str, open: Size) -> Size {
-  var depth = 0
-  for at in open..text.size {
-    if text[at] is '(' | '[' { depth += 1 }
-    if text[at] is ')' | ']' { depth -= 1 }
-    if depth == 0 { return at }
-  }
-
-  fail BadLabel { message: "the label `{text}` has a bracket that isn't closed" }
-}
-
-fn is_signed_alone(note: Str) -> Bool { note.trim().equals_no_case_ascii("signed") }
-
 // Reads a note, or a part of one between commas, which may also be a mark of being signed.
 fn Label.read_clause(edit self, clause: Str, earlier: EarlierFields, goes_on: Bool) {
   if is_signed_alone(clause) {
@@ -424,107 +359,6 @@ fn Label.read_note(edit self, note: Str, earlier: EarlierFields, goes_on: Bool) 
   }
 }
 
-// A note that says when a field is there, that its length varies, or what its value means.
-type Aside = condition | variable | meaning
-
-fn aside_of(tokens: [Token]) -> Aside? {
-  if may_be_left_out(tokens) { return :condition }
-  match tokens {
-    [word, ..] if word.is_among(condition_openers) or word.text == "opt" => :condition
-    [word, ..] if word.is_among(variations) => :variable
-    [noun, .., word] if noun.is_among(measures) and word.is_among(variations) => :variable
-    [word, noun, ..] if word.is_among(["in"]) and noun.is_among(["units", "multiples"]) => :meaning
-    [word, noun] if not word.is_number() and noun.is_among(["bit"]) => :meaning  // "marker bit"
-    else => none
-  }
-}
-
-// Reads a note that's just a width, in a form that a name can't have.
-fn width_alone(tokens: [Token]) -> Integer? {
-  match tokens {
-    [count, unit] if count.is_number() and unit.text == "b" => count.number()
-    [count, unit] if count.is_number() and unit.text == "B" => count.number().mul_int(8)
-    [word, noun] if word.is_among(["one", "single"]) => Integer.from_int(try unit_bits(noun))
-    else => range_width(tokens) else lone_number(tokens)
-  }
-}
-
-// Such as "bits 31..16" or "bytes 0-3".
-fn range_width(tokens: [Token]) -> Integer? {
-  [unit, first, _, .., last] = tokens else return none
-  between = tokens[2..tokens.size - 1]
-  if not (first.is_number() and last.is_number()) { return none }
-  if not between.all(token => token.is_dash() or token.is_among([".", ":", "to"])) { return none }
-  last.number().sub(first.number()).abs().add_int(1).mul_int(try unit_bits(unit))
-}
-
-// Such as "16", "high 16" or "width: 16", but not "= 16" or "size - 1".
-fn lone_number(tokens: [Token]) -> Integer? {
-  [count] = tokens.filter(token => token.is_number()) else return none
-  for at, token in tokens {
-    is_word = (token.is_among(qualifiers) and not token.is_dash()) or token.is_among(measures)
-    is_mark = at > 0 and token.is_among([":", ";", "="])
-    if not (token.is_number() or is_word or is_mark) { return none }
-  }
-
-  count.number()
-}
-
-// A note such as "IHL - 5 32-bit words long", split around its unit.
-data Length { amount: [Token], unit_bits: Integer, is_in_words: Bool = false, after: [Token] }
-
-fn length_in(tokens: [Token], earlier: EarlierFields) -> Length? {
-  length = try split_at_unit(tokens)
-  if is_arithmetic(length, earlier) { return length }
-  if is_remark(length) or aside_of(tokens) is some(:condition | :meaning) { none } else { length }
-}
-
-fn split_at_unit(tokens: [Token]) -> Length? {
-  at = try tokens.find_last_where(token => unit_bits(token) is not none)
-  var length = Length {
-    amount: tokens[..at],
-    unit_bits: Integer.from_int(try unit_bits(tokens[at])),
-    after: tokens[at + 1..],
-  }
-
-  if tokens.get(at + 1) is some(next) and is_word_unit(next) {
-    start = try tokens[..at].find_last_where(token => not token.is_dash())
-    if width_at(tokens[start..]) is some((bits, _)) {
-      length = Length {
-        amount: tokens[..start],
-        unit_bits: bits,
-        is_in_words: true,
-        after: tokens[at + 2..],
-      }
-    }
-  }
-
-  length
-}
-
-// A field's name may have words that a remark has too, as in "(Last - First bytes)". One such word
-// alone isn't enough to tell, since "(last bytes)" is plain English.
-fn is_arithmetic(length: Length, earlier: EarlierFields) -> Bool {
-  _ = read_formula(length.amount, earlier) catch _ { return false }
-  length.amount.size > 1 or length.is_in_words
-}
-
-// Notes such as "(in bytes)", "(16-bit unsigned)" and "(high 32 bits)" have a unit, but nothing to
-// work out. A width in one is found as it would be in a name.
-fn is_remark(length: Length) -> Bool {
-  words = length.amount.filter(token => not token.is_among(qualifiers))
-  for at, token in length.after {
-    ends_range = at > 0 and length.after[at - 1].is_among([".", "…"])
-    if (token.text == "+" and not ends_range) or token.is_among(times_marks) { return false }
-  }
-
-  match words {
-    [] => true
-    [only] if only.is_number() => not length.is_in_words
-    else => words[words.size - 1].is_among(["in", "of"])
-  }
-}
-
 // Whether its latest width or its latest formula comes to this many bits.
 spec fn Label.gives(self, bits: Int, values: [Bits]) -> Bool {
   (@widths.last() is some(width) and width.value() == bits)
@@ -551,21 +385,6 @@ fn Label.read_length(edit self, note: Str, length: Length, earlier: EarlierField
 
   bits = amount.times(length.unit_bits)
   if bits.is_constant() { @widths.push(bits.constant) } else { @formulas.push(bits) }
-}
-
-// "(Length)" or "(Length words)" is surely a length, but its unit would be a guess.
-fn check_has_no_length(note: Str, tokens: [Token], earlier: EarlierFields) {
-  amount = tokens.filter(token => not is_word_unit(token))
-  _ = read_formula(amount, earlier) catch _ { return }
-  fail BadLabel { message: "the length `{note}` has to say whether it's in bits or bytes" }
-}
-
-// Such as "16/64" or "0-40 bytes".
-fn is_choice_of_widths(tokens: [Token]) -> Bool {
-  rest = tokens.filter(token => not token.is_number() and unit_bits(token) is none)
-  tokens.count(token => token.is_number()) > 1
-    and rest.all(token => token.is_among(["/", "-", ".", "or", "to"]))
-    and tokens[0].is_number()
 }
 
 // Records each width such as "16 bits" or "2-byte", and returns the text without them. A type such
@@ -621,24 +440,4 @@ fn Label.read_beside(
   @mark_adjusted(reach_before(before, earlier))
   is_first = is_name and tokens_of(before).all(word => word.is_among(qualifiers))
   if not is_first { @mark_adjusted(reach_after(after, earlier)) }
-}
-
-// Whether this number belongs to the name before it, as in "Timer 2 high bits".
-fn numbers_name(tokens: [Token], at: Size) -> Bool {
-  previous = tokens.get(at - 1) else return false
-  is_set_off = previous.is_among([",", ":", ";", "="])
-    or (previous.is_among(qualifiers) and previous.end < tokens[at].start)
-  not (is_set_off or tokens[at + 1].is_among(["signed", "unsigned"]))
-}
-
-// Whether the last number is only the end of an amount, such as "2 x 4", "N*4", "0-4" or "1.5".
-// With spaces, the dash in "Reserved 2 - 16 bits" only separates.
-fn ends_larger_amount(tokens: [Token]) -> Bool {
-  [.., before, sign, number] = tokens else return false
-  if sign.is_among(times_symbols) or sign.text == "+" { return true }
-  is_tight = before.end == sign.start and sign.end == number.start
-  before.is_number()
-    and (sign.is_among(times_marks)
-      or sign.is_among(["/", "or", "to"])
-      or (is_tight and (sign.is_dash() or sign.is_among([".", ","]))))
 }

@@ -1,0 +1,70 @@
+// Finds a length, which is an amount and a unit, in a note. arithmetic.stet works out the amount.
+import big { Integer }
+import ./arithmetic { EarlierFields, read_formula }
+import ./aside { aside_of }
+import ./refusal { BadLabel }
+import ./tokens { Token }
+import ./units { is_word_unit, qualifiers, unit_bits, width_at }
+import ./vocabulary { times_marks }
+
+// A note such as "IHL - 5 32-bit words long", split around its unit.
+pub data Length { amount: [Token], unit_bits: Integer, is_in_words: Bool = false, after: [Token] }
+
+pub fn length_in(tokens: [Token], earlier: EarlierFields) -> Length? {
+  length = try split_at_unit(tokens)
+  if is_arithmetic(length, earlier) { return length }
+  if is_remark(length) or aside_of(tokens) is some(:condition | :meaning) { none } else { length }
+}
+
+fn split_at_unit(tokens: [Token]) -> Length? {
+  at = try tokens.find_last_where(token => unit_bits(token) is not none)
+  var length = Length {
+    amount: tokens[..at],
+    unit_bits: Integer.from_int(try unit_bits(tokens[at])),
+    after: tokens[at + 1..],
+  }
+
+  if tokens.get(at + 1) is some(next) and is_word_unit(next) {
+    start = try tokens[..at].find_last_where(token => not token.is_dash())
+    if width_at(tokens[start..]) is some((bits, _)) {
+      length = Length {
+        amount: tokens[..start],
+        unit_bits: bits,
+        is_in_words: true,
+        after: tokens[at + 2..],
+      }
+    }
+  }
+
+  length
+}
+
+// A field's name may have words that a remark has too, as in "(Last - First bytes)". One such word
+// alone isn't enough to tell, since "(last bytes)" is plain English.
+fn is_arithmetic(length: Length, earlier: EarlierFields) -> Bool {
+  _ = read_formula(length.amount, earlier) catch _ { return false }
+  length.amount.size > 1 or length.is_in_words
+}
+
+// Notes such as "(in bytes)", "(16-bit unsigned)" and "(high 32 bits)" have a unit, but nothing to
+// work out. A width in one is found as it would be in a name.
+fn is_remark(length: Length) -> Bool {
+  words = length.amount.filter(token => not token.is_among(qualifiers))
+  for at, token in length.after {
+    ends_range = at > 0 and length.after[at - 1].is_among([".", "…"])
+    if (token.text == "+" and not ends_range) or token.is_among(times_marks) { return false }
+  }
+
+  match words {
+    [] => true
+    [only] if only.is_number() => not length.is_in_words
+    else => words[words.size - 1].is_among(["in", "of"])
+  }
+}
+
+// "(Length)" or "(Length words)" is surely a length, but its unit would be a guess.
+pub fn check_has_no_length(note: Str, tokens: [Token], earlier: EarlierFields) {
+  amount = tokens.filter(token => not is_word_unit(token))
+  _ = read_formula(amount, earlier) catch _ { return }
+  fail BadLabel { message: "the length `{note}` has to say whether it's in bits or bytes" }
+}
