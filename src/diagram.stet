@@ -4,6 +4,7 @@ import ./arithmetic { EarlierFields }
 import ./condition { Condition, Test }
 import ./continuation { may_continue }
 import ./drawing { Drawing, Span }
+import ./field_label { read_field_label }
 import ./label { Label }
 import ./layout { Field, Layout, Width }
 import ./names { key_of, made_distinct }
@@ -43,7 +44,7 @@ spec fn names_in(spans: [Span]) -> EarlierFields? {
 }
 
 fn label_of(span: Span, earlier: EarlierFields) -> Label {
-  Label.read_all(span.labels.flat_map(text => labels_in(text, earlier)), earlier)
+  read_field_label(span.labels.flat_map(text => labels_in(text, earlier)), earlier)
 }
 
 fn with_name(take earlier: EarlierFields, span: Span, position: Size) -> EarlierFields {

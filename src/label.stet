@@ -2,7 +2,7 @@
 import big { Integer }
 import ./arithmetic { EarlierFields, read_formula }
 import ./aside { aside_of }
-import ./bit_range { is_range, range_widths, without_last_range }
+import ./bit_range { is_range, range_widths }
 import ./bits { Bits }
 import ./brackets { Bracket, split_notes }
 import ./caveat { adjusts_length, hedges_size, hedges_width, is_open_ended }
@@ -11,14 +11,12 @@ import ./continuation { is_unclear_mark, without_continued }
 import ./dots { has_ellipsis, has_range, without_ellipses }
 import ./formula { Formula }
 import ./if_note { read_condition }
-import ./items { counts_items, is_array }
 import ./length { Length, check_has_no_length, length_in }
 import ./loose_if { is_loose_test, name_has_if, remark_has_if }
-import ./names { key_of }
 import ./operators { Reach, reach_after, reach_before }
 import ./reckoning { Reckoning }
 import ./refusal { BadLabel }
-import ./remark { has_amount, has_length, has_width, hints_at_size, multiplies, says_variable }
+import ./remark { has_width, hints_at_size, says_variable }
 import ./sign { denies_sign, is_signed_alone }
 import ./tokens { Token, tokens_of }
 import ./units { is_signed_type, is_word_unit, qualifiers, type_bits, width_at }
@@ -48,7 +46,7 @@ pub type Mark =
   | adjusted(Reach)    // Such as "padded to 4" or "x4", which change a size beside them.
 
 pub fn Label.has(self, mark: Mark) -> Bool { @marks.has(mark) }
-fn Label.mark(edit self, mark: Mark) { _ = @marks.add(mark) }
+pub fn Label.mark(edit self, mark: Mark) { _ = @marks.add(mark) }
 
 pub fn Label.fault(self, complaint: Str) -> BadLabel {
   subject = if @name.is_empty() { "a box with no name" } else { "`{@name}`" }
@@ -62,7 +60,7 @@ pub fn Label.unclear_condition(self) -> BadLabel {
   )
 }
 
-spec fn Label.keeps(self, part: Label) -> Bool {
+pub spec fn Label.keeps(self, part: Label) -> Bool {
   (every width in part.widths { @widths.has(width) })
     and (every formula in part.formulas { @formulas.has(formula) })
     and (every condition in part.conditions { @conditions.has(condition) })
@@ -75,95 +73,15 @@ pub const max_name_chars = 300
 // Punctuation that only separates a name from its width, as in "Length: 8 bits".
 const separators = ascii_set(" ,:;=-")
 
-// Reads the labels of one field. Those on its later rows may repeat its name, or leave it out.
-pub fn Label.read_all(texts: [Text], earlier: EarlierFields) -> Label {
-  // No row's width, length or condition is dropped, and neither is any mark.
-  claim if succeeds {
-    every text in texts {
-      Label.read(text, earlier) returns part and result.keeps(part)
-    }
-  }
-
-  // A mark on any row holds for the whole field, and nothing else makes it signed.
-  claim if succeeds {
-    result.has(:signed)
-      == any text in texts { Label.read(text, earlier) returns part and part.has(:signed) }
-  }
-
-  // No name is accepted that would be slow to look for in later notes.
-  claim if succeeds { result.name.char_count() <= 300 }
-
-  var whole = Label {}, is_named = false
-  for text in texts {
-    part = Label.read(text, earlier)
-    if whole.name.is_empty() { whole.name = part.name }
-
-    // A box with only "(15:0)" or "(signed)" in it is called that for want of a name.
-    is_only_mark = part.has(:signed) and part.is_named_by_note
-    has_name = not (part.name.is_empty() or is_range("({part.name})"))
-    whole.fault_as_remark = whole.fault_as_remark else part.fault_as_remark
-    if has_name and key_of(part.name) != key_of(whole.name) {
-      fault = whole.fault("is continued under another name, `{part.name}`")
-      if is_named and not is_only_mark { fail fault }
-      whole.fault_as_remark = whole.fault_as_remark else fault
-      if not is_only_mark { whole.name = part.name }
-    }
-
-    if not (part.name.is_empty() or is_only_mark) { is_named = true }
-    whole.add(part)
-  }
-
-  if whole.has(:loose_test) and not whole.conditions.is_empty() { whole.mark(:unclear_condition) }
-  whole.check_name(earlier)
-  whole.check_caveats()
-  whole
-}
-
 // Adds what another of the field's rows says, apart from its name.
-fn Label.add(edit self, part: Label) {
+pub fn Label.add(edit self, part: Label) {
   @widths.extend(part.widths)
   @formulas.extend(part.formulas)
   @conditions.extend(part.conditions)
   @marks.add_all(part.marks)
 }
 
-fn Label.has_size(self) -> Bool { not (@widths.is_empty() and @formulas.is_empty()) }
-
-fn Label.check_caveats(self) {
-  if @has(:hedged) and @has_size() {
-    fail @fault("has a remark that says that its size isn't exact")
-  }
-
-  if @has(:adjusted(:all_sizes)) and @has_size() {
-    fail @fault("has arithmetic beside its size, which has to be all in one note")
-  }
-
-  if @has(:adjusted(:lengths)) and not @formulas.is_empty() {
-    fail @fault("has a remark that may change its length, which has to be all in one note")
-  }
-}
-
-// Refuses a name that has part of the field's size in it.
-fn Label.check_name(self, earlier: EarlierFields) {
-  name = tokens_of(@name)
-
-  // The X in "Axis 1 X[7:0]" multiplies nothing, and "Count u16" is a second field called Count.
-  is_namesake = earlier.name_at(name, 0) is some((_, size)) and size == name.size - 1
-  is_repeated = multiplies(without_last_range(name), earlier)
-    or is_array(name)
-    or (counts_items(name, earlier) and not is_namesake)
-  if @has_size() and is_repeated {
-    fail @fault("may be repeated, so its whole size has to be in one note")
-  }
-
-  if not @has_size() and has_amount(name, earlier) {
-    fail @fault("may give a width, which has to be a note such as `(16 bits)`")
-  }
-
-  if not @has_size() and has_length(name, earlier) {
-    fail @fault("may give a length, which has to be a note such as `(Length bytes)`")
-  }
-}
+pub fn Label.has_size(self) -> Bool { not (@widths.is_empty() and @formulas.is_empty()) }
 
 pub fn Label.read(text: Str, earlier: EarlierFields) -> Label {
   claim if succeeds { result.name.char_count() <= max_name_chars }

@@ -1,0 +1,88 @@
+// Joins the labels on a field's rows into one, and checks what they say together.
+import ./arithmetic { EarlierFields }
+import ./bit_range { is_range, without_last_range }
+import ./items { counts_items, is_array }
+import ./label { Label }
+import ./names { key_of }
+import ./remark { has_amount, has_length, multiplies }
+import ./tokens { tokens_of }
+
+// Reads the labels of one field. Those on its later rows may repeat its name, or leave it out.
+pub fn read_field_label(texts: [Text], earlier: EarlierFields) -> Label {
+  // No row's width, length or condition is dropped, and neither is any mark.
+  claim if succeeds {
+    every text in texts {
+      Label.read(text, earlier) returns part and result.keeps(part)
+    }
+  }
+
+  // A mark on any row holds for the whole field, and nothing else makes it signed.
+  claim if succeeds {
+    result.has(:signed)
+      == any text in texts { Label.read(text, earlier) returns part and part.has(:signed) }
+  }
+
+  // No name is accepted that would be slow to look for in later notes.
+  claim if succeeds { result.name.char_count() <= 300 }
+
+  var whole = Label {}, is_named = false
+  for text in texts {
+    part = Label.read(text, earlier)
+    if whole.name.is_empty() { whole.name = part.name }
+
+    // A box with only "(15:0)" or "(signed)" in it is called that for want of a name.
+    is_only_mark = part.has(:signed) and part.is_named_by_note
+    has_name = not (part.name.is_empty() or is_range("({part.name})"))
+    whole.fault_as_remark = whole.fault_as_remark else part.fault_as_remark
+    if has_name and key_of(part.name) != key_of(whole.name) {
+      fault = whole.fault("is continued under another name, `{part.name}`")
+      if is_named and not is_only_mark { fail fault }
+      whole.fault_as_remark = whole.fault_as_remark else fault
+      if not is_only_mark { whole.name = part.name }
+    }
+
+    if not (part.name.is_empty() or is_only_mark) { is_named = true }
+    whole.add(part)
+  }
+
+  if whole.has(:loose_test) and not whole.conditions.is_empty() { whole.mark(:unclear_condition) }
+  check_name(whole, earlier)
+  check_caveats(whole)
+  whole
+}
+
+// Refuses a name that has part of the field's size in it.
+fn check_name(label: Label, earlier: EarlierFields) {
+  name = tokens_of(label.name)
+
+  // The X in "Axis 1 X[7:0]" multiplies nothing, and "Count u16" is a second field called Count.
+  is_namesake = earlier.name_at(name, 0) is some((_, size)) and size == name.size - 1
+  is_repeated = multiplies(without_last_range(name), earlier)
+    or is_array(name)
+    or (counts_items(name, earlier) and not is_namesake)
+  if label.has_size() and is_repeated {
+    fail label.fault("may be repeated, so its whole size has to be in one note")
+  }
+
+  if not label.has_size() and has_amount(name, earlier) {
+    fail label.fault("may give a width, which has to be a note such as `(16 bits)`")
+  }
+
+  if not label.has_size() and has_length(name, earlier) {
+    fail label.fault("may give a length, which has to be a note such as `(Length bytes)`")
+  }
+}
+
+fn check_caveats(label: Label) {
+  if label.has(:hedged) and label.has_size() {
+    fail label.fault("has a remark that says that its size isn't exact")
+  }
+
+  if label.has(:adjusted(:all_sizes)) and label.has_size() {
+    fail label.fault("has arithmetic beside its size, which has to be all in one note")
+  }
+
+  if label.has(:adjusted(:lengths)) and not label.formulas.is_empty() {
+    fail label.fault("has a remark that may change its length, which has to be all in one note")
+  }
+}
