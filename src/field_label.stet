@@ -1,6 +1,7 @@
 // Joins the labels on a field's rows into one, and checks what they say together.
 import ./arithmetic { EarlierFields }
 import ./bit_range { is_range, without_last_range }
+import ./box_label { read_box_label }
 import ./items { counts_items, is_array }
 import ./label { Label }
 import ./names { key_of }
@@ -12,14 +13,15 @@ pub fn read_field_label(texts: [Text], earlier: EarlierFields) -> Label {
   // No row's width, length or condition is dropped, and neither is any mark.
   claim if succeeds {
     every text in texts {
-      Label.read(text, earlier) returns part and result.keeps(part)
+      read_box_label(text, earlier) returns part and result.keeps(part)
     }
   }
 
   // A mark on any row holds for the whole field, and nothing else makes it signed.
   claim if succeeds {
-    result.has(:signed)
-      == any text in texts { Label.read(text, earlier) returns part and part.has(:signed) }
+    result.has(:signed) == any text in texts {
+      read_box_label(text, earlier) returns part and part.has(:signed)
+    }
   }
 
   // No name is accepted that would be slow to look for in later notes.
@@ -27,7 +29,7 @@ pub fn read_field_label(texts: [Text], earlier: EarlierFields) -> Label {
 
   var whole = Label {}, is_named = false
   for text in texts {
-    part = Label.read(text, earlier)
+    part = read_box_label(text, earlier)
     if whole.name.is_empty() { whole.name = part.name }
 
     // A box with only "(15:0)" or "(signed)" in it is called that for want of a name.

@@ -1,7 +1,10 @@
-// Finds a length, which is an amount and a unit, in a note. arithmetic.stet works out the amount.
+// Reads a length, which is an amount and a unit, from a note. arithmetic.stet works out the amount.
 import big { Integer }
 import ./arithmetic { EarlierFields, read_formula }
 import ./aside { aside_of }
+import ./bits { Bits }
+import ./label { Label }
+import ./reckoning { Reckoning }
 import ./refusal { BadLabel }
 import ./tokens { Token }
 import ./units { is_word_unit, qualifiers, unit_bits, width_at }
@@ -60,6 +63,34 @@ fn is_remark(length: Length) -> Bool {
     [only] if only.is_number() => not length.is_in_words
     else => words[words.size - 1].is_among(["in", "of"])
   }
+}
+
+// Whether its latest width or its latest formula comes to this many bits.
+spec fn gives(label: Label, bits: Int, values: [Bits]) -> Bool {
+  (label.widths.last() is some(width) and width.value() == bits)
+    or (label.formulas.last() is some(formula) and formula.value(values) == bits)
+}
+
+pub fn read_length(edit label: Label, note: Str, length: Length, earlier: EarlierFields) {
+  // What's recorded is the written amount times the size of its unit.
+  claim if succeeds {
+    every values: [Bits] {
+      Reckoning { tokens: length.amount, earlier, values }.sum(0) is some(amount)
+        and amount.end == length.amount.size
+        and gives(label, amount.value * length.unit_bits.value(), values)
+    }
+  }
+
+  if not length.after.all(token => token.is_among(["long", "wide"])) {
+    fail label.fault("has the length `{note}`, which has to end with its unit")
+  }
+
+  amount = read_formula(length.amount, earlier) catch e {
+    fail label.fault("has the length `{note}`, which {e.reason}")
+  }
+
+  bits = amount.times(length.unit_bits)
+  if bits.is_constant() { label.widths.push(bits.constant) } else { label.formulas.push(bits) }
 }
 
 // "(Length)" or "(Length words)" is surely a length, but its unit would be a guess.

@@ -6,6 +6,12 @@ pub fn key_of(name: Str) -> Text {
   unicode.name_key(name).replace(" ", "").replace("_", "").replace("-", "")
 }
 
+// Punctuation that only separates a name from its width, as in "Length: 8 bits".
+const separators = ascii_set(" ,:;=-")
+
+// Makes a name of what a label has left once its notes and widths are out.
+pub fn tidy_name(name: Str) -> Text { name.trim_chars(separators).words().list().join(" ") }
+
 // Gives each field a name of its own, by numbering the repeats, as in "Reserved 2".
 pub fn made_distinct(drawn: [Text]) -> List<Text> {
   names = drawn.map(name => if key_of(name).is_empty() { "Unnamed" } else { name })

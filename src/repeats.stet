@@ -1,6 +1,6 @@
 // The text in a box of several rows is one label, unless it starts again with the field's name.
 import ./arithmetic { EarlierFields }
-import ./label { Label, max_name_chars }
+import ./box_label { max_name_chars, read_box_label }
 import ./line { depth_after }
 import ./names { key_of }
 
@@ -44,7 +44,7 @@ fn whole_lines(text: Str) -> List<Text> {
 
 // A piece that can't be read alone repeats nothing, and any fault is found in the whole label.
 fn key_in(text: Str, earlier: EarlierFields) -> Text {
-  label = Label.read(text, earlier) catch _ { return key_of(text) }
+  label = read_box_label(text, earlier) catch _ { return key_of(text) }
   if label.is_named_by_note { "" } else { key_of(label.name) }
 }
 

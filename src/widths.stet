@@ -1,7 +1,12 @@
 // The ways that a label may write a fixed width.
 import big { Integer }
-import ./tokens { Token }
-import ./units { is_word_unit, qualifiers, unit_bits, width_at }
+import ./arithmetic { EarlierFields }
+import ./caveat { hedges_width }
+import ./label { Label }
+import ./operators { reach_after, reach_before }
+import ./refusal { BadLabel }
+import ./tokens { Token, tokens_of }
+import ./units { is_signed_type, is_word_unit, qualifiers, type_bits, unit_bits, width_at }
 import ./vocabulary { measures, times_marks, times_symbols }
 
 // Reads a note that's just a width, in a form that a name can't have.
@@ -50,8 +55,75 @@ pub fn starts_with_width(tokens: [Token]) -> Bool {
   not (tokens.get(start + size) is some(next) and is_word_unit(next))
 }
 
+// Records each width such as "16 bits" or "2-byte", and returns the text without them. A type such
+// as "u16" is recorded too, with its sign, but stays in the text. So does "8 low bits".
+pub fn take_widths(edit label: Label, text: Str, earlier: EarlierFields, is_name: Bool) -> Text {
+  tokens = tokens_of(text)
+  var rest = "", copied = 0, last_width_end = 0
+  for at, token in tokens {
+    is_counted_in = tokens.get(at - 1) is some(word) and word.is_among(["in", "of"])
+    if type_bits(token) is some(bits) and not is_counted_in {
+      label.widths.push(Integer.from_int(bits))
+      if is_signed_type(token) { label.mark(:signed) }
+      read_arithmetic_around(
+        edit label,
+        text[last_width_end..token.start],
+        tokens[at + 1..],
+        earlier,
+        is_name,
+      )
+      last_width_end = token.end
+    }
+
+    some((bits, size)) = width_at(tokens[at..]) else continue
+    is_described = size > 2 and not tokens[at + 1].is_dash()
+    if is_described and numbers_name(tokens, at) { continue }
+    is_word = tokens.get(at + size) is some(next) and is_word_unit(next)
+    is_counted = is_word and tokens.get(at - 1) is some(count) and count.is_number()
+    if is_counted or ends_larger_amount(tokens[..at + 1]) {
+      fail BadLabel {
+        message: "`{text.trim()}` has a width that has to be in parentheses of its own",
+      }
+    }
+
+    if is_word { continue }
+    if hedges_width(tokens, at, at + size) {
+      fail BadLabel { message: "`{text.trim()}` isn't one exact width" }
+    }
+
+    label.widths.push(bits)
+    read_arithmetic_around(
+      edit label,
+      text[last_width_end..token.start],
+      tokens[at + size..],
+      earlier,
+      is_name,
+    )
+    last_width_end = tokens[at + size - 1].end
+    if is_described { continue }
+    rest.add(text[copied..token.start])
+    copied = tokens[at + size - 1].end
+  }
+
+  rest + text[copied..]
+}
+
+// Reads the arithmetic on either side of a width that has no brackets of its own. One that starts a
+// label comes before the name, as in "u16 x2".
+fn read_arithmetic_around(
+  edit label: Label,
+  before: Str,
+  after: [Token],
+  earlier: EarlierFields,
+  is_name: Bool,
+) {
+  label.mark_adjusted(reach_before(before, earlier))
+  is_first = is_name and tokens_of(before).all(word => word.is_among(qualifiers))
+  if not is_first { label.mark_adjusted(reach_after(after, earlier)) }
+}
+
 // Whether this number belongs to the name before it, as in "Timer 2 high bits".
-pub fn numbers_name(tokens: [Token], at: Size) -> Bool {
+fn numbers_name(tokens: [Token], at: Size) -> Bool {
   previous = tokens.get(at - 1) else return false
   is_set_off = previous.is_among([",", ":", ";", "="])
     or (previous.is_among(qualifiers) and previous.end < tokens[at].start)
@@ -60,7 +132,7 @@ pub fn numbers_name(tokens: [Token], at: Size) -> Bool {
 
 // Whether the last number is only the end of an amount, such as "2 x 4", "N*4", "0-4" or "1.5".
 // With spaces, the dash in "Reserved 2 - 16 bits" only separates.
-pub fn ends_larger_amount(tokens: [Token]) -> Bool {
+fn ends_larger_amount(tokens: [Token]) -> Bool {
   [.., before, sign, number] = tokens else return false
   if sign.is_among(times_symbols) or sign.text == "+" { return true }
   is_tight = before.end == sign.start and sign.end == number.start

@@ -4,7 +4,7 @@ import ./continuation { is_continued }
 fn described(text: Str) -> Text {
   var earlier = EarlierFields()
   earlier.add("Length", 0)
-  label = Label.read(text, earlier) catch e { return e.message }
+  label = read_box_label(text, earlier) catch e { return e.message }
   widths = label.widths.map(bits => "{bits}") + label.formulas.map(bits => bits.written(["Length"]))
   "{label.name} [{widths.join(", ")}]{if label.has(:variable) { " variable" } else { "" }}"
 }
