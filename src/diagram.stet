@@ -4,7 +4,7 @@ import ./arithmetic { EarlierFields }
 import ./condition { Condition, Test }
 import ./continuation { may_continue }
 import ./drawing { Drawing, Span }
-import ./field_label { read_field_label }
+import ./field_label { check_signs_as_remarks, read_field_label }
 import ./label { Label }
 import ./layout { Field, Layout, Width }
 import ./names { key_of, made_distinct }
@@ -43,8 +43,12 @@ spec fn names_in(spans: [Span]) -> EarlierFields? {
   if with_name(earlier, span, spans.size - 1) returns more { more } else { none }
 }
 
+fn texts_of(span: Span, earlier: EarlierFields) -> List<Text> {
+  span.labels.flat_map(text => labels_in(text, earlier))
+}
+
 fn label_of(span: Span, earlier: EarlierFields) -> Label {
-  read_field_label(span.labels.flat_map(text => labels_in(text, earlier)), earlier)
+  read_field_label(texts_of(span, earlier), earlier)
 }
 
 fn with_name(take earlier: EarlierFields, span: Span, position: Size) -> EarlierFields {
@@ -121,13 +125,14 @@ fn field_of(span: Span, earlier: EarlierFields, before: [Field], is_last: Bool) 
       and is_condition_of(result.condition, label)
   }
 
-  label = label_of(span, earlier)
+  texts = texts_of(span, earlier)
+  label = read_field_label(texts, earlier)
   if before.last() is some(previous) and may_continue(label.name, previous.name) {
     fail label.fault("may be more of `{previous.name}`: mark it with `(cont.)`, or rename it")
   }
 
   width = width_of(label, span)
-  if width is not :fixed(_) and label.fault_as_remark is some(fault) { fail fault }
+  if width is not :fixed(_) { check_signs_as_remarks(label, texts, earlier) }
   if width is :rest and not is_last {
     fail label.fault("varies in length and isn't last, so it needs a note such as `(Length bytes)`")
   }

@@ -2,10 +2,15 @@
 import ./arithmetic { EarlierFields }
 import ./bit_range { is_range, without_last_range }
 import ./box_label { read_box_label }
+import ./brackets { split_notes }
+import ./continuation { without_continued }
 import ./items { counts_items, is_array }
 import ./label { Label }
+import ./length { check_has_no_length, is_amount }
 import ./names { key_of }
+import ./refusal { BadLabel }
 import ./remark { has_amount, has_length, multiplies }
+import ./sign { is_signed_alone }
 import ./tokens { tokens_of }
 
 // Reads the labels of one field. Those on its later rows may repeat its name, or leave it out.
@@ -32,15 +37,12 @@ pub fn read_field_label(texts: [Text], earlier: EarlierFields) -> Label {
     part = read_box_label(text, earlier)
     if whole.name.is_empty() { whole.name = part.name }
 
-    // A box with only "(15:0)" or "(signed)" in it is called that for want of a name.
+    // A box with only "(signed)" in it is called that for want of a name.
     is_only_mark = part.has(:signed) and part.is_named_by_note
-    has_name = not (part.name.is_empty() or is_range("({part.name})"))
-    whole.fault_as_remark = whole.fault_as_remark else part.fault_as_remark
-    if has_name and key_of(part.name) != key_of(whole.name) {
-      fault = whole.fault("is continued under another name, `{part.name}`")
-      if is_named and not is_only_mark { fail fault }
-      whole.fault_as_remark = whole.fault_as_remark else fault
+    if renames(part, whole) {
+      if is_named and not is_only_mark { fail second_name(part, whole) }
       if not is_only_mark { whole.name = part.name }
+      whole.mark(:two_names)
     }
 
     if not (part.name.is_empty() or is_only_mark) { is_named = true }
@@ -51,6 +53,44 @@ pub fn read_field_label(texts: [Text], earlier: EarlierFields) -> Label {
   check_name(whole, earlier)
   check_caveats(whole)
   whole
+}
+
+// Whether a later box gives its field another name. One with only "(15:0)" in it gives none.
+fn renames(part: Label, whole: Label) -> Bool {
+  not (part.name.is_empty() or is_range("({part.name})"))
+    and key_of(part.name) != key_of(whole.name)
+}
+
+fn second_name(part: Label, whole: Label) -> BadLabel {
+  whole.fault("is continued under another name, `{part.name}`")
+}
+
+// On a field that isn't fixed, a mark such as "(signed)" is only a remark. This refuses it where
+// any other remark would be: as a length with no unit after a field called Signed, or as a second
+// name. `label` was read from these texts.
+pub fn check_signs_as_remarks(label: Label, texts: [Text], earlier: EarlierFields) {
+  if not label.has(:signed) { return }
+  follows_signed = is_amount(tokens_of("signed"), earlier)
+  var first = Label {}
+  for text in texts {
+    if follows_signed and last_lone_sign(text, earlier) is some(clause) {
+      check_has_no_length(clause, tokens_of(clause), earlier)
+    }
+
+    if label.has(:two_names) {
+      part = read_box_label(text, earlier)
+      if first.name.is_empty() { first.name = part.name }
+      if renames(part, first) { fail second_name(part, first) }
+    }
+  }
+}
+
+// The last clause in a box's notes that's just the word "signed", as it's written.
+fn last_lone_sign(text: Str, earlier: EarlierFields) -> Text? {
+  (_, brackets) = split_notes(without_continued(text) else text, earlier)
+  notes = brackets.filter(bracket => bracket.is_note)
+  clauses = notes.flat_map(note => note.inside.split(',').map(clause => "{clause.trim()}"))
+  try clauses.last_where(clause => is_signed_alone(clause))
 }
 
 // Refuses a name that has part of the field's size in it.

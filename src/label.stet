@@ -16,15 +16,13 @@ pub data Label {
   conditions: List<Condition> = [],  // Every condition that's written.
   marks: Set<Mark> = Set(),
   is_named_by_note: Bool = false,  // Nothing outside its notes names it.
-
-  // Why it's refused if its field isn't fixed, which makes its mark a remark like any other.
-  fault_as_remark: BadLabel? = none,
 }
 
 // What else a label may say. A mark on any of a field's rows holds for the whole field.
 pub type Mark =
   | signed             // Such as "(signed)", "(16-bit signed)" or "i16".
   | unsigned           // Such as "unsigned" or "not signed".
+  | two_names          // Its boxes have different names, which is allowed if one is "(signed)".
   | variable           // Such as "(variable)" or "...".
   | may_vary           // Such as "[0..7]", which may or may not be its sizes.
   | unclear_condition  // Such as "(optional)" or "(if any)", which don't say just when it's there.

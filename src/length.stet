@@ -45,8 +45,7 @@ fn split_at_unit(tokens: [Token]) -> Length? {
 // A field's name may have words that a remark has too, as in "(Last - First bytes)". One such word
 // alone isn't enough to tell, since "(last bytes)" is plain English.
 fn is_arithmetic(length: Length, earlier: EarlierFields) -> Bool {
-  _ = read_formula(length.amount, earlier) catch _ { return false }
-  length.amount.size > 1 or length.is_in_words
+  is_amount(length.amount, earlier) and (length.amount.size > 1 or length.is_in_words)
 }
 
 // Notes such as "(in bytes)", "(16-bit unsigned)" and "(high 32 bits)" have a unit, but nothing to
@@ -95,7 +94,13 @@ pub fn read_length(edit label: Label, note: Str, length: Length, earlier: Earlie
 
 // "(Length)" or "(Length words)" is surely a length, but its unit would be a guess.
 pub fn check_has_no_length(note: Str, tokens: [Token], earlier: EarlierFields) {
-  amount = tokens.filter(token => not is_word_unit(token))
-  _ = read_formula(amount, earlier) catch _ { return }
-  fail BadLabel { message: "the length `{note}` has to say whether it's in bits or bytes" }
+  if is_amount(tokens.filter(token => not is_word_unit(token)), earlier) {
+    fail BadLabel { message: "the length `{note}` has to say whether it's in bits or bytes" }
+  }
+}
+
+// Whether it's an earlier field's name, a number, or arithmetic on those.
+pub fn is_amount(tokens: [Token], earlier: EarlierFields) -> Bool {
+  _ = read_formula(tokens, earlier) catch _ { return false }
+  true
 }

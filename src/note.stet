@@ -7,7 +7,7 @@ import ./continuation { is_unclear_mark }
 import ./dots { has_ellipsis, has_range, without_ellipses }
 import ./if_note { read_condition }
 import ./label { Label }
-import ./length { check_has_no_length, length_in, read_length }
+import ./length { check_has_no_length, is_amount, length_in, read_length }
 import ./loose_if { is_loose_test, remark_has_if }
 import ./names { tidy_name }
 import ./operators { reach_after }
@@ -38,10 +38,8 @@ fn read_clause(edit label: Label, clause: Str, earlier: EarlierFields, goes_on: 
   if is_signed_alone(clause) {
     label.mark(:signed)
 
-    // After a field called Signed, it looks like a length with no unit.
-    read_size_or_remark(edit label, clause, earlier, goes_on) catch fault {
-      label.fault_as_remark = fault
-    }
+    // Like a remark, it names a box that has no other name, unless it's an earlier field's name.
+    if label.name.is_empty() and not is_amount(tokens_of(clause), earlier) { label.name = clause }
 
     return
   }

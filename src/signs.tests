@@ -130,6 +130,14 @@ test "on a field that isn't fixed, a mark is refused wherever a remark is" {
     == "line 7: the length `{remark}` has to say whether it's in bits or bytes"
 }
 
+test "a mark that's refused as a remark is reported for the first row that has one" {
+  expect decoded(["(signed) ...", "A (cont.)"], "")
+    == "line 3: `signed` is continued under another name, `A`"
+  expect decoded(["Signed", "A ... (signed) (SIGNED)", "(cont.) (Signed)"], "")
+    == "line 5: the length `SIGNED` has to say whether it's in bits or bytes"
+  expect decoded(["Signed", "(signed)"], "ffff") == "Signed = 255, Unnamed = -1"
+}
+
 test "a test's number has to be one that its signed field can hold" {
   expect decoded(["A (signed)", "B (if A = 127)"], "7f01") == "A = 127, B = 1"
   expect decoded(["A (signed)", "B (if A {each("=", "<")} 0x80)"], "80")
