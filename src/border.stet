@@ -1,9 +1,8 @@
 // The ruled lines above and below each row.
-import ./dots { has_ellipsis }
-import ./line { Line, ellipsis_marks, has_letter_or_digit }
+import ./dividers { is_opening }
+import ./line { Line }
 import ./row { Row, soft_walls }
 import ./ruler { Ruler }
-import ./tokens { tokens_of }
 
 // A border that's open at its left end may start with a wall, but it's ruled further on.
 pub fn is_border(line: Line) -> Bool {
@@ -30,7 +29,7 @@ pub fn read_between(ruler: Ruler, line: Line, above: Row, below: Row) -> Opening
   // else would join bits that aren't next to each other in the message.
   left = ruler.column_of(above.last().from) + 1
   right = ruler.column_of(below.first().to)
-  if left >= right or not is_opening(line, left, right, above, below) {
+  if left >= right or not is_opening(line, left, right, above.last().text, below.first().text) {
     check_ruled(ruler, line, ruler.origin, line.shape.size)
     return none
   }
@@ -40,31 +39,6 @@ pub fn read_between(ruler: Ruler, line: Line, above: Row, below: Row) -> Opening
   check_ruled(ruler, line, ruler.origin, if is_soft_left { left - 1 } else { left })
   check_ruled(ruler, line, if is_soft_right { right + 1 } else { right }, line.shape.size)
   Opening { text: line.text_in(left, right), is_stretchy: is_soft_left or is_soft_right }
-}
-
-// An opening is blank or has part of a label in it. It has nothing left of a line, even a dashed
-// or dotted one.
-fn is_opening(line: Line, from: Int, to: Int, above: Row, below: Row) -> Bool {
-  if line.rule_marks(from, to) is some(marks) and marks > ellipsis_marks { return false }
-  text = line.text_in(from, to)
-  if ["--", "+-", "-+", "+=", "=+", "- -", "|"].any(part => text.contains(part)) { return false }
-  if text.contains("==") {
-    return has_tests(text, above.last().text, below.first().text)
-  }
-
-  text.is_empty() or has_ellipsis(text) or has_letter_or_digit(text)
-}
-
-// Whether each `==` in the text is the sign of a test, as in "if Len == 126". The test may start in
-// the box above, and end in the one below.
-fn has_tests(text: Str, above: Str, below: Str) -> Bool {
-  parts = text.split_text("==")
-  tokens_of("{above} {parts[0]}").any(token => token.is_among(["if"]) or token.is_joiner())
-    and parts[1..].all(part => starts_with_number(if part.is_blank() { below } else { part }))
-}
-
-fn starts_with_number(text: Str) -> Bool {
-  text.trim_start().trim_prefix("-").get(0) is some('0'..='9')
 }
 
 fn check_ends(ruler: Ruler, line: Line, beside: [Row]) {

@@ -66,3 +66,14 @@ fn closing_bracket(text: Str, open: Size) -> Size {
 
   fail BadLabel { message: "the label `{text}` has a bracket that isn't closed" }
 }
+
+// How many brackets are open after this text, if `depth` were before it.
+pub fn depth_after(text: Str, depth: Int) -> Int {
+  var open = depth
+  for byte in text.bytes {
+    if byte is '(' | '[' { open += 1 }
+    if byte is ')' | ']' and open > 0 { open -= 1 }
+  }
+
+  open
+}

@@ -1,6 +1,5 @@
 // Tells an ellipsis, which says that a field goes on, from the dots in a range such as "7..0".
-import ./line { has_letter_or_digit }
-import ./tokens { Token, tokens_of }
+import ./tokens { Token, has_letter_or_digit, tokens_of }
 
 pub fn has_ellipsis(text: Str) -> Bool { has_dots(with_dashed_ranges(text)) }
 pub fn has_range(text: Str) -> Bool { with_dashed_ranges(text) != text }

@@ -1,6 +1,5 @@
 // A line of a document as it looks on a screen, where positions are columns and not bytes.
 import unicode
-import ./dots { has_ellipsis }
 import ./refusal { Refusal }
 
 const tab_stop = 8
@@ -61,73 +60,6 @@ pub fn Line.text_in(self, from: Int, to: Int) -> Str { @text[@byte_at(from)..@by
 
 pub fn Line.has_at(self, column: Int, set: AsciiSet) -> Bool {
   @shape.get(column) is some(byte) and set.has(byte)
-}
-
-// Counts the marks of a line that's ruled across the columns `from..to`, or across much of them.
-// Returns none if they have something else, such as part of a label. Inside a note's brackets,
-// which hold the lines above and below together, only a tight line counts.
-pub fn Line.rule_marks(self, from: Int, to: Int, is_in_note: Bool = false) -> Int? {
-  text = @text_in(from, to)
-  tight = tight_rule_marks(text, to - from)
-  if is_in_note { tight } else { tight else loose_rule_marks(text, to - from) }
-}
-
-// How many brackets are open after this text, if `depth` were before it.
-pub fn depth_after(text: Str, depth: Int) -> Int {
-  var open = depth
-  for byte in text.bytes {
-    if byte is '(' | '[' { open += 1 }
-    if byte is ')' | ']' and open > 0 { open -= 1 }
-  }
-
-  open
-}
-
-// A line in any stroke, if it reaches both walls and never has two spaces in a row.
-fn tight_rule_marks(text: Str, room: Int) -> Int? {
-  is_across = unicode.display_width(text) >= max(room - 2, 1) and not text.contains("  ")
-  if not is_across or (has_letter_or_digit(text) and not is_titled_rule(text)) { return none }
-  marks_in(text)
-}
-
-// A line in one of the usual strokes, however it's spaced, and with or without a title.
-fn loose_rule_marks(text: Str, room: Int) -> Int? {
-  (start, rest) = unicode.split_prefix_where(text, char => is_stroke_or_space(char))
-  (title, end) = unicode.split_suffix_where(rest, char => is_stroke_or_space(char))
-  marks = marks_in(start) + marks_in(end)
-
-  // A label may have an ellipsis at each end, or a sign or two far apart.
-  is_dotted = has_ellipsis(start) or has_ellipsis(end)
-  if is_dotted and marks <= 2 * ellipsis_marks { return none }
-  if not title.is_empty() and marks <= ellipsis_marks { return none }
-  if marks <= 2 and text.contains("    ") { return none }
-
-  length = unicode.display_width(start.trim()) + unicode.display_width(end.trim())
-  is_long = length * (if is_dotted { 2 } else { 3 }) >= room
-  is_frame =
-    min(marks_in(start), marks_in(end)) >= 2 and 4 * unicode.display_width(text) >= 3 * room
-  if is_long or is_frame { marks } else { none }
-}
-
-fn is_stroke_or_space(char: Char) -> Bool {
-  char is ' ' | '-' | '=' | '_' | '.' | '~' | '*' | '#' | ':' | '·' | '•' | '…' | '⋯' | '−' | '‾'
-    or char is '\u{2010}'..='\u{2015}' | '\u{2500}'..='\u{257f}'  // Dashes, and box drawing.
-}
-
-fn marks_in(text: Str) -> Int { text.char_count() - text.count(" ") }
-
-// Such as "--- options ---".
-fn is_titled_rule(text: Str) -> Bool {
-  ["--", "==", "__", "~~", "**", "##", "──", "══"].any(
-    marks => text.starts_with(marks) and text.ends_with(marks)
-  )
-}
-
-// More marks than this are a ruled line, and not a sign in a label.
-pub const ellipsis_marks = 3
-
-pub fn has_letter_or_digit(text: Str) -> Bool {
-  text.char_list().any(char => unicode.is_letter(char) or char.is_digit())
 }
 
 fn Line.byte_at(self, column: Int) -> Size {

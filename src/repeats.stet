@@ -1,7 +1,7 @@
 // The text in a box of several rows is one label, unless it starts again with the field's name.
 import ./arithmetic { EarlierFields }
 import ./box_label { max_name_chars, read_box_label }
-import ./line { depth_after }
+import ./brackets { depth_after }
 import ./names { key_of }
 
 // The text of one row or open border, or of several if a note runs on through them. Its key is

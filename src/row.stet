@@ -1,8 +1,9 @@
 // A row of boxes, which is the lines of text between two borders.
 import unicode
 import ./bit_range { is_range_colon }
+import ./dividers { check_undivided }
 import ./dots { has_ellipsis }
-import ./line { Line, depth_after, ellipsis_marks }
+import ./line { Line }
 import ./refusal { Refusal }
 import ./ruler { Ruler }
 
@@ -154,40 +155,6 @@ fn may_be_wall(ruler: Ruler, line: Line, column: Int) -> Bool {
 fn is_unequal_sign(line: Line, below: read Line?, column: Int) -> Bool {
   line.has_at(column, "!")
     and (line.has_at(column + 1, "=") or (below is some(next) and next.has_at(column, "=")))
-}
-
-// A border with no corners would pass for a line of labels, and make one row of two.
-fn check_undivided(ruler: Ruler, lines: [Line], edges: [Int]) {
-  var depths = List.filled(edges.size - 1, 0)  // Of the brackets in each box.
-  for at in 1..lines.size - 1 {
-    for box, edit depth in depths {
-      above =
-        lines[at - 1].text_in(ruler.column_of(edges[box]) + 1, ruler.column_of(edges[box + 1]))
-      depth = depth_after(above, depth)
-    }
-
-    if may_divide(ruler, lines[at], lines[at - 1], edges, depths) {
-      fail lines[at].refusal(
-        "the line may be a border, and a border has to have `+` at its corners"
-      )
-    }
-  }
-}
-
-// Whether the line is ruled across a wide box, or across every box. One mark in each is no rule,
-// since names that are written downward may have hyphens.
-fn may_divide(ruler: Ruler, line: Line, above: Line, edges: [Int], depths: [Int]) -> Bool {
-  var counts = List<Int>()
-  for at in 1..edges.size {
-    left = ruler.column_of(edges[at - 1]) + 1
-    right = ruler.column_of(edges[at])
-    marks = line.rule_marks(left, right, is_in_note: depths[at - 1] > 0) else continue
-    is_hatched = line.text_in(left, right) == above.text_in(left, right)
-    if not is_hatched { counts.push(marks) }
-  }
-
-  is_right_across = counts.size == edges.size - 1
-  counts.any(marks => marks > if is_right_across { 1 } else { ellipsis_marks })
 }
 
 fn read_box(ruler: Ruler, lines: [Line], from: Int, to: Int) -> Box {

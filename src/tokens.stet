@@ -1,6 +1,7 @@
 // Splits a label into numbers, words and single symbols.
 import big { Integer, Nat }
 import system
+import unicode
 
 // A token takes the bytes `start..end` of its label.
 pub data Token { text: Text, start: Size, end: Size } where text.size > 0
@@ -25,6 +26,10 @@ fn symbol_size(text: [u8]) -> Size? {
 // Any other byte that isn't ASCII counts as a letter, so a character is never split.
 fn is_word_byte(byte: u8) -> Bool {
   byte.is_letter() or byte.is_digit() or byte == '_' or byte >= 128
+}
+
+pub fn has_letter_or_digit(text: Str) -> Bool {
+  text.char_list().any(char => unicode.is_letter(char) or char.is_digit())
 }
 
 pub fn tokens_of(text: Str) -> List<Token> {
