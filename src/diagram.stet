@@ -5,6 +5,7 @@ import ./condition { Condition, Test }
 import ./continuation { may_continue }
 import ./drawing { Drawing, Span }
 import ./field_label { check_signs_as_remarks, read_field_label }
+import ./formula { Formula }
 import ./label { Label }
 import ./layout { Field, Layout, Width }
 import ./names { key_of, made_distinct }
@@ -127,42 +128,58 @@ fn field_of(span: Span, earlier: EarlierFields, before: [Field], is_last: Bool) 
 
   texts = texts_of(span, earlier)
   label = read_field_label(texts, earlier)
-  if before.last() is some(previous) and may_continue(label.name, previous.name) {
-    fail label.fault("may be more of `{previous.name}`: mark it with `(cont.)`, or rename it")
-  }
+  if before.last() is some(previous) { check_is_new(label, previous) }
 
   width = width_of(label, span)
   if width is not :fixed(_) { check_signs_as_remarks(label, texts, earlier) }
-  if width is :rest and not is_last {
-    fail label.fault("varies in length and isn't last, so it needs a note such as `(Length bytes)`")
-  }
-
-  if width is :fixed(_) and span.stops_short {
-    fail label.fault("stops short of its row's end, so the rest of the row belongs to no field")
-  }
-
-  if label.has(:unclear_condition) and width is not :rest { fail label.unclear_condition() }
-  if width is :computed(formula) {
-    for term in formula.terms {
-      source = before[term.field]
-      if source.width is not :fixed(_) {
-        fail label.fault("takes its length from `{source.name}`, which has no fixed width")
-      }
-
-      if may_be_half(before, term.field) {
-        fail label.fault(
-          "takes its length from `{source.name}`, and two fields in a row have that name"
-        )
-      }
-    }
+  match width {
+    :fixed(_) => check_fixed(label, span)
+    :computed(formula) => check_computed(label, formula, before)
+    :rest => check_rest(label, is_last)
   }
 
   is_signed = label.has(:signed) and width is :fixed(_)
-  if is_signed and label.has(:unsigned) {
-    fail label.fault("is labeled as both signed and unsigned")
+  Field { name: label.name, width, is_signed, condition: condition_of(label, before) }
+}
+
+fn check_is_new(label: Label, previous: Field) {
+  if may_continue(label.name, previous.name) {
+    fail label.fault("may be more of `{previous.name}`: mark it with `(cont.)`, or rename it")
+  }
+}
+
+fn check_fixed(label: Label, span: Span) {
+  if span.stops_short {
+    fail label.fault("stops short of its row's end, so the rest of the row belongs to no field")
   }
 
-  Field { name: label.name, width, is_signed, condition: condition_of(label, before) }
+  if label.has(:unclear_condition) { fail label.unclear_condition() }
+  if label.has(:signed) and label.has(:unsigned) {
+    fail label.fault("is labeled as both signed and unsigned")
+  }
+}
+
+fn check_computed(label: Label, formula: Formula, before: [Field]) {
+  if label.has(:unclear_condition) { fail label.unclear_condition() }
+  for term in formula.terms {
+    source = before[term.field]
+    if source.width is not :fixed(_) {
+      fail label.fault("takes its length from `{source.name}`, which has no fixed width")
+    }
+
+    if may_be_half(before, term.field) {
+      fail label.fault(
+        "takes its length from `{source.name}`, and two fields in a row have that name"
+      )
+    }
+  }
+}
+
+// Its condition may be unclear, since it's just empty in a message that doesn't have it.
+fn check_rest(label: Label, is_last: Bool) {
+  if not is_last {
+    fail label.fault("varies in length and isn't last, so it needs a note such as `(Length bytes)`")
+  }
 }
 
 // Two fields in a row that have the same name may be the halves of one number.
