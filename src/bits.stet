@@ -42,13 +42,19 @@ pub proof fn padding_is_ignored(zeros: [Bool], bits: [Bool]) {
   }
 }
 
+fn has_room(value: Nat, width: Size) -> Bool {
+  claim result == (value.value() < power(2, width))
+
+  value.bit_length() <= width
+}
+
 // Returns none if the number needs more than `width` bits.
 pub fn of_number(value: Nat, width: Size) -> Bits? {
   // A number is refused just when it's too large, and otherwise it's kept whole.
   claim (result is none) == (value.value() >= power(2, width))
   claim if result is some(bits) { bits.size == width and number(bits) == value.value() }
 
-  if value.bit_length() > width { return none }
+  if not has_room(value, width) { return none }
   var bits = Bits()
   for place in reverse 0..width {
     invariant bits.size == width - place and number(bits) == value.value() / power(2, place)
@@ -96,6 +102,18 @@ pub fn to_integer(bits: [Bool], is_signed: Bool) -> Integer {
   if is_signed and bits.first() == true { unsigned.sub(power_of_two(bits.size)) } else { unsigned }
 }
 
+// It takes no longer for a wide field, since it doesn't spell out the bits.
+pub fn can_hold(value: Integer, width: Size, is_signed: Bool) -> Bool {
+  claim result == fits(value.value(), width, is_signed)
+
+  if value.is_zero() { return true }
+  if not is_signed { return value.sign() > 0 and has_room(value.magnitude, width) }
+
+  // One bit is for the sign. In two's complement, -128 takes as many bits as 127.
+  largest = if value.sign() < 0 { value.add_int(1) } else { value }
+  width > 0 and has_room(largest.magnitude, width - 1)
+}
+
 pub fn of_integer(value: Integer, width: Size, is_signed: Bool) -> Bits? {
   // A number is refused just when it's out of range, and otherwise it's kept whole, with its sign.
   claim (result is not none) == fits(value.value(), width, is_signed)
@@ -103,13 +121,11 @@ pub fn of_integer(value: Integer, width: Size, is_signed: Bool) -> Bits? {
     bits.size == width and integer(bits, is_signed) == value.value()
   }
 
-  is_negative = value.sign() < 0
-  unsigned = if is_negative { value.add(power_of_two(width)) } else { value }
-  if unsigned.sign() < 0 { return none }
+  if not can_hold(value, width, is_signed) { return none }
+  unsigned = if value.sign() < 0 { value.add(power_of_two(width)) } else { value }
   bits = try of_number(unsigned.magnitude, width)
   proof first_bit_is_half(bits)
-  reads_as_negative = is_signed and bits.first() == true
-  if reads_as_negative == is_negative { bits } else { none }
+  bits
 }
 
 fn power_of_two(exponent: Size) -> Integer {

@@ -1,6 +1,7 @@
 // Turns a drawing into a layout, by reading each label and holding it to what's drawn.
 import big { Integer }
 import ./arithmetic { EarlierFields }
+import ./bits { can_hold }
 import ./condition { Condition, Test }
 import ./continuation { may_continue }
 import ./drawing { Drawing, Span }
@@ -11,7 +12,7 @@ import ./layout { Field, Layout, Width }
 import ./names { key_of, made_distinct }
 import ./refusal { Refusal }
 import ./repeats { labels_in }
-import ./value { room }
+import ./value { excess_for, room }
 
 // Whether a width is the one that a field's label and its drawing give it.
 spec fn agrees(width: Width, label: Label, span: Span) -> Bool {
@@ -210,14 +211,10 @@ fn check_test(test: Test, label: Label, before: [Field]) {
     fail label.fault("tests `{source.name}` with a `-`, and `{source.name}` isn't signed")
   }
 
-  // In two's complement, -128 takes as many bits as 127.
-  is_negative = test.number.sign() < 0
-  largest = if is_negative { test.number.add_int(1) } else { test.number }
-  sign_bits = if source.is_signed { 1 } else { 0 }
-  if largest.magnitude.bit_length() + sign_bits > bits {
-    excess = if is_negative { "small" } else { "large" }
+  if not can_hold(test.number, bits, source.is_signed) {
+    excess = excess_for(source.name, test.number)
     fail label.fault(
-      "tests for {test.number}, which is too {excess} for `{source.name}`, with its {room(bits, source.is_signed)}"
+      "tests for {test.number}, which is {excess}, with its {room(bits, source.is_signed)}"
     )
   }
 }

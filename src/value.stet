@@ -129,12 +129,14 @@ pub fn fitted(name: Str, value: Integer, width: Size, is_signed: Bool) -> Bits {
     result.size == width and integer(result, is_signed) == value.value()
   }
 
-  of_integer(value, width, is_signed) else {
-    excess = if value.negative { "small" } else { "large" }
-    fail BadMessage {
-      message: "{value} is too {excess} for `{name}`, which has {room(width, is_signed)}",
-    }
+  of_integer(value, width, is_signed) else fail BadMessage {
+    message: "{value} is {excess_for(name, value)}, which has {room(width, is_signed)}",
   }
+}
+
+// Says which way a value is out of a field's range, as in "too small for `Step`".
+pub fn excess_for(name: Str, value: Integer) -> Text {
+  "too {if value.negative { "small" } else { "large" }} for `{name}`"
 }
 
 // Such as "8 bits" or "8 signed bits".
