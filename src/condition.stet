@@ -5,13 +5,7 @@ import ./bits { Bits, integer, to_integer }
 pub type Comparison = equal | unequal | less | at_most | greater | at_least
 
 // Compares the field at this position with a number. A name alone is `!= 0`.
-pub data Test {
-  field: Size,
-  is_signed: Bool = false,
-  comparison: Comparison,
-  number: Integer,
-  has_stray_minus: Bool = false,  // Its field is unsigned and its number has a `-`, even `-0`.
-}
+pub data Test { field: Size, is_signed: Bool = false, comparison: Comparison, number: Integer }
 
 // It's true if all the tests of any one alternative are. Its text is what was written after `if`.
 pub data Condition { text: Text, alternatives: List<List<Test>> }

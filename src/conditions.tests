@@ -52,6 +52,14 @@ test "a number is refused just when the tested field can't hold it" {
     == "line 11: `Key` tests for 256, which is too large for `K`, with its 8 bits"
 }
 
+test "a `-` for an unsigned field is refused at its own test, and makes a different condition" {
+  expect after_header(["Key (if K or K = 1 and Octets = -0 or K = 256)"])
+    == "line 11: `Key` tests `Octets` with a `-`, and `Octets` isn't signed"
+  expect after_header(["Key (if K = 256 or K = -0)"]).contains("too large for `K`")
+  expect after_header(["Key (if K = 0) (if K = -0)"])
+    == "line 11: `Key` has two different conditions"
+}
+
 test "a test is exact however wide its field is" {
   top = "0x{"f".repeat(18)}"
   wide: List<Text> = ["Id"] + List.filled(8, "(cont.)")

@@ -34,8 +34,8 @@ spec fn agrees(width: Width, label: Label, span: Span) -> Bool {
 // Whether a field has each condition that's in its label, and none that isn't.
 spec fn is_condition_of(condition: Condition?, label: Label) -> Bool {
   some(own) = condition else return label.conditions.size == 0
-  label.conditions.has(own)
-    and every written in label.conditions { written.alternatives == own.alternatives }
+  (any written in label.conditions { written.condition == own })
+    and every written in label.conditions { written.condition.alternatives == own.alternatives }
 }
 
 // The names of these spans' fields, as the label of the next one sees them.
@@ -191,23 +191,27 @@ fn may_be_half(fields: [Field], position: Size) -> Bool {
 fn condition_of(label: Label, before: [Field]) -> Condition? {
   claim if succeeds { is_condition_of(result, label) }
 
-  condition = try label.conditions.first()
-  if label.conditions.any(other => other.alternatives != condition.alternatives) {
+  note = try label.conditions.first()
+  if label.conditions.any(other => not other.says_same_as(note)) {
     fail label.fault("has two different conditions")
   }
 
-  for test in condition.tests() { check_test(test, label, before) }
-  condition
+  first_stray_minus = note.stray_minuses.first()
+  for at, test in note.condition.tests() {
+    check_test(test, label, before, has_stray_minus: first_stray_minus == at)
+  }
+
+  note.condition
 }
 
-fn check_test(test: Test, label: Label, before: [Field]) {
+fn check_test(test: Test, label: Label, before: [Field], has_stray_minus: Bool) {
   source = before[test.field]
   if may_be_half(before, test.field) {
     fail label.fault("tests `{source.name}`, and two fields in a row have that name")
   }
 
   :fixed(bits) = source.width else panic("a condition only tests fixed fields")
-  if test.has_stray_minus {
+  if has_stray_minus {
     fail label.fault("tests `{source.name}` with a `-`, and `{source.name}` isn't signed")
   }
 

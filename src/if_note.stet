@@ -5,15 +5,32 @@ import ./condition { Comparison, Condition, Test }
 import ./tokens { Token, tokens_of }
 import ./value { read_integer }
 
+// A condition as it's written, before its numbers have been held to their fields.
+pub data IfNote {
+  condition: Condition,
+
+  // The positions, among the condition's tests, of those that give an unsigned field a number with
+  // a `-`. The number itself doesn't show that if it's `-0`.
+  stray_minuses: List<Size>,
+}
+
+// Whether they have the same tests in the same order, however those are spelled.
+pub fn IfNote.says_same_as(self, other: IfNote) -> Bool {
+  @condition.alternatives == other.condition.alternatives and @stray_minuses == other.stray_minuses
+}
+
 // Returns none for any other note, such as "if any" or "if K is set".
-pub fn read_condition(note: Str, earlier: EarlierFields) -> Condition? {
+pub fn read_condition(note: Str, earlier: EarlierFields) -> IfNote? {
   if not note.first_bytes(2).equals_no_case_ascii("if") { return none }
   tokens = tokens_of(note)
   if not tokens[0].is_among(["if"]) { return none }
 
   var alternatives: List<List<Test>> = [[]], at = 1
+  var stray_minuses = List<Size>(), count: Size = 0
   loop {
-    (test, end) = try test_at(tokens, at, earlier)
+    (test, has_minus, end) = try test_at(tokens, at, earlier)
+    if has_minus and not test.is_signed { stray_minuses.push(count) }
+    count += 1
     alternatives[alternatives.size - 1].push(test)
     joiner = tokens.get(end) else break
     if not joiner.is_joiner() { return none }
@@ -21,17 +38,20 @@ pub fn read_condition(note: Str, earlier: EarlierFields) -> Condition? {
     at = end + 1
   }
 
-  Condition { text: note[tokens[1].start..].words().list().join(" "), alternatives }
+  text = note[tokens[1].start..].words().list().join(" ")
+  IfNote { condition: Condition { text, alternatives }, stray_minuses }
 }
 
-// Returns the test that starts at this token, and the position after it.
-fn test_at(tokens: [Token], start: Size, earlier: EarlierFields) -> (Test, Size)? {
+// Returns the test that starts at this token, whether its number has a `-`, and the position after
+// it.
+fn test_at(tokens: [Token], start: Size, earlier: EarlierFields) -> (Test, Bool, Size)? {
   (field, size) = try earlier.tested_name_at(tokens, start)
   if not earlier.is_fixed(field) { return none }
   is_signed = earlier.is_signed(field)
   (sign, number_at) = run_at(tokens, start + size, token => token.is_among(sign_marks))
   if sign.is_empty() {
-    return (Test { field, is_signed, comparison: :unequal, number: Integer.from_int(0) }, number_at)
+    is_set = Test { field, is_signed, comparison: :unequal, number: Integer.from_int(0) }
+    return (is_set, false, number_at)
   }
 
   // "0x7f" is two tokens, and any dash may stand for a `-`.
@@ -43,10 +63,9 @@ fn test_at(tokens: [Token], start: Size, earlier: EarlierFields) -> (Test, Size)
     is_signed,
     comparison: try comparison_of(sign),
     number: try read_integer(digits, is_signed: true),
-    has_stray_minus: first.is_dash() and not is_signed,
   }
 
-  (test, end)
+  (test, first.is_dash(), end)
 }
 
 pub const sign_marks: List<Str> = ["=", "!", "<", ">"]

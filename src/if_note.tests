@@ -6,7 +6,7 @@ const names: List<Text> = [
 fn described(note: Str) -> Text {
   var earlier = EarlierFields()
   for position, name in names { earlier.add(name, position) }
-  condition = read_condition(note, earlier) else return "no condition"
+  condition = read_condition(note, earlier)?.condition else return "no condition"
   alternatives = condition.alternatives.map(tests => {
     tests.map(test => "{names[test.field]} {test.comparison.name} {test.number}").join(", ")
   })

@@ -4,16 +4,16 @@
 // commas is a clause. A clause that gives no size or condition is a remark. field_label.stet joins
 // a field's boxes, box_label.stet reads each box, and note.stet reads each note.
 import big { Integer }
-import ./condition { Condition }
 import ./formula { Formula }
+import ./if_note { IfNote }
 import ./operators { Reach }
 import ./refusal { BadLabel }
 
 pub data Label {
   name: Text = "",
-  widths: List<Integer> = [],        // Every fixed width that's written, in bits.
-  formulas: List<Formula> = [],      // Every width that depends on earlier fields.
-  conditions: List<Condition> = [],  // Every condition that's written.
+  widths: List<Integer> = [],     // Every fixed width that's written, in bits.
+  formulas: List<Formula> = [],   // Every width that depends on earlier fields.
+  conditions: List<IfNote> = [],  // Every condition that's written.
   marks: Set<Mark> = Set(),
   is_named_by_note: Bool = false,  // Nothing outside its notes names it.
 }
