@@ -46,7 +46,7 @@ spec fn names_in(spans: [Span]) -> EarlierFields? {
 }
 
 fn texts_of(span: Span, earlier: EarlierFields) -> List<Text> {
-  span.labels.flat_map(text => labels_in(text, earlier))
+  span.boxes.flat_map(box => labels_in(box, earlier))
 }
 
 fn label_of(span: Span, earlier: EarlierFields) -> Label {

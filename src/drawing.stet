@@ -9,12 +9,16 @@ import ./ruler { Ruler }
 // One diagram's lines. The body starts with the top border.
 pub data Drawing { ruler: Line, body: List<Line> } where body.size > 0
 
-// A field as it's drawn, before its labels are read. If it takes several rows, it may have a label
-// on each. A label that goes on through an open border has a line for each row or border.
+// The text in a box, from top to bottom. If the box goes on through open borders, each of its rows
+// and of those borders may have a piece.
+pub type BoxText = List<Text> where it.size > 0
+
+// A field as it's drawn, before its labels are read. It has several boxes if it's continued, or
+// runs from one row onto the next.
 pub data Span {
   line: Int,
   bits: Size,
-  labels: List<Text>,
+  boxes: List<BoxText>,
   is_stretchy: Bool,
 
   // It has a whole row of several lines, one of them blank. Some authors mean each line of such a
@@ -23,7 +27,7 @@ pub data Span {
 
   // It ends short of the ruler's end, with another row below.
   stops_short: Bool,
-} where labels.size > 0
+} where boxes.size > 0
 
 // A row, and the border below it.
 data Band { row: Row, floor: Line }
@@ -123,7 +127,7 @@ fn spans_of(ruler: Ruler, bands: [Band]) -> List<Span> {
       part = Span {
         line: row.line,
         bits: box.to - box.from,
-        labels: [box.text],
+        boxes: [[box.text]],
         is_stretchy: box.is_stretchy,
         is_tall,
         stops_short: is_short and position == row.boxes.size - 1,
@@ -177,11 +181,11 @@ fn add_part(edit spans: List<Span>, take part: Span, link: Link) {
     extents_of(spans) == with_extent(
       extents_of(old spans),
       Extent { line: old part.line, bits: old part.bits },
-      link is not :separate or is_marked(old part.labels[0]),
+      link is not :separate or is_marked(old part.boxes[0][0]),
     )
   }
 
-  text = part.labels[0]
+  text = part.boxes[0][0]
   if link is :separate and not is_continued(text) { return spans.push(part) }
   if spans.is_empty() {
     fail Refusal { line: part.line, message: "`{text}` has no field to continue" }
@@ -197,13 +201,13 @@ fn add_part(edit spans: List<Span>, take part: Span, link: Link) {
     span.add_text(opening.text)
     span.add_text(text)
   } else {
-    span.labels.push(text)
+    span.boxes.push([text])
   }
 }
 
 fn Span.add_text(edit self, text: Str) {
   if text.is_empty() { return }
-  if is_continued(text) { @labels.push(text) } else { @labels[@labels.size - 1].add("\n{text}") }
+  if is_continued(text) { @boxes.push([text]) } else { @boxes[@boxes.size - 1].push(text) }
 }
 
 fn bands_of(ruler: Ruler, body: [Line]) -> List<Band> {

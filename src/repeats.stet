@@ -8,12 +8,12 @@ import ./names { key_of }
 // that of what it adds to the name.
 data Piece { text: Text, key: Text }
 
-// Returns the labels in a box's text, which has a line for each row or open border.
-pub fn labels_in(text: Text, earlier: EarlierFields) -> List<Text> {
-  texts = whole_lines(text)
+// Returns the labels in a box, given the text of each of its rows and open borders.
+pub fn labels_in(rows: [Text], earlier: EarlierFields) -> List<Text> {
+  texts = with_whole_notes(rows)
   if texts.size == 1 { return texts }
 
-  pieces = texts.map(line => Piece { text: line, key: key_in(line, earlier) })
+  pieces = texts.map(text => Piece { text, key: key_in(text, earlier) })
   var labels: List<List<Text>> = [[]], name = "", repeat_end = 0
   for at, piece in pieces {
     if at >= repeat_end {
@@ -31,15 +31,15 @@ pub fn labels_in(text: Text, earlier: EarlierFields) -> List<Text> {
   labels.map(parts => parts.join(" "))
 }
 
-// Cuts the text at each line's end that isn't inside brackets.
-fn whole_lines(text: Str) -> List<Text> {
-  var lines = List<Text>(), depth = 0
-  for line in text.split('\n') {
-    if depth > 0 { lines[lines.size - 1].add(" {line}") } else { lines.push(line) }
-    depth = depth_after(line, depth)
+// Joins the rows that a note runs on through.
+fn with_whole_notes(rows: [Text]) -> List<Text> {
+  var texts = List<Text>(), depth = 0
+  for row in rows {
+    if depth > 0 { texts[texts.size - 1].add(" {row}") } else { texts.push(row) }
+    depth = depth_after(row, depth)
   }
 
-  lines
+  texts
 }
 
 // A piece that can't be read alone repeats nothing, and any fault is found in the whole label.
