@@ -33,7 +33,15 @@ pub fn read_field_label(texts: [Text], earlier: EarlierFields) -> Label {
   claim if succeeds { result.name.char_count() <= 300 }
 
   var whole = Label {}, is_named = false
-  for text in texts {
+  for at, text in texts {
+    invariant every done in texts[..at] {
+      read_box_label(done, earlier) returns part and whole.keeps(part)
+    }
+
+    invariant whole.has(:signed) == any done in texts[..at] {
+      read_box_label(done, earlier) returns part and part.has(:signed)
+    }
+
     part = read_box_label(text, earlier)
     if whole.name.is_empty() { whole.name = part.name }
 

@@ -31,7 +31,7 @@ pub type Mark =
   | adjusted(Reach)    // Such as "padded to 4" or "x4", which change a size beside them.
 
 pub fn Label.has(self, mark: Mark) -> Bool { @marks.has(mark) }
-pub fn Label.mark(edit self, mark: Mark) { _ = @marks.add(mark) }
+pub fn Label.mark(edit self, mark: Mark) { @marks.add(mark) }
 
 pub fn Label.fault(self, complaint: Str) -> BadLabel {
   subject = if @name.is_empty() { "a box with no name" } else { "`{@name}`" }
@@ -54,6 +54,9 @@ pub spec fn Label.keeps(self, part: Label) -> Bool {
 
 // Adds what another of the field's rows says, apart from its name.
 pub fn Label.add(edit self, part: Label) {
+  claim @keeps(old self) and @keeps(part) and @name == old @name
+  claim @has(:signed) == ((old self).has(:signed) or part.has(:signed))
+
   @widths.extend(part.widths)
   @formulas.extend(part.formulas)
   @conditions.extend(part.conditions)
