@@ -150,6 +150,11 @@ fn check_is_new(label: Label, previous: Field) {
 }
 
 fn check_fixed(label: Label, span: Span) {
+  claim if succeeds {
+    not (span.stops_short or label.has(:unclear_condition))
+      and not (label.has(:signed) and label.has(:unsigned))
+  }
+
   if span.stops_short {
     fail label.fault("stops short of its row's end, so the rest of the row belongs to no field")
   }
@@ -161,6 +166,8 @@ fn check_fixed(label: Label, span: Span) {
 }
 
 fn check_computed(label: Label, formula: Formula, before: [Field]) {
+  claim if succeeds { not label.has(:unclear_condition) }
+
   if label.has(:unclear_condition) { fail label.unclear_condition() }
   for term in formula.terms {
     source = before[term.field]
