@@ -47,14 +47,14 @@ pub fn read_field_label(texts: [Text], earlier: EarlierFields) -> Label {
 
     // A box with only "(signed)" in it is called that for want of a name.
     is_only_mark = part.has(:signed) and part.is_named_by_note
-    if renames(part, whole) {
-      if is_named and not is_only_mark { fail second_name(part, whole) }
-      if not is_only_mark { whole.name = part.name }
-      whole.mark(:two_names)
+    if not is_only_mark and renames(part.name, whole) {
+      if is_named { fail second_name(part.name, whole) }
+      whole.name = part.name
     }
 
     if not (part.name.is_empty() or is_only_mark) { is_named = true }
     whole.add(part)
+    whole.box_names.push(part.name)
   }
 
   if whole.has(:loose_test) and not whole.conditions.is_empty() { whole.mark(:unclear_condition) }
@@ -64,13 +64,13 @@ pub fn read_field_label(texts: [Text], earlier: EarlierFields) -> Label {
 }
 
 // Whether a later box gives its field another name. One with only "(15:0)" in it gives none.
-fn renames(part: Label, whole: Label) -> Bool {
-  not (part.name.is_empty() or is_range("({part.name})"))
-    and key_of(part.name) != key_of(whole.name)
+fn renames(name: Str, whole: Label) -> Bool {
+  not (name.is_empty() or name == whole.name or is_range("({name})"))
+    and key_of(name) != key_of(whole.name)
 }
 
-fn second_name(part: Label, whole: Label) -> BadLabel {
-  whole.fault("is continued under another name, `{part.name}`")
+fn second_name(name: Str, whole: Label) -> BadLabel {
+  whole.fault("is continued under another name, `{name}`")
 }
 
 // On a field that isn't fixed, a mark such as "(signed)" is only a remark. This refuses it where
@@ -80,16 +80,13 @@ pub fn check_signs_as_remarks(label: Label, texts: [Text], earlier: EarlierField
   if not label.has(:signed) { return }
   follows_signed = is_amount(tokens_of("signed"), earlier)
   var first = Label {}
-  for text in texts {
-    if follows_signed and last_lone_sign(text, earlier) is some(clause) {
+  for at, name in label.box_names {
+    if follows_signed and last_lone_sign(texts[at], earlier) is some(clause) {
       check_has_no_length(clause, tokens_of(clause), earlier)
     }
 
-    if label.has(:two_names) {
-      part = read_box_label(text, earlier)
-      if first.name.is_empty() { first.name = part.name }
-      if renames(part, first) { fail second_name(part, first) }
-    }
+    if first.name.is_empty() { first.name = name }
+    if renames(name, first) { fail second_name(name, first) }
   }
 }
 

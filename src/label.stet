@@ -11,6 +11,7 @@ import ./refusal { BadLabel }
 
 pub data Label {
   name: Text = "",
+  box_names: List<Text> = [],     // Once a field's boxes are joined, the name that each one had.
   widths: List<Integer> = [],     // Every fixed width that's written, in bits.
   formulas: List<Formula> = [],   // Every width that depends on earlier fields.
   conditions: List<IfNote> = [],  // Every condition that's written.
@@ -22,7 +23,6 @@ pub data Label {
 pub type Mark =
   | signed             // Such as "(signed)", "(16-bit signed)" or "i16".
   | unsigned           // Such as "unsigned" or "not signed".
-  | two_names          // Its boxes have different names, which is allowed if one is "(signed)".
   | variable           // Such as "(variable)" or "...".
   | may_vary           // Such as "[0..7]", which may or may not be its sizes.
   | unclear_condition  // Such as "(optional)" or "(if any)", which don't say just when it's there.
