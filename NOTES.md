@@ -44,8 +44,7 @@ Drawings:
 - A diagram goes on across a blank line if a row comes next, and across an RFC's page break. It's
   refused if any other text is followed by a row that has no top border of its own, or if only dots
   come between it and more rows.
-- After a blank line, rows with their own top border and no ruler are taken for a separate table, and
-  left out. After a page break they belong to the diagram above.
+- After an RFC's page break, rows may have their own top border.
 - A fault in a label is reported at its field's first line. If two lines disagree, such as a row and
   its border, the refusal names one of them.
 - `list` exits with 0 even if it shows a diagram as refused.
@@ -115,6 +114,7 @@ Signed fields:
   width and starts with `i` or `s`, such as `INT16`. Nothing else counts.
 - A field that would be signed is refused if any of its labels says `unsigned`, `not signed` or
   `non-signed`, even in its name. A condition that tests a field called Unsigned doesn't count.
+- Square brackets that are read as parentheses may have a mark, as in `Step [8 bits, signed]`.
 - A mark on any row holds for the whole field, so a later box may have just `(cont.) (signed)`. A
   box that has a mark, and no name outside its notes, only names a field that has no other name.
 - `(signed)` is a mark even after a field called Signed. On a field that has a length or takes the
@@ -151,6 +151,6 @@ Messages:
 - A message is never padded. It has to fill whole hexadecimal digits, and whole bytes if a field
   that's present takes the rest.
 - A sample may be in groups of whole bytes, with spaces, `:`, `,` or `-` between them, and `0x`
-  before each. A real message that looks like a dump's offset, such as `0000 35` or `0000 0x35`, is
-  refused too.
+  before each. A word whose only colon is at its end is taken for a dump's offset. So is the start of
+  a real message that looks like one, such as `0000 35` or `0000 0x35`.
 - `decode` prints a fixed field in decimal up to 64 bits, and in hexadecimal above that.
