@@ -242,6 +242,13 @@ fn width_of(label: Label, span: Span) -> Width {
     succeeds == every written in label.widths { written.value() == span.bits }
   }
 
+  // The width agrees with the label, apart from what `check_fixed` and `check_computed` rule out.
+  claim if succeeds
+      and not (result is :fixed(_) and span.stops_short)
+      and not (result is not :rest and label.has(:unclear_condition)) {
+    agrees(result, label, span)
+  }
+
   for written in label.widths {
     if written.compare(Integer.from_int(span.bits)) != 0 {
       fail label.fault("is labeled as {written} bits wide, but drawn as {span.bits}")
